@@ -1,13 +1,24 @@
-// Who is calling, and which routes they may use.
+// Who is calling, and which routes they may use. Whoever is signed in may read everything about the
+// teams and the games.
+import codec
 import server/auth
 import server/config
 import server/http
 import server/verbs
-import ./state { organizer_level }
+import ./state { database, organizer_level, State }
 
-// Organizers' tokens come from a setting, so that a new server has someone to set it up.
+// Organizers' tokens come from a setting, so that a new server has someone to set it up. They issue
+// everyone else's.
 pub fn sign_in(organizers: config.Tokens, request: http.SignInRequest) -> auth.SignIn<Text> {
-  auth.by_proof(auth.verify_token(request.bearer(), organizers), organizer_level)
+  if auth.verify_token(request.bearer(), organizers) is some(proof) {
+    return auth.by_proof(proof, organizer_level)
+  }
+
+  auth.by_hash(request.bearer(), hash => {
+    (id, _) =
+      database.state().people.find(it => it.token_hash, codec.hex(hash)) else return :unknown
+    :found(id, 0)
+  })
 }
 
 pub type Organizer = verbs.HasRole<Text, organizer_level>

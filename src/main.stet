@@ -8,11 +8,13 @@ import server/config
 import server/http
 import server/saved_state
 import ./access
+import ./people
 import ./state { database }
 import ./teams
 
 fn add_routes(edit router: http.Router<Text>) {
   teams.add_routes(edit router)
+  people.add_routes(edit router)
   router.health("/healthz", () => true)
 }
 

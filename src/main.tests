@@ -38,3 +38,51 @@ test "a team needs a name of its own, even after a crash" with scenarios {
     expect is_conflict(organizer().post("/teams", named("ayr ")), "name_taken")
   })
 }
+
+// ## People
+
+fn add_team(name: Str) -> Text { organizer().post("/teams", named(name)).text_at("id") }
+
+fn add_person(path: Str, name: Str) -> TestClient {
+  as_user(name).with_login(organizer().post(path, named(name)), token_at: "token")
+}
+
+fn id_of(person: TestClient) -> Text { person.get("/me").text_at("id") }
+
+test "a token signs in the person that it was issued for" with scenarios {
+  with_server(() => {
+    ayr = add_team("Ayr")
+    (ann, una) = (add_person("/teams/{ayr}/skip", "Ann"), add_person("/umpires", "Una"))
+    expect ann.get("/me").text_at("role") == "skip" and ann.get("/me").text_at("team") == ayr
+    expect una.get("/me").text_at("role") == "umpire"
+    expect organizer().get("/me").text_at("role") == "organizer"
+    expect organizer().get("/people").int_at("items.size") == 2
+    expect not organizer().get("/people").contains("token")
+    expect organizer().post("/teams/nowhere/skip", named("Bo")).status() == 404
+  })
+}
+
+test "a team gets a new skip only once the old one's token is revoked" with scenarios {
+  with_server(() => {
+    path = "/teams/{add_team("Ayr")}/skip"
+    ann = add_person(path, "Ann")
+    expect is_conflict(organizer().post(path, named("Bo")), "has_skip")
+    expect organizer().delete("/people/{id_of(ann)}").status() == 204
+    expect ann.get("/me").status() == 401
+    expect add_person(path, "Bo").get("/me").text_at("name") == "Bo"
+  })
+}
+
+test "umpires and skips can't hand out or revoke tokens, even under an organizer's name"
+    with scenarios {
+  with_server(() => {
+    (ayr, bern) = (add_team("Ayr"), add_team("Bern"))
+    people = [add_person("/teams/{ayr}/skip", "Ann"), add_person("/umpires", "olga")]
+    for person in people {
+      expect person.post("/umpires", named("Eve")).status() == 403
+      expect person.post("/teams/{bern}/skip", named("Eve")).status() == 403
+      expect person.delete("/people/{id_of(people[0])}").status() == 403
+      expect person.get("/people").status() == 403
+    }
+  })
+}

@@ -1,7 +1,9 @@
 // The stored data, and the rules that every change to it has to follow.
+import error
 import unicode
 import server/saved_state { Tx }
 import server/store
+import ./roles { Actor, Role }
 
 // The role number that sign-in gives an organizer. Everyone else has 0.
 pub const organizer_level = 1
@@ -18,20 +20,45 @@ pub TeamIndexes is store.Indexes<Text, Team> {
   fn add_keys(edit self, _id: Text, team: Team) { @name.add_unique(unicode.name_key(team.name)) }
 }
 
-pub type State { pub teams: store.Table<Text, Team, store.InMemory, TeamIndexes> = store.Table() }
+// An umpire or a skip. Organizers aren't stored, since their tokens come from a setting.
+pub data Person { name: Name, role: Role, token_hash: Text } where role is not :organizer
+pub data PersonIndexes { token_hash: store.Index<Text>, team: store.Index<Text> }
+
+pub PersonIndexes is store.Indexes<Text, Person> {
+  fn add_keys(edit self, _id: Text, person: Person) {
+    @token_hash.add_unique(person.token_hash)
+    if person.role is :skip(team) { @team.add_unique(team) }  // A team has one skip at a time.
+  }
+}
+
+pub type State {
+  pub teams: store.Table<Text, Team, store.InMemory, TeamIndexes> = store.Table(),
+  pub people: store.Table<Text, Person, store.InMemory, PersonIndexes> = store.Table(),
+}
 
 pub State is store.Tables
 
 pub const database = saved_state.Database<State>.new()
 
+// Returns who has signed in with this id and role number, and fails if they've since been removed.
+pub fn State.actor(self, id: Str, level: Int) -> Actor {
+  if level == organizer_level { return Actor { id, name: id, role: :organizer } }
+  person = @people.get(id) else fail error.new(401, code: "token_revoked")
+  Actor { id, name: person.name, role: person.role }
+}
+
 pub State is saved_state.Stored {
+  // A token may be revoked while a request that used it is still running.
+  fn check_caller(self, user: saved_state.AppUser, _now: Moment) { _ = @actor(user.id, user.role) }
+
   // This runs after every change, whichever route made it. If a rule is broken, nothing is saved.
   fn rules(before: State, after: State, edit tx: Tx) {
-    State { teams } = after  // A new table won't compile until it's listed here.
+    State { teams, people } = after  // A new table won't compile until it's listed here.
 
     is_organizer = tx.role == organizer_level
-    organizer_keeps_teams = teams.all_changes(before.teams, (_, _, _) => is_organizer)
-    tx.guard_rule("only an organizer changes the teams", organizer_keeps_teams)
+    organizer_keeps_lists = teams.all_changes(before.teams, (_, _, _) => is_organizer)
+      and people.all_changes(before.people, (_, _, _) => is_organizer)
+    tx.guard_rule("only an organizer changes the teams and the people", organizer_keeps_lists)
 
     tx.guard_rule("the teams fit", teams.size() <= max_teams, message: "There are too many teams.")
   }
