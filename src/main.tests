@@ -39,9 +39,31 @@ test "a team needs a name of its own, even after a crash" with scenarios {
   })
 }
 
-// ## People
-
 fn add_team(name: Str) -> Text { organizer().post("/teams", named(name)).text_at("id") }
+
+test "teams are listed by name, and can be renamed" with scenarios {
+  with_server(() => {
+    (zug, bern) = (add_team("Zug"), add_team("Bern"))
+    expect is_conflict(organizer().put("/teams/{zug}", named("BERN")), "name_taken")
+    expect organizer().put("/teams/{zug}", named("ayr")).status() == 200
+    expect organizer().put("/teams/nowhere", named("Oslo")).status() == 404
+    teams = organizer().get("/teams")
+    expect teams.text_at("items.0.id") == zug and teams.text_at("items.1.id") == bern
+  })
+}
+
+test "removing a team revokes its skip's token" with scenarios {
+  with_server(() => {
+    ayr = add_team("Ayr")
+    ann = add_person("/teams/{ayr}/skip", "Ann")
+    expect ann.delete("/teams/{ayr}").status() == 403
+    expect organizer().delete("/teams/{ayr}").status() == 204
+    expect ann.get("/teams").status() == 401
+    expect organizer().get("/teams").int_at("items.size") == 0
+  })
+}
+
+// ## People
 
 fn add_person(path: Str, name: Str) -> TestClient {
   as_user(name).with_login(organizer().post(path, named(name)), token_at: "token")
