@@ -26,6 +26,10 @@ pub type Ends = List<End> where it.size <= max_ends
 // What the skips have agreed on, or an umpire has ruled.
 pub data Card { scheduled_ends: ScheduledEnds, ends: Ends = [], conceded_by: Side? = none }
 
+pub fn Card.score(self, side: Side) -> Int {
+  @ends.sum(end => if side is :home { end.home } else { end.away })
+}
+
 // How far the home team is ahead.
 fn lead(ends: [End]) -> Int { ends.sum(end => end.home - end.away) }
 

@@ -9,12 +9,14 @@ import server/http
 import server/saved_state
 import ./access
 import ./people
+import ./schedule
 import ./state { database }
 import ./teams
 
 fn add_routes(edit router: http.Router<Text>) {
   teams.add_routes(edit router)
   people.add_routes(edit router)
+  schedule.add_routes(edit router)
   router.health("/healthz", () => true)
 }
 

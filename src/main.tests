@@ -108,3 +108,64 @@ test "umpires and skips can't hand out or revoke tokens, even under an organizer
     }
   })
 }
+
+// ## The draw
+
+fn slot_json(sheet: Str, time: Str) -> Text {
+  json.object().put("sheet", sheet).put("starts_at", "2027-03-05T{time}:00Z").finish()
+}
+
+// A game of two ends, which takes two hours.
+fn game_json(home: Str, away: Str, sheet: Str, time: Str) -> Text {
+  "\{\"home\":\"{home}\",\"away\":\"{away}\",\"scheduled_ends\":2,\"slot\":{slot_json(sheet, time)}}"
+}
+
+fn book(home: Str, away: Str, sheet: Str, time: Str) -> Reply {
+  organizer().post("/games", game_json(home, away, sheet, time))
+}
+
+test "only an organizer schedules a game, and only between two teams that exist" with scenarios {
+  with_server(() => {
+    (ayr, bern) = (add_team("Ayr"), add_team("Bern"))
+    for person in [add_person("/teams/{ayr}/skip", "Ann"), add_person("/umpires", "Una")] {
+      expect person.post("/games", game_json(ayr, bern, "A", "09:00")).status() == 403
+    }
+
+    expect book(ayr, ayr, "A", "09:00").text_at("error") == "same_team"
+    expect book(ayr, "nowhere", "A", "09:00").text_at("field") == "away"
+    expect book("nowhere", ayr, "A", "09:00").text_at("field") == "home"
+    id = book(ayr, bern, "A", "09:00").text_at("id")
+    expect organizer().get("/games/{id}").text_at("away.name") == "Bern"
+    expect is_conflict(organizer().delete("/teams/{bern}"), "has_games")
+  })
+}
+
+test "neither a sheet nor a team is booked twice at once" with scenarios {
+  with_server(() => {
+    (ayr, bern, cork, oslo) =
+      (add_team("Ayr"), add_team("Bern"), add_team("Cork"), add_team("Oslo"))
+    expect book(ayr, bern, "A", "09:00").status() == 201
+    for time in ["07:01", "09:00", "10:59"] {
+      expect is_conflict(book(cork, oslo, "a", time), "sheet_busy")
+      expect is_conflict(book(cork, ayr, "B", time), "team_busy")
+      expect is_conflict(book(bern, oslo, "B", time), "team_busy")
+    }
+
+    expect book(cork, oslo, "B", "09:00").status() == 201
+    expect book(ayr, cork, "A", "11:00").status() == 201
+    expect book(ayr, oslo, "A", "07:00").status() == 201
+  })
+}
+
+test "games are listed by time, in pages, for everyone or for one team" with scenarios {
+  with_server(() => {
+    (ayr, bern, cork) = (add_team("Ayr"), add_team("Bern"), add_team("Cork"))
+    late = book(ayr, bern, "A", "15:00").text_at("id")
+    early = book(cork, ayr, "A", "09:00").text_at("id")
+    first = organizer().get("/games?limit=1")
+    expect first.text_at("items.0.id") == early
+    expect organizer().get("/games?from={first.text_at("next")}").text_at("items.0.id") == late
+    expect organizer().get("/games?team={ayr}").int_at("items.size") == 2
+    expect organizer().get("/games?team={bern}").int_at("items.size") == 1
+  })
+}

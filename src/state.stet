@@ -3,12 +3,14 @@ import error
 import unicode
 import server/saved_state { Tx }
 import server/store
+import ./game { Game }
 import ./roles { Actor, Role }
 
 // The role number that sign-in gives an organizer. Everyone else has 0.
 pub const organizer_level = 1
 
 pub const max_teams = 512
+pub const max_games = 10_000
 
 pub type Name = Text
   where not unicode.trim(it).is_empty() and it.char_count() <= 100, "must have 1 to 100 characters"
@@ -31,9 +33,25 @@ pub PersonIndexes is store.Indexes<Text, Person> {
   }
 }
 
+pub data GameIndexes {
+  starts_at: store.Index<Moment>,
+  sheet: store.Index<Text>,
+  team: store.Index<Text>,
+}
+
+pub GameIndexes is store.Indexes<Text, Game> {
+  fn add_keys(edit self, _id: Text, game: Game) {
+    @starts_at.add(game.slot.starts_at)
+    @sheet.add(game.slot.sheet_key())
+    @team.add(game.home)
+    @team.add(game.away)
+  }
+}
+
 pub type State {
   pub teams: store.Table<Text, Team, store.InMemory, TeamIndexes> = store.Table(),
   pub people: store.Table<Text, Person, store.InMemory, PersonIndexes> = store.Table(),
+  pub games: store.Table<Text, Game, store.InMemory, GameIndexes> = store.Table(),
 }
 
 pub State is store.Tables
@@ -53,13 +71,22 @@ pub State is saved_state.Stored {
 
   // This runs after every change, whichever route made it. If a rule is broken, nothing is saved.
   fn rules(before: State, after: State, edit tx: Tx) {
-    State { teams, people } = after  // A new table won't compile until it's listed here.
+    State { teams, people, games } = after  // A new table won't compile until it's listed here.
 
     is_organizer = tx.role == organizer_level
     organizer_keeps_lists = teams.all_changes(before.teams, (_, _, _) => is_organizer)
       and people.all_changes(before.people, (_, _, _) => is_organizer)
     tx.guard_rule("only an organizer changes the teams and the people", organizer_keeps_lists)
 
+    teams_exist = games.all_new_values(before.games, game => game.home, id => teams.has(id))
+      and games.all_new_values(before.games, game => game.away, id => teams.has(id))
+      and teams.all_changes(before.teams, (id, _, _) => {
+        teams.has(id) or games.count_by(it => it.team, id) == 0
+      })
+
+    tx.guard_rule("a game's teams exist", teams_exist)
+
     tx.guard_rule("the teams fit", teams.size() <= max_teams, message: "There are too many teams.")
+    tx.guard_rule("the games fit", games.size() <= max_games, message: "There are too many games.")
   }
 }

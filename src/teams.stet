@@ -56,6 +56,10 @@ fn save_team(edit state: State, id: Str, name: Name) -> TeamView {
 fn remove_team(organizer: Organizer, request: Request, id: Str) -> Response {
   database.write(request, organizer.caller, (state, _) => {
     if not state.teams.has(id) { fail error.not_found() }
+    if state.games.count_by(it => it.team, id) > 0 {
+      fail error.conflict("The team has games.", code: "has_games")
+    }
+
     if state.people.find(it => it.team, id) is some((skip, _)) { state.people.remove(skip) }
     state.teams.remove(id)
     http.empty(204)

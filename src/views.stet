@@ -1,0 +1,38 @@
+// Games as they're sent to clients.
+import json { Json }
+import ./card { End, Side }
+import ./game { Game }
+import ./slot { Slot }
+import ./state { State }
+
+data SideView { team: Text, name: Text, score: Int }
+
+pub data GameView {
+  id: Text,
+  slot: Slot,
+  home: SideView,
+  away: SideView,
+  scheduled_ends: Int,
+  ends: List<End>,
+  winner: Side?,
+}
+
+pub GameView is Json { writes_null = true }
+
+pub fn of_game(state: State, id: Str, game: Game) -> GameView {
+  GameView {
+    id,
+    slot: game.slot,
+    home: of_side(state, game, :home),
+    away: of_side(state, game, :away),
+    scheduled_ends: game.card.scheduled_ends,
+    ends: game.card.ends,
+    winner: game.card.winner(),
+  }
+}
+
+fn of_side(state: State, game: Game, side: Side) -> SideView {
+  id = game.team(side)
+  team = state.teams.get(id) else panic("a team that has games is never removed")
+  SideView { team: id, name: team.name, score: game.card.score(side) }
+}
