@@ -131,7 +131,7 @@ test "only an organizer schedules a game, and only between two teams that exist"
       expect person.post("/games", game_json(ayr, bern, "A", "09:00")).status() == 403
     }
 
-    expect book(ayr, ayr, "A", "09:00").text_at("error") == "same_team"
+    expect book(ayr, ayr, "A", "09:00").contains("a team can't play itself")
     expect book(ayr, "nowhere", "A", "09:00").text_at("field") == "away"
     expect book("nowhere", ayr, "A", "09:00").text_at("field") == "home"
     id = book(ayr, bern, "A", "09:00").text_at("id")
@@ -167,5 +167,33 @@ test "games are listed by time, in pages, for everyone or for one team" with sce
     expect organizer().get("/games?from={first.text_at("next")}").text_at("items.0.id") == late
     expect organizer().get("/games?team={ayr}").int_at("items.size") == 2
     expect organizer().get("/games?team={bern}").int_at("items.size") == 1
+  })
+}
+
+test "a game is moved only to a free slot, and canceling it frees its slot" with scenarios {
+  with_server(() => {
+    (ayr, bern, cork) = (add_team("Ayr"), add_team("Bern"), add_team("Cork"))
+    first = "/games/{book(ayr, bern, "A", "09:00").text_at("id")}"
+    second = "/games/{book(ayr, cork, "B", "12:00").text_at("id")}"
+    expect organizer().put("{second}/slot", slot_json("B", "11:00")).status() == 200
+    expect is_conflict(organizer().put("{second}/slot", slot_json("B", "10:00")), "team_busy")
+    expect organizer().post("{first}/cancel", "").text_at("status") == "canceled"
+    expect organizer().put("{second}/slot", slot_json("A", "10:00")).text_at("slot.sheet") == "A"
+    expect is_conflict(organizer().put("{first}/slot", slot_json("C", "18:00")), "game_canceled")
+  })
+}
+
+test "a game's history has each change that was made, and none that was refused" with scenarios {
+  with_server(() => {
+    (ayr, bern) = (add_team("Ayr"), add_team("Bern"))
+    game = "/games/{book(ayr, bern, "A", "09:00").text_at("id")}"
+    expect organizer().put("{game}/slot", slot_json("B", "09:00")).int_at("revision") == 2
+    expect add_person("/umpires", "Una").post("{game}/cancel", "").status() == 403
+    records = organizer().get("{game}/history")
+    expect records.int_at("items.size") == 2
+    expect records.text_at("items.0.event.slot.sheet") == "A"
+    expect records.text_at("items.1.event.type") == "moved"
+    expect records.text_at("items.1.by.name") == "olga"
+    expect organizer().get("/games/nowhere/history").status() == 404
   })
 }

@@ -1,11 +1,11 @@
 // The routes for the draw: which teams play, where and when.
 import error
-import json { Json }
 import server/http { Created, Reply, Request, Response, SignedIn }
 import server/verbs { Verbs }
 import ./access { Organizer }
-import ./card { Card, ScheduledEnds }
+import ./event { Fixture }
 import ./game { Game }
+import ./history
 import ./paging { Page, PageSize }
 import ./slot { Slot }
 import ./state { database, State }
@@ -15,6 +15,8 @@ pub fn add_routes(edit router: http.Router<Text>) {
   router.read("GET /games", list_games)
   router.read("GET /games/:id", show_game)
   router.write("POST /games", add_game)
+  router.write("PUT /games/:id/slot", move_game)
+  router.write("POST /games/:id/cancel", cancel_game)
 }
 
 data Search is http.Query { team: Text?, from: Text = "", limit: PageSize = 50 }
@@ -37,36 +39,40 @@ fn show_game(_: SignedIn<Text>, request: Request, id: Str) -> GameView {
   database.read(request, state => views.of_game(state, id, error.found(state.games.get(id))))
 }
 
-data NewGame is Json { home: Text, away: Text, slot: Slot, scheduled_ends: ScheduledEnds = 8 }
-
-fn add_game(organizer: Organizer, request: Request, new: NewGame) -> Response {
+fn add_game(organizer: Organizer, request: Request, fixture: Fixture) -> Response {
   database.write(request, organizer.caller, (state, tx) => {
-    _ = error.check_field("home", state.teams.get(new.home), "must be a team's id")
-    _ = error.check_field("away", state.teams.get(new.away), "must be a team's id")
-    if new.home == new.away {
-      fail error.bad_request("A team can't play itself.", code: "same_team")
-    }
-
+    _ = error.check_field("home", state.teams.get(fixture.home), "must be a team's id")
+    _ = error.check_field("away", state.teams.get(fixture.away), "must be a team's id")
     id = tx.new_id()
-    card = Card { scheduled_ends: new.scheduled_ends }
-    game = Game { home: new.home, away: new.away, slot: new.slot, card }
+    game = history.begin(edit state, tx, id, fixture)
     check_is_free(state, id, game)
-    state.games.insert(id, game)
     Created(views.of_game(state, id, game)).respond()
   })
+}
+
+fn move_game(organizer: Organizer, request: Request, id: Str, slot: Slot) -> Response {
+  database.write(request, organizer.caller, (state, tx) => {
+    game = history.record(edit state, tx, id, :moved(slot))
+    check_is_free(state, id, game)
+    http.json_of(200, views.of_game(state, id, game))
+  })
+}
+
+fn cancel_game(organizer: Organizer, request: Request, id: Str) -> Response {
+  history.submit(organizer.caller, request, id, :canceled)
 }
 
 // Fails if another game has this one's sheet, or one of its teams, for any of its time.
 fn check_is_free(state: State, id: Str, game: Game) {
   for row in state.games.all_with_key(it => it.sheet, game.slot.sheet_key()) {
-    if row.key() != id and row.value().slot.overlaps(game.slot) {
+    if row.key() != id and row.value().is_on_during(game.slot) {
       fail error.conflict("Another game has that sheet then.", code: "sheet_busy")
     }
   }
 
   for team in [game.home, game.away] {
     for row in state.games.all_with_key(it => it.team, team) {
-      if row.key() != id and row.value().slot.overlaps(game.slot) {
+      if row.key() != id and row.value().is_on_during(game.slot) {
         fail error.conflict("One of the teams has another game then.", code: "team_busy")
       }
     }

@@ -3,6 +3,7 @@ import error
 import unicode
 import server/saved_state { Tx }
 import server/store
+import ./event { Event }
 import ./game { Game }
 import ./roles { Actor, Role }
 
@@ -48,10 +49,14 @@ pub GameIndexes is store.Indexes<Text, Game> {
   }
 }
 
+// This has its own copy of who made the event, so that it outlasts their token.
+pub data Record { at: Moment, by: Actor, event: Event }
+
 pub type State {
   pub teams: store.Table<Text, Team, store.InMemory, TeamIndexes> = store.Table(),
   pub people: store.Table<Text, Person, store.InMemory, PersonIndexes> = store.Table(),
   pub games: store.Table<Text, Game, store.InMemory, GameIndexes> = store.Table(),
+  pub history: store.Table<(Text, Int), Record> = store.Table(),  // by game and revision
 }
 
 pub State is store.Tables
@@ -71,12 +76,35 @@ pub State is saved_state.Stored {
 
   // This runs after every change, whichever route made it. If a rule is broken, nothing is saved.
   fn rules(before: State, after: State, edit tx: Tx) {
-    State { teams, people, games } = after  // A new table won't compile until it's listed here.
+    // A new table won't compile until it's listed here.
+    State { teams, people, games, history } = after
 
     is_organizer = tx.role == organizer_level
     organizer_keeps_lists = teams.all_changes(before.teams, (_, _, _) => is_organizer)
       and people.all_changes(before.people, (_, _, _) => is_organizer)
     tx.guard_rule("only an organizer changes the teams and the people", organizer_keeps_lists)
+
+    organizer_keeps_draw = games.all_changes(before.games, (_, was, now) => {
+      now is some(game)
+        and (is_organizer or (was is some(earlier) and has_same_draw(earlier, game)))
+    })
+
+    tx.guard_rule(
+      "only an organizer changes the draw, and no game is removed",
+      organizer_keeps_draw,
+    )
+
+    is_recorded = games.all_changes(before.games, (id, was, now) => {
+      revision = now?.revision else 0
+      revision > (was?.revision else 0)
+        and not before.history.has((id, revision))
+        and history.get((id, revision))?.by.id == tx.user_id
+    })
+
+    tx.guard_rule("each change to a game is recorded, with who made it", is_recorded)
+
+    history_is_fixed = history.all_old_rows(before.history, _ => false)
+    tx.guard_rule("history is never rewritten", history_is_fixed)
 
     teams_exist = games.all_new_values(before.games, game => game.home, id => teams.has(id))
       and games.all_new_values(before.games, game => game.away, id => teams.has(id))
@@ -89,4 +117,11 @@ pub State is saved_state.Stored {
     tx.guard_rule("the teams fit", teams.size() <= max_teams, message: "There are too many teams.")
     tx.guard_rule("the games fit", games.size() <= max_games, message: "There are too many games.")
   }
+}
+
+fn has_same_draw(was: Game, now: Game) -> Bool {
+  now.home == was.home
+    and now.away == was.away
+    and now.slot == was.slot
+    and now.is_canceled == was.is_canceled
 }

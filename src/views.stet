@@ -1,7 +1,7 @@
 // Games as they're sent to clients.
 import json { Json }
 import ./card { End, Side }
-import ./game { Game }
+import ./game { Game, Status }
 import ./slot { Slot }
 import ./state { State }
 
@@ -9,6 +9,8 @@ data SideView { team: Text, name: Text, score: Int }
 
 pub data GameView {
   id: Text,
+  revision: Int,
+  status: Status,
   slot: Slot,
   home: SideView,
   away: SideView,
@@ -22,6 +24,8 @@ pub GameView is Json { writes_null = true }
 pub fn of_game(state: State, id: Str, game: Game) -> GameView {
   GameView {
     id,
+    revision: game.revision,
+    status: game.status(),
     slot: game.slot,
     home: of_side(state, game, :home),
     away: of_side(state, game, :away),

@@ -1,0 +1,14 @@
+// The things that can happen to a game. An event is both what `Game.apply` is asked to do and what
+// the history keeps, so the two can't disagree.
+import json { Json }
+import ./card { ScheduledEnds }
+import ./slot { Slot }
+
+pub type Event = scheduled(Fixture) | moved(Slot) | canceled
+pub Event is Json { tag = :member("type") }
+
+// `home` and `away` are the teams' ids.
+pub data Fixture { home: Text, away: Text, slot: Slot, scheduled_ends: ScheduledEnds = 8 }
+  where home != away, "a team can't play itself"
+
+pub Fixture is Json

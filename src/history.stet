@@ -1,0 +1,58 @@
+// Saving each event along with its game, and the route that shows a game's events.
+import error
+import json { Json }
+import server/http { Request, Response, SignedIn }
+import server/saved_state { Tx }
+import server/verbs { Verbs }
+import ./event { Event, Fixture }
+import ./game { Game }
+import ./paging { Page, Wanted }
+import ./people { PersonView }
+import ./state { database, Record, State }
+import ./views
+
+pub fn add_routes(edit router: http.Router<Text>) {
+  router.read("GET /games/:id/history", list_history)
+}
+
+// Saves a new game, and its first event.
+pub fn begin(edit state: State, tx: Tx, id: Str, fixture: Fixture) -> Game {
+  by = state.actor(tx.user_id, tx.role)
+  if by.role is not :organizer { fail error.forbidden() }
+
+  game = Game(fixture)
+  state.games.insert(id, game)
+  state.history.insert((id, game.revision), Record { at: tx.now, by, event: :scheduled(fixture) })
+  game
+}
+
+// Applies an event as whoever the change is for, and saves it.
+pub fn record(edit state: State, tx: Tx, id: Str, event: Event) -> Game {
+  by = state.actor(tx.user_id, tx.role)
+  var game = error.found(state.games.get(id))
+  game.apply(by.role, event) catch refusal { fail refusal.error() }
+  state.games.put(id, game)
+  state.history.insert((id, game.revision), Record { at: tx.now, by, event })
+  game
+}
+
+// Handles a request that's just one event, and responds with the game as it then is.
+pub fn submit(caller: SignedIn<Text>, request: Request, id: Str, event: Event) -> Response {
+  database.write(request, caller, (state, tx) => {
+    game = record(edit state, tx, id, event)
+    http.json_of(200, views.of_game(state, id, game))
+  })
+}
+
+data RecordView is Json { revision: Int, at: Moment, by: PersonView, event: Event }
+
+fn list_history(_: SignedIn<Text>, request: Request, id: Str, wanted: Wanted) -> Page<RecordView> {
+  database.read(request, state => {
+    if not state.games.has(id) { fail error.not_found() }
+    page = state.history.all().under(id).page(wanted.from, wanted.limit, ((_, revision), row) => {
+      RecordView { revision, at: row.at, by: people.view(row.by), event: row.event }
+    })
+
+    Page { items: page.items, next: page.next }
+  })
+}
