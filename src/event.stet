@@ -1,10 +1,17 @@
 // The things that can happen to a game. An event is both what `Game.apply` is asked to do and what
 // the history keeps, so the two can't disagree.
 import json { Json }
-import ./card { ScheduledEnds }
+import ./card { End, ScheduledEnds }
 import ./slot { Slot }
 
-pub type Event = scheduled(Fixture) | moved(Slot) | canceled
+pub type Event =
+  | scheduled(Fixture)
+  | moved(Slot)
+  | canceled
+  | end_entered(NumberedEnd)
+  | end_confirmed(NumberedEnd)
+  | withdrawn
+
 pub Event is Json { tag = :member("type") }
 
 // `home` and `away` are the teams' ids.
@@ -12,3 +19,6 @@ pub data Fixture { home: Text, away: Text, slot: Slot, scheduled_ends: Scheduled
   where home != away, "a team can't play itself"
 
 pub Fixture is Json
+
+// The first end is number 1.
+pub data NumberedEnd { number: Int, score: End }

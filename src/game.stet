@@ -1,9 +1,12 @@
 // One game, and what each person may do to it.
-import ./card { Card, Side }
-import ./event { Event, Fixture }
+import ./card { Card, End, max_ends, Side }
+import ./event { Event, Fixture, NumberedEnd }
 import ./refusal { Refusal }
 import ./roles { Role }
 import ./slot { Slot }
+
+// What one skip has entered for the other to confirm. Until then, it isn't on the card.
+pub data Entry { by: Side, score: End }
 
 // `home` and `away` are the teams' ids, and `revision` counts the game's events.
 pub data Game {
@@ -11,6 +14,7 @@ pub data Game {
   away: Text,
   slot: Slot,
   card: Card,
+  waiting: Entry? = none,
   revision: Int = 1,
   is_canceled: Bool = false,
 } where home != away
@@ -24,6 +28,12 @@ pub fn Game.team(self, side: Side) -> Str {
   if side is :home { @home } else { @away }
 }
 
+// Returns none unless this is the skip of one of the two teams.
+pub fn Game.side_of(self, role: Role) -> Side? {
+  :skip(team) = role else return none
+  if team == @home { :home } else if team == @away { :away } else { none }
+}
+
 pub fn Game.is_on_during(self, slot: Slot) -> Bool { not @is_canceled and @slot.overlaps(slot) }
 
 pub type Status = scheduled | in_progress | final | canceled
@@ -31,12 +41,13 @@ pub type Status = scheduled | in_progress | final | canceled
 pub fn Game.status(self) -> Status {
   if @is_canceled { return :canceled }
   if @card.winner() is not none { return :final }
-  if @card.ends.is_empty() { :scheduled } else { :in_progress }
+  if @card.ends.is_empty() and @waiting is none { :scheduled } else { :in_progress }
 }
 
 fn Game.allows(self, role: Role, event: Event) -> Bool {
   match event {
     :scheduled(_) | :moved(_) | :canceled => role is :organizer
+    :end_entered(_) | :end_confirmed(_) | :withdrawn => @side_of(role) is not none
   }
 }
 
@@ -48,13 +59,46 @@ pub fn Game.apply(edit self, role: Role, event: Event) {
     :scheduled(_) => fail Refusal.already_scheduled
     :moved(slot) => @slot = slot
     :canceled => @cancel()
+    :end_entered(end) => @enter_end(@skip_side(role), end)
+    :end_confirmed(end) => @confirm_end(@skip_side(role), end)
+    :withdrawn => @withdraw(@skip_side(role))
   }
 
   @revision += 1
 }
 
+fn Game.skip_side(self, role: Role) -> Side { @side_of(role) else fail Refusal.not_allowed }
+
 // Canceling mustn't be a way for an organizer to erase a score.
 fn Game.cancel(edit self) {
   if @status() is not :scheduled { fail Refusal.game_started }
   @is_canceled = true
+}
+
+fn Game.check_is_next_end(self, number: Int) {
+  if @card.winner() is not none { fail Refusal.game_over }
+  if 1 <= number <= @card.ends.size { fail Refusal.end_agreed }
+  if number != @card.ends.size + 1 { fail Refusal.not_next_end }
+  if number > max_ends { fail Refusal.too_many_ends }
+}
+
+fn Game.enter_end(edit self, side: Side, end: NumberedEnd) {
+  @check_is_next_end(end.number)
+  if @waiting is not none { fail Refusal.entry_waiting }
+  @waiting = Entry { by: side, score: end.score }
+}
+
+fn Game.confirm_end(edit self, side: Side, end: NumberedEnd) {
+  @check_is_next_end(end.number)
+  entry = @waiting else fail Refusal.nothing_waiting
+  if entry.by == side { fail Refusal.own_entry }
+  if entry.score != end.score { fail Refusal.entry_differs }
+  @waiting = none
+  @card.ends.push(end.score)
+}
+
+fn Game.withdraw(edit self, side: Side) {
+  entry = @waiting else fail Refusal.nothing_waiting
+  if entry.by != side { fail Refusal.not_own_entry }
+  @waiting = none
 }

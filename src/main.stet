@@ -11,6 +11,7 @@ import ./access
 import ./history
 import ./people
 import ./schedule
+import ./scoring
 import ./state { database }
 import ./teams
 
@@ -18,6 +19,7 @@ fn add_routes(edit router: http.Router<Text>) {
   teams.add_routes(edit router)
   people.add_routes(edit router)
   schedule.add_routes(edit router)
+  scoring.add_routes(edit router)
   history.add_routes(edit router)
   router.health("/healthz", () => true)
 }

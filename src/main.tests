@@ -1,5 +1,6 @@
 // These tests run the real server on a simulated network, disk and clock.
 import json
+import tasks
 import server/scenarios { Reply, TestClient, anonymous, as_user, kill, start }
 
 const organizer_token = "olga-0123456789abcdef"
@@ -195,5 +196,126 @@ test "a game's history has each change that was made, and none that was refused"
     expect records.text_at("items.1.event.type") == "moved"
     expect records.text_at("items.1.by.name") == "olga"
     expect organizer().get("/games/nowhere/history").status() == 404
+  })
+}
+
+// ## Scoring
+
+// Ann's team is at home to Bo's. `path` is their game's.
+data Match { path: Text, ann: TestClient, bo: TestClient, umpire: TestClient }
+
+fn set_up_match() -> Match {
+  (ayr, bern) = (add_team("Ayr"), add_team("Bern"))
+  Match {
+    path: "/games/{book(ayr, bern, "A", "09:00").text_at("id")}",
+    ann: add_person("/teams/{ayr}/skip", "Ann"),
+    bo: add_person("/teams/{bern}/skip", "Bo"),
+    umpire: add_person("/umpires", "Una"),
+  }
+}
+
+fn score_json(home: Int, away: Int) -> Text {
+  json.object().put("home", home).put("away", away).finish()
+}
+
+fn Match.show(self) -> Reply { @umpire.get(@path) }
+
+fn Match.enter(self, by: TestClient, number: Int, home: Int, away: Int) -> Reply {
+  by.put("{@path}/ends/{number}", score_json(home, away))
+}
+
+fn Match.confirm(self, by: TestClient, number: Int, home: Int, away: Int) -> Reply {
+  by.post("{@path}/ends/{number}/confirm", score_json(home, away))
+}
+
+fn Match.agree(self, number: Int, home: Int, away: Int) -> Reply {
+  expect @enter(@ann, number, home, away).status() == 200
+  @confirm(@bo, number, home, away)
+}
+
+test "an end counts only once the opposing skip confirms it" with scenarios {
+  with_server(() => {
+    game = set_up_match()
+    entered = game.enter(game.bo, 1, 0, 3)
+    expect entered.int_at("away.score") == 0 and entered.int_at("waiting.score.away") == 3
+    expect is_conflict(game.confirm(game.bo, 1, 0, 3), "own_entry")
+    expect is_conflict(game.enter(game.ann, 1, 1, 0), "entry_waiting")
+    confirmed = game.confirm(game.ann, 1, 0, 3)
+    expect confirmed.int_at("away.score") == 3 and confirmed.json_at("waiting") == "null"
+  })
+}
+
+test "only the game's two skips keep its score" with scenarios {
+  with_server(() => {
+    game = set_up_match()
+    others = [organizer(), game.umpire, add_person("/teams/{add_team("Cork")}/skip", "Cy")]
+    for other in others { expect game.enter(other, 1, 1, 0).status() == 403 }
+    expect game.enter(game.ann, 1, 1, 0).status() == 200
+    for other in others {
+      expect game.confirm(other, 1, 1, 0).status() == 403
+      expect other.delete("{game.path}/waiting").status() == 403
+    }
+  })
+}
+
+test "an end may be blank, but not scored by both teams or out of order" with scenarios {
+  with_server(() => {
+    game = set_up_match()
+    expect game.enter(game.ann, 1, 1, 1).contains("both teams can't score in the same end")
+    for number in [-1, 0, 2] {
+      expect is_conflict(game.enter(game.ann, number, 1, 0), "not_next_end")
+    }
+
+    expect game.agree(1, 0, 0).int_at("ends.size") == 1
+  })
+}
+
+test "a skip can't be made to confirm a score that was swapped after they saw it" with scenarios {
+  with_server(() => {
+    game = set_up_match()
+    expect game.enter(game.ann, 1, 1, 0).status() == 200
+    expect is_conflict(game.bo.delete("{game.path}/waiting"), "not_own_entry")
+    expect game.ann.delete("{game.path}/waiting").status() == 200
+    expect is_conflict(game.confirm(game.bo, 1, 1, 0), "nothing_waiting")
+    expect game.enter(game.ann, 1, 6, 0).status() == 200
+    expect is_conflict(game.confirm(game.bo, 1, 1, 0), "entry_differs")
+  })
+}
+
+test "a team's new skip can't confirm what its old skip entered" with scenarios {
+  with_server(() => {
+    game = set_up_match()
+    ayr = game.enter(game.ann, 1, 8, 0).text_at("home.team")
+    expect organizer().delete("/people/{id_of(game.ann)}").status() == 204
+    expect is_conflict(game.confirm(add_person("/teams/{ayr}/skip", "Al"), 1, 8, 0), "own_entry")
+  })
+}
+
+test "neither the skips nor an organizer can undo what was agreed" with scenarios {
+  with_server(() => {
+    game = set_up_match()
+    expect game.agree(1, 1, 0).text_at("status") == "in_progress"
+    expect is_conflict(game.enter(game.ann, 1, 2, 0), "end_agreed")
+    expect game.agree(2, 0, 1).text_at("status") == "in_progress"
+    expect game.agree(3, 0, 2).text_at("winner") == "away"
+    for number in [3, 4] {
+      expect is_conflict(game.enter(game.ann, number, 5, 0), "game_over")
+    }
+
+    expect is_conflict(organizer().post("{game.path}/cancel", ""), "game_started")
+  })
+}
+
+test "when a confirmation races with a withdrawal, only one succeeds" with scenarios {
+  with_server(() => {
+    game = set_up_match()
+    expect game.enter(game.ann, 1, 2, 0).status() == 200
+    statuses = simulate(only: [], () => tasks.map_index(2, i => {
+      if i == 0 { return game.confirm(game.bo, 1, 2, 0).status() }
+      game.ann.delete("{game.path}/waiting").status()
+    }))
+
+    expect statuses.has(200) and statuses.has(409)
+    expect game.show().int_at("home.score") == if statuses[0] == 200 { 2 } else { 0 }
   })
 }

@@ -1,11 +1,13 @@
 // Games as they're sent to clients.
 import json { Json }
 import ./card { End, Side }
-import ./game { Game, Status }
+import ./game { Entry, Game, Status }
 import ./slot { Slot }
 import ./state { State }
 
 data SideView { team: Text, name: Text, score: Int }
+
+data EntryView { by: Side, end: Int, score: End }
 
 pub data GameView {
   id: Text,
@@ -16,6 +18,7 @@ pub data GameView {
   away: SideView,
   scheduled_ends: Int,
   ends: List<End>,
+  waiting: EntryView?,
   winner: Side?,
 }
 
@@ -31,6 +34,7 @@ pub fn of_game(state: State, id: Str, game: Game) -> GameView {
     away: of_side(state, game, :away),
     scheduled_ends: game.card.scheduled_ends,
     ends: game.card.ends,
+    waiting: game.waiting.map(entry => of_entry(game, entry)),
     winner: game.card.winner(),
   }
 }
@@ -39,4 +43,8 @@ fn of_side(state: State, game: Game, side: Side) -> SideView {
   id = game.team(side)
   team = state.teams.get(id) else panic("a team that has games is never removed")
   SideView { team: id, name: team.name, score: game.card.score(side) }
+}
+
+fn of_entry(game: Game, entry: Entry) -> EntryView {
+  EntryView { by: entry.by, end: game.card.ends.size + 1, score: entry.score }
 }

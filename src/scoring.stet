@@ -1,0 +1,37 @@
+// The routes by which the two skips keep the score.
+import server/http { Request, Response, SignedIn }
+import server/verbs { Verbs }
+import ./card { End }
+import ./event { NumberedEnd }
+import ./history
+
+pub fn add_routes(edit router: http.Router<Text>) {
+  router.write("PUT /games/:id/ends/:number", enter_end)
+  router.write("POST /games/:id/ends/:number/confirm", confirm_end)
+  router.write("DELETE /games/:id/waiting", withdraw)
+}
+
+fn enter_end(
+  caller: SignedIn<Text>,
+  request: Request,
+  id: Str,
+  number: Int,
+  score: End,
+) -> Response {
+  history.submit(caller, request, id, :end_entered(NumberedEnd { number, score }))
+}
+
+// The skip sends the score that they saw, since the entry may have been replaced meanwhile.
+fn confirm_end(
+  caller: SignedIn<Text>,
+  request: Request,
+  id: Str,
+  number: Int,
+  score: End,
+) -> Response {
+  history.submit(caller, request, id, :end_confirmed(NumberedEnd { number, score }))
+}
+
+fn withdraw(caller: SignedIn<Text>, request: Request, id: Str) -> Response {
+  history.submit(caller, request, id, :withdrawn)
+}
