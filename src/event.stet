@@ -10,6 +10,8 @@ pub type Event =
   | canceled
   | end_entered(NumberedEnd)
   | end_confirmed(NumberedEnd)
+  | conceded
+  | concession_confirmed
   | withdrawn
 
 pub Event is Json { tag = :member("type") }

@@ -1,12 +1,14 @@
 // One game, and what each person may do to it.
 import ./card { Card, End, max_ends, Side }
-import ./event { Event, Fixture, NumberedEnd }
+import ./event { Event, Fixture }
 import ./refusal { Refusal }
 import ./roles { Role }
 import ./slot { Slot }
 
+pub type Offer = end(End) | concession
+
 // What one skip has entered for the other to confirm. Until then, it isn't on the card.
-pub data Entry { by: Side, score: End }
+pub data Entry { by: Side, offer: Offer }
 
 // `home` and `away` are the teams' ids, and `revision` counts the game's events.
 pub data Game {
@@ -47,7 +49,8 @@ pub fn Game.status(self) -> Status {
 fn Game.allows(self, role: Role, event: Event) -> Bool {
   match event {
     :scheduled(_) | :moved(_) | :canceled => role is :organizer
-    :end_entered(_) | :end_confirmed(_) | :withdrawn => @side_of(role) is not none
+    :end_entered(_) | :end_confirmed(_) | :conceded | :concession_confirmed | :withdrawn =>
+      @side_of(role) is not none
   }
 }
 
@@ -59,8 +62,16 @@ pub fn Game.apply(edit self, role: Role, event: Event) {
     :scheduled(_) => fail Refusal.already_scheduled
     :moved(slot) => @slot = slot
     :canceled => @cancel()
-    :end_entered(end) => @enter_end(@skip_side(role), end)
-    :end_confirmed(end) => @confirm_end(@skip_side(role), end)
+    :end_entered(end) => {
+      @check_is_next_end(end.number)
+      @enter(@skip_side(role), :end(end.score))
+    }
+    :end_confirmed(end) => {
+      @check_is_next_end(end.number)
+      @confirm(@skip_side(role), :end(end.score))
+    }
+    :conceded => @enter(@skip_side(role), :concession)
+    :concession_confirmed => @confirm(@skip_side(role), :concession)
     :withdrawn => @withdraw(@skip_side(role))
   }
 
@@ -82,19 +93,22 @@ fn Game.check_is_next_end(self, number: Int) {
   if number > max_ends { fail Refusal.too_many_ends }
 }
 
-fn Game.enter_end(edit self, side: Side, end: NumberedEnd) {
-  @check_is_next_end(end.number)
+fn Game.enter(edit self, side: Side, offer: Offer) {
+  if @card.winner() is not none { fail Refusal.game_over }
   if @waiting is not none { fail Refusal.entry_waiting }
-  @waiting = Entry { by: side, score: end.score }
+  @waiting = Entry { by: side, offer }
 }
 
-fn Game.confirm_end(edit self, side: Side, end: NumberedEnd) {
-  @check_is_next_end(end.number)
+fn Game.confirm(edit self, side: Side, offer: Offer) {
+  if @card.winner() is not none { fail Refusal.game_over }
   entry = @waiting else fail Refusal.nothing_waiting
   if entry.by == side { fail Refusal.own_entry }
-  if entry.score != end.score { fail Refusal.entry_differs }
+  if entry.offer != offer { fail Refusal.entry_differs }
   @waiting = none
-  @card.ends.push(end.score)
+  match offer {
+    :end(score) => @card.ends.push(score)
+    :concession => @card.conceded_by = side.other()
+  }
 }
 
 fn Game.withdraw(edit self, side: Side) {

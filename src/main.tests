@@ -319,3 +319,25 @@ test "when a confirmation races with a withdrawal, only one succeeds" with scena
     expect game.show().int_at("home.score") == if statuses[0] == 200 { 2 } else { 0 }
   })
 }
+
+test "a concession ends the game once the opposing skip confirms it" with scenarios {
+  with_server(() => {
+    game = set_up_match()
+    (concede, confirm) = ("{game.path}/concession", "{game.path}/concession/confirm")
+    expect game.agree(1, 4, 0).status() == 200
+    expect game.ann.post(concede, "").text_at("waiting.type") == "concession"
+    expect game.show().text_at("status") == "in_progress"
+    expect is_conflict(game.ann.post(confirm, ""), "own_entry")
+    expect is_conflict(game.confirm(game.bo, 2, 0, 0), "entry_differs")
+    expect game.bo.post(confirm, "").text_at("winner") == "away"
+    expect is_conflict(game.bo.post(concede, ""), "game_over")
+  })
+}
+
+test "confirming a concession doesn't confirm an end" with scenarios {
+  with_server(() => {
+    game = set_up_match()
+    expect game.enter(game.ann, 1, 8, 0).status() == 200
+    expect is_conflict(game.bo.post("{game.path}/concession/confirm", ""), "entry_differs")
+  })
+}

@@ -8,6 +8,8 @@ import ./history
 pub fn add_routes(edit router: http.Router<Text>) {
   router.write("PUT /games/:id/ends/:number", enter_end)
   router.write("POST /games/:id/ends/:number/confirm", confirm_end)
+  router.write("POST /games/:id/concession", concede)
+  router.write("POST /games/:id/concession/confirm", confirm_concession)
   router.write("DELETE /games/:id/waiting", withdraw)
 }
 
@@ -30,6 +32,14 @@ fn confirm_end(
   score: End,
 ) -> Response {
   history.submit(caller, request, id, :end_confirmed(NumberedEnd { number, score }))
+}
+
+fn concede(caller: SignedIn<Text>, request: Request, id: Str) -> Response {
+  history.submit(caller, request, id, :conceded)
+}
+
+fn confirm_concession(caller: SignedIn<Text>, request: Request, id: Str) -> Response {
+  history.submit(caller, request, id, :concession_confirmed)
 }
 
 fn withdraw(caller: SignedIn<Text>, request: Request, id: Str) -> Response {

@@ -7,7 +7,11 @@ import ./state { State }
 
 data SideView { team: Text, name: Text, score: Int }
 
-data EntryView { by: Side, end: Int, score: End }
+type EntryView = end(WaitingEnd) | concession(WaitingConcession)
+EntryView is Json { tag = :member("type") }
+
+data WaitingEnd { by: Side, number: Int, score: End }
+data WaitingConcession { by: Side }
 
 pub data GameView {
   id: Text,
@@ -19,6 +23,7 @@ pub data GameView {
   scheduled_ends: Int,
   ends: List<End>,
   waiting: EntryView?,
+  conceded_by: Side?,
   winner: Side?,
 }
 
@@ -35,6 +40,7 @@ pub fn of_game(state: State, id: Str, game: Game) -> GameView {
     scheduled_ends: game.card.scheduled_ends,
     ends: game.card.ends,
     waiting: game.waiting.map(entry => of_entry(game, entry)),
+    conceded_by: game.card.conceded_by,
     winner: game.card.winner(),
   }
 }
@@ -46,5 +52,8 @@ fn of_side(state: State, game: Game, side: Side) -> SideView {
 }
 
 fn of_entry(game: Game, entry: Entry) -> EntryView {
-  EntryView { by: entry.by, end: game.card.ends.size + 1, score: entry.score }
+  match entry.offer {
+    :end(score) => :end(WaitingEnd { by: entry.by, number: game.card.ends.size + 1, score })
+    :concession => :concession(WaitingConcession { by: entry.by })
+  }
 }
