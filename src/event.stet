@@ -1,7 +1,8 @@
 // The things that can happen to a game. An event is both what `Game.apply` is asked to do and what
 // the history keeps, so the two can't disagree.
 import json { Json }
-import ./card { End, ScheduledEnds }
+import unicode
+import ./card { End, Ends, ScheduledEnds, Side }
 import ./slot { Slot }
 
 pub type Event =
@@ -13,6 +14,7 @@ pub type Event =
   | conceded
   | concession_confirmed
   | withdrawn
+  | corrected(Correction)
 
 pub Event is Json { tag = :member("type") }
 
@@ -24,3 +26,11 @@ pub Fixture is Json
 
 // The first end is number 1.
 pub data NumberedEnd { number: Int, score: End }
+
+pub type Reason = Text
+  where not unicode.trim(it).is_empty() and it.char_count() <= 1_000,
+    "must have 1 to 1,000 characters"
+
+// This replaces the whole card. `revision` is the game's when the umpire read it, so that they
+// can't overwrite something that they haven't seen.
+pub data Correction { revision: Int, ends: Ends, conceded_by: Side?, reason: Reason }

@@ -1,6 +1,6 @@
 // One game, and what each person may do to it.
 import ./card { Card, End, max_ends, Side }
-import ./event { Event, Fixture }
+import ./event { Correction, Event, Fixture }
 import ./refusal { Refusal }
 import ./roles { Role }
 import ./slot { Slot }
@@ -51,6 +51,7 @@ fn Game.allows(self, role: Role, event: Event) -> Bool {
     :scheduled(_) | :moved(_) | :canceled => role is :organizer
     :end_entered(_) | :end_confirmed(_) | :conceded | :concession_confirmed | :withdrawn =>
       @side_of(role) is not none
+    :corrected(_) => role is :umpire
   }
 }
 
@@ -73,6 +74,7 @@ pub fn Game.apply(edit self, role: Role, event: Event) {
     :conceded => @enter(@skip_side(role), :concession)
     :concession_confirmed => @confirm(@skip_side(role), :concession)
     :withdrawn => @withdraw(@skip_side(role))
+    :corrected(correction) => @correct(correction)
   }
 
   @revision += 1
@@ -115,4 +117,13 @@ fn Game.withdraw(edit self, side: Side) {
   entry = @waiting else fail Refusal.nothing_waiting
   if entry.by != side { fail Refusal.not_own_entry }
   @waiting = none
+}
+
+// A waiting entry is dropped, since it was made for the card as it was.
+fn Game.correct(edit self, correction: Correction) {
+  if correction.revision != @revision { fail Refusal.stale_revision }
+  card = Card { ..@card, ends: correction.ends, conceded_by: correction.conceded_by }
+  if not card.stops_when_decided() { fail Refusal.end_after_result }
+  @waiting = none
+  @card = card
 }

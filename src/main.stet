@@ -14,12 +14,14 @@ import ./schedule
 import ./scoring
 import ./state { database }
 import ./teams
+import ./umpiring
 
 fn add_routes(edit router: http.Router<Text>) {
   teams.add_routes(edit router)
   people.add_routes(edit router)
   schedule.add_routes(edit router)
   scoring.add_routes(edit router)
+  umpiring.add_routes(edit router)
   history.add_routes(edit router)
   router.health("/healthz", () => true)
 }

@@ -341,3 +341,91 @@ test "confirming a concession doesn't confirm an end" with scenarios {
     expect is_conflict(game.bo.post("{game.path}/concession/confirm", ""), "entry_differs")
   })
 }
+
+// ## Corrections
+
+// `ends` has the home and away points of each end, and `conceded_by` is JSON.
+fn card_json(revision: Int, ends: [(Int, Int)], conceded_by: Str = "null") -> Text {
+  scores = ends.map(((home, away)) => score_json(home, away)).join(",")
+  `{"reason":"measured","revision":`
+    + "{revision}"
+    + `,"ends":[`
+    + scores
+    + `],"conceded_by":`
+    + conceded_by
+    + "}"
+}
+
+fn Match.correct(self, ends: [(Int, Int)], conceded_by: Str = "null") -> Reply {
+  @umpire.put("{@path}/card", card_json(@show().int_at("revision"), ends, conceded_by))
+}
+
+test "only an umpire changes an agreed result, and the history keeps both" with scenarios {
+  with_server(() => {
+    game = set_up_match()
+    expect game.agree(1, 2, 0).status() == 200 and game.agree(2, 0, 1).text_at("winner") == "home"
+    for other in [organizer(), game.ann, game.bo] {
+      expect other.put("{game.path}/card", card_json(5, [(2, 0), (0, 3)])).status() == 403
+    }
+
+    expect game.correct([(2, 0), (0, 3)]).text_at("winner") == "away"
+    expect organizer().delete("/people/{id_of(game.umpire)}").status() == 204
+    records = game.bo.get("{game.path}/history")
+    expect records.json_at("items.4.event.score") == score_json(0, 1)
+    expect records.json_at("items.5.event.ends.1") == score_json(0, 3)
+    expect records.text_at("items.5.event.reason") == "measured"
+    expect records.text_at("items.5.by.name") == "Una"
+  })
+}
+
+test "an umpire's card has to be one that could have been played" with scenarios {
+  with_server(() => {
+    game = set_up_match()
+    expect game.correct([(1, 1)]).status() == 400
+    expect is_conflict(game.correct([(1, 0), (1, 0), (0, 3)]), "end_after_result")
+    without_concession = `{"revision":1,"ends":[],"reason":"measured"}`
+    expect game.umpire.put("{game.path}/card", without_concession).text_at("field") == "conceded_by"
+  })
+}
+
+test "a correction that levels a game opens it for an extra end" with scenarios {
+  with_server(() => {
+    game = set_up_match()
+    expect game.correct([(2, 0), (0, 1)]).text_at("status") == "final"
+    expect game.correct([(1, 0), (0, 1)]).text_at("status") == "in_progress"
+    expect game.agree(3, 0, 1).text_at("winner") == "away"
+  })
+}
+
+test "an umpire can record a forfeit, which drops a waiting entry" with scenarios {
+  with_server(() => {
+    game = set_up_match()
+    expect game.enter(game.ann, 1, 1, 0).status() == 200
+    forfeited = game.correct([], conceded_by: `"away"`)
+    expect forfeited.text_at("winner") == "home" and forfeited.json_at("waiting") == "null"
+  })
+}
+
+test "a correction and a confirmation at the same time never overwrite each other" with scenarios {
+  with_server(() => {
+    game = set_up_match()
+    expect game.enter(game.ann, 1, 2, 0).int_at("revision") == 2
+    statuses = simulate(only: [], () => tasks.map_index(2, i => {
+      if i == 0 { return game.confirm(game.bo, 1, 2, 0).status() }
+      game.umpire.put("{game.path}/card", card_json(2, [(3, 0)])).status()
+    }))
+
+    expect statuses.has(200) and statuses.has(409)
+    expect game.show().int_at("home.score") == if statuses[0] == 200 { 2 } else { 3 }
+  })
+}
+
+test "a card has at most 100 ends" with scenarios {
+  with_server(() => {
+    game = set_up_match()
+    expect game.correct(List.filled(101, (0, 0))).status() == 400
+    expect game.correct(List.filled(99, (0, 0))).status() == 200
+    expect game.agree(100, 0, 0).status() == 200
+    expect is_conflict(game.enter(game.ann, 101, 1, 0), "too_many_ends")
+  })
+}

@@ -15,6 +15,8 @@ pub type Refusal =
   | own_entry
   | not_own_entry
   | entry_differs
+  | stale_revision
+  | end_after_result
 
 pub fn Refusal.error(self) -> error.Error {
   error.new(if self is :not_allowed { 403 } else { 409 }, @message(), code: "{self}")
@@ -35,5 +37,7 @@ fn Refusal.message(self) -> error.Sentence {
     :own_entry => "The opposing skip has to confirm your entry."
     :not_own_entry => "Only the skip who made an entry can withdraw it."
     :entry_differs => "That isn't the entry that is waiting."
+    :stale_revision => "The game isn't at that revision. Read it again."
+    :end_after_result => "The card has an extra end after the game was decided."
   }
 }

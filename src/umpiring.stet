@@ -1,0 +1,25 @@
+// The routes by which umpires settle games.
+import error
+import json { Json }
+import server/http { Request, Response, SignedIn }
+import server/verbs { Verbs }
+import ./card { Ends, Side }
+import ./event { Correction, Reason }
+import ./history
+
+pub fn add_routes(edit router: http.Router<Text>) { router.write("PUT /games/:id/card", correct) }
+
+// `conceded_by` has to be sent, so that leaving it out can't undo a concession by accident.
+data NewCard is Json { revision: Int, ends: Ends, conceded_by: Side??, reason: Reason }
+
+fn correct(caller: SignedIn<Text>, request: Request, id: Str, new: NewCard) -> Response {
+  conceded_by = error.check_field("conceded_by", new.conceded_by, "is needed, but may be null")
+  correction = Correction {
+    revision: new.revision,
+    ends: new.ends,
+    conceded_by,
+    reason: new.reason,
+  }
+
+  history.submit(caller, request, id, :corrected(correction))
+}
