@@ -15,6 +15,8 @@ pub type Event =
   | concession_confirmed
   | withdrawn
   | corrected(Correction)
+  | disputed(Complaint)
+  | ruled(Ruling)
 
 pub Event is Json { tag = :member("type") }
 
@@ -34,3 +36,9 @@ pub type Reason = Text
 // This replaces the whole card. `revision` is the game's when the umpire read it, so that they
 // can't overwrite something that they haven't seen.
 pub data Correction { revision: Int, ends: Ends, conceded_by: Side?, reason: Reason }
+
+pub data Complaint { reason: Reason }
+pub Complaint is Json
+
+// `dispute` is the number of the dispute that this closes.
+pub data Ruling { dispute: Int, decision: Reason }

@@ -1,6 +1,6 @@
 // One game, and what each person may do to it.
 import ./card { Card, End, max_ends, Side }
-import ./event { Correction, Event, Fixture }
+import ./event { Correction, Event, Fixture, Reason }
 import ./refusal { Refusal }
 import ./roles { Role }
 import ./slot { Slot }
@@ -10,6 +10,9 @@ pub type Offer = end(End) | concession
 // What one skip has entered for the other to confirm. Until then, it isn't on the card.
 pub data Entry { by: Side, offer: Offer }
 
+// `number` is the revision at which it was raised. A dispute changes no score and stops no play.
+pub data Dispute { number: Int, by: Side, reason: Reason }
+
 // `home` and `away` are the teams' ids, and `revision` counts the game's events.
 pub data Game {
   home: Text,
@@ -17,6 +20,7 @@ pub data Game {
   slot: Slot,
   card: Card,
   waiting: Entry? = none,
+  open_disputes: List<Dispute> = [],
   revision: Int = 1,
   is_canceled: Bool = false,
 } where home != away
@@ -49,9 +53,13 @@ pub fn Game.status(self) -> Status {
 fn Game.allows(self, role: Role, event: Event) -> Bool {
   match event {
     :scheduled(_) | :moved(_) | :canceled => role is :organizer
-    :end_entered(_) | :end_confirmed(_) | :conceded | :concession_confirmed | :withdrawn =>
-      @side_of(role) is not none
-    :corrected(_) => role is :umpire
+    :end_entered(_)
+      | :end_confirmed(_)
+      | :conceded
+      | :concession_confirmed
+      | :withdrawn
+      | :disputed(_) => @side_of(role) is not none
+    :corrected(_) | :ruled(_) => role is :umpire
   }
 }
 
@@ -75,6 +83,8 @@ pub fn Game.apply(edit self, role: Role, event: Event) {
     :concession_confirmed => @confirm(@skip_side(role), :concession)
     :withdrawn => @withdraw(@skip_side(role))
     :corrected(correction) => @correct(correction)
+    :disputed(complaint) => @open_dispute(@skip_side(role), complaint.reason)
+    :ruled(ruling) => @close_dispute(ruling.dispute)
   }
 
   @revision += 1
@@ -82,9 +92,10 @@ pub fn Game.apply(edit self, role: Role, event: Event) {
 
 fn Game.skip_side(self, role: Role) -> Side { @side_of(role) else fail Refusal.not_allowed }
 
-// Canceling mustn't be a way for an organizer to erase a score.
+// Canceling mustn't be a way for an organizer to erase a score or a dispute.
 fn Game.cancel(edit self) {
   if @status() is not :scheduled { fail Refusal.game_started }
+  if not @open_disputes.is_empty() { fail Refusal.dispute_open }
   @is_canceled = true
 }
 
@@ -126,4 +137,15 @@ fn Game.correct(edit self, correction: Correction) {
   if not card.stops_when_decided() { fail Refusal.end_after_result }
   @waiting = none
   @card = card
+}
+
+fn Game.open_dispute(edit self, side: Side, reason: Reason) {
+  if @open_disputes.any(dispute => dispute.by == side) { fail Refusal.dispute_open }
+  @open_disputes.push(Dispute { number: @revision + 1, by: side, reason })
+}
+
+fn Game.close_dispute(edit self, number: Int) {
+  at = @open_disputes.find_where(dispute => dispute.number == number)
+    else fail Refusal.dispute_not_open
+  _ = @open_disputes.remove(at)
 }

@@ -8,6 +8,7 @@ import server/config
 import server/http
 import server/saved_state
 import ./access
+import ./disputes
 import ./history
 import ./people
 import ./schedule
@@ -22,6 +23,7 @@ fn add_routes(edit router: http.Router<Text>) {
   schedule.add_routes(edit router)
   scoring.add_routes(edit router)
   umpiring.add_routes(edit router)
+  disputes.add_routes(edit router)
   history.add_routes(edit router)
   router.health("/healthz", () => true)
 }

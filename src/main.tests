@@ -429,3 +429,49 @@ test "a card has at most 100 ends" with scenarios {
     expect is_conflict(game.enter(game.ann, 101, 1, 0), "too_many_ends")
   })
 }
+
+// ## Disputes
+
+fn Match.dispute(self, by: TestClient) -> Reply {
+  by.post("{@path}/disputes", `{"reason":"That stone was burned."}`)
+}
+
+fn Match.rule_on(self, by: TestClient, number: Int) -> Reply {
+  by.post("{@path}/disputes/{number}/ruling", `{"decision":"It was not."}`)
+}
+
+test "a disputed result stands, and is listed until an umpire rules on it" with scenarios {
+  with_server(() => {
+    game = set_up_match()
+    expect game.agree(1, 1, 0).status() == 200 and game.agree(2, 1, 0).status() == 200
+    expect game.umpire.get("/games?disputed=true").int_at("items.size") == 0
+    disputed = game.dispute(game.bo)
+    expect disputed.text_at("winner") == "home" and disputed.text_at("open_disputes.0.by") == "away"
+    expect game.umpire.get("/games?disputed=true").int_at("items.size") == 1
+    expect game.umpire.get("/games?disputed=false").int_at("items.size") == 0
+
+    number = disputed.int_at("open_disputes.0.number")
+    for other in [organizer(), game.ann, game.bo] {
+      expect game.rule_on(other, number).status() == 403
+    }
+
+    expect game.rule_on(game.umpire, number).text_at("winner") == "home"
+    expect game.umpire.get("/games?disputed=true").int_at("items.size") == 0
+    expect game.bo.get("{game.path}/history").text_at("items.6.event.decision") == "It was not."
+  })
+}
+
+test "each team has one open dispute at a time, which only its own ruling closes" with scenarios {
+  with_server(() => {
+    game = set_up_match()
+    expect game.dispute(add_person("/teams/{add_team("Cork")}/skip", "Cy")).status() == 403
+    first = game.dispute(game.ann).int_at("revision")
+    expect is_conflict(game.dispute(game.ann), "dispute_open")
+    expect is_conflict(organizer().post("{game.path}/cancel", ""), "dispute_open")
+    expect game.dispute(game.bo).int_at("open_disputes.size") == 2
+    expect game.correct([(1, 0)]).int_at("open_disputes.size") == 2
+    expect game.rule_on(game.umpire, first).text_at("open_disputes.0.by") == "away"
+    expect game.dispute(game.ann).status() == 200
+    expect is_conflict(game.rule_on(game.umpire, first), "dispute_not_open")
+  })
+}

@@ -17,6 +17,8 @@ pub type Refusal =
   | entry_differs
   | stale_revision
   | end_after_result
+  | dispute_open
+  | dispute_not_open
 
 pub fn Refusal.error(self) -> error.Error {
   error.new(if self is :not_allowed { 403 } else { 409 }, @message(), code: "{self}")
@@ -39,5 +41,7 @@ fn Refusal.message(self) -> error.Sentence {
     :entry_differs => "That isn't the entry that is waiting."
     :stale_revision => "The game isn't at that revision. Read it again."
     :end_after_result => "The card has an extra end after the game was decided."
+    :dispute_open => "An umpire has to rule on the open dispute first."
+    :dispute_not_open => "No open dispute has that number."
   }
 }

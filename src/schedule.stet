@@ -19,10 +19,11 @@ pub fn add_routes(edit router: http.Router<Text>) {
   router.write("POST /games/:id/cancel", cancel_game)
 }
 
-data Search is http.Query { team: Text?, from: Text = "", limit: PageSize = 50 }
+data Search is http.Query { team: Text?, disputed: Bool?, from: Text = "", limit: PageSize = 50 }
 
 fn Search.matches(self, game: Game) -> Bool {
-  if @team is some(team) { team == game.home or team == game.away } else { true }
+  if @team is some(team) and team != game.home and team != game.away { return false }
+  @disputed is none or @disputed == (game.open_disputes.size > 0)
 }
 
 fn list_games(_: SignedIn<Text>, request: Request, search: Search) -> Page<GameView> {

@@ -1,7 +1,7 @@
 // Games as they're sent to clients.
 import json { Json }
 import ./card { End, Side }
-import ./game { Entry, Game, Status }
+import ./game { Dispute, Entry, Game, Status }
 import ./slot { Slot }
 import ./state { State }
 
@@ -25,6 +25,7 @@ pub data GameView {
   waiting: EntryView?,
   conceded_by: Side?,
   winner: Side?,
+  open_disputes: List<Dispute>,
 }
 
 pub GameView is Json { writes_null = true }
@@ -42,6 +43,7 @@ pub fn of_game(state: State, id: Str, game: Game) -> GameView {
     waiting: game.waiting.map(entry => of_entry(game, entry)),
     conceded_by: game.card.conceded_by,
     winner: game.card.winner(),
+    open_disputes: game.open_disputes,
   }
 }
 
