@@ -17,6 +17,7 @@ pub type Event =
   | corrected(Correction)
   | disputed(Complaint)
   | ruled(Ruling)
+  | draw_shot_recorded(DrawShot)
 
 pub Event is Json { tag = :member("type") }
 
@@ -42,3 +43,9 @@ pub Complaint is Json
 
 // `dispute` is the number of the dispute that this closes.
 pub data Ruling { dispute: Int, decision: Reason }
+
+// Measured to a tenth of a centimeter. The limit is longer than a sheet.
+pub type Centimeters = Decimal(1)
+pub type Distance = Centimeters where 0 <= it <= 5_000
+
+pub data DrawShot { side: Side, cm: Distance }

@@ -1,6 +1,6 @@
 // One game, and what each person may do to it.
 import ./card { Card, End, max_ends, Side }
-import ./event { Correction, Event, Fixture, Reason }
+import ./event { Correction, Distance, DrawShot, Event, Fixture, Reason }
 import ./refusal { Refusal }
 import ./roles { Role }
 import ./slot { Slot }
@@ -20,6 +20,8 @@ pub data Game {
   slot: Slot,
   card: Card,
   waiting: Entry? = none,
+  home_draw_shot: Distance? = none,
+  away_draw_shot: Distance? = none,
   open_disputes: List<Dispute> = [],
   revision: Int = 1,
   is_canceled: Bool = false,
@@ -32,6 +34,10 @@ pub fn Game.new(fixture: Fixture) -> Game {
 
 pub fn Game.team(self, side: Side) -> Str {
   if side is :home { @home } else { @away }
+}
+
+pub fn Game.draw_shot(self, side: Side) -> Distance? {
+  if side is :home { @home_draw_shot } else { @away_draw_shot }
 }
 
 // Returns none unless this is the skip of one of the two teams.
@@ -59,7 +65,7 @@ fn Game.allows(self, role: Role, event: Event) -> Bool {
       | :concession_confirmed
       | :withdrawn
       | :disputed(_) => @side_of(role) is not none
-    :corrected(_) | :ruled(_) => role is :umpire
+    :corrected(_) | :ruled(_) | :draw_shot_recorded(_) => role is :umpire
   }
 }
 
@@ -85,6 +91,7 @@ pub fn Game.apply(edit self, role: Role, event: Event) {
     :corrected(correction) => @correct(correction)
     :disputed(complaint) => @open_dispute(@skip_side(role), complaint.reason)
     :ruled(ruling) => @close_dispute(ruling.dispute)
+    :draw_shot_recorded(shot) => @record_draw_shot(shot)
   }
 
   @revision += 1
@@ -148,4 +155,8 @@ fn Game.close_dispute(edit self, number: Int) {
   at = @open_disputes.find_where(dispute => dispute.number == number)
     else fail Refusal.dispute_not_open
   _ = @open_disputes.remove(at)
+}
+
+fn Game.record_draw_shot(edit self, shot: DrawShot) {
+  if shot.side is :home { @home_draw_shot = shot.cm } else { @away_draw_shot = shot.cm }
 }

@@ -475,3 +475,29 @@ test "each team has one open dispute at a time, which only its own ruling closes
     expect is_conflict(game.rule_on(game.umpire, first), "dispute_not_open")
   })
 }
+
+// ## Draw shots
+
+fn Match.measure(self, by: TestClient, side: Str, cm: Str) -> Reply {
+  by.put("{@path}/draw-shots/{side}", `{"cm":` + cm + "}")
+}
+
+test "only an umpire records a draw shot, and may measure it again" with scenarios {
+  with_server(() => {
+    game = set_up_match()
+    for other in [organizer(), game.ann, game.bo] {
+      expect game.measure(other, "home", "0").status() == 403
+    }
+
+    for cm in ["-0.1", "1.25", "5000.1"] {
+      expect game.measure(game.umpire, "home", cm).status() == 400
+    }
+
+    expect game.measure(game.umpire, "left", "1").status() == 404
+    expect game.measure(game.umpire, "home", "199.6").json_at("away.draw_shot_cm") == "null"
+    expect game.measure(game.umpire, "away", "0").status() == 200
+    measured = game.measure(game.umpire, "home", "19.6")
+    expect measured.json_at("home.draw_shot_cm") == "19.6"
+    expect measured.json_at("away.draw_shot_cm") == "0.0"
+  })
+}

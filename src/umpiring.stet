@@ -1,13 +1,16 @@
-// The routes by which umpires settle games.
+// The routes by which umpires correct games and record draw shots.
 import error
 import json { Json }
 import server/http { Request, Response, SignedIn }
 import server/verbs { Verbs }
 import ./card { Ends, Side }
-import ./event { Correction, Reason }
+import ./event { Correction, Distance, DrawShot, Reason }
 import ./history
 
-pub fn add_routes(edit router: http.Router<Text>) { router.write("PUT /games/:id/card", correct) }
+pub fn add_routes(edit router: http.Router<Text>) {
+  router.write("PUT /games/:id/card", correct)
+  router.write("PUT /games/:id/draw-shots/:side", record_draw_shot)
+}
 
 // `conceded_by` has to be sent, so that leaving it out can't undo a concession by accident.
 data NewCard is Json { revision: Int, ends: Ends, conceded_by: Side??, reason: Reason }
@@ -22,4 +25,16 @@ fn correct(caller: SignedIn<Text>, request: Request, id: Str, new: NewCard) -> R
   }
 
   history.submit(caller, request, id, :corrected(correction))
+}
+
+data Measurement is Json { cm: Distance }
+
+fn record_draw_shot(
+  caller: SignedIn<Text>,
+  request: Request,
+  id: Str,
+  side: Side,
+  measured: Measurement,
+) -> Response {
+  history.submit(caller, request, id, :draw_shot_recorded(DrawShot { side, cm: measured.cm }))
 }

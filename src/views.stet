@@ -1,11 +1,13 @@
 // Games as they're sent to clients.
 import json { Json }
 import ./card { End, Side }
+import ./event { Distance }
 import ./game { Dispute, Entry, Game, Status }
 import ./slot { Slot }
 import ./state { State }
 
-data SideView { team: Text, name: Text, score: Int }
+data SideView { team: Text, name: Text, score: Int, draw_shot_cm: Distance? }
+SideView is Json { writes_null = true }
 
 type EntryView = end(WaitingEnd) | concession(WaitingConcession)
 EntryView is Json { tag = :member("type") }
@@ -50,7 +52,12 @@ pub fn of_game(state: State, id: Str, game: Game) -> GameView {
 fn of_side(state: State, game: Game, side: Side) -> SideView {
   id = game.team(side)
   team = state.teams.get(id) else panic("a team that has games is never removed")
-  SideView { team: id, name: team.name, score: game.card.score(side) }
+  SideView {
+    team: id,
+    name: team.name,
+    score: game.card.score(side),
+    draw_shot_cm: game.draw_shot(side),
+  }
 }
 
 fn of_entry(game: Game, entry: Entry) -> EntryView {
