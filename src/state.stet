@@ -3,6 +3,7 @@ import error
 import unicode
 import server/saved_state { Tx }
 import server/store
+import ./card { Side }
 import ./event { Event }
 import ./game { Game }
 import ./roles { Actor, Role }
@@ -94,6 +95,35 @@ pub State is saved_state.Stored {
       organizer_keeps_draw,
     )
 
+    role = if is_organizer { Role.organizer } else { before.people.get(tx.user_id)?.role }
+    cards_are_agreed = games.all_changes(before.games, (_, was, now) => match (was, now) {
+      (some(earlier), some(game)) =>
+        game.card == earlier.card or role == :umpire or is_confirmation(role, earlier, game)
+      (none, some(game)) => game.card.ends.is_empty() and game.card.conceded_by is none
+      (_, none) => true
+    })
+
+    tx.guard_rule(
+      "a card changes only by an umpire, or by a skip confirming the other's entry",
+      cards_are_agreed,
+    )
+
+    entries_are_own = games.all_changes(before.games, (_, was, now) => {
+      game = now else return true
+      entry = game.waiting else return true
+      was?.waiting == entry or is_skip_of(role, game, entry.by)
+    })
+
+    tx.guard_rule("only a team's own skip makes its entries", entries_are_own)
+
+    umpire_measures = games.all_changes(before.games, (_, was, now) => {
+      role == :umpire
+        or (now?.home_draw_shot == was?.home_draw_shot
+          and now?.away_draw_shot == was?.away_draw_shot)
+    })
+
+    tx.guard_rule("only an umpire records a draw shot", umpire_measures)
+
     is_recorded = games.all_changes(before.games, (id, was, now) => {
       revision = now?.revision else 0
       revision > (was?.revision else 0)
@@ -119,9 +149,31 @@ pub State is saved_state.Stored {
   }
 }
 
+// ## The rules' helpers
+// These don't call `Game.apply` or its helpers, since a slip there would then be in the rules too.
+
 fn has_same_draw(was: Game, now: Game) -> Bool {
   now.home == was.home
     and now.away == was.away
     and now.slot == was.slot
     and now.is_canceled == was.is_canceled
+}
+
+fn is_skip_of(role: Role?, game: Game, side: Side) -> Bool {
+  role is some(:skip(team)) and team == if side is :home { game.home } else { game.away }
+}
+
+// Whether the opposing skip has put exactly the waiting entry on the card of an unfinished game.
+fn is_confirmation(role: Role?, was: Game, now: Game) -> Bool {
+  entry = was.waiting else return false
+  is_added = match entry.offer {
+    :end(score) => now.card.ends == was.card.ends + [score] and now.card.conceded_by is none
+    :concession => now.card.ends == was.card.ends and now.card.conceded_by == entry.by
+  }
+
+  is_added
+    and now.card.scheduled_ends == was.card.scheduled_ends
+    and now.waiting is none
+    and was.card.winner() is none
+    and is_skip_of(role, was, entry.by.other())
 }
