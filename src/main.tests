@@ -430,6 +430,21 @@ test "a card has at most 100 ends" with scenarios {
   })
 }
 
+test "a skip who floods a game stops only their own team" with scenarios {
+  with_server(() => {
+    game = set_up_match()
+    for _ in 0..500 {
+      expect game.enter(game.ann, 1, 1, 0).status() == 200
+      expect game.ann.delete("{game.path}/waiting").status() == 200
+    }
+
+    refused = game.enter(game.ann, 1, 1, 0)
+    expect refused.status() == 409 and refused.contains("too often")
+    expect game.enter(game.bo, 1, 1, 0).status() == 200
+    expect game.correct([(1, 0), (1, 0)]).text_at("winner") == "home"
+  })
+}
+
 // ## Disputes
 
 fn Match.dispute(self, by: TestClient) -> Reply {

@@ -13,6 +13,7 @@ pub const organizer_level = 1
 
 pub const max_teams = 512
 pub const max_games = 10_000
+pub const max_events_per_skip = 1_000  // in one game
 
 pub type Name = Text
   where not unicode.trim(it).is_empty() and it.char_count() <= 100, "must have 1 to 100 characters"
@@ -52,12 +53,20 @@ pub GameIndexes is store.Indexes<Text, Game> {
 
 // This has its own copy of who made the event, so that it outlasts their token.
 pub data Record { at: Moment, by: Actor, event: Event }
+pub data RecordIndexes { game_and_team: store.Index<(Text, Text)> }
+
+pub RecordIndexes is store.Indexes<(Text, Int), Record> {
+  fn add_keys(edit self, key: (Text, Int), record: Record) {
+    if record.by.role is :skip(team) { @game_and_team.add((key.0, team)) }
+  }
+}
 
 pub type State {
   pub teams: store.Table<Text, Team, store.InMemory, TeamIndexes> = store.Table(),
   pub people: store.Table<Text, Person, store.InMemory, PersonIndexes> = store.Table(),
   pub games: store.Table<Text, Game, store.InMemory, GameIndexes> = store.Table(),
-  pub history: store.Table<(Text, Int), Record> = store.Table(),  // by game and revision
+  // By game and revision.
+  pub history: store.Table<(Text, Int), Record, store.InMemory, RecordIndexes> = store.Table(),
 }
 
 pub State is store.Tables
@@ -146,6 +155,18 @@ pub State is saved_state.Stored {
 
     tx.guard_rule("the teams fit", teams.size() <= max_teams, message: "There are too many teams.")
     tx.guard_rule("the games fit", games.size() <= max_games, message: "There are too many games.")
+
+    // Each team has its own quota, so that a skip can't lock out an opponent or an umpire.
+    events_fit = history.all_changes(before.history, ((game, _), _, record) => {
+      team = record?.by.role.team() else return true
+      history.count_by(it => it.game_and_team, (game, team)) <= max_events_per_skip
+    })
+
+    tx.guard_rule(
+      "a skip's events fit",
+      events_fit,
+      message: "You've changed this game too often. Ask an umpire.",
+    )
   }
 }
 

@@ -117,3 +117,19 @@ test "each change to a game is recorded under its maker's name, for good" {
 
   expect as_bo == ["bo"]
 }
+
+test "there are at most 512 teams and 10,000 games" {
+  expect who_may(bonspiel(), (state, _) => add_teams(edit state, 509)) == ["olga"]
+  expect who_may(bonspiel(), (state, _) => add_teams(edit state, 510)) == []
+
+  var busy = bonspiel()
+  busy.games.remove("g")
+  for number in 0..9_999 { busy.games.put("{number}", new_game()) }
+  expect who_may_edit_game(_ => {}, busy) == ["olga"]
+  busy.games.put("last", new_game())
+  expect who_may_edit_game(_ => {}, busy) == []
+}
+
+fn add_teams(edit state: State, count: Int) {
+  for number in 0..count { state.teams.put("{number}", Team { name: "{number}" }) }
+}
