@@ -13,6 +13,7 @@ import ./history
 import ./people
 import ./schedule
 import ./scoring
+import ./standings
 import ./state { database }
 import ./teams
 import ./umpiring
@@ -25,6 +26,7 @@ fn add_routes(edit router: http.Router<Text>) {
   umpiring.add_routes(edit router)
   disputes.add_routes(edit router)
   history.add_routes(edit router)
+  standings.add_routes(edit router)
   router.health("/healthz", () => true)
 }
 

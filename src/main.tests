@@ -516,3 +516,74 @@ test "only an umpire records a draw shot, and may measure it again" with scenari
     expect measured.json_at("away.draw_shot_cm") == "0.0"
   })
 }
+
+// ## Standings
+
+// Each row's rank, name, wins and losses.
+fn table_of_standings() -> List<Text> {
+  reply = organizer().get("/standings")
+  List.filled_by(reply.int_at("items.size"), at => {
+    (wins, losses) = (reply.int_at("items.{at}.wins"), reply.int_at("items.{at}.losses"))
+    "{reply.int_at("items.{at}.rank")} {reply.text_at("items.{at}.name")} {wins}-{losses}"
+  })
+}
+
+test "the standings count a game once it's agreed, and follow each correction" with scenarios {
+  with_server(() => {
+    expect table_of_standings() == []
+    game = set_up_match()
+    expect game.measure(game.umpire, "home", "50").status() == 200
+    expect game.agree(1, 2, 0).status() == 200 and game.enter(game.ann, 2, 0, 1).status() == 200
+    expect table_of_standings() == ["1 Ayr 0-0", "1 Bern 0-0"]
+    expect game.confirm(game.bo, 2, 0, 1).status() == 200
+    expect table_of_standings() == ["1 Ayr 1-0", "2 Bern 0-1"]
+    expect game.correct([(2, 0), (0, 3)]).status() == 200
+    expect table_of_standings() == ["1 Bern 1-0", "2 Ayr 0-1"]
+    expect game.correct([(2, 0), (0, 2)]).status() == 200
+    expect table_of_standings() == ["1 Ayr 0-0", "1 Bern 0-0"]
+  })
+}
+
+test "draw shots rank a circle of wins, until a correction breaks the circle" with scenarios {
+  with_server(() => {
+    first = set_up_match()
+    (ayr, bern) = (first.show().text_at("home.team"), first.show().text_at("away.team"))
+    cork = add_team("Cork")
+    second = Match { ..first, path: "/games/{book(bern, cork, "A", "11:00").text_at("id")}" }
+    third = Match { ..first, path: "/games/{book(cork, ayr, "A", "13:00").text_at("id")}" }
+    for (game, home, away) in [
+      (first, "30.5", "20"),
+      (second, "20.1", "10"),
+      (third, "30", "9.7"),
+    ] {
+      expect game.correct([(1, 0), (0, 0)]).text_at("winner") == "home"
+      expect game.measure(game.umpire, "home", home).status() == 200
+      expect game.measure(game.umpire, "away", away).status() == 200
+    }
+
+    expect table_of_standings() == ["1 Cork 1-1", "2 Bern 1-1", "3 Ayr 1-1"]
+    expect first.bo.get("/standings").json_at("items.2.draw_shot_total_cm") == "40.2"
+    expect third.measure(third.umpire, "away", "9.5").status() == 200
+    expect table_of_standings() == ["1 Ayr 1-1", "1 Cork 1-1", "3 Bern 1-1"]
+    expect first.correct([], conceded_by: `"home"`).status() == 200
+    expect table_of_standings() == ["1 Bern 2-0", "2 Cork 1-1", "3 Ayr 0-2"]
+  })
+}
+
+test "a team that won the only game between two level teams is ahead on worse draw shots"
+    with scenarios {
+  with_server(() => {
+    first = set_up_match()
+    (ayr, cork) = (first.show().text_at("home.team"), add_team("Cork"))
+    second = Match { ..first, path: "/games/{book(ayr, cork, "A", "11:00").text_at("id")}" }
+    expect first.correct([(0, 1), (0, 0)]).status() == 200
+    expect second.correct([(1, 0), (0, 0)]).status() == 200
+    expect first.measure(first.umpire, "away", "199.6").status() == 200
+    for game in [first, second] {
+      expect game.measure(game.umpire, "home", "0").status() == 200
+    }
+
+    expect table_of_standings() == ["1 Bern 1-0", "2 Ayr 1-1", "3 Cork 0-1"]
+    expect first.bo.get("/standings").int_at("items.2.missing_draw_shots") == 1
+  })
+}

@@ -25,7 +25,7 @@ fn places_by_games(team_count: Size, results: [Win]) -> List<Int> {
   }
 }
 
-pub fn wins(team_count: Size, results: [Win]) -> List<Int> {
+fn wins(team_count: Size, results: [Win]) -> List<Int> {
   var counts = List.filled(team_count, 0)
   for game in results { counts[game.winner] += 1 }
   counts
