@@ -1,6 +1,8 @@
 // These tests run the real server on a simulated network, disk and clock.
 import json
 import tasks
+import server/access_test { Customer }
+import server/request_search
 import server/scenarios { Reply, TestClient, anonymous, as_user, kill, start }
 
 const organizer_token = "olga-0123456789abcdef"
@@ -586,4 +588,105 @@ test "a team that won the only game between two level teams is ahead on worse dr
     expect table_of_standings() == ["1 Bern 1-0", "2 Ayr 1-1", "3 Cork 0-1"]
     expect first.bo.get("/standings").int_at("items.2.missing_draw_shots") == 1
   })
+}
+
+// ## Failures and generated requests
+
+fn with_key(client: TestClient, key: Str) -> TestClient {
+  client.with_header("idempotency-key", key)
+}
+
+// This runs many times, with a crash, a power loss or a disk fault at each write in turn.
+test "whatever fails, an acknowledged result is kept, and a retry doesn't repeat it"
+    with scenarios {
+  with_server(() => {
+    game = set_up_match()
+    expect game.agree(1, 0, 0).status() == 200 and game.enter(game.ann, 2, 1, 0).status() == 200
+    (bo, umpire) = (with_key(game.bo, "confirm"), with_key(game.umpire, "measure"))
+    replies = simulate(() => tasks.map_index(2, i => {
+      if i == 0 { game.confirm(bo, 2, 1, 0) } else { game.measure(umpire, "home", "1.5") }
+    }))
+
+    saved = game.show()
+    if replies[0].end is :status(200) { expect table_of_standings()[0] == "1 Ayr 1-0" }
+    if replies[1].end is :status(200) { expect saved.json_at("home.draw_shot_cm") == "1.5" }
+    expect game.ann.get("{game.path}/history").int_at("items.size") == saved.int_at("revision")
+
+    expect game.confirm(bo, 2, 1, 0).status() == 200
+    expect game.measure(umpire, "home", "1.5").status() == 200
+    expect game.show().int_at("revision") == 6 and game.show().int_at("ends.size") == 2
+  })
+}
+
+test "of two organizers who book a sheet at once, only one gets it" with scenarios {
+  with_server(() => {
+    teams = ["Ayr", "Bern", "Cork", "Oslo"].map(name => add_team(name))
+    statuses = simulate(only: [], () => tasks.map_index(2, i => {
+      book(teams[2 * i], teams[2 * i + 1], "A", "09:00").status()
+    }))
+
+    expect statuses.has(201) and statuses.has(409)
+  })
+}
+
+// The tools below start from these requests, so they have each kind of event.
+fn set_up_club(name: Str) -> Customer {
+  (home, away, idle) = (add_team("{name} 1"), add_team("{name} 2"), add_team("{name} 3"))
+  game = Match {
+    path: "/games/{book(home, away, name, "09:00").text_at("id")}",
+    ann: add_person("/teams/{home}/skip", "{name} home"),
+    bo: add_person("/teams/{away}/skip", "{name} away"),
+    umpire: add_person("/umpires", "{name} umpire"),
+  }
+
+  bystander = add_person("/teams/{idle}/skip", "{name} idle")
+  expect organizer().delete("/teams/{add_team("{name} 4")}").status() == 204
+  expect organizer()
+      .post("/games/{book(home, away, name, "12:00").text_at("id")}/cancel", "")
+      .status()
+    == 200
+  expect organizer().put("{game.path}/slot", slot_json(name, "10:00")).status() == 200
+  expect game.measure(game.umpire, "home", "12.5").status() == 200
+  expect game.rule_on(game.umpire, game.dispute(game.ann).int_at("revision")).status() == 200
+  expect game.correct([(1, 0), (0, 1)]).status() == 200
+
+  // Each of these can be done only once, so each has a game of its own.
+  [conceded, withdrawn, agreed] = ["14:00", "16:00", "18:00"].map(time => {
+    Match { ..game, path: "/games/{book(home, away, name, time).text_at("id")}" }
+  }) else panic("there are three")
+
+  expect game.ann.post("{conceded.path}/concession", "").status() == 200
+  expect game.bo.post("{conceded.path}/concession/confirm", "").status() == 200
+  expect withdrawn.enter(game.ann, 1, 1, 0).status() == 200
+  expect game.ann.delete("{withdrawn.path}/waiting").status() == 200
+  expect withdrawn.enter(game.ann, 1, 1, 0).status() == 200
+  expect agreed.agree(1, 1, 0).status() == 200
+
+  by_organizers =
+    "POST PUT DELETE /teams/* /umpires /people/* /games /games/:id/slot /games/:id/cancel"
+  by_umpires = "POST PUT /games/:id/card /games/:id/draw-shots/* /games/:id/disputes/:number/ruling"
+  by_skips = "POST PUT DELETE /games/:id/ends/* /games/:id/concession/* /games/:id/waiting /games/:id/disputes"
+  Customer {
+    people: [organizer(), game.umpire, game.ann, game.bo, bystander],
+    refused: [
+      (bystander, "POST PUT DELETE /*"),
+      (game.ann, by_organizers),
+      (game.ann, by_umpires),
+      (game.umpire, by_organizers),
+      (game.umpire, by_skips),
+      (organizer(), by_umpires),
+      (organizer(), by_skips),
+    ],
+  }
+}
+
+// Everyone who's signed in shares the one bonspiel, so this is about roles and strangers.
+test "each route refuses the roles that it isn't for" with scenarios {
+  set_time_limit(5m)
+  access_test.run(with_server, set_up_club, [:shared("/*")])
+}
+
+test "no sequence of requests breaks a rule, panics or gets a 500" (seed: request_search.Seed)
+    with scenarios {
+  request_search.run(with_server, seed, set_up_club)
 }
