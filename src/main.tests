@@ -690,3 +690,134 @@ test "no sequence of requests breaks a rule, panics or gets a 500" (seed: reques
     with scenarios {
   request_search.run(with_server, seed, set_up_club)
 }
+
+// ## The server against a plain model of one game
+
+type Who = ann | bo | umpire | organizer
+type Outcome = blank | home_scores | away_scores
+type Outcomes = List<Outcome> where it.size <= 4
+
+type Step =
+  | enter(Who, Outcome)
+  | confirm(Who, Outcome)
+  | play(Outcome)  // Ann enters an end, and Bo confirms it.
+  | concede(Who)
+  | confirm_concession(Who)
+  | withdraw(Who)
+  | correct(Who, Outcomes)
+  | crash
+
+type Steps = List<Step> where it.size <= 20
+
+// A waiting entry with no outcome is a concession.
+type Model { ends: List<Outcome> = [], conceder: Who? = none, waiting: (Who, Outcome?)? = none }
+
+fn Outcome.points(self) -> (Int, Int) {
+  match self {
+    :blank => (0, 0)
+    :home_scores => (1, 0)
+    :away_scores => (0, 1)
+  }
+}
+
+fn Model.winner(self) -> Who? {
+  if @conceder is some(who) {
+    return if who is :ann { :bo } else { :ann }
+  }
+
+  (home, away) = (@ends.count(end => end is :home_scores), @ends.count(end => end is :away_scores))
+  if @ends.size < 2 or home == away { return none }
+  if home > away { :ann } else { :bo }
+}
+
+// Each of these returns the status that the server should send.
+fn Model.offer(edit self, who: Who, outcome: Outcome?) -> Int {
+  if who is :umpire | :organizer { return 403 }
+  if @winner() is not none or @waiting is not none { return 409 }
+  @waiting = (who, outcome)
+  200
+}
+
+fn Model.accept(edit self, who: Who, outcome: Outcome?) -> Int {
+  if who is :umpire | :organizer { return 403 }
+  (by, offered) = @waiting else return 409
+  if by == who or offered != outcome { return 409 }
+  if outcome is some(end) { @ends.push(end) } else { @conceder = by }
+  @waiting = none
+  200
+}
+
+fn Model.withdraw(edit self, who: Who) -> Int {
+  if who is :umpire | :organizer { return 403 }
+  if @waiting?.0 != who { return 409 }
+  @waiting = none
+  200
+}
+
+fn Model.correct(edit self, who: Who, ends: [Outcome]) -> Int {
+  if who is not :umpire { return 403 }
+  var replayed = Model {}
+  for end in ends {
+    if replayed.winner() is not none { return 409 }
+    replayed.ends.push(end)
+  }
+
+  self = replayed
+  200
+}
+
+fn take_step(game: Match, edit model: Model, step: Step) {
+  clients = [game.ann, game.bo, game.umpire, organizer()]
+  next = model.ends.size + 1
+  match step {
+    :enter(who, end) => {
+      (home, away) = end.points()
+      expect game.enter(clients[Int(who)], next, home, away).status() == model.offer(who, end)
+    }
+    :confirm(who, end) => {
+      (home, away) = end.points()
+      expect game.confirm(clients[Int(who)], next, home, away).status() == model.accept(who, end)
+    }
+    :play(end) => {
+      take_step(game, edit model, :enter(:ann, end))
+      take_step(game, edit model, :confirm(:bo, end))
+    }
+    :concede(who) => {
+      reply = clients[Int(who)].post("{game.path}/concession", "")
+      expect reply.status() == model.offer(who, none)
+    }
+    :confirm_concession(who) => {
+      reply = clients[Int(who)].post("{game.path}/concession/confirm", "")
+      expect reply.status() == model.accept(who, none)
+    }
+    :withdraw(who) => {
+      expect clients[Int(who)].delete("{game.path}/waiting").status() == model.withdraw(who)
+    }
+    :correct(who, ends) => {
+      card = card_json(game.show().int_at("revision"), ends.map(end => end.points()))
+      expect clients[Int(who)].put("{game.path}/card", card).status() == model.correct(who, ends)
+    }
+    :crash => {
+      kill()
+      start([])
+    }
+  }
+}
+
+test "the card and the standings agree with the model after every step" (steps: Steps)
+    with scenarios {
+  with_server(() => {
+    game = set_up_match()
+    var model = Model {}
+    for step in steps {
+      take_step(game, edit model, step)
+      scores = model.ends.map(end => score_json(end.points().0, end.points().1))
+      expect game.show().json_at("ends") == "[{scores.join(",")}]"
+      expect table_of_standings()[0] == match model.winner() {
+        none => "1 Ayr 0-0"
+        some(:ann) => "1 Ayr 1-0"
+        some(_) => "1 Bern 1-0"
+      }
+    }
+  })
+}
