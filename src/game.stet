@@ -46,8 +46,6 @@ pub fn Game.side_of(self, role: Role) -> Side? {
   if team == @home { :home } else if team == @away { :away } else { none }
 }
 
-pub fn Game.is_on_during(self, slot: Slot) -> Bool { not @is_canceled and @slot.overlaps(slot) }
-
 pub type Status = scheduled | in_progress | final | canceled
 
 pub fn Game.status(self) -> Status {

@@ -160,6 +160,20 @@ test "neither a sheet nor a team is booked twice at once" with scenarios {
   })
 }
 
+test "a game that takes a whole day holds its sheet and its teams to the last minute"
+    with scenarios {
+  with_server(() => {
+    (ayr, bern, cork, oslo) =
+      (add_team("Ayr"), add_team("Bern"), add_team("Cork"), add_team("Oslo"))
+    all_day = `{"sheet":"A","starts_at":"2027-03-04T10:00:00+01:00","minutes":1440}`
+    id = book(ayr, bern, "A", "09:00").text_at("id")
+    expect organizer().put("/games/{id}/slot", all_day).status() == 200
+    expect is_conflict(book(cork, oslo, "A", "08:59"), "sheet_busy")
+    expect is_conflict(book(cork, bern, "B", "08:59"), "team_busy")
+    expect book(cork, bern, "A", "09:00").status() == 201
+  })
+}
+
 test "games are listed by time, in pages, for everyone or for one team" with scenarios {
   with_server(() => {
     (ayr, bern, cork) = (add_team("Ayr"), add_team("Bern"), add_team("Cork"))

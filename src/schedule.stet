@@ -7,7 +7,7 @@ import ./event { Fixture }
 import ./game { Game }
 import ./history
 import ./paging { Page, PageSize }
-import ./slot { Slot }
+import ./slot { max_minutes, Slot }
 import ./state { database, State }
 import ./views { GameView }
 
@@ -65,17 +65,25 @@ fn cancel_game(organizer: Organizer, request: Request, id: Str) -> Response {
 
 // Fails if another game has this one's sheet, or one of its teams, for any of its time.
 fn check_is_free(state: State, id: Str, game: Game) {
-  for row in state.games.all_with_key(it => it.sheet, game.slot.sheet_key()) {
-    if row.key() != id and row.value().is_on_during(game.slot) {
-      fail error.conflict("Another game has that sheet then.", code: "sheet_busy")
-    }
+  // Only a game that starts between these times can overlap this one.
+  (earliest, latest) = (game.slot.starts_at - 1m * max_minutes, game.slot.ends_at())
+
+  sheet = game.slot.sheet_key()
+  on_sheet =
+    state.games.all_by(it => it.sheet_booking).after((sheet, earliest)).before((sheet, latest))
+  if clashes(id, game.slot, on_sheet.to_list()) {
+    fail error.conflict("Another game has that sheet then.", code: "sheet_busy")
   }
 
   for team in [game.home, game.away] {
-    for row in state.games.all_with_key(it => it.team, team) {
-      if row.key() != id and row.value().is_on_during(game.slot) {
-        fail error.conflict("One of the teams has another game then.", code: "team_busy")
-      }
+    of_team =
+      state.games.all_by(it => it.team_booking).after((team, earliest)).before((team, latest))
+    if clashes(id, game.slot, of_team.to_list()) {
+      fail error.conflict("One of the teams has another game then.", code: "team_busy")
     }
   }
+}
+
+fn clashes(id: Str, slot: Slot, booked: [(Text, Game)]) -> Bool {
+  booked.any(((other_id, other)) => other_id != id and other.slot.overlaps(slot))
 }

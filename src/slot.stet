@@ -5,14 +5,16 @@ import unicode
 pub type Sheet = Text
   where not unicode.trim(it).is_empty() and it.char_count() <= 40, "must have 1 to 40 characters"
 
-pub type Minutes = Int where 1 <= it <= 1_440
+pub const max_minutes = 1_440
+
+pub type Minutes = Int where 1 <= it <= max_minutes
 
 pub data Slot { sheet: Sheet, starts_at: Moment, minutes: Minutes = 120 }
 pub Slot is Json
 
 pub fn Slot.sheet_key(self) -> Text { unicode.name_key(@sheet) }
 
-fn Slot.ends_at(self) -> Moment { @starts_at + 1m * @minutes }
+pub fn Slot.ends_at(self) -> Moment { @starts_at + 1m * @minutes }
 
 // A game may start at the moment that another ends.
 pub fn Slot.overlaps(self, other: Slot) -> Bool {

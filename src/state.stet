@@ -38,16 +38,20 @@ pub PersonIndexes is store.Indexes<Text, Person> {
 
 pub data GameIndexes {
   starts_at: store.Index<Moment>,
-  sheet: store.Index<Text>,
   team: store.Index<Text>,
+  sheet_booking: store.Index<(Text, Moment)>,
+  team_booking: store.Index<(Text, Moment)>,
 }
 
 pub GameIndexes is store.Indexes<Text, Game> {
   fn add_keys(edit self, _id: Text, game: Game) {
     @starts_at.add(game.slot.starts_at)
-    @sheet.add(game.slot.sheet_key())
     @team.add(game.home)
     @team.add(game.away)
+    if game.is_canceled { return }
+    @sheet_booking.add((game.slot.sheet_key(), game.slot.starts_at))
+    @team_booking.add((game.home, game.slot.starts_at))
+    @team_booking.add((game.away, game.slot.starts_at))
   }
 }
 
