@@ -1,9 +1,11 @@
 // Who is calling, and which routes they may use. Whoever is signed in may read everything about the
 // teams and the games.
 import codec
+import error
 import server/auth
 import server/config
 import server/http
+import server/saved_state { Tx }
 import server/verbs
 import ./state { database, organizer_level, State }
 
@@ -22,3 +24,9 @@ pub fn sign_in(organizers: config.Tokens, request: http.SignInRequest) -> auth.S
 }
 
 pub type Organizer = verbs.HasRole<Text, organizer_level>
+
+// A handler's `Organizer` turns others away before their request is read. A change calls this too,
+// since the store's rules go by the role in `tx`.
+pub fn check_organizer(tx: Tx) {
+  if tx.role != organizer_level { fail error.forbidden() }
+}

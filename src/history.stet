@@ -4,6 +4,7 @@ import json { Json }
 import server/http { Request, Response, SignedIn }
 import server/saved_state { Tx }
 import server/verbs { Verbs }
+import ./access
 import ./event { Event, Fixture }
 import ./game { Game }
 import ./paging { Page, Wanted }
@@ -17,9 +18,8 @@ pub fn add_routes(edit router: http.Router<Text>) {
 
 // Saves a new game, and its first event.
 pub fn begin(edit state: State, tx: Tx, id: Str, fixture: Fixture) -> Game {
+  access.check_organizer(tx)
   by = state.actor(tx.user_id, tx.role)
-  if by.role is not :organizer { fail error.forbidden() }
-
   game = Game(fixture)
   state.games.insert(id, game)
   state.history.insert((id, game.revision), Record { at: tx.now, by, event: :scheduled(fixture) })

@@ -43,12 +43,14 @@ data NewPerson is Json { name: Name }
 
 fn add_umpire(organizer: Organizer, request: Request, new: NewPerson) -> Response {
   database.write(request, organizer.caller, (state, tx) => {
+    access.check_organizer(tx)
     issue_token(edit state, tx.new_id(), new.name, :umpire)
   })
 }
 
 fn add_skip(organizer: Organizer, request: Request, id: Str, new: NewPerson) -> Response {
   database.write(request, organizer.caller, (state, tx) => {
+    access.check_organizer(tx)
     if not state.teams.has(id) { fail error.not_found() }
     if state.people.count_by(it => it.team, id) > 0 {
       fail error.conflict("The team already has a skip.", code: "has_skip")
@@ -66,7 +68,8 @@ fn issue_token(edit state: State, id: Str, name: Name, role: Role) -> Response {
 }
 
 fn remove_person(organizer: Organizer, request: Request, id: Str) -> Response {
-  database.write(request, organizer.caller, (state, _) => {
+  database.write(request, organizer.caller, (state, tx) => {
+    access.check_organizer(tx)
     if not state.people.has(id) { fail error.not_found() }
     state.people.remove(id)
     http.empty(204)

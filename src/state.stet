@@ -96,17 +96,20 @@ pub State is saved_state.Stored {
     is_organizer = tx.role == organizer_level
     organizer_keeps_lists = teams.all_changes(before.teams, (_, _, _) => is_organizer)
       and people.all_changes(before.people, (_, _, _) => is_organizer)
-    tx.guard_rule("only an organizer changes the teams and the people", organizer_keeps_lists)
+    kept_organizer_keeps_lists =
+      tx.keeps_rule("only an organizer changes the teams and the people", organizer_keeps_lists)
+    proved require kept_organizer_keeps_lists
 
     organizer_keeps_draw = games.all_changes(before.games, (_, was, now) => {
       now is some(game)
         and (is_organizer or (was is some(earlier) and has_same_draw(earlier, game)))
     })
 
-    tx.guard_rule(
+    kept_organizer_keeps_draw = tx.keeps_rule(
       "only an organizer changes the draw, and no game is removed",
       organizer_keeps_draw,
     )
+    proved require kept_organizer_keeps_draw
 
     role = if is_organizer { Role.organizer } else { before.people.get(tx.user_id)?.role }
     cards_are_agreed = games.all_changes(before.games, (_, was, now) => match (was, now) {
@@ -116,10 +119,11 @@ pub State is saved_state.Stored {
       (_, none) => true
     })
 
-    tx.guard_rule(
+    kept_cards_are_agreed = tx.keeps_rule(
       "a card changes only by an umpire, or by a skip confirming the other's entry",
       cards_are_agreed,
     )
+    proved require kept_cards_are_agreed
 
     entries_are_own = games.all_changes(before.games, (_, was, now) => {
       game = now else return true
@@ -127,7 +131,9 @@ pub State is saved_state.Stored {
       was?.waiting == entry or is_skip_of(role, game, entry.by)
     })
 
-    tx.guard_rule("only a team's own skip makes its entries", entries_are_own)
+    kept_entries_are_own =
+      tx.keeps_rule("only a team's own skip makes its entries", entries_are_own)
+    proved require kept_entries_are_own
 
     umpire_measures = games.all_changes(before.games, (_, was, now) => {
       role == :umpire
@@ -135,7 +141,8 @@ pub State is saved_state.Stored {
           and now?.away_draw_shot == was?.away_draw_shot)
     })
 
-    tx.guard_rule("only an umpire records a draw shot", umpire_measures)
+    kept_umpire_measures = tx.keeps_rule("only an umpire records a draw shot", umpire_measures)
+    proved require kept_umpire_measures
 
     is_recorded = games.all_changes(before.games, (id, was, now) => {
       revision = now?.revision else 0
@@ -144,10 +151,13 @@ pub State is saved_state.Stored {
         and history.get((id, revision))?.by.id == tx.user_id
     })
 
-    tx.guard_rule("each change to a game is recorded, with who made it", is_recorded)
+    kept_is_recorded =
+      tx.keeps_rule("each change to a game is recorded, with who made it", is_recorded)
+    proved require kept_is_recorded
 
     history_is_fixed = history.all_old_rows(before.history, _ => false)
-    tx.guard_rule("history is never rewritten", history_is_fixed)
+    kept_history_is_fixed = tx.keeps_rule("history is never rewritten", history_is_fixed)
+    proved require kept_history_is_fixed
 
     teams_exist = games.all_new_values(before.games, game => game.home, id => teams.has(id))
       and games.all_new_values(before.games, game => game.away, id => teams.has(id))
@@ -155,7 +165,8 @@ pub State is saved_state.Stored {
         teams.has(id) or games.count_by(it => it.team, id) == 0
       })
 
-    tx.guard_rule("a game's teams exist", teams_exist)
+    kept_teams_exist = tx.keeps_rule("a game's teams exist", teams_exist)
+    proved require kept_teams_exist
 
     tx.guard_rule("the teams fit", teams.size() <= max_teams, message: "There are too many teams.")
     tx.guard_rule("the games fit", games.size() <= max_games, message: "There are too many games.")

@@ -31,12 +31,14 @@ data Named is Json { name: Name }
 
 fn add_team(organizer: Organizer, request: Request, named: Named) -> Response {
   database.write(request, organizer.caller, (state, tx) => {
+    access.check_organizer(tx)
     Created(save_team(edit state, tx.new_id(), named.name)).respond()
   })
 }
 
 fn rename_team(organizer: Organizer, request: Request, id: Str, named: Named) -> Response {
-  database.write(request, organizer.caller, (state, _) => {
+  database.write(request, organizer.caller, (state, tx) => {
+    access.check_organizer(tx)
     if not state.teams.has(id) { fail error.not_found() }
     http.json_of(200, save_team(edit state, id, named.name))
   })
@@ -54,7 +56,8 @@ fn save_team(edit state: State, id: Str, name: Name) -> TeamView {
 
 // The team's skip goes with it.
 fn remove_team(organizer: Organizer, request: Request, id: Str) -> Response {
-  database.write(request, organizer.caller, (state, _) => {
+  database.write(request, organizer.caller, (state, tx) => {
+    access.check_organizer(tx)
     if not state.teams.has(id) { fail error.not_found() }
     if state.games.count_by(it => it.team, id) > 0 {
       fail error.conflict("The team has games.", code: "has_games")
