@@ -26,16 +26,33 @@ pub type Ends = List<End> where it.size <= max_ends
 // What the skips have agreed on, or an umpire has ruled.
 pub data Card { scheduled_ends: ScheduledEnds, ends: Ends = [], conceded_by: Side? = none }
 
+spec fn points_of(ends: [End], side: Side) -> Int {
+  if side is :home { ends.sum(end => end.home) } else { ends.sum(end => end.away) }
+}
+
 pub fn Card.score(self, side: Side) -> Int {
+  claim result == points_of(@ends, side)
+
   @ends.sum(end => if side is :home { end.home } else { end.away })
 }
 
 // How far the home team is ahead.
-fn lead(ends: [End]) -> Int { ends.sum(end => end.home - end.away) }
+fn lead(ends: [End]) -> Int {
+  ends.sum(end => Int(end.home)) - ends.sum(end => Int(end.away))
+}
 
 // Returns none until the game is over. Teams that are level after the scheduled ends play extra
 // ones, so there are no draws.
 pub fn Card.winner(self) -> Side? {
+  claim every side: Side {
+    (result == side)
+      == if @conceded_by is some(conceder) {
+        conceder != side
+      } else {
+        @ends.size >= @scheduled_ends and points_of(@ends, side) > points_of(@ends, side.other())
+      }
+  }
+
   if @conceded_by is some(side) { return side.other() }
   if @ends.size < @scheduled_ends { return none }
   home_lead = lead(@ends)

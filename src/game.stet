@@ -68,6 +68,28 @@ fn Game.allows(self, role: Role, event: Event) -> Bool {
 }
 
 pub fn Game.apply(edit self, role: Role, event: Event) {
+  // A result is out of everyone's reach but an umpire's, and so is each end before that.
+  claim if role is not :umpire and (old @card).winner() is not none { @card == old @card }
+  claim if role is not :umpire {
+    @card.ends.size >= (old @card).ends.size
+      and @card.ends[..(old @card).ends.size] == (old @card).ends
+  }
+
+  // A skip is never taken to confirm a score that they didn't send.
+  claim if succeeds and event is :end_confirmed(end) {
+    @card.ends == (old @card).ends + [end.score] and @card.ends.size == end.number
+  }
+
+  // An umpire who has read the game can always correct it, and the card is then as they sent it.
+  claim if role is :umpire and event is :corrected(correction) {
+    spec sent = Card { ..old @card, ends: correction.ends, conceded_by: correction.conceded_by }
+    succeeds
+        == (not old @is_canceled
+          and correction.revision == old @revision
+          and sent.stops_when_decided())
+      and (fails or @card == sent)
+  }
+
   if not @allows(role, event) { fail Refusal.not_allowed }
   if @is_canceled { fail Refusal.game_canceled }
 

@@ -7,8 +7,60 @@ pub data Win { winner: Size, loser: Size }
 // A team's draw shots in its finished games.
 pub data DrawShots { missing: Size = 0, total_mm: Size = 0 }
 
+// ## The tiebreak rules, as the claims state them
+
+spec fn are_between(results: [Win], team_count: Int) -> Bool {
+  every game in results { game.winner < team_count and game.loser < team_count }
+}
+
+spec fn games_won(results: [Win], team: Int) -> Int { results.count(game => game.winner == team) }
+
+// A team's wins less its losses against the teams that have the same value in `levels`.
+spec fn margin(results: [Win], levels: [Int], team: Int) -> Int {
+  results.count(game => game.winner == team and levels.get(game.loser) == levels.get(team))
+    - results.count(game => game.loser == team and levels.get(game.winner) == levels.get(team))
+}
+
+// The same, against the teams that it's level with on wins.
+spec fn margin_on_wins(results: [Win], team: Int) -> Int {
+  spec won = games_won(results, team)
+  results.count(game => game.winner == team and games_won(results, game.loser) == won)
+    - results.count(game => game.loser == team and games_won(results, game.winner) == won)
+}
+
+spec fn has_better_record(results: [Win], a: Int, b: Int) -> Bool {
+  games_won(results, a) > games_won(results, b)
+    or (games_won(results, a) == games_won(results, b)
+      and margin_on_wins(results, a) > margin_on_wins(results, b))
+}
+
+spec fn has_better_shots(a: DrawShots, b: DrawShots) -> Bool {
+  a.missing < b.missing or (a.missing == b.missing and a.total_mm < b.total_mm)
+}
+
+// ## Ranking
+
 // Returns each team's place. `shots` has an item for each team.
 pub fn places(results: [Win], shots: [DrawShots]) -> List<Int> {
+  require results.all(game => game.winner < shots.size and game.loser < shots.size)
+  claim result.size == shots.size
+
+  // No draw shot, however good, lifts a team past one with a better record.
+  claim every a in 0..shots.size {
+    every b in 0..shots.size {
+      if has_better_record(results, a, b) { result[a] < result[b] }
+    }
+  }
+
+  // Draw shots decide between just the teams that the games leave tied.
+  claim every a in 0..shots.size {
+    every b in 0..shots.size {
+      spec tied = places_by_games(shots.size, results)
+      (result[a] < result[b])
+        == (tied[a] < tied[b] or (tied[a] == tied[b] and has_better_shots(shots[a], shots[b])))
+    }
+  }
+
   by_games = places_by_games(shots.size, results)
   by_missing = break_ties(by_games, shots.map(team => -team.missing))
   break_ties(by_missing, shots.map(team => -team.total_mm))
@@ -17,25 +69,80 @@ pub fn places(results: [Win], shots: [DrawShots]) -> List<Int> {
 // Ranks by wins, and then each group of tied teams by its games among itself. If that splits the
 // group, the smaller groups are compared in the same way, until no group splits.
 fn places_by_games(team_count: Size, results: [Win]) -> List<Int> {
-  var so_far = break_ties(List.filled(team_count, 0), wins(team_count, results))
+  proved require are_between(results, team_count)
+  claim result.size == team_count
+  claim every a in 0..team_count {
+    every b in 0..team_count {
+      if has_better_record(results, a, b) { result[a] < result[b] }
+    }
+  }
+
+  // Teams are left tied only if their games among themselves don't separate them.
+  claim every a in 0..team_count {
+    every b in 0..team_count {
+      if result[a] == result[b] { margin(results, result, a) == margin(results, result, b) }
+    }
+  }
+
+  by_wins = break_ties(List.filled(team_count, 0), wins(team_count, results))
+  prove every team in 0..team_count {
+    margin(results, by_wins, team) == margin_on_wins(results, team)
+  } by {
+    margins_agree(results, by_wins, team)
+  }
+
+  var so_far = break_ties(by_wins, margins_among_tied(by_wins, results))
   loop {
+    invariant so_far.size == team_count
+    invariant every a in 0..team_count {
+      every b in 0..team_count {
+        if has_better_record(results, a, b) { so_far[a] < so_far[b] }
+      }
+    }
+
     next = break_ties(so_far, margins_among_tied(so_far, results))
     if next == so_far { return so_far }
     so_far = next
   }
 }
 
+proof fn margins_agree(results: [Win], by_wins: [Int], team: Int) {
+  require are_between(results, by_wins.size), 0 <= team < by_wins.size
+  require every other in 0..by_wins.size {
+    (by_wins[other] == by_wins[team]) == (games_won(results, other) == games_won(results, team))
+  }
+
+  claim margin(results, by_wins, team) == margin_on_wins(results, team)
+}
+
 fn wins(team_count: Size, results: [Win]) -> List<Int> {
+  proved require are_between(results, team_count)
+  claim result.size == team_count
+  claim every team in 0..team_count { result[team] == games_won(results, team) }
+
   var counts = List.filled(team_count, 0)
-  for game in results { counts[game.winner] += 1 }
+  for at, game in results {
+    invariant counts.size == team_count
+    invariant every team in 0..team_count { counts[team] == games_won(results[..at], team) }
+
+    counts[game.winner] += 1
+  }
+
   counts
 }
 
 // Each team's wins less its losses against the teams that share its place. Losses count so that a
 // game that was never played is worth more than a loss and less than a win.
 fn margins_among_tied(so_far: [Int], results: [Win]) -> List<Int> {
+  proved require are_between(results, so_far.size)
+  claim result.size == so_far.size
+  claim every team in 0..so_far.size { result[team] == margin(results, so_far, team) }
+
   var margins = List.filled(so_far.size, 0)
-  for game in results {
+  for at, game in results {
+    invariant margins.size == so_far.size
+    invariant every team in 0..so_far.size { margins[team] == margin(results[..at], so_far, team) }
+
     if so_far[game.winner] == so_far[game.loser] {
       margins[game.winner] += 1
       margins[game.loser] -= 1
@@ -47,6 +154,15 @@ fn margins_among_tied(so_far: [Int], results: [Win]) -> List<Int> {
 
 // Among teams that share a place, puts those with higher scores ahead.
 fn break_ties(so_far: [Int], scores: [Int]) -> List<Int> {
+  proved require scores.size == so_far.size
+  claim result.size == so_far.size
+  claim every a in 0..so_far.size {
+    every b in 0..so_far.size {
+      (result[a] < result[b])
+        == (so_far[a] < so_far[b] or (so_far[a] == so_far[b] and scores[a] > scores[b]))
+    }
+  }
+
   teams = List.filled_by(so_far.size, team => (so_far[team], scores[team]))
   teams.map(team => teams.count(other => is_ahead(other, team)))
 }
