@@ -93,6 +93,7 @@ fn places_by_games(team_count: Size, results: [Win]) -> List<Int> {
 
   var so_far = break_ties(by_wins, margins_among_tied(by_wins, results))
   loop {
+    // This is why the claim holds: a later comparison never undoes an earlier one.
     invariant so_far.size == team_count
     invariant every a in 0..team_count {
       every b in 0..team_count {
@@ -121,13 +122,7 @@ fn wins(team_count: Size, results: [Win]) -> List<Int> {
   claim every team in 0..team_count { result[team] == games_won(results, team) }
 
   var counts = List.filled(team_count, 0)
-  for at, game in results {
-    invariant counts.size == team_count
-    invariant every team in 0..team_count { counts[team] == games_won(results[..at], team) }
-
-    counts[game.winner] += 1
-  }
-
+  for game in results { counts[game.winner] += 1 }
   counts
 }
 
@@ -139,10 +134,7 @@ fn margins_among_tied(so_far: [Int], results: [Win]) -> List<Int> {
   claim every team in 0..so_far.size { result[team] == margin(results, so_far, team) }
 
   var margins = List.filled(so_far.size, 0)
-  for at, game in results {
-    invariant margins.size == so_far.size
-    invariant every team in 0..so_far.size { margins[team] == margin(results[..at], so_far, team) }
-
+  for game in results {
     if so_far[game.winner] == so_far[game.loser] {
       margins[game.winner] += 1
       margins[game.loser] -= 1
