@@ -111,6 +111,19 @@ pub State is saved_state.Stored {
     )
     proved require kept_organizer_keeps_draw
 
+    // Otherwise an organizer could change a result without touching its card.
+    results_stay_put = games.all_changes(before.games, (_, was, now) => {
+      (some(earlier), some(game)) = (was, now) else return true
+      has_score = not game.card.ends.is_empty() or game.card.conceded_by is not none
+      game.home == earlier.home
+        and game.away == earlier.away
+        and not (game.is_canceled and has_score)
+    })
+
+    kept_results_stay_put =
+      tx.keeps_rule("a game keeps its teams, and isn't canceled with a score", results_stay_put)
+    proved require kept_results_stay_put
+
     role = if is_organizer { Role.organizer } else { before.people.get(tx.user_id)?.role }
     cards_are_agreed = games.all_changes(before.games, (_, was, now) => match (was, now) {
       (some(earlier), some(game)) =>
@@ -189,10 +202,7 @@ pub State is saved_state.Stored {
 // These don't call `Game.apply` or its helpers, since a slip there would then be in the rules too.
 
 fn has_same_draw(was: Game, now: Game) -> Bool {
-  now.home == was.home
-    and now.away == was.away
-    and now.slot == was.slot
-    and now.is_canceled == was.is_canceled
+  now.slot == was.slot and now.is_canceled == was.is_canceled
 }
 
 fn is_skip_of(role: Role?, game: Game, side: Side) -> Bool {

@@ -62,14 +62,16 @@ test "only an organizer changes the teams, the people and the draw" {
   expect who_may(bonspiel(), (state, _) => state.teams.put("ayr", Team { name: "A" })) == ["olga"]
   expect who_may(bonspiel(), (state, _) => state.people.remove("bo")) == ["olga"]
   expect who_may_edit_game(game => game.slot.sheet = "B") == ["olga"]
-  expect who_may_edit_game(game => game.away = "cork") == ["olga"]
   expect who_may_edit_game(game => game.is_canceled = true) == ["olga"]
 }
 
 test "nobody removes a game or one of its teams" {
   expect who_may(bonspiel(), (state, _) => state.games.remove("g")) == []
   expect who_may(bonspiel(), (state, _) => state.teams.remove("bern")) == []
-  expect who_may_edit_game(game => game.away = "nowhere") == []
+
+  var empty = bonspiel()
+  empty.games.remove("g")
+  expect who_may_edit_game(game => game.away = "nowhere", empty) == []
 }
 
 test "a skip puts on the card only what the opposing skip entered" {
@@ -84,6 +86,15 @@ test "only an umpire changes a finished game, even if an entry is waiting" {
   _ = finished.games.update("g", game => game.card.ends = [steal, steal])
   expect who_may_edit_game(game => confirm(edit game, steal), finished) == ["umpire"]
   expect who_may_edit_game(game => game.card.ends.clear(), finished) == ["umpire"]
+}
+
+test "nobody gives a game to another team, or cancels one that has a score" {
+  expect who_may_edit_game(game => game.home = "cork") == []
+  expect who_may_edit_game(game => game.away = "cork") == []
+
+  var started = bonspiel()
+  _ = started.games.update("g", game => game.card.ends = [steal])
+  expect who_may_edit_game(game => game.is_canceled = true, started) == []
 }
 
 test "a new game has no score" {
