@@ -20,3 +20,29 @@
 6. Only an organizer schedules games and hands out tokens, and only an umpire records draw shots.
 7. Every change to a game is in its history, with who made it, and nothing that was acknowledged is
    lost or rewritten.
+
+## Other rules
+- One server is one bonspiel, with one table of standings, and no pools or playoff brackets.
+- Organizers are trusted: they issue every token, so they could pose as an umpire or a skip. The
+  history shows which token's holder made each change.
+- Any umpire may act on any game. A team has one skip at a time. To replace a skip or a lost token,
+  remove the person and add them again. A team's waiting entry and dispute stay the team's.
+- Team names are unique, and sheets are compared, without regard to case or surrounding spaces.
+- Neither a sheet nor a team is booked for two games whose times overlap. Teams may meet more than
+  once. A slot's time doesn't limit when scores can be entered.
+- A game can be canceled only while it has no score, waiting entry or open dispute, and is then
+  closed for good. A team that has a game, even a canceled one, can't be removed.
+- Ends are entered in order, and one entry waits at a time. A skip who disagrees with it leaves it
+  unconfirmed, and either its maker withdraws it or an umpire corrects the card.
+- Teams that are level after the scheduled ends play extra ends, so there are no draws. Confirming
+  the deciding end, or a concession, is what makes a result agreed.
+- Either skip may raise a dispute at any time, even after the result, with one open for each team in
+  a game. It changes no score and stops no play. Only a ruling closes it, and a correction doesn't.
+- A correction needs no confirmation, and drops any waiting entry. It records a forfeit as a
+  concession. One that leaves no winner opens the game again, and takes it out of the standings.
+  It's refused if it has an extra end after the game was decided.
+- Each team has one draw shot in a game, in centimeters to one decimal place. Recording it again
+  replaces it. It counts once the game is finished, even by a concession.
+- The limits are 512 teams, 10,000 games including canceled ones, 20 scheduled ends and 100 in all, 8
+  points in an end, 5,000 cm for a draw shot, 24 hours for a slot, and 1,000 changes to one game by a
+  team's skips. A name has up to 100 characters, a sheet 40 and a reason or a decision 1,000.
