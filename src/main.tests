@@ -702,6 +702,7 @@ test "each route refuses the roles that it isn't for" with scenarios {
 
 test "no sequence of requests breaks a rule, panics or gets a 500" (seed: request_search.Seed)
     with scenarios {
+  set_time_limit(5m)
   request_search.run(with_server, seed, set_up_club)
 }
 
