@@ -604,6 +604,64 @@ test "a team that won the only game between two level teams is ahead on worse dr
   })
 }
 
+// Each row's name, draw-shot total and number of missing draw shots.
+fn table_of_draw_shots() -> List<Text> {
+  reply = organizer().get("/standings")
+  List.filled_by(reply.int_at("items.size"), at => {
+    total = reply.json_at("items.{at}.draw_shot_total_cm")
+    "{reply.text_at("items.{at}.name")} {total} {reply.int_at("items.{at}.missing_draw_shots")}"
+  })
+}
+
+fn Match.measure_both(self, home: Str, away: Str) {
+  expect @measure(@umpire, "home", home).status() == 200
+  expect @measure(@umpire, "away", away).status() == 200
+}
+
+test "the losing skip can't take an agreed result out of the standings by disputing it"
+    with scenarios {
+  with_server(() => {
+    game = set_up_match()
+    game.measure_both("30.5", "20")
+    expect game.agree(1, 0, 1).status() == 200 and game.agree(2, 0, 1).status() == 200
+    agreed = organizer().get("/standings").body
+    expect table_of_standings() == ["1 Bern 1-0", "2 Ayr 0-1"]
+
+    number = game.dispute(game.ann).int_at("revision")
+    expect organizer().get("/standings").body == agreed
+    expect game.rule_on(game.umpire, number).status() == 200
+    expect organizer().get("/standings").body == agreed
+  })
+}
+
+test "a conceded game's draw shots count, and so does one that's missing" with scenarios {
+  with_server(() => {
+    game = set_up_match()
+    expect game.measure(game.umpire, "home", "30.5").status() == 200
+    expect game.ann.post("{game.path}/concession", "").status() == 200
+    expect table_of_draw_shots() == ["Ayr 0.0 0", "Bern 0.0 0"]
+    expect game.bo.post("{game.path}/concession/confirm", "").status() == 200
+    expect table_of_draw_shots() == ["Bern 0.0 1", "Ayr 30.5 0"]
+    expect game.measure(game.umpire, "away", "20").status() == 200
+    expect table_of_draw_shots() == ["Bern 20.0 0", "Ayr 30.5 0"]
+  })
+}
+
+test "a game that's opened again keeps its draw shots, which count once it's finished again"
+    with scenarios {
+  with_server(() => {
+    game = set_up_match()
+    game.measure_both("30.5", "20")
+    expect game.agree(1, 2, 0).status() == 200 and game.agree(2, 0, 1).status() == 200
+    reopened = game.correct([(1, 0), (0, 1)])
+    expect reopened.json_at("home.draw_shot_cm") == "30.5"
+    expect reopened.json_at("away.draw_shot_cm") == "20.0"
+    expect table_of_draw_shots() == ["Ayr 0.0 0", "Bern 0.0 0"]
+    expect game.agree(3, 1, 0).status() == 200
+    expect table_of_draw_shots() == ["Ayr 30.5 0", "Bern 20.0 0"]
+  })
+}
+
 // ## Failures and generated requests
 
 fn with_key(client: TestClient, key: Str) -> TestClient {
