@@ -4,6 +4,8 @@ import tasks
 import server/access_test { Customer }
 import server/request_search
 import server/scenarios { Reply, TestClient, anonymous, as_user, kill, start }
+import ./ranking { DrawShots, Win }
+import ./ranking_model { model_place }
 
 const organizer_token = "olga-0123456789abcdef"
 
@@ -1026,5 +1028,112 @@ test "a game, its history and the standings agree with the model after every ste
     }
 
     expect_history_as_model(game, model)
+  })
+}
+
+// ## The server against a plain model of a whole bonspiel
+
+// These aren't in order, so that the order of the teams' ids isn't that of their names.
+const team_names: List<Text> = ["Oslo", "Ayr", "Zug", "Cork", "Bern"]
+
+type TeamNumber = Int where 0 <= it < 5
+
+// How a game goes before the steps begin, since few steps would otherwise meet a result or a tie.
+type Opening = unplayed | won_by(Skip) | conceded_by(Skip)
+
+// The away team is `gap` places on from the home team in `team_names`.
+data Pairing { home: TeamNumber, gap: Gap, opening: Opening, shots: [Shot?; 2] }
+type Gap = Int where 1 <= it < 5
+
+type GameNumber = Int where 0 <= it < 8
+type BonspielSteps = List<(GameNumber, Step)> where it.size <= 24
+
+// `teams` has the home team and then the away team.
+data ModelGame { teams: [TeamNumber; 2], served: Match, model: Model = Model {} }
+
+fn Pairing.steps(self) -> List<Step> {
+  measured = Skip.all.filter_map(team => {
+    @shots[Int(team)].map(shot => Step.measure(:umpire, team, shot))
+  })
+
+  played: List<Step> = match @opening {
+    :unplayed => []
+    :won_by(:ann) => [:play(:home_scores), :play(:blank)]
+    :won_by(:bo) => [:play(:home_scores), :play(:away_scores), :play(:away_scores)]
+    :conceded_by(:ann) => [:concede(:ann), :confirm_concession(:bo)]
+    :conceded_by(:bo) => [:play(:away_scores), :concede(:bo), :confirm_concession(:ann)]
+  }
+
+  measured + played
+}
+
+fn model_standings(team_ids: [Text], games: [ModelGame]) -> Text {
+  var results = List<Win>(), shots = team_ids.map(_ => DrawShots {})
+  for game in games {
+    [home, away] = game.teams
+    won = game.model.winner() else continue
+    (winner, loser) = if won is :ann { (home, away) } else { (away, home) }
+    results.push(Win { winner, loser })
+    for side, team in game.teams {
+      shots[team].total_mm += game.model.shots[side]?.mm else 0
+      if game.model.shots[side] is none { shots[team].missing += 1 }
+    }
+  }
+
+  rows = List.filled_by(team_ids.size, team => ModelRow {
+    rank: model_place(team, results, shots) + 1,
+    team: team_ids[team],
+    name: team_names[team],
+    wins: results.count(game => game.winner == team),
+    losses: results.count(game => game.loser == team),
+    draw_shot_total_cm: Tenths.units(shots[team].total_mm),
+    missing_draw_shots: shots[team].missing,
+  })
+
+  json.object().put("items", rows.sorted_by(row => (row.rank, row.name[..]))).finish()
+}
+
+type Tenths = Decimal(1)
+
+data ModelRow is json.Json {
+  rank: Int,
+  team: Text,
+  name: Text,
+  wins: Int,
+  losses: Int,
+  draw_shot_total_cm: Tenths,
+  missing_draw_shots: Int,
+}
+
+test "every row of a bonspiel's standings agrees with the model after every step" (
+  pairings: [Pairing; 8],
+  steps: BonspielSteps,
+) with scenarios {
+  set_time_limit(120s)
+  with_server(() => {
+    team_ids = team_names.map(name => add_team(name))
+    skips = team_ids.map(id => add_person("/teams/{id}/skip", "Skip {id}"))
+    umpire = add_person("/umpires", "Una")
+
+    var games = List<ModelGame>()
+    for number, pairing in pairings {
+      (home, away) = (pairing.home, (pairing.home + pairing.gap) % team_ids.size)
+      id = book(team_ids[home], team_ids[away], "A", "{(2 * number).zero_pad(2)}:00").text_at("id")
+      served = Match { path: "/games/{id}", ann: skips[home], bo: skips[away], umpire }
+      var game = ModelGame { teams: [home, away], served }
+      for step in pairing.steps() { take_step(served, edit game.model, step) }
+      games.push(game)
+      expect umpire.get("/standings").body == model_standings(team_ids, games)
+    }
+
+    for (number, step) in steps {
+      take_step(games[number].served, edit games[number].model, step)
+      expect umpire.get("/standings").body == model_standings(team_ids, games)
+    }
+
+    for game in games {
+      expect_game_as_model(game.served, game.model)
+      expect_history_as_model(game.served, game.model)
+    }
   })
 }

@@ -1,3 +1,5 @@
+import ./ranking_model { model_place }
+
 // Each game is a winner and a loser, and each team has a draw-shot total.
 fn places_for(games: [(Size, Size)], totals: [Size]) -> List<Int> {
   results = games.map(((winner, loser)) => Win { winner, loser })
@@ -36,32 +38,7 @@ test "a missing draw shot doesn't count as a perfect one" {
   expect places([], [DrawShots { missing: 1 }, DrawShots { total_mm: 1_996 }]) == [1, 0]
 }
 
-// ## A plain model, which follows one team down through ever smaller groups
-
-fn model_place(team: Int, results: [Win], shots: [DrawShots]) -> Int {
-  everyone = List.filled_by(shots.size, other => other)
-  won = everyone.map(other => results.count(game => game.winner == other))
-  level = everyone.filter(other => won[other] == won[team])
-  won.count(count => count > won[team]) + model_place_in(level, team, results, shots)
-}
-
-fn model_place_in(group: [Int], team: Int, results: [Win], shots: [DrawShots]) -> Int {
-  own = model_record(team, group, results)
-  tied = group.filter(other => model_record(other, group, results) == own)
-  if tied.size < group.size {
-    ahead = group.count(other => model_record(other, group, results) > own)
-    return ahead + model_place_in(tied, team, results, shots)
-  }
-
-  group.count(other => {
-    (shots[other].missing, shots[other].total_mm) < (shots[team].missing, shots[team].total_mm)
-  })
-}
-
-fn model_record(team: Int, group: [Int], results: [Win]) -> Int {
-  results.count(game => game.winner == team and group.has(game.loser))
-    - results.count(game => game.loser == team and group.has(game.winner))
-}
+// ## Against a plain model
 
 fn expect_as_model(results: [Win], shots: [DrawShots]) {
   expect places(results, shots)
