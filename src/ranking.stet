@@ -1,5 +1,6 @@
 // Puts teams in order. Here a team is an index, and its place is the number of teams ahead of it,
 // so tied teams share a place.
+part proofs/ranking
 
 // A finished game.
 pub data Win { winner: Size, loser: Size }
@@ -34,8 +35,48 @@ spec fn has_better_record(results: [Win], a: Int, b: Int) -> Bool {
       and margin_on_wins(results, a) > margin_on_wins(results, b))
 }
 
+// A team's wins less its losses against the teams in `group`.
+spec fn record_in(results: [Win], group: [Int], team: Int) -> Int {
+  results.count(game => game.winner == team and group.has(game.loser))
+    - results.count(game => game.loser == team and group.has(game.winner))
+}
+
+// Compares two teams of a tied group by its games among itself, and then by those of ever smaller
+// groups. It's positive if that puts a ahead, negative if it puts b ahead, and 0 if they stay tied.
+spec fn head_to_head(results: [Win], group: [Int], a: Int, b: Int) -> Int {
+  decreases group.size
+
+  own = record_in(results, group, a)
+  if own != record_in(results, group, b) { return own - record_in(results, group, b) }
+  still_tied = group.filter(team => record_in(results, group, team) == own)
+  if still_tied.size < group.size { head_to_head(results, still_tied, a, b) } else { 0 }
+}
+
+// Compares any two teams in the same way, by their wins and then head to head.
+spec fn lead_by_games(results: [Win], team_count: Int, a: Int, b: Int) -> Int {
+  won = games_won(results, a)
+  if won != games_won(results, b) { return won - games_won(results, b) }
+  level = range_list(0, team_count).filter(team => games_won(results, team) == won)
+  head_to_head(results, level, a, b)
+}
+
 spec fn has_better_shots(a: DrawShots, b: DrawShots) -> Bool {
   a.missing < b.missing or (a.missing == b.missing and a.total_mm < b.total_mm)
+}
+
+// The whole order. Draw shots decide between just the teams that the games leave tied.
+pub spec fn ranks_ahead(results: [Win], shots: [DrawShots], a: Int, b: Int) -> Bool {
+  lead = lead_by_games(results, shots.size, a, b)
+  lead > 0
+    or (lead == 0
+      and 0 <= a < shots.size
+      and 0 <= b < shots.size
+      and has_better_shots(shots[a], shots[b]))
+}
+
+// Whether each team's place is the number of teams ahead of it.
+pub spec fn are_places(places: [Int]) -> Bool {
+  every place in places { place == places.count(other => other < place) }
 }
 
 // ## Ranking
@@ -52,14 +93,12 @@ pub fn places(results: [Win], shots: [DrawShots]) -> List<Int> {
     }
   }
 
-  // Draw shots decide between just the teams that the games leave tied.
+  // This is the whole order, and teams share a place just when neither is ahead.
   claim every a in 0..shots.size {
-    every b in 0..shots.size {
-      spec tied = places_by_games(shots.size, results)
-      (result[a] < result[b])
-        == (tied[a] < tied[b] or (tied[a] == tied[b] and has_better_shots(shots[a], shots[b])))
-    }
+    every b in 0..shots.size { (result[a] < result[b]) == ranks_ahead(results, shots, a, b) }
   }
+
+  claim are_places(result)
 
   by_games = places_by_games(shots.size, results)
   by_missing = break_ties(by_games, shots.map(team => -team.missing))
@@ -77,6 +116,12 @@ fn places_by_games(team_count: Size, results: [Win]) -> List<Int> {
     }
   }
 
+  claim every a in 0..team_count {
+    every b in 0..team_count {
+      (result[b] - result[a]).sign() == lead_by_games(results, team_count, a, b).sign()
+    }
+  }
+
   // Teams are left tied only if their games among themselves don't separate them.
   claim every a in 0..team_count {
     every b in 0..team_count {
@@ -91,7 +136,10 @@ fn places_by_games(team_count: Size, results: [Win]) -> List<Int> {
     margins_agree(results, by_wins, team)
   }
 
+  prove is_on_course(results, by_wins) by { wins_are_on_course(results, by_wins) }
+
   var so_far = break_ties(by_wins, margins_among_tied(by_wins, results))
+  proof stays_on_course(results, by_wins, so_far)
   loop {
     // This is why the claim holds: a later comparison never undoes an earlier one.
     invariant so_far.size == team_count
@@ -101,19 +149,17 @@ fn places_by_games(team_count: Size, results: [Win]) -> List<Int> {
       }
     }
 
+    invariant is_on_course(results, so_far)
+
     next = break_ties(so_far, margins_among_tied(so_far, results))
-    if next == so_far { return so_far }
+    proof stays_on_course(results, so_far, next)
+    if next == so_far {
+      proof has_arrived(results, so_far)
+      return so_far
+    }
+
     so_far = next
   }
-}
-
-proof fn margins_agree(results: [Win], by_wins: [Int], team: Int) {
-  require are_between(results, by_wins.size), 0 <= team < by_wins.size
-  require every other in 0..by_wins.size {
-    (by_wins[other] == by_wins[team]) == (games_won(results, other) == games_won(results, team))
-  }
-
-  claim margin(results, by_wins, team) == margin_on_wins(results, team)
 }
 
 fn wins(team_count: Size, results: [Win]) -> List<Int> {
@@ -154,6 +200,8 @@ fn break_ties(so_far: [Int], scores: [Int]) -> List<Int> {
         == (so_far[a] < so_far[b] or (so_far[a] == so_far[b] and scores[a] > scores[b]))
     }
   }
+
+  claim are_places(result)
 
   teams = List.filled_by(so_far.size, team => (so_far[team], scores[team]))
   teams.map(team => teams.count(other => is_ahead(other, team)))
