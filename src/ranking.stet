@@ -84,6 +84,7 @@ pub spec fn are_places(places: [Int]) -> Bool {
 // Returns each team's place. `shots` has an item for each team.
 pub fn places(results: [Win], shots: [DrawShots]) -> List<Int> {
   require results.all(game => game.winner < shots.size and game.loser < shots.size)
+  claim terminates
   claim result.size == shots.size
 
   // No draw shot, however good, lifts a team past one with a better record.
@@ -151,6 +152,10 @@ fn places_by_games(team_count: Size, results: [Win]) -> List<Int> {
 
     invariant is_on_course(results, so_far)
 
+    // The loop ends, since a split moves some team down and none up.
+    invariant are_places(so_far)
+    decreases so_far.sum(place => team_count - place)
+
     next = break_ties(so_far, margins_among_tied(so_far, results))
     proof stays_on_course(results, so_far, next)
     if next == so_far {
@@ -158,6 +163,7 @@ fn places_by_games(team_count: Size, results: [Win]) -> List<Int> {
       return so_far
     }
 
+    proof split_moves_down(results, so_far, next)
     so_far = next
   }
 }

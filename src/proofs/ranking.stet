@@ -139,3 +139,31 @@ proof fn has_arrived(results: [Win], so_far: [Int]) {
     group_splits(results, so_far, so_far, a)
   }
 }
+
+proof fn split_moves_down(results: [Win], so_far: [Int], next: [Int]) {
+  require is_split(results, so_far, next), are_places(so_far), are_places(next), next != so_far
+  claim 0 <= next.sum(place => next.size - place) < so_far.sum(place => so_far.size - place)
+
+  prove every team in 0..so_far.size { so_far[team] <= next[team] } by {
+    none_moves_up(so_far, next, so_far[team], next[team])
+  }
+
+  sum_falls(so_far, next, so_far.size)
+}
+
+proof fn none_moves_up(so_far: [Int], next: [Int], was: Int, now: Int) {
+  require next.size == so_far.size
+  require every team in 0..so_far.size {
+    if so_far[team] < was { next[team] < now }
+  }
+
+  claim so_far.count(other => other < was) <= next.count(other => other < now)
+}
+
+proof fn sum_falls(so_far: [Int], next: [Int], size: Int) {
+  require next.size == so_far.size, every team in 0..so_far.size { so_far[team] <= next[team] }
+  claim next.sum(place => size - place) <= so_far.sum(place => size - place)
+  claim if next != so_far {
+    next.sum(place => size - place) < so_far.sum(place => size - place)
+  }
+}
