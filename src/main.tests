@@ -606,6 +606,15 @@ test "a team that won the only game between two level teams is ahead on worse dr
   })
 }
 
+test "teams that share a rank are listed by name, whatever its case" with scenarios {
+  with_server(() => {
+    ids = ["Zug", "bern", "Cork", "ayr"].map(name => add_team(name))
+    expect table_of_standings() == ["1 ayr 0-0", "1 bern 0-0", "1 Cork 0-0", "1 Zug 0-0"]
+    expect organizer().put("/teams/{ids[0]}", named("Basel")).status() == 200
+    expect table_of_standings() == ["1 ayr 0-0", "1 Basel 0-0", "1 bern 0-0", "1 Cork 0-0"]
+  })
+}
+
 // Each row's name, draw-shot total and number of missing draw shots.
 fn table_of_draw_shots() -> List<Text> {
   reply = organizer().get("/standings")

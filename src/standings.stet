@@ -1,8 +1,10 @@
 // The standings. Nothing about them is stored or cached, so they can't miss a correction.
 import json { Json }
+import unicode
 import server/http { Request, SignedIn }
 import server/verbs { Verbs }
 import ./event { Centimeters, Distance }
+import ./game { Game }
 import ./ranking { DrawShots, Win }
 import ./state { database, State }
 
@@ -24,12 +26,110 @@ fn show_standings(_: SignedIn<Text>, request: Request) -> Standings {
   database.read(request, state => Standings { items: rows(state) })
 }
 
+// ## What the games add up to, as the claims state it
+// These read just a game's teams, card and draw shots, so nothing else can sway the standings.
+
+// The ids of the winner and the loser, or none if the game isn't finished.
+spec fn outcome(game: Game) -> (Text, Text)? {
+  if try game.card.winner() is :home { (game.home, game.away) } else { (game.away, game.home) }
+}
+
+spec fn wins_of(games: [(Text, Game)], team: Str) -> Int {
+  games.count(((_, game)) => outcome(game) is some((winner, _)) and winner == team)
+}
+
+spec fn losses_of(games: [(Text, Game)], team: Str) -> Int {
+  games.count(((_, game)) => outcome(game) is some((_, loser)) and loser == team)
+}
+
+spec fn has_finished(game: Game, team: Str) -> Bool {
+  game.card.winner() is not none and (game.home == team or game.away == team)
+}
+
+spec fn shot_of(game: Game, team: Str) -> Distance? {
+  if game.home == team { game.home_draw_shot } else { game.away_draw_shot }
+}
+
+spec fn total_mm_of(games: [(Text, Game)], team: Str) -> Int {
+  games.sum(((_, game)) => {
+    if has_finished(game, team) and shot_of(game, team) is some(cm) { cm.units } else { 0 }
+  })
+}
+
+spec fn missing_shots_of(games: [(Text, Game)], team: Str) -> Int {
+  games.count(((_, game)) => has_finished(game, team) and shot_of(game, team) is none)
+}
+
+// The finished games, with each team named by its index in `team_ids`.
+spec fn results_of(games: [(Text, Game)], team_ids: [Text]) -> [Win] {
+  games.filter_map(((_, game)) => result_of(game, team_ids))
+}
+
+spec fn result_of(game: Game, team_ids: [Text]) -> Win? {
+  (winner, loser) = try outcome(game)
+  Win {
+    winner: try Size.of(try team_ids.find(winner)),
+    loser: try Size.of(try team_ids.find(loser)),
+  }
+}
+
+spec fn are_distinct(ids: [Text]) -> Bool {
+  every a in 0..ids.size {
+    every b in 0..a { ids[a] != ids[b] }
+  }
+}
+
+// ## The rows
+
 // Teams that share a rank are listed by name.
 fn rows(state: State) -> List<Row> {
-  teams = state.teams.all_by(it => it.name).to_list()
-  (results, shots) = finished_games(state, teams.map(((id, _)) => id))
+  claim is_permutation(result, unsorted_rows(state))
+  claim every at in 1..result.size { result[at - 1].rank <= result[at].rank }
+
+  unsorted_rows(state).sorted_by(row => (row.rank, unicode.name_key(row.name)))
+}
+
+fn unsorted_rows(state: State) -> List<Row> {
+  spec games = state.games.entries()
+
+  // Each team has one row, under its own name.
+  claim result.map(row => row.team) == state.teams.entries().map(((id, _)) => id)
+  claim every row in result { state.teams.row(row.team)?.name == row.name }
+
+  // A row counts each of the team's finished games, as it is now.
+  claim every row in result {
+    row.wins == wins_of(games, row.team)
+      and row.losses == losses_of(games, row.team)
+      and row.draw_shot_total_cm.units == total_mm_of(games, row.team)
+      and row.missing_draw_shots == missing_shots_of(games, row.team)
+  }
+
+  // The ranks are those that the tiebreak rules give for these games and draw shots.
+  claim every a in 0..result.size {
+    every b in 0..result.size {
+      (result[a].rank < result[b].rank) == ranking.ranks_ahead(
+        results_of(games, result.map(row => row.team)),
+        result.map(row => row.shots()),
+        a,
+        b,
+      )
+    }
+  }
+
+  claim every row in result { row.rank == 1 + result.count(other => other.rank < row.rank) }
+
+  // Whatever those rules say, nobody is shown behind a team that has won fewer games.
+  claim every a in result {
+    every b in result {
+      if a.wins > b.wins { a.rank < b.rank }
+    }
+  }
+
+  teams = state.teams.all().to_list()
+  team_ids = teams.map(((id, _)) => id)
+  (results, shots) = finished_games(state, team_ids)
   places = ranking.places(results, shots)
-  by_name = List.filled_by(teams.size, at => Row {
+  unsorted = List.filled_by(teams.size, at => Row {
     rank: places[at] + 1,
     team: teams[at].0,
     name: teams[at].1.name,
@@ -39,20 +139,63 @@ fn rows(state: State) -> List<Row> {
     missing_draw_shots: shots[at].missing,
   })
 
-  by_name.sorted_by(row => row.rank)
+  prove unsorted.map(row => row.team) == team_ids
+  prove unsorted.map(row => row.shots()) == shots
+  unsorted
+}
+
+// The draw shots that a row shows, in the form that the ranking takes.
+spec fn Row.shots(self) -> DrawShots {
+  DrawShots {
+    missing: Size.of(@missing_draw_shots) else 0,
+    total_mm: Size.of(@draw_shot_total_cm.units) else 0,
+  }
 }
 
 // Returns the results and each team's draw shots, naming each team by its index in `team_ids`.
 fn finished_games(state: State, team_ids: [Text]) -> (List<Win>, List<DrawShots>) {
+  spec games = state.games.entries()
+  proved require are_distinct(team_ids)
+  claim result.0 == results_of(games, team_ids) and result.1.size == team_ids.size
+  claim every at, id in team_ids {
+    result.0.count(game => game.winner == at) == wins_of(games, id)
+      and result.0.count(game => game.loser == at) == losses_of(games, id)
+      and result.1[at].total_mm == total_mm_of(games, id)
+      and result.1[at].missing == missing_shots_of(games, id)
+  }
+
   var indexes = Map<Text, Size>()
-  for at, id in team_ids { indexes[id] = at }
+  for at, id in team_ids {
+    invariant every earlier in 0..at { indexes.get(team_ids[earlier]) == earlier }
+    invariant every key, index in indexes { index < at and team_ids[index] == key }
+
+    indexes[id] = at
+  }
 
   var results = List<Win>(), shots = List.filled(team_ids.size, DrawShots {})
-  for row in state.games.all() {
-    game = row.value()
+
+  // This goes by the keys, since a proof doesn't know the order of a loop over the rows.
+  for done, game_id in state.games.all().keys() {
+    invariant results == results_of(games[..done], team_ids) and shots.size == team_ids.size
+    invariant every at, id in team_ids {
+      results.count(game => game.winner == at) == wins_of(games[..done], id)
+    }
+
+    invariant every at, id in team_ids {
+      results.count(game => game.loser == at) == losses_of(games[..done], id)
+    }
+
+    invariant every at, id in team_ids { shots[at].total_mm == total_mm_of(games[..done], id) }
+    invariant every at, id in team_ids { shots[at].missing == missing_shots_of(games[..done], id) }
+
+    game = state.games.get(game_id) else panic("the key was just listed")
+    prove identical(games[done].1, game)
+    prove games[..done + 1] == games[..done] + [games[done]]
     won = game.card.winner() else continue
     winner = indexes.get(game.team(won)) else panic("a team that has games is never removed")
     loser = indexes.get(game.team(won.other())) else panic("a team that has games is never removed")
+    prove team_ids.find(game.team(won)) == winner and team_ids.find(game.team(won.other())) == loser
+    prove result_of(game, team_ids) == Win { winner, loser }
     results.push(Win { winner, loser })
     add_shot(edit shots[winner], game.draw_shot(won))
     add_shot(edit shots[loser], game.draw_shot(won.other()))
