@@ -3,9 +3,9 @@ import error
 import unicode
 import server/saved_state { Tx }
 import server/store
-import ./card { Side }
+import ./card { Card, Side }
 import ./event { Event }
-import ./game { Game }
+import ./game { Dispute, Entry, Game }
 import ./roles { Actor, Role }
 
 // The role number that sign-in gives an organizer. Everyone else has 0.
@@ -195,6 +195,30 @@ pub State is saved_state.Stored {
       events_fit,
       message: "You've changed this game too often. Ask an umpire.",
     )
+
+    // This also says what each event leaves alone, such as the draw shots in a correction. It comes
+    // last, since most changes that break another rule break it too, and the log names the first.
+    name = if is_organizer { tx.user_id } else { before.people.get(tx.user_id)?.name }
+    records_are_true = games.all_changes(before.games, (id, was, now) => {
+      game = now else return true
+      record = history.get((id, game.revision)) else return false
+      record.at == tx.now
+        and record.by.name == name
+        and record.by.role == role
+        and if was is some(earlier) {
+          is_change(record, earlier, game)
+        } else {
+          is_start(record, game)
+        }
+    })
+
+    none_is_made_up = history.all_changes(before.history, ((id, revision), _, _) => {
+      games.get(id)?.revision == revision and before.games.get(id)?.revision != revision
+    })
+
+    kept_history_is_true =
+      tx.keeps_rule("history says just what happened", records_are_true and none_is_made_up)
+    proved require kept_history_is_true
   }
 }
 
@@ -222,4 +246,72 @@ fn is_confirmation(role: Role?, was: Game, now: Game) -> Bool {
     and now.waiting is none
     and was.card.winner() is none
     and is_skip_of(role, was, entry.by.other())
+}
+
+// Whether a new game is just what its first record says.
+fn is_start(record: Record, game: Game) -> Bool {
+  :scheduled(fixture) = record.event else return false
+  card = Card { scheduled_ends: fixture.scheduled_ends }
+  game == Game { home: fixture.home, away: fixture.away, slot: fixture.slot, card }
+}
+
+// Whether a game has changed as the record says, by someone who may do that, and in no other way.
+fn is_change(record: Record, was: Game, now: Game) -> Bool {
+  role = record.by.role
+  same = Game { ..was, revision: was.revision + 1 }
+  match record.event {
+    :scheduled(_) => false
+    :moved(slot) => role is :organizer and now == Game { ..same, slot }
+    :canceled => role is :organizer and now == Game { ..same, is_canceled: true }
+    :end_entered(end) => {
+      by = side_of_skip(role, was) else return false
+      end.number == was.card.ends.size + 1
+        and now == Game { ..same, waiting: Entry { by, offer: :end(end.score) } }
+    }
+    :end_confirmed(end) => {
+      is_confirmation(role, was, now)
+        and was.waiting?.offer == :end(end.score)
+        and end.number == now.card.ends.size
+        and now == Game { ..same, card: now.card, waiting: none }
+    }
+    :conceded => {
+      by = side_of_skip(role, was) else return false
+      now == Game { ..same, waiting: Entry { by, offer: :concession } }
+    }
+    :concession_confirmed => {
+      is_confirmation(role, was, now)
+        and was.waiting?.offer == :concession
+        and now == Game { ..same, card: now.card, waiting: none }
+    }
+    :withdrawn => {
+      by = side_of_skip(role, was) else return false
+      was.waiting?.by == by and now == Game { ..same, waiting: none }
+    }
+    :corrected(correction) => {
+      card = Card { ..was.card, ends: correction.ends, conceded_by: correction.conceded_by }
+      role is :umpire and now == Game { ..same, card, waiting: none }
+    }
+    :disputed(complaint) => {
+      by = side_of_skip(role, was) else return false
+      dispute = Dispute { number: now.revision, by, reason: complaint.reason }
+      now == Game { ..same, open_disputes: was.open_disputes + [dispute] }
+    }
+    :ruled(ruling) => {
+      at = was.open_disputes.find_where(it => it.number == ruling.dispute) else return false
+      open_disputes = was.open_disputes[..at] + was.open_disputes[at + 1..]
+      role is :umpire and now == Game { ..same, open_disputes }
+    }
+    :draw_shot_recorded(shot) => {
+      role is :umpire
+        and now == match shot.side {
+          :home => Game { ..same, home_draw_shot: shot.cm }
+          :away => Game { ..same, away_draw_shot: shot.cm }
+        }
+    }
+  }
+}
+
+fn side_of_skip(role: Role, game: Game) -> Side? {
+  if is_skip_of(role, game, :home) { return :home }
+  if is_skip_of(role, game, :away) { :away } else { none }
 }

@@ -1,8 +1,7 @@
 // These tests break each rule in `State.rules` on purpose. The routes never do, so nothing else
 // would notice if a rule were weakened or removed.
-import ./card { Card, End }
-import ./event { Fixture }
-import ./game { Entry }
+import ./card { End }
+import ./event { Complaint, Correction, DrawShot, Fixture, NumberedEnd, Ruling }
 import ./slot { Slot }
 
 const everyone: List<Text> = ["olga", "umpire", "ann", "bo", "cy"]
@@ -22,23 +21,35 @@ fn bonspiel() -> State {
   state
 }
 
-fn new_game() -> Game {
+fn fixture() -> Fixture {
   slot = Slot { sheet: "A", starts_at: Moment.epoch() }
-  Game(Fixture { home: "ayr", away: "bern", slot, scheduled_ends: 2 })
+  Fixture { home: "ayr", away: "bern", slot, scheduled_ends: 2 }
 }
+
+fn new_game() -> Game { Game(fixture()) }
 
 fn record_by(id: Str) -> Record {
   Record { at: Moment.epoch(), by: Actor { id, name: id, role: :umpire }, event: :withdrawn }
 }
 
-// Returns those whom the rules let make this edit.
+fn level_of(id: Str) -> Int {
+  if id == "olga" { organizer_level } else { 0 }
+}
+
+// Returns the first rule that this person's edit breaks.
+fn broken_rule(before: State, id: Str, make_edit: fn(edit State, Str)) -> Text? {
+  var after = copy before, tx = saved_state.fake_tx(id, Moment.epoch(), level_of(id))
+  make_edit(edit after, id)
+  saved_state.run_rules(before, after, edit tx)
+  tx.broken_rule.map(broken => "{broken.text()}")
+}
+
+// Returns those whom the rules let make this edit. That leaves out the last rule, which has tests
+// of its own below, since it would hide the loss of any of the others.
 fn who_may(before: State, make_edit: fn(edit State, Str)) -> List<Text> {
   everyone.filter(id => {
-    level = if id == "olga" { organizer_level } else { 0 }
-    var after = copy before, tx = saved_state.fake_tx(id, Moment.epoch(), level)
-    make_edit(edit after, id)
-    saved_state.run_rules(before, after, edit tx)
-    tx.broken_rule is none
+    rule = broken_rule(before, id, make_edit)
+    rule is none or rule == "history says just what happened"
   })
 }
 
@@ -143,4 +154,147 @@ test "there are at most 512 teams and 10,000 games" {
 
 fn add_teams(edit state: State, count: Int) {
   for number in 0..count { state.teams.put("{number}", Team { name: "{number}" }) }
+}
+
+// ## History says just what happened
+
+// An event, the game before and after it, and who may make it happen.
+data Story { event: Event, was: Game?, now: Game, by: Text }
+
+fn stories() -> List<Story> {
+  disputes = [Dispute { number: 0, by: :home, reason: "Burned." }]
+  quiet = Game { ..new_game(), home_draw_shot: 1, away_draw_shot: 2, open_disputes: disputes }
+  entered = Game { ..quiet, waiting: Entry { by: :home, offer: :end(steal) } }
+  conceded = Game { ..quiet, waiting: Entry { by: :away, offer: :concession } }
+  scored = Game { ..quiet, card: Card { ..quiet.card, ends: [steal] } }
+  won = Game { ..quiet, card: Card { ..quiet.card, conceded_by: :away } }
+  moved = Game { ..quiet, slot: Slot { ..quiet.slot, sheet: "B" } }
+  second = Dispute { number: 2, by: :away, reason: "Swept." }
+  disputed = Game { ..won, open_disputes: disputes + [second] }
+  end = NumberedEnd { number: 1, score: steal }
+  correction = Correction { revision: 1, ends: [steal], conceded_by: none, reason: "Measured." }
+
+  changes: List<(Event, Game, Game, Text)> = [
+    (:moved(moved.slot), quiet, moved, "olga"),
+    (:canceled, new_game(), Game { ..new_game(), is_canceled: true }, "olga"),
+    (:end_entered(end), quiet, entered, "ann"),
+    (:end_confirmed(end), entered, scored, "bo"),
+    (:conceded, quiet, conceded, "bo"),
+    (:concession_confirmed, conceded, won, "ann"),
+    (:withdrawn, entered, quiet, "ann"),
+    (:corrected(correction), won, scored, "umpire"),
+    (:disputed(Complaint { reason: "Swept." }), won, disputed, "bo"),
+    (:ruled(Ruling { dispute: 2, decision: "No." }), disputed, won, "umpire"),
+    (
+      :draw_shot_recorded(DrawShot { side: :home, cm: 3 }),
+      won,
+      Game { ..won, home_draw_shot: 3 },
+      "umpire",
+    ),
+    (
+      :draw_shot_recorded(DrawShot { side: :away, cm: 3 }),
+      won,
+      Game { ..won, away_draw_shot: 3 },
+      "umpire",
+    ),
+  ]
+
+  [Story { event: :scheduled(fixture()), was: none, now: new_game(), by: "olga" }]
+    + changes.map(((event, was, now, by)) => Story {
+      event,
+      was,
+      now: Game { ..now, revision: 2 },
+      by,
+    })
+}
+
+// Returns those whom all the rules let save this story, once `forge` has edited its record.
+fn who_may_tell(story: Story, forge: fn(edit Record)) -> List<Text> {
+  var before = bonspiel()
+  before.history.clear()
+  if story.was is some(game) { before.games.put("g", game) } else { before.games.remove("g") }
+  everyone.filter(id => {
+    var record = Record {
+      at: Moment.epoch(),
+      by: before.actor(id, level_of(id)),
+      event: story.event,
+    }
+
+    forge(edit record)
+    rule = broken_rule(before, id, (state, _) => {
+      state.games.put("g", story.now)
+      state.history.put(("g", story.now.revision), record)
+    })
+
+    rule is none
+  })
+}
+
+test "a true record is accepted, from just the person who may make its change" {
+  for story in stories() {
+    expect who_may_tell(story, _ => {}) == [story.by]
+  }
+}
+
+test "a record can't have another event, time, name or role" {
+  for story in stories() {
+    for other in stories().filter(other => other.event != story.event) {
+      // An umpire could also have corrected the card to what a skip confirmed.
+      is_also_true = story.event is :end_confirmed(_) and other.event is :corrected(_)
+      expect who_may_tell(story, record => record.event = other.event)
+        == if is_also_true { ["umpire"] } else { [] }
+    }
+
+    expect who_may_tell(story, record => record.at += 1ms) == []
+    expect who_may_tell(story, record => record.by.name = "Eve") == []
+    expect who_may_tell(story, record => record.by.role = :skip("nowhere")) == []
+  }
+}
+
+// To flip a field is to clear it if it's set, and otherwise to set it.
+type SideEffect =
+  | moves
+  | scores
+  | shortens
+  | flips_waiting
+  | flips_home_shot
+  | flips_away_shot
+  | flips_dispute
+  | flips_canceled
+  | skips_a_revision
+
+fn SideEffect.apply(self, edit game: Game) {
+  match self {
+    :moves => game.slot.minutes = 1
+    :scores => game.card.ends.push(End { home: 0, away: 0 })
+    :shortens => game.card.scheduled_ends = 1
+    :flips_waiting => game.waiting = if game.waiting is none {
+      Entry { by: :home, offer: :concession }
+    } else {
+      none
+    }
+    :flips_home_shot => game.home_draw_shot = if game.home_draw_shot is none { 0 } else { none }
+    :flips_away_shot => game.away_draw_shot = if game.away_draw_shot is none { 0 } else { none }
+    :flips_dispute => if game.open_disputes.pop() is none {
+      game.open_disputes.push(Dispute { number: 0, by: :home, reason: "Burned." })
+    }
+    :flips_canceled => game.is_canceled = not game.is_canceled
+    :skips_a_revision => game.revision += 1
+  }
+}
+
+test "an event changes nothing but what its record says" {
+  effect = each(SideEffect.all)
+  for story in stories() {
+    var now = story.now
+    effect.apply(edit now)
+    expect who_may_tell(Story { ..story, now }, _ => {}) == []
+  }
+}
+
+test "no record is added without a change to its game" {
+  for key in [("g", 0), ("g", 2), ("nowhere", 1)] {
+    rule = broken_rule(bonspiel(), "umpire", (state, id) => state.history.put(key, record_by(id)))
+    expect rule == "history says just what happened"
+  }
 }
