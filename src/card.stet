@@ -61,5 +61,9 @@ pub fn Card.winner(self) -> Side? {
 
 // Whether every extra end was played with the teams level.
 pub fn Card.stops_when_decided(self) -> Bool {
+  claim result == every played in @scheduled_ends..@ends.size {
+    points_of(@ends[..played], :home) == points_of(@ends[..played], :away)
+  }
+
   every played in @scheduled_ends..@ends.size { lead(@ends[..played]) == 0 }
 }

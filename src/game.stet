@@ -67,7 +67,54 @@ fn Game.allows(self, role: Role, event: Event) -> Bool {
   }
 }
 
+// Whether the game should take this event from this person, as the claims state it.
+spec fn Game.should_accept(self, role: Role, event: Event) -> Bool {
+  side: Side? = if role == :skip(@home) {
+    :home
+  } else if role == :skip(@away) {
+    :away
+  } else {
+    none
+  }
+
+  is_open = side is not none and @card.winner() is none
+  may_enter = is_open and @waiting is none
+  to_confirm = if is_open and @waiting?.by != side { @waiting?.offer } else { none }
+  is_untouched = @card.ends.is_empty() and @card.conceded_by is none and @waiting is none
+
+  not @is_canceled and match event {
+    :scheduled(_) => false
+    :moved(_) => role is :organizer
+    :canceled => role is :organizer and is_untouched and @open_disputes.is_empty()
+    :end_entered(end) => may_enter and @card.ends.size + 1 == end.number and end.number <= 100
+    :end_confirmed(end) =>
+      to_confirm == :end(end.score) and @card.ends.size + 1 == end.number and end.number <= 100
+    :conceded => may_enter
+    :concession_confirmed => to_confirm == :concession
+    :withdrawn => side is not none and @waiting?.by == side
+    :corrected(correction) => role is :umpire
+      and correction.revision == @revision
+      and Card { ..@card, ends: correction.ends }.stops_when_decided()
+    :disputed(_) => side is not none and @open_disputes.all(dispute => dispute.by != side)
+    :ruled(ruling) =>
+      role is :umpire and @open_disputes.any(dispute => dispute.number == ruling.dispute)
+    :draw_shot_recorded(_) => role is :umpire
+  }
+}
+
+// `State.rules` says what each event does to the game.
 pub fn Game.apply(edit self, role: Role, event: Event) {
+  // The rules would all be kept by a game that refused everything, so this says what it accepts.
+  claim succeeds == (old self).should_accept(role, event)
+
+  // Nothing but measuring it again changes a draw shot, or loses it.
+  claim if event is not :draw_shot_recorded(_) {
+    @home_draw_shot == old @home_draw_shot and @away_draw_shot == old @away_draw_shot
+  }
+
+  // A card never gets an end after the game was decided.
+  claim if (old @card).stops_when_decided() { @card.stops_when_decided() }
+
   // A result is out of everyone's reach but an umpire's, and so is each end before that.
   claim if role is not :umpire and (old @card).winner() is not none { @card == old @card }
   claim if role is not :umpire {

@@ -28,6 +28,11 @@ pub fn begin(edit state: State, tx: Tx, id: Str, fixture: Fixture) -> Game {
 
 // Applies an event as whoever the change is for, and saves it.
 pub fn record(edit state: State, tx: Tx, id: Str, event: Event) -> Game {
+  // The event that's recorded is the one that was sent, so by `State.rules` it's what was done.
+  claim if succeeds {
+    state.games.row(id) == result and state.history.row((id, result.revision))?.event == event
+  }
+
   by = state.actor(tx.user_id, tx.role)
   var game = error.found(state.games.get(id))
   game.apply(by.role, event) catch refusal { fail refusal.error() }
