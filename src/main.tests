@@ -1,6 +1,7 @@
 // These tests run the real server on a simulated network, disk and clock.
 import json
 import tasks
+import time
 import server/access_test { Customer }
 import server/request_search
 import server/scenarios { Reply, TestClient, anonymous, as_user, kill, start }
@@ -1143,6 +1144,91 @@ test "every row of a bonspiel's standings agrees with the model after every step
     for game in games {
       expect_game_as_model(game.served, game.model)
       expect_history_as_model(game.served, game.model)
+    }
+  })
+}
+
+// ## The draw against a plain list of bookings
+
+// A slot is in whole hours, so that games often meet end to end. The long ones take a whole day.
+data Hours { sheet: ModelSheet, start: StartHour, length: Length }
+type StartHour = Int where 0 <= it <= 5
+
+table ModelSheet | spelling: Str | number: Int {
+  a              | "A"           | 1
+  a_respelled    | " a"          | 1
+  b              | "B"           | 2
+}
+
+table Length      | hours_early: Int | hours: Int {
+  short           | 0                | 1
+  usual           | 0                | 2
+  since_yesterday | 23               | 24
+}
+
+type DrawStep = add(TeamNumber, Gap, Hours) | move(GameNumber, Hours) | cancel(GameNumber)
+type DrawSteps = List<DrawStep> where it.size <= 24
+
+data Booking { id: Text, teams: [TeamNumber; 2], hours: Hours }
+
+fn Hours.taken(self) -> List<Int> {
+  List.filled_by(@length.hours, hour => @start - @length.hours_early + hour)
+}
+
+fn Hours.slot(self) -> json.Writer {
+  json.object()
+    .put("sheet", @sheet.spelling)
+    .put("starts_at", time.format(Moment.epoch() + 1h * @taken()[0]))
+    .put("minutes", 60 * @length.hours)
+}
+
+// Expects the reply that this booking should get, and returns whether it was made.
+fn expect_booking(reply: Reply, wanted: Booking, booked: [Booking]) -> Bool {
+  at_once = booked.filter(other => {
+    other.id != wanted.id and other.hours.taken().any(hour => wanted.hours.taken().has(hour))
+  })
+
+  if at_once.any(other => other.hours.sheet.number == wanted.hours.sheet.number) {
+    expect is_conflict(reply, "sheet_busy")
+    return false
+  }
+
+  if at_once.any(other => other.teams.any(team => wanted.teams.has(team))) {
+    expect is_conflict(reply, "team_busy")
+    return false
+  }
+
+  expect reply.status() == if wanted.id == "" { 201 } else { 200 }
+  true
+}
+
+test "a slot is refused just when its sheet or one of its teams is taken" (steps: DrawSteps)
+    with scenarios {
+  with_server(() => {
+    team_ids = team_names.map(name => add_team(name))
+    var booked = List<Booking>()
+    for step in steps {
+      match step {
+        :add(home, gap, hours) => {
+          away = (home + gap) % team_ids.size
+          fixture = json.object().put("home", team_ids[home]).put("away", team_ids[away])
+          reply = organizer().post("/games", fixture.object("slot", hours.slot()).finish())
+          wanted = Booking { id: "", teams: [home, away], hours }
+          if expect_booking(reply, wanted, booked) {
+            booked.push(Booking { ..wanted, id: reply.text_at("id") })
+          }
+        }
+        :move(number, hours) => if booked.size > 0 {
+          at = number % booked.size
+          wanted = Booking { ..booked[at], hours }
+          reply = organizer().put("/games/{wanted.id}/slot", hours.slot().finish())
+          if expect_booking(reply, wanted, booked) { booked[at] = wanted }
+        }
+        :cancel(number) => if booked.size > 0 {
+          id = booked.remove(number % booked.size).id
+          expect organizer().post("/games/{id}/cancel", "").status() == 200
+        }
+      }
     }
   })
 }
