@@ -1,5 +1,7 @@
 // These tests run the real server on a simulated network, disk and clock.
+import codec
 import json
+import sha256
 import tasks
 import time
 import server/access_test { Customer }
@@ -671,6 +673,72 @@ test "a game that's opened again keeps its draw shots, which count once it's fin
     expect table_of_draw_shots() == ["Ayr 0.0 0", "Bern 0.0 0"]
     expect game.agree(3, 1, 0).status() == 200
     expect table_of_draw_shots() == ["Ayr 30.5 0", "Bern 20.0 0"]
+  })
+}
+
+// ## Tokens
+
+test "a token is shown once, and no other reply, log line or file gives it away" with scenarios {
+  with_server(() => {
+    since = scenarios.checkpoint()
+    game = set_up_match()
+    issuer = with_key(organizer(), "issue")
+    issued = issuer.post("/umpires", named("Uma"))
+    token = issued.text_at("token")
+    hash = codec.hex(sha256.sha256(token))
+    uma = as_user("uma").with_login(issued, token_at: "token")
+    expect scenarios.stored_rows("people").any(row => row.value.contains(hash))
+
+    var replies: List<Reply> = [
+      game.measure(uma, "home", "1"),
+      issuer.post("/umpires", named("Uma")),
+    ]
+    for caller in [organizer(), uma, game.ann, anonymous()] {
+      for (method, pattern) in scenarios.served_routes().filter(((method, _)) => method == "GET") {
+        replies.push(caller.call(method, pattern.replace("/games/:id", game.path), ""))
+      }
+
+      replies.push(caller.post("/umpires", named("Uma")))
+      replies.push(caller.post("{game.path}/concession/confirm", ""))
+    }
+
+    replies.push(organizer().delete("/people/{issued.text_at("id")}"))
+    replies.push(uma.get("/me"))
+    for secret in [token, hash, organizer_token] {
+      expect not replies.any(reply => reply.contains(secret))
+      expect not since.was_logged(secret)
+    }
+
+    for secret in [token, organizer_token] { expect scenarios.count_files_containing(secret) == 0 }
+  })
+}
+
+test "an umpire whose token is revoked during their request can't change the card" with scenarios {
+  with_server(() => {
+    game = set_up_match()
+    (id, slow) = (id_of(game.umpire), game.umpire.with_slow_body(2s))
+    statuses = tasks.map_index(2, i => {
+      if i == 0 {
+        return slow.put("{game.path}/card", card_json(1, [(1, 0), (1, 0)])).status()
+      }
+
+      scenarios.wait(1s)
+      organizer().delete("/people/{id}").status()
+    })
+
+    expect statuses == [401, 204]
+    expect game.ann.get(game.path).int_at("revision") == 1
+  })
+}
+
+test "a revoked token stays revoked after a power loss, and the others still work" with scenarios {
+  with_server(() => {
+    game = set_up_match()
+    expect organizer().delete("/people/{id_of(game.ann)}").status() == 204
+    scenarios.power_loss()
+    start([])
+    expect game.enter(game.ann, 1, 1, 0).status() == 401
+    expect game.enter(game.bo, 1, 1, 0).status() == 200
   })
 }
 
