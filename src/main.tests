@@ -770,6 +770,48 @@ test "whatever fails, an acknowledged result is kept, and a retry doesn't repeat
   })
 }
 
+test "whatever fails, an acknowledged correction is in the card, the history and the standings"
+    with scenarios {
+  with_server(() => {
+    game = set_up_match()
+    expect game.agree(1, 1, 0).status() == 200 and game.agree(2, 0, 0).status() == 200
+    reply = simulate(() => game.umpire.put("{game.path}/card", card_json(5, [(0, 1), (0, 0)])))
+    scenarios.power_loss()
+    start([])
+
+    is_corrected = game.show().text_at("winner") == "away"
+    if reply.end is :status(200) { expect is_corrected }
+    expect game.ann.get("{game.path}/history").int_at("items.size") == 5 + Int(is_corrected)
+    expect table_of_standings()[0] == if is_corrected { "1 Bern 1-0" } else { "1 Ayr 1-0" }
+  })
+}
+
+test "when both skips enter the same score at once, it still has to be confirmed" with scenarios {
+  with_server(() => {
+    game = set_up_match()
+    skips = [game.ann, game.bo]
+    statuses =
+      simulate(only: [], () => tasks.map_index(2, i => game.enter(skips[i], 1, 2, 0).status()))
+    expect statuses.has(200) and statuses.has(409)
+    expect game.show().text_at("waiting.by") == if statuses[0] == 200 { "home" } else { "away" }
+    expect game.show().int_at("ends.size") == 0
+  })
+}
+
+test "of two umpires who correct a game at once, the standings follow the one who got through"
+    with scenarios {
+  with_server(() => {
+    game = set_up_match()
+    umpires = [game.umpire, add_person("/umpires", "Uma")]
+    statuses = simulate(only: [], () => tasks.map_index(2, i => {
+      umpires[i].put("{game.path}/card", card_json(1, [(1 - i, i), (0, 0)])).status()
+    }))
+
+    expect statuses.has(200) and statuses.has(409)
+    expect table_of_standings()[0] == if statuses[0] == 200 { "1 Ayr 1-0" } else { "1 Bern 1-0" }
+  })
+}
+
 test "of two organizers who book a sheet at once, only one gets it" with scenarios {
   with_server(() => {
     teams = ["Ayr", "Bern", "Cork", "Oslo"].map(name => add_team(name))
