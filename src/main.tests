@@ -220,6 +220,24 @@ test "a game's history has each change that was made, and none that was refused"
   })
 }
 
+test "a game's history comes in pages, and says when each change was made" with scenarios {
+  with_server(() => {
+    (ayr, bern) = (add_team("Ayr"), add_team("Bern"))
+    game = "/games/{book(ayr, bern, "A", "09:00").text_at("id")}"
+    scenarios.wait(1h)
+    expect organizer().put("{game}/slot", slot_json("B", "09:00")).status() == 200
+    expect book(ayr, bern, "A", "12:00").status() == 201
+
+    first = organizer().get("{game}/history?limit=1")
+    expect first.int_at("items.size") == 1
+      and first.text_at("items.0.at").starts_with("2027-03-01T09:00")
+    rest = organizer().get("{game}/history?from={first.text_at("next")}")
+    expect rest.int_at("items.size") == 1
+      and rest.text_at("items.0.at").starts_with("2027-03-01T10:00")
+    expect rest.json_at("next") == "null"
+  })
+}
+
 // ## Scoring
 
 // Ann's team is at home to Bo's. `path` is their game's.
@@ -673,6 +691,47 @@ test "a game that's opened again keeps its draw shots, which count once it's fin
     expect table_of_draw_shots() == ["Ayr 0.0 0", "Bern 0.0 0"]
     expect game.agree(3, 1, 0).status() == 200
     expect table_of_draw_shots() == ["Ayr 30.5 0", "Bern 20.0 0"]
+  })
+}
+
+// ## Limits and defaults
+
+test "names, sheets and reasons are accepted up to their limits, which are in characters"
+    with scenarios {
+  with_server(() => {
+    game = set_up_match()
+    for (over, status) in [(1, 400), (0, 200)] {
+      name = named("é".repeat(100 + over))
+      expect organizer().put("/teams/{game.show().text_at("home.team")}", name).status() == status
+      slot = slot_json("é".repeat(40 + over), "09:00")
+      expect organizer().put("{game.path}/slot", slot).status() == status
+      reason = json.object().put("reason", "é".repeat(1_000 + over)).finish()
+      expect game.ann.post("{game.path}/disputes", reason).status() == status
+    }
+
+    expect game.bo.post("{game.path}/disputes", `{"reason":" "}`).status() == 400
+    expect game.measure(game.umpire, "home", "5000").status() == 200
+  })
+}
+
+test "a game has 1 to 20 ends and up to 24 hours, or else 8 ends and 2 hours" with scenarios {
+  with_server(() => {
+    fixture = json.object().put("home", add_team("Ayr")).put("away", add_team("Bern"))
+    slot = json.object().put("sheet", "A").put("starts_at", "2027-03-05T09:00:00Z")
+    usual = organizer().post("/games", fixture.object("slot", slot).finish())
+    expect usual.int_at("scheduled_ends") == 8 and usual.int_at("slot.minutes") == 120
+    expect organizer().post("/games/{usual.text_at("id")}/cancel", "").status() == 200
+
+    for (ends, minutes, status) in [
+      (0, 1, 400),
+      (21, 1, 400),
+      (1, 0, 400),
+      (1, 1_441, 400),
+      (20, 1_440, 201),
+    ] {
+      body = fixture.put("scheduled_ends", ends).object("slot", slot.put("minutes", minutes))
+      expect organizer().post("/games", body.finish()).status() == status
+    }
   })
 }
 
