@@ -142,14 +142,16 @@ fn places_by_games(team_count: Size, results: [Win]) -> List<Int> {
   var so_far = break_ties(by_wins, margins_among_tied(by_wins, results))
   proof stays_on_course(results, by_wins, so_far)
   loop {
-    // This is why the claim holds: a later comparison never undoes an earlier one.
     invariant so_far.size == team_count
+
+    // A later comparison never undoes an earlier one.
     invariant every a in 0..team_count {
       every b in 0..team_count {
         if has_better_record(results, a, b) { so_far[a] < so_far[b] }
       }
     }
 
+    // The comparisons that are still to come will finish putting the teams in the right order.
     invariant is_on_course(results, so_far)
 
     // The loop ends, since a split moves some team down and none up.

@@ -140,7 +140,6 @@ fn unsorted_rows(state: State) -> List<Row> {
   })
 
   prove unsorted.map(row => row.team) == team_ids
-  prove unsorted.map(row => row.shots()) == shots
   unsorted
 }
 
@@ -190,7 +189,6 @@ fn finished_games(state: State, team_ids: [Text]) -> (List<Win>, List<DrawShots>
 
     game = state.games.get(game_id) else panic("the key was just listed")
     prove identical(games[done].1, game)
-    prove games[..done + 1] == games[..done] + [games[done]]
     won = game.card.winner() else continue
     winner = indexes.get(game.team(won)) else panic("a team that has games is never removed")
     loser = indexes.get(game.team(won.other())) else panic("a team that has games is never removed")

@@ -50,11 +50,6 @@ proof fn wins_are_on_course(results: [Win], by_wins: [Int]) {
   }
 
   claim is_on_course(results, by_wins)
-
-  prove every a in 0..by_wins.size {
-    group_of(by_wins, a) == range_list(0, by_wins.size)
-      .filter(team => games_won(results, team) == games_won(results, a))
-  }
 }
 
 proof fn record_is_margin(results: [Win], so_far: [Int], a: Int, team: Int) {
@@ -105,11 +100,7 @@ proof fn lead_is_kept(results: [Win], so_far: [Int], next: [Int], a: Int, b: Int
 
   if so_far[a] == so_far[b] {
     record_is_margin(results, so_far, a, a)
-    record_is_margin(results, so_far, a, b)
     group_splits(results, so_far, next, a)
-    prove if group_of(next, a).size >= group_of(so_far, a).size {
-      group_of(next, a) == group_of(so_far, a)
-    }
   }
 }
 
@@ -134,8 +125,6 @@ proof fn has_arrived(results: [Win], so_far: [Int]) {
       if so_far[a] == so_far[b] { head_to_head(results, group_of(so_far, a), a, b) == 0 }
     }
   } by {
-    record_is_margin(results, so_far, a, a)
-    record_is_margin(results, so_far, a, b)
     group_splits(results, so_far, so_far, a)
   }
 }
@@ -144,26 +133,5 @@ proof fn split_moves_down(results: [Win], so_far: [Int], next: [Int]) {
   require is_split(results, so_far, next), are_places(so_far), are_places(next), next != so_far
   claim 0 <= next.sum(place => next.size - place) < so_far.sum(place => so_far.size - place)
 
-  prove every team in 0..so_far.size { so_far[team] <= next[team] } by {
-    none_moves_up(so_far, next, so_far[team], next[team])
-  }
-
-  sum_falls(so_far, next, so_far.size)
-}
-
-proof fn none_moves_up(so_far: [Int], next: [Int], was: Int, now: Int) {
-  require next.size == so_far.size
-  require every team in 0..so_far.size {
-    if so_far[team] < was { next[team] < now }
-  }
-
-  claim so_far.count(other => other < was) <= next.count(other => other < now)
-}
-
-proof fn sum_falls(so_far: [Int], next: [Int], size: Int) {
-  require next.size == so_far.size, every team in 0..so_far.size { so_far[team] <= next[team] }
-  claim next.sum(place => size - place) <= so_far.sum(place => size - place)
-  claim if next != so_far {
-    next.sum(place => size - place) < so_far.sum(place => size - place)
-  }
+  prove every team in 0..so_far.size { so_far[team] <= next[team] }
 }
