@@ -74,33 +74,51 @@ Only finished games count. Teams are ranked by:
    their own games, for as long as that separates any.
 3. Fewer unrecorded draw shots, and then the lower draw-shot total.
 
-Teams that none of these separates share a rank.
+Teams that none of these separates share a rank, and are listed by name.
 
 ## How sure each rule is
 
-**Proved for every route, and also checked at every save** (src/state.stet, trusting the store and
-sign-in):
+The proofs trust the store, and that sign-in names the right person. They start after a request has
+been read, and stop before the reply is written.
+
+**Proved for every route, and also checked at every save** (src/state.stet). No route may skip these
+proofs.
 - A card changes only by an umpire, or by a skip adding exactly what the opposing team's skip entered
   to an unfinished game. A game keeps its teams, and isn't canceled with a score. So only an umpire
   can change an agreed end or result.
 - Only an organizer changes the teams, the people or the draw, and only an umpire records a draw shot.
   No game is removed, and nor is a team that has one.
-- Each change to a game adds a record with its maker's id, and no record is edited or removed.
+- Each change to a game adds one record, with its time and its maker's id, name and role. No record
+  is edited or removed, or added without a change.
+- A game changes just as its record says, and in no other way. So a correction leaves the draw shots
+  and disputes alone, a dispute changes no score, and only an umpire's ruling closes one.
 
-**Proved of the functions that decide** (src/card.stet, src/game.stet and src/ranking.stet):
+**Proved of a game** (src/card.stet, src/game.stet and src/history.stet):
 - A conceded game is won by the other team. Any other has a winner just when the scheduled ends have
-  been played and one team has more points.
-- The end that a skip confirms has the number and the score that they sent. An accepted correction
-  leaves the card as the umpire sent it.
-- More wins rank higher, and among teams level on wins, so does the better record against each other,
-  whatever the draw shots. Draw shots order just the teams that this leaves tied, and those have equal
-  records among themselves. The order that comes from comparing a smaller group again is only tested.
+  been played and one team has more points. A card never gets an end after the game was decided.
+- Just which entries, confirmations, corrections, disputes and other events a game accepts, and from
+  whom. The server may still refuse one for a limit or a double booking.
+- The event that's handed to a game is the one that's recorded. The end that a skip confirms has that
+  event's number and score, and an accepted correction leaves the card as the event has it.
+
+**Proved of the standings' rows** (src/standings.stet and src/ranking.stet), whenever they're
+produced:
+- Each team has one row. Its wins, losses, draw-shot total and missing draw shots are those of all its
+  finished games as they're stored now, whether played out, conceded, corrected or disputed.
+- The ranks follow all three steps under Standings, including comparing a smaller tied group again.
+  A rank is one more than the number of teams ahead, and the rows are in order of rank.
+- A team with more wins is always ahead, and among teams level on wins, so is one with a better record
+  against the others, whatever the draw shots. Breaking ties always comes to an end.
 
 **Checked at run time:** both teams never score in one end, which the type of an end refuses wherever
 one is read or made; and the limits in NOTES.md.
 
-**Only tested:** that the standings gather the right results and draw shots, and so follow each
-correction; what a history record says happened; signing in and revoking; double bookings; disputes;
-refusing an end after the game was decided; and what survives races, crashes and disk faults. The
-ranking and the scoring are each compared with a plain model, and test/run.stet runs the built server
-with 512 teams and 10,000 games.
+**Only tested:**
+- That each route turns its request into the right event, and that replies show the games, the history
+  and the standings' rows as they are. The server is compared with plain models of one game, and of a
+  bonspiel of five teams and eight games, in which every row is checked after every step.
+- Double bookings, against a plain list of slots, and that teams who share a rank are listed by name.
+- Signing in and revoking, even during a request, and that a token is shown only once.
+- What survives races, crashes and disk faults.
+- That the standings are produced at the largest size. test/run.stet runs the built server with 512
+  teams and 10,000 games.
