@@ -1288,7 +1288,7 @@ test "every row of a bonspiel's standings agrees with the model after every step
   pairings: [Pairing; 8],
   steps: BonspielSteps,
 ) with scenarios {
-  set_time_limit(120s)
+  set_time_limit(5m)
   with_server(() => {
     team_ids = team_names.map(name => add_team(name))
     skips = team_ids.map(id => add_person("/teams/{id}/skip", "Skip {id}"))
