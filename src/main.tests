@@ -179,6 +179,21 @@ test "a game that takes a whole day holds its sheet and its teams to the last mi
   })
 }
 
+test "a sheet isn't booked twice at the first or the last time that a slot can have"
+    with scenarios {
+  starts_at = each("-016298-09-08T13:14:56.576512Z", "+020237-04-25T10:45:03.423488Z")
+  with_server(() => {
+    fixture = json.object()
+      .put("home", add_team("Ayr"))
+      .put("away", add_team("Bern"))
+      .object("slot", json.object().put("sheet", "A").put("starts_at", starts_at))
+      .finish()
+
+    expect organizer().post("/games", fixture).status() == 201
+    expect is_conflict(organizer().post("/games", fixture), "sheet_busy")
+  })
+}
+
 test "games are listed by time, in pages, for everyone or for one team" with scenarios {
   with_server(() => {
     (ayr, bern, cork) = (add_team("Ayr"), add_team("Bern"), add_team("Cork"))
