@@ -3,7 +3,6 @@ import codec
 import json
 import sha256
 import tasks
-import time
 import server/access_test { Customer }
 import server/request_search
 import server/scenarios { Reply, TestClient, anonymous, as_user, kill, start }
@@ -1350,6 +1349,18 @@ table Length      | hours_early: Int | hours: Int {
   since_yesterday | 23               | 24
 }
 
+// Arithmetic on times is clamped at the first and the last one, so slots are booked there too.
+type Era = first | modern | last
+
+// The time of hour 0, which leaves just room for a slot to start at hour -23 or at hour 5.
+fn Era.origin(self) -> Moment {
+  match self {
+    :first => Moment.epoch() - 1us * (1 << 59) + 23h
+    :modern => Moment.epoch()
+    :last => Moment.epoch() + 1us * (1 << 59) - 5h
+  }
+}
+
 type DrawStep = add(TeamNumber, Gap, Hours) | move(GameNumber, Hours) | cancel(GameNumber)
 type DrawSteps = List<DrawStep> where it.size <= 24
 
@@ -1359,10 +1370,10 @@ fn Hours.taken(self) -> List<Int> {
   List.filled_by(@length.hours, hour => @start - @length.hours_early + hour)
 }
 
-fn Hours.slot(self) -> json.Writer {
+fn Hours.slot(self, era: Era) -> json.Writer {
   json.object()
     .put("sheet", @sheet.spelling)
-    .put("starts_at", time.format(Moment.epoch() + 1h * @taken()[0]))
+    .put("starts_at", era.origin() + 1h * @taken()[0])
     .put("minutes", 60 * @length.hours)
 }
 
@@ -1388,6 +1399,7 @@ fn expect_booking(reply: Reply, wanted: Booking, booked: [Booking]) -> Bool {
 
 test "a slot is refused just when its sheet or one of its teams is taken" (steps: DrawSteps)
     with scenarios {
+  era = each(Era.all)
   with_server(() => {
     team_ids = team_names.map(name => add_team(name))
     var booked = List<Booking>()
@@ -1396,7 +1408,7 @@ test "a slot is refused just when its sheet or one of its teams is taken" (steps
         :add(home, gap, hours) => {
           away = (home + gap) % team_ids.size
           fixture = json.object().put("home", team_ids[home]).put("away", team_ids[away])
-          reply = organizer().post("/games", fixture.object("slot", hours.slot()).finish())
+          reply = organizer().post("/games", fixture.object("slot", hours.slot(era)).finish())
           wanted = Booking { id: "", teams: [home, away], hours }
           if expect_booking(reply, wanted, booked) {
             booked.push(Booking { ..wanted, id: reply.text_at("id") })
@@ -1405,7 +1417,7 @@ test "a slot is refused just when its sheet or one of its teams is taken" (steps
         :move(number, hours) => if booked.size > 0 {
           at = number % booked.size
           wanted = Booking { ..booked[at], hours }
-          reply = organizer().put("/games/{wanted.id}/slot", hours.slot().finish())
+          reply = organizer().put("/games/{wanted.id}/slot", hours.slot(era).finish())
           if expect_booking(reply, wanted, booked) { booked[at] = wanted }
         }
         :cancel(number) => if booked.size > 0 {

@@ -16,7 +16,19 @@ pub fn Slot.sheet_key(self) -> Text { unicode.name_key(@sheet) }
 
 pub fn Slot.ends_at(self) -> Moment { @starts_at + 1m * @minutes }
 
+// Whether the slot is in use at this time. It's in plain numbers, which are never clamped.
+spec fn Slot.is_taken_at(self, time: Moment) -> Bool {
+  0 <= time.micros() - @starts_at.micros() < @minutes * 60_000_000
+}
+
 // A game may start at the moment that another ends.
 pub fn Slot.overlaps(self, other: Slot) -> Bool {
+  claim result == (@is_taken_at(other.starts_at) or other.is_taken_at(@starts_at))
+
+  // Two games that would be on the ice at once are never taken to be apart.
+  claim every time: Moment {
+    if @is_taken_at(time) and other.is_taken_at(time) { result }
+  }
+
   @starts_at < other.ends_at() and other.starts_at < @ends_at()
 }
