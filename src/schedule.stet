@@ -65,19 +65,20 @@ fn cancel_game(organizer: Organizer, request: Request, id: Str) -> Response {
 
 // Fails if another game has this one's sheet, or one of its teams, for any of its time.
 fn check_is_free(state: State, id: Str, game: Game) {
-  // Only a game that starts between these times can overlap this one.
+  // Only a game that starts between these times can overlap this one. The search includes them
+  // both, since they may have been clamped to the first or the last time that there is.
   (earliest, latest) = (game.slot.starts_at - 1m * max_minutes, game.slot.ends_at())
 
   sheet = game.slot.sheet_key()
   on_sheet =
-    state.games.all_by(it => it.sheet_booking).after((sheet, earliest)).before((sheet, latest))
+    state.games.all_by(it => it.sheet_booking).from((sheet, earliest)).through((sheet, latest))
   if clashes(id, game.slot, on_sheet.to_list()) {
     fail error.conflict("Another game has that sheet then.", code: "sheet_busy")
   }
 
   for team in [game.home, game.away] {
     of_team =
-      state.games.all_by(it => it.team_booking).after((team, earliest)).before((team, latest))
+      state.games.all_by(it => it.team_booking).from((team, earliest)).through((team, latest))
     if clashes(id, game.slot, of_team.to_list()) {
       fail error.conflict("One of the teams has another game then.", code: "team_busy")
     }

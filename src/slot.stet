@@ -30,5 +30,6 @@ pub fn Slot.overlaps(self, other: Slot) -> Bool {
     if @is_taken_at(time) and other.is_taken_at(time) { result }
   }
 
-  @starts_at < other.ends_at() and other.starts_at < @ends_at()
+  // A time plus a length can be clamped, but the gap between two times is exact.
+  -1m * other.minutes < other.starts_at - @starts_at < 1m * @minutes
 }
