@@ -786,6 +786,15 @@ test "a token is shown once, and no other reply, log line or file gives it away"
   })
 }
 
+test "a token that's sent in place of its holder's id isn't logged" with scenarios {
+  with_server(() => {
+    since = scenarios.checkpoint()
+    token = organizer().post("/umpires", named("Una")).text_at("token")
+    expect organizer().delete("/people/{token}").status() == 404
+    expect not since.was_logged(token)
+  })
+}
+
 test "an umpire whose token is revoked during their request can't change the card" with scenarios {
   with_server(() => {
     game = set_up_match()
