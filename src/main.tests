@@ -795,6 +795,48 @@ test "a token that's sent in place of its holder's id isn't logged" with scenari
   })
 }
 
+test "nothing that a caller writes in a path, a query, a header or a body is logged"
+    with scenarios {
+  words = "0123456789abcdef0123456789abcdef"  // They could be a token, and they look like an id.
+  with_server(() => {
+    since = scenarios.checkpoint()
+    game = set_up_match()
+    (id, team) = (game.show().text_at("id"), add_team(words))
+    slot = slot_json(words, "09:00")
+    reason = json.object().put("reason", words).finish()
+    decision = json.object().put("decision", words).finish()
+    expect add_person("/teams/{team}/skip", words).get("/me").status() == 200
+    expect organizer().put("{game.path}/slot", slot).status() == 200
+    number = game.ann.post("{game.path}/disputes", reason).int_at("revision")
+    expect game.umpire.post("{game.path}/disputes/{number}/ruling", decision).status() == 200
+
+    for caller in [organizer(), game.umpire, game.ann, anonymous()] {
+      for (method, pattern) in scenarios.served_routes() {
+        for given_id in [words, id] {
+          parts = pattern.split('/').map(part => {
+            if part == ":id" { given_id } else if part.starts_with(":") { words } else { part }
+          })
+
+          body = if method == "GET" { "" } else { json.object().put(words, words).finish() }
+          _ = with_key(caller, words).call(method, "{parts.join("/")}?from={words}", body)
+        }
+      }
+    }
+
+    expect since.places_reached(words) == []
+  })
+}
+
+test "the log says who and which team were removed, to be done again after a restore"
+    with scenarios {
+  with_server(() => {
+    (team, umpire) = (add_team("Ayr"), id_of(add_person("/umpires", "Una")))
+    since = scenarios.checkpoint()
+    expect organizer().delete("/people/{umpire}").status() == 204 and since.was_logged(umpire)
+    expect organizer().delete("/teams/{team}").status() == 204 and since.was_logged(team)
+  })
+}
+
 test "an umpire whose token is revoked during their request can't change the card" with scenarios {
   with_server(() => {
     game = set_up_match()
