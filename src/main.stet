@@ -35,7 +35,9 @@ fn main() {
   host = settings.host("HOST") else "127.0.0.1"
   port = settings.port("PORT") else 8080
   organizers = config.tokens_from_env("ORGANIZER_TOKENS")
-  http_config = http.Config { max_body: 65_536, logged_params: ["id"] }
+
+  // This has no `logged_params`, since what's sent as an id may be a token, which looks the same.
+  http_config = http.Config { max_body: 65_536 }
 
   // Check the settings first, since opening the data may upgrade it, and that can't be undone.
   http_config.validate(host)

@@ -72,6 +72,7 @@ fn remove_person(organizer: Organizer, request: Request, id: Str) -> Response {
     access.check_organizer(tx)
     if not state.people.has(id) { fail error.not_found() }
     state.people.remove(id)
+    tx.log_after_commit("removed person {id}")  // Restoring a backup would bring their token back.
     http.empty(204)
   })
 }

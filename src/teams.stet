@@ -65,6 +65,7 @@ fn remove_team(organizer: Organizer, request: Request, id: Str) -> Response {
 
     if state.people.find(it => it.team, id) is some((skip, _)) { state.people.remove(skip) }
     state.teams.remove(id)
+    tx.log_after_commit("removed team {id}")
     http.empty(204)
   })
 }
