@@ -68,7 +68,7 @@ fn Game.allows(self, role: Role, event: Event) -> Bool {
 }
 
 // Whether the game should take this event from this person, as the claims state it.
-spec fn Game.should_accept(self, role: Role, event: Event) -> Bool {
+pub spec fn Game.should_accept(self, role: Role, event: Event) -> Bool {
   side: Side? = if role == :skip(@home) {
     :home
   } else if role == :skip(@away) {

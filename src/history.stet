@@ -9,7 +9,8 @@ import ./event { Event, Fixture }
 import ./game { Game }
 import ./paging { Page, Wanted }
 import ./people { PersonView }
-import ./state { database, Record, State }
+import ./roles { Role }
+import ./state { database, organizer_level, Record, State }
 import ./views
 
 pub fn add_routes(edit router: http.Router<Text>) {
@@ -32,6 +33,18 @@ pub fn record(edit state: State, tx: Tx, id: Str, event: Event) -> Game {
   claim if succeeds {
     state.games.row(id) == result and state.history.row((id, result.revision))?.event == event
   }
+
+  // It's accepted just when the game, as it was stored, should take it from this person.
+  spec role = if tx.role == organizer_level {
+    Role.organizer
+  } else {
+    (old state).people.row(tx.user_id)?.role
+  }
+
+  claim succeeds
+    == (role is some(by)
+      and (old state).games.row(id) is some(was)
+      and was.should_accept(by, event))
 
   by = state.actor(tx.user_id, tx.role)
   var game = error.found(state.games.get(id))
