@@ -2,10 +2,24 @@
 
 ## Open questions about the spec
 - **Is the draw-shot total meant for teams that have played different numbers of games?** The spec
-  says "total", so it's a plain sum, which favors the team that has played fewer. An average wouldn't.
+  says "total", so it's a plain sum, which favors the team that has played fewer: one shot of 100 cm
+  beats three of 40. An average wouldn't.
 - **What if an umpire never recorded a distance?** Counting it as 0 would reward the team. So where
   draw shots decide, a team with fewer missing distances goes ahead, and totals are compared after
-  that.
+  that. **Should that hold for a forfeit,** where no stone may have been thrown? It does now, so a
+  team whose opponent didn't turn up goes behind with a total of 1 cm against 380, unless an umpire
+  records a distance for that game. The alternatives are to leave such a game out, or to count a fixed
+  distance for each one that's missing.
+- **Should losses count when level teams haven't all met?** They do, so a team that went 1-3 among
+  them goes behind the 0-1 team that it beat. Counting only wins would reverse that, but would treat a
+  game that was never played as a loss.
+- **May an organizer rename a team that has results?** They may, and no history shows it, so swapping
+  two teams' names seems to swap their results. A name could be fixed at the first result, but then a
+  misspelling couldn't be mended.
+- **Should a correction wait on a skip's unconfirmed entries?** Any change to the game makes the
+  umpire read it again. So a skip who keeps entering and withdrawing can hold off a correction to an
+  unfinished game up to 1,000 times, or until an organizer revokes their token. Refusing it only when
+  the card has changed would stop that, but it could then drop an entry that the umpire hadn't seen.
 - **May spectators read the draw and the standings?** The spec names only people who sign in, so
   every route but the health check needs a token.
 
@@ -20,6 +34,7 @@
 6. Only an organizer schedules games and hands out tokens, and only an umpire records draw shots.
 7. Every change to a game is in its history, with who made it, and nothing that was acknowledged is
    lost or rewritten.
+8. No token, and nothing else that a caller writes, reaches the log.
 
 ## Other rules
 - One server is one bonspiel, with one table of standings, and no pools or playoff brackets.
@@ -27,9 +42,12 @@
   history shows which token's holder made each change.
 - Any umpire may act on any game. A team has one skip at a time. To replace a skip or a lost token,
   remove the person and add them again. A team's waiting entry and dispute stay the team's.
+- The log has the id of each person and team that was removed, since restoring a backup brings them
+  back, tokens and all.
 - Team names are unique, and sheets are compared, without regard to case or surrounding spaces.
 - Neither a sheet nor a team is booked for two games whose times overlap. Teams may meet more than
-  once. A slot's time doesn't limit when scores can be entered.
+  once. A slot's time doesn't limit when scores can be entered. It's shown in UTC, with a sign and a
+  six-digit year if it's outside the years 0 to 9999.
 - A game can be canceled only while it has no score, waiting entry or open dispute, and is then
   closed for good. A team that has a game, even a canceled one, can't be removed.
 - Ends are entered in order, and one entry waits at a time. A skip who disagrees with it leaves it

@@ -85,7 +85,7 @@ been read, and stop before the reply is written.
 proofs.
 - A card changes only by an umpire, or by a skip adding exactly what the opposing team's skip entered
   to an unfinished game. A game keeps its teams, and isn't canceled with a score. So only an umpire
-  can change an agreed end or result.
+  can change an agreed end or result. These go by a team's id, and an organizer can change its name.
 - Only an organizer changes the teams, the people or the draw, and only an umpire records a draw shot.
   No game is removed, and nor is a team that has one.
 - Each change to a game adds one record, with its time and its maker's id, name and role. No record
@@ -97,9 +97,13 @@ proofs.
 - A conceded game is won by the other team. Any other has a winner just when the scheduled ends have
   been played and one team has more points. A card never gets an end after the game was decided.
 - Just which entries, confirmations, corrections, disputes and other events a game accepts, and from
-  whom. The server may still refuse one for a limit or a double booking.
+  whom, going by the game and the person as they're stored. The server may still refuse one for a
+  limit or a double booking.
 - The event that's handed to a game is the one that's recorded. The end that a skip confirms has that
   event's number and score, and an accepted correction leaves the card as the event has it.
+
+**Proved of two slots** (src/slot.stet): they overlap just when there's a time at which both are in
+use, however far in the past or the future.
 
 **Proved of the standings' rows** (src/standings.stet and src/ranking.stet), whenever they're
 produced:
@@ -114,11 +118,14 @@ produced:
 one is read or made; and the limits in NOTES.md.
 
 **Only tested:**
-- That each route turns its request into the right event, and that replies show the games, the history
-  and the standings' rows as they are. The server is compared with plain models of one game, and of a
-  bonspiel of five teams and eight games, in which every row is checked after every step.
-- Double bookings, against a plain list of slots, and that teams who share a rank are listed by name.
-- Signing in and revoking, even during a request, and that a token is shown only once.
+- That each route turns its request into the right event and hands that to the game, and that replies
+  show the games, the history and the standings' rows as they are. The server is compared with plain
+  models of one game, and of a bonspiel of five teams and eight games, in which every row is checked
+  after every step.
+- Finding the games that a booking may clash with, against a plain list of slots, and that teams who
+  share a rank are listed by name.
+- Signing in and revoking, even during a request, that a token is shown only once, and that nothing a
+  caller writes is logged.
 - What survives races, crashes and disk faults.
 - That the standings are produced at the largest size. test/run.stet runs the built server with 512
   teams and 10,000 games.
