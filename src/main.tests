@@ -708,6 +708,50 @@ test "a game that's opened again keeps its draw shots, which count once it's fin
   })
 }
 
+// ## Forfeits
+
+// Schedules a game at this hour, and has the home team win it with these draw shots.
+fn home_win(like: Match, hour: Int, home: (Str, Str), away: (Str, Str)) -> Match {
+  game = like.another(hour, home.0, away.0)
+  expect game.correct([(1, 0), (0, 0)]).text_at("winner") == "home"
+  game.measure_both(home.1, away.1)
+  game
+}
+
+// Another game with the same umpire.
+fn Match.another(self, hour: Int, home: Str, away: Str) -> Match {
+  Match { ..self, path: "/games/{book(home, away, "A", "{hour}:00").text_at("id")}" }
+}
+
+// Ayr, Bern and Cork beat one another in a circle, and they all beat Oslo, which forfeits to Ayr.
+data Circle { ayr_bern: Match, cork_ayr: Match, forfeit: Match }
+
+fn set_up_circle() -> Circle {
+  ayr_bern = set_up_match()
+  (ayr, bern) = (ayr_bern.show().text_at("home.team"), ayr_bern.show().text_at("away.team"))
+  (cork, oslo) = (add_team("Cork"), add_team("Oslo"))
+  expect ayr_bern.correct([(1, 0), (0, 0)]).text_at("winner") == "home"
+  ayr_bern.measure_both("40", "150")
+  _ = home_win(ayr_bern, 11, (bern, "150"), (cork, "100"))
+  cork_ayr = home_win(ayr_bern, 13, (cork, "100"), (ayr, "60.1"))
+  _ = home_win(ayr_bern, 15, (bern, "150"), (oslo, "80"))
+  _ = home_win(ayr_bern, 17, (cork, "100"), (oslo, "80"))
+  forfeit = ayr_bern.another(19, ayr, oslo)
+  expect forfeit.correct([], conceded_by: `"away"`).text_at("winner") == "home"
+  Circle { ayr_bern, cork_ayr, forfeit }
+}
+
+test "a team that drew best ranks first, though an opponent didn't turn up" with scenarios {
+  with_server(() => {
+    forfeit = set_up_circle().forfeit
+    expect table_of_standings() == ["1 Ayr 2-1", "2 Cork 2-1", "3 Bern 2-1", "4 Oslo 0-3"]
+    expect table_of_draw_shots() == ["Ayr 150.2 0", "Cork 300.0 0", "Bern 450.0 0", "Oslo 160.0 1"]
+    expect forfeit.show().json_at("home.draw_shot_cm") == "null"
+    expect forfeit.show().json_at("away.draw_shot_cm") == "null"
+    expect forfeit.umpire.get("{forfeit.path}/history").int_at("items.size") == 2
+  })
+}
+
 // ## Limits and defaults
 
 test "names, sheets and reasons are accepted up to their limits, which are in characters"
