@@ -1327,7 +1327,7 @@ const team_names: List<Text> = ["Oslo", "Ayr", "Zug", "Cork", "Bern"]
 type TeamNumber = Int where 0 <= it < 5
 
 // How a game goes before the steps begin, since few steps would otherwise meet a result or a tie.
-type Opening = unplayed | won_by(Skip) | conceded_by(Skip)
+type Opening = unplayed | won_by(Skip) | conceded_by(Skip) | forfeited_by(Skip)
 
 // The away team is `gap` places on from the home team in `team_names`.
 data Pairing { home: TeamNumber, gap: Gap, opening: Opening, shots: [Shot?; 2] }
@@ -1350,24 +1350,54 @@ fn Pairing.steps(self) -> List<Step> {
     :won_by(:bo) => [:play(:home_scores), :play(:away_scores), :play(:away_scores)]
     :conceded_by(:ann) => [:concede(:ann), :confirm_concession(:bo)]
     :conceded_by(:bo) => [:play(:away_scores), :concede(:bo), :confirm_concession(:ann)]
+    :forfeited_by(team) => [:forfeit(team, [])]
   }
 
   measured + played
 }
 
+// Tries each whole number, from the highest down so that a half is rounded up.
+fn nearest_to_mean(mms: [Size]) -> Size? {
+  highest = try mms.max()
+  List
+    .filled_by(highest + 1, down => Size(highest - down))
+    .min_by(mm => { (mm * mms.size - mms.sum()).abs() })
+}
+
+fn model_shots(team: Int, games: [ModelGame]) -> DrawShots {
+  var recorded = List<Size>(), unrecorded = List<(Model, Who)>()
+  for game in games.filter(game => game.model.winner() is not none) {
+    side = game.teams.find(team) else continue
+    if game.model.shots[side] is some(shot) {
+      recorded.push(shot.mm)
+    } else {
+      unrecorded.push((game.model, Skip.all[side].who()))
+    }
+  }
+
+  var shots = DrawShots { total_mm: recorded.sum() }
+  for (model, who) in unrecorded {
+    is_forfeit = model.conceder is not none and model.ends == []
+    if is_forfeit and model.winner() == who and nearest_to_mean(recorded) is some(mean) {
+      shots.total_mm += mean
+    } else {
+      shots.missing += 1
+    }
+  }
+
+  shots
+}
+
 fn model_standings(team_ids: [Text], games: [ModelGame]) -> Text {
-  var results = List<Win>(), shots = team_ids.map(_ => DrawShots {})
+  var results = List<Win>()
   for game in games {
     [home, away] = game.teams
     won = game.model.winner() else continue
     (winner, loser) = if won is :ann { (home, away) } else { (away, home) }
     results.push(Win { winner, loser })
-    for side, team in game.teams {
-      shots[team].total_mm += game.model.shots[side]?.mm else 0
-      if game.model.shots[side] is none { shots[team].missing += 1 }
-    }
   }
 
+  shots = List.filled_by(team_ids.size, team => model_shots(team, games))
   rows = List.filled_by(team_ids.size, team => ModelRow {
     rank: model_place(team, results, shots) + 1,
     team: team_ids[team],

@@ -50,14 +50,39 @@ spec fn shot_of(game: Game, team: Str) -> Distance? {
   if game.home == team { game.home_draw_shot } else { game.away_draw_shot }
 }
 
-spec fn total_mm_of(games: [(Text, Game)], team: Str) -> Int {
+spec fn recorded_shots_of(games: [(Text, Game)], team: Str) -> Int {
+  games.count(((_, game)) => has_finished(game, team) and shot_of(game, team) is not none)
+}
+
+spec fn recorded_mm_of(games: [(Text, Game)], team: Str) -> Int {
   games.sum(((_, game)) => {
     if has_finished(game, team) and shot_of(game, team) is some(cm) { cm.units } else { 0 }
   })
 }
 
-spec fn missing_shots_of(games: [(Text, Game)], team: Str) -> Int {
+spec fn unrecorded_shots_of(games: [(Text, Game)], team: Str) -> Int {
   games.count(((_, game)) => has_finished(game, team) and shot_of(game, team) is none)
+}
+
+spec fn has_won_by_forfeit(game: Game, team: Str) -> Bool {
+  game.card.ends.size == 0
+    and game.card.conceded_by is some(side)
+    and team == if side is :home { game.away } else { game.home }
+}
+
+spec fn unrecorded_forfeits_of(games: [(Text, Game)], team: Str) -> Int {
+  games.count(((_, game)) => has_won_by_forfeit(game, team) and shot_of(game, team) is none)
+}
+
+spec fn credits_of(games: [(Text, Game)], team: Str) -> Int {
+  if recorded_shots_of(games, team) > 0 { unrecorded_forfeits_of(games, team) } else { 0 }
+}
+
+// The mean of the team's recorded distances, to the nearest millimeter, with halves rounded up.
+spec fn mean_mm_of(games: [(Text, Game)], team: Str) -> Int {
+  (mm, count) = (recorded_mm_of(games, team), recorded_shots_of(games, team))
+  if count == 0 { return 0 }
+  if 2 * (mm % count) >= count { mm / count + 1 } else { mm / count }
 }
 
 // The finished games, with each team named by its index in `team_ids`.
@@ -98,10 +123,23 @@ fn unsorted_rows(state: State) -> List<Row> {
 
   // A row counts each of the team's finished games, as it is now.
   claim every row in result {
-    row.wins == wins_of(games, row.team)
-      and row.losses == losses_of(games, row.team)
-      and row.draw_shot_total_cm.units == total_mm_of(games, row.team)
-      and row.missing_draw_shots == missing_shots_of(games, row.team)
+    row.wins == wins_of(games, row.team) and row.losses == losses_of(games, row.team)
+  }
+
+  claim every row in result {
+    spec credits = credits_of(games, row.team)
+    row.missing_draw_shots == unrecorded_shots_of(games, row.team) - credits
+      and row.draw_shot_total_cm.units
+        == recorded_mm_of(games, row.team) + credits * mean_mm_of(games, row.team)
+  }
+
+  // A team that was measured in some game is missing no draw shot for an opponent's absence.
+  claim every row in result {
+    if recorded_shots_of(games, row.team) > 0 {
+      row.missing_draw_shots <= games.count(((_, game)) => {
+        has_finished(game, row.team) and not has_won_by_forfeit(game, row.team)
+      })
+    }
   }
 
   // The ranks are those that the tiebreak rules give for these games and draw shots.
@@ -159,8 +197,8 @@ fn finished_games(state: State, team_ids: [Text]) -> (List<Win>, List<DrawShots>
   claim every at, id in team_ids {
     result.0.count(game => game.winner == at) == wins_of(games, id)
       and result.0.count(game => game.loser == at) == losses_of(games, id)
-      and result.1[at].total_mm == total_mm_of(games, id)
-      and result.1[at].missing == missing_shots_of(games, id)
+      and result.1[at].total_mm == recorded_mm_of(games, id)
+      and result.1[at].missing == unrecorded_shots_of(games, id)
   }
 
   var indexes = Map<Text, Size>()
@@ -184,8 +222,10 @@ fn finished_games(state: State, team_ids: [Text]) -> (List<Win>, List<DrawShots>
       results.count(game => game.loser == at) == losses_of(games[..done], id)
     }
 
-    invariant every at, id in team_ids { shots[at].total_mm == total_mm_of(games[..done], id) }
-    invariant every at, id in team_ids { shots[at].missing == missing_shots_of(games[..done], id) }
+    invariant every at, id in team_ids { shots[at].total_mm == recorded_mm_of(games[..done], id) }
+    invariant every at, id in team_ids {
+      shots[at].missing == unrecorded_shots_of(games[..done], id)
+    }
 
     game = state.games.get(game_id) else panic("the key was just listed")
     prove identical(games[done].1, game)
