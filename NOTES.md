@@ -6,10 +6,7 @@
   beats three of 40. An average wouldn't.
 - **What if an umpire never recorded a distance?** Counting it as 0 would reward the team. So where
   draw shots decide, a team with fewer missing distances goes ahead, and totals are compared after
-  that. **Should that hold for a forfeit,** where no stone may have been thrown? It does now, so a
-  team whose opponent didn't turn up goes behind with a total of 1 cm against 380, unless an umpire
-  records a distance for that game. The alternatives are to leave such a game out, or to count a fixed
-  distance for each one that's missing.
+  that.
 - **Should losses count when level teams haven't all met?** They do, so a team that went 1-3 among
   them goes behind the 0-1 team that it beat. Counting only wins would reverse that, but would treat a
   game that was never played as a loss.
@@ -28,9 +25,10 @@
 2. No score counts on one skip's word. The opposing skip confirms exactly what was entered, or an
    umpire rules on it.
 3. Once both skips have agreed to an end or a result, only an umpire can change it.
-4. The standings show the results as they are now, with every correction.
+4. The standings show the results as they are now, with every correction. A forfeit's credit is always
+   worked out from the results and distances as they are now.
 5. More wins rank higher. Teams level on wins are ranked by their games against each other, and draw
-   shots decide only between teams that those games leave tied.
+   shots decide only between teams that those games leave tied. So a credit never overturns either.
 6. Only an organizer schedules games and hands out tokens, and only an umpire records draw shots.
 7. Every change to a game is in its history, with who made it, and nothing that was acknowledged is
    lost or rewritten.

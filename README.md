@@ -72,9 +72,16 @@ Only finished games count. Teams are ranked by:
 2. Wins less losses in the games among the teams that are level, so a game that was never played is
    worth more than a loss and less than a win. Teams that are still tied are compared again on just
    their own games, for as long as that separates any.
-3. Fewer unrecorded draw shots, and then the lower draw-shot total.
+3. Fewer missing draw shots, and then the lower draw-shot total.
 
 Teams that none of these separates share a rank, and are listed by name.
+
+A finished game in which a team has no recorded distance is a missing draw shot, unless it's credited.
+A forfeit is a game that was conceded with no end on its card, by the skips or in a correction. If its
+winner has no distance for it, they're credited with the mean of their recorded distances in finished
+games, to the nearest 0.1 cm with halves rounded up. Each such forfeit gets that same rounded mean, and
+a team with no such distance gets no credit. A credit is part of a row's `draw_shot_total_cm`, and is
+counted in `credited_draw_shots` and not in `missing_draw_shots`. It isn't in the game or its history.
 
 ## How sure each rule is
 
@@ -107,12 +114,15 @@ use, however far in the past or the future.
 
 **Proved of the standings' rows** (src/standings.stet and src/ranking.stet), whenever they're
 produced:
-- Each team has one row. Its wins, losses, draw-shot total and missing draw shots are those of all its
-  finished games as they're stored now, whether played out, conceded, corrected or disputed.
+- Each team has one row. Its wins, losses, draw-shot total, and missing and credited draw shots are
+  those of all its finished games as they're stored now, whether played out, conceded, corrected or
+  disputed.
+- A forfeit is credited just as Standings says, rounding included. So a team that has a distance in
+  some finished game is missing no draw shot for a forfeit that it won.
 - The ranks follow all three steps under Standings, including comparing a smaller tied group again.
   A rank is one more than the number of teams ahead, and the rows are in order of rank.
 - A team with more wins is always ahead, and among teams level on wins, so is one with a better record
-  against the others, whatever the draw shots. Breaking ties always comes to an end.
+  against the others, whatever the draw shots and credits. Breaking ties always comes to an end.
 
 **Checked at run time:** both teams never score in one end, which the type of an end refuses wherever
 one is read or made; and the limits in NOTES.md.

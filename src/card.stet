@@ -59,6 +59,8 @@ pub fn Card.winner(self) -> Side? {
   if home_lead > 0 { :home } else if home_lead < 0 { :away } else { none }
 }
 
+pub fn Card.is_forfeit(self) -> Bool { @conceded_by is not none and @ends.is_empty() }
+
 // Whether every extra end was played with the teams level.
 pub fn Card.stops_when_decided(self) -> Bool {
   claim result == every played in @scheduled_ends..@ends.size {

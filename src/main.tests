@@ -724,7 +724,7 @@ fn Match.another(self, hour: Int, home: Str, away: Str) -> Match {
 }
 
 // Ayr, Bern and Cork beat one another in a circle, and they all beat Oslo, which forfeits to Ayr.
-data Circle { ayr_bern: Match, cork_ayr: Match, forfeit: Match }
+data Circle { cork_ayr: Match, forfeit: Match }
 
 fn set_up_circle() -> Circle {
   ayr_bern = set_up_match()
@@ -738,7 +738,13 @@ fn set_up_circle() -> Circle {
   _ = home_win(ayr_bern, 17, (cork, "100"), (oslo, "80"))
   forfeit = ayr_bern.another(19, ayr, oslo)
   expect forfeit.correct([], conceded_by: `"away"`).text_at("winner") == "home"
-  Circle { ayr_bern, cork_ayr, forfeit }
+  Circle { cork_ayr, forfeit }
+}
+
+// Each row's number of credited draw shots.
+fn credits() -> List<Int> {
+  reply = organizer().get("/standings")
+  List.filled_by(reply.int_at("items.size"), at => reply.int_at("items.{at}.credited_draw_shots"))
 }
 
 test "a team that drew best ranks first, though an opponent didn't turn up" with scenarios {
@@ -746,9 +752,70 @@ test "a team that drew best ranks first, though an opponent didn't turn up" with
     forfeit = set_up_circle().forfeit
     expect table_of_standings() == ["1 Ayr 2-1", "2 Cork 2-1", "3 Bern 2-1", "4 Oslo 0-3"]
     expect table_of_draw_shots() == ["Ayr 150.2 0", "Cork 300.0 0", "Bern 450.0 0", "Oslo 160.0 1"]
+    expect credits() == [1, 0, 0, 0]
     expect forfeit.show().json_at("home.draw_shot_cm") == "null"
     expect forfeit.show().json_at("away.draw_shot_cm") == "null"
     expect forfeit.umpire.get("{forfeit.path}/history").int_at("items.size") == 2
+  })
+}
+
+test "a credit follows the distances in finished games, as they are now" with scenarios {
+  with_server(() => {
+    circle = set_up_circle()
+    umpire = circle.forfeit.umpire
+    expect circle.cork_ayr.measure(umpire, "away", "200").status() == 200
+    expect table_of_draw_shots() == ["Cork 300.0 0", "Ayr 360.0 0", "Bern 450.0 0", "Oslo 160.0 1"]
+    expect credits() == [0, 1, 0, 0]
+
+    before = umpire.get("/standings").body
+    shown = circle.forfeit.show()
+    unfinished = circle.forfeit.another(21, shown.text_at("home.team"), shown.text_at("away.team"))
+    expect unfinished.measure(umpire, "home", "10").status() == 200
+    expect umpire.get("/standings").body == before
+  })
+}
+
+test "a distance that's recorded for a forfeit counts in place of a credit" with scenarios {
+  with_server(() => {
+    forfeit = set_up_circle().forfeit
+    expect forfeit.measure(forfeit.umpire, "home", "250").status() == 200
+    expect table_of_draw_shots() == ["Cork 300.0 0", "Ayr 350.1 0", "Bern 450.0 0", "Oslo 160.0 1"]
+    expect credits() == [0, 0, 0, 0]
+  })
+}
+
+test "nobody is credited for a game that was conceded after an end, even a blank one"
+    with scenarios {
+  with_server(() => {
+    expect set_up_circle().forfeit.correct([(0, 0)], conceded_by: `"away"`).status() == 200
+    expect table_of_draw_shots() == ["Cork 300.0 0", "Bern 450.0 0", "Ayr 100.1 1", "Oslo 160.0 1"]
+    expect credits() == [0, 0, 0, 0]
+  })
+}
+
+test "forfeits that the skips agreed on are credited once their winner has a distance"
+    with scenarios {
+  with_server(() => {
+    first = set_up_match()
+    (ayr, cork) = (first.show().text_at("home.team"), add_team("Cork"))
+    second = Match { ..first.another(11, ayr, cork), bo: add_person("/teams/{cork}/skip", "Cy") }
+    for game in [first, second] {
+      expect game.bo.post("{game.path}/concession", "").status() == 200
+      expect game.ann.post("{game.path}/concession/confirm", "").status() == 200
+    }
+
+    expect table_of_draw_shots()[0] == "Ayr 0.0 2" and credits() == [0, 0, 0]
+    _ = home_win(first, 13, (add_team("Oslo"), "5"), (ayr, "33.3"))
+    expect table_of_draw_shots()[0] == "Ayr 99.9 0" and credits() == [2, 0, 0, 0]
+  })
+}
+
+test "the mean is rounded before it's credited for each forfeit" with scenarios {
+  with_server(() => {
+    forfeit = set_up_circle().forfeit
+    again = forfeit.another(21, add_team("Zug"), forfeit.show().text_at("home.team"))
+    expect again.correct([], conceded_by: `"home"`).status() == 200
+    expect table_of_draw_shots()[0] == "Ayr 200.3 0" and credits() == [2, 0, 0, 0, 0]
   })
 }
 
@@ -1364,7 +1431,8 @@ fn nearest_to_mean(mms: [Size]) -> Size? {
     .min_by(mm => { (mm * mms.size - mms.sum()).abs() })
 }
 
-fn model_shots(team: Int, games: [ModelGame]) -> DrawShots {
+// Returns the team's draw shots, and how many of them are credits.
+fn model_shots(team: Int, games: [ModelGame]) -> (DrawShots, Int) {
   var recorded = List<Size>(), unrecorded = List<(Model, Who)>()
   for game in games.filter(game => game.model.winner() is not none) {
     side = game.teams.find(team) else continue
@@ -1375,17 +1443,18 @@ fn model_shots(team: Int, games: [ModelGame]) -> DrawShots {
     }
   }
 
-  var shots = DrawShots { total_mm: recorded.sum() }
+  var shots = DrawShots { total_mm: recorded.sum() }, credits = 0
   for (model, who) in unrecorded {
     is_forfeit = model.conceder is not none and model.ends == []
     if is_forfeit and model.winner() == who and nearest_to_mean(recorded) is some(mean) {
       shots.total_mm += mean
+      credits += 1
     } else {
       shots.missing += 1
     }
   }
 
-  shots
+  (shots, credits)
 }
 
 fn model_standings(team_ids: [Text], games: [ModelGame]) -> Text {
@@ -1397,7 +1466,7 @@ fn model_standings(team_ids: [Text], games: [ModelGame]) -> Text {
     results.push(Win { winner, loser })
   }
 
-  shots = List.filled_by(team_ids.size, team => model_shots(team, games))
+  shots = List.filled_by(team_ids.size, team => model_shots(team, games).0)
   rows = List.filled_by(team_ids.size, team => ModelRow {
     rank: model_place(team, results, shots) + 1,
     team: team_ids[team],
@@ -1406,6 +1475,7 @@ fn model_standings(team_ids: [Text], games: [ModelGame]) -> Text {
     losses: results.count(game => game.loser == team),
     draw_shot_total_cm: Tenths.units(shots[team].total_mm),
     missing_draw_shots: shots[team].missing,
+    credited_draw_shots: model_shots(team, games).1,
   })
 
   json.object().put("items", rows.sorted_by(row => (row.rank, row.name[..]))).finish()
@@ -1421,6 +1491,7 @@ data ModelRow is json.Json {
   losses: Int,
   draw_shot_total_cm: Tenths,
   missing_draw_shots: Int,
+  credited_draw_shots: Int,
 }
 
 test "every row of a bonspiel's standings agrees with the model after every step" (

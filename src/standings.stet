@@ -18,6 +18,7 @@ data Row {
   losses: Int,
   draw_shot_total_cm: Centimeters,
   missing_draw_shots: Int,
+  credited_draw_shots: Int,
 }
 
 data Standings is Json { items: List<Row> }
@@ -128,7 +129,8 @@ fn unsorted_rows(state: State) -> List<Row> {
 
   claim every row in result {
     spec credits = credits_of(games, row.team)
-    row.missing_draw_shots == unrecorded_shots_of(games, row.team) - credits
+    row.credited_draw_shots == credits
+      and row.missing_draw_shots == unrecorded_shots_of(games, row.team) - credits
       and row.draw_shot_total_cm.units
         == recorded_mm_of(games, row.team) + credits * mean_mm_of(games, row.team)
   }
@@ -165,7 +167,8 @@ fn unsorted_rows(state: State) -> List<Row> {
 
   teams = state.teams.all().to_list()
   team_ids = teams.map(((id, _)) => id)
-  (results, shots) = finished_games(state, team_ids)
+  (results, tallies) = finished_games(state, team_ids)
+  shots = tallies.map(tally => tally.with_credits())
   places = ranking.places(results, shots)
   unsorted = List.filled_by(teams.size, at => Row {
     rank: places[at] + 1,
@@ -175,6 +178,7 @@ fn unsorted_rows(state: State) -> List<Row> {
     losses: results.count(game => game.loser == at),
     draw_shot_total_cm: Centimeters.units(shots[at].total_mm),
     missing_draw_shots: shots[at].missing,
+    credited_draw_shots: tallies[at].credits(),
   })
 
   prove unsorted.map(row => row.team) == team_ids
@@ -190,15 +194,14 @@ spec fn Row.shots(self) -> DrawShots {
 }
 
 // Returns the results and each team's draw shots, naming each team by its index in `team_ids`.
-fn finished_games(state: State, team_ids: [Text]) -> (List<Win>, List<DrawShots>) {
+fn finished_games(state: State, team_ids: [Text]) -> (List<Win>, List<Tally>) {
   spec games = state.games.entries()
   proved require are_distinct(team_ids)
   claim result.0 == results_of(games, team_ids) and result.1.size == team_ids.size
   claim every at, id in team_ids {
     result.0.count(game => game.winner == at) == wins_of(games, id)
       and result.0.count(game => game.loser == at) == losses_of(games, id)
-      and result.1[at].total_mm == recorded_mm_of(games, id)
-      and result.1[at].missing == unrecorded_shots_of(games, id)
+      and result.1[at].is_of(games, id)
   }
 
   var indexes = Map<Text, Size>()
@@ -209,11 +212,11 @@ fn finished_games(state: State, team_ids: [Text]) -> (List<Win>, List<DrawShots>
     indexes[id] = at
   }
 
-  var results = List<Win>(), shots = List.filled(team_ids.size, DrawShots {})
+  var results = List<Win>(), tallies = List.filled(team_ids.size, Tally {})
 
   // This goes by the keys, since a proof doesn't know the order of a loop over the rows.
   for done, game_id in state.games.all().keys() {
-    invariant results == results_of(games[..done], team_ids) and shots.size == team_ids.size
+    invariant results == results_of(games[..done], team_ids) and tallies.size == team_ids.size
     invariant every at, id in team_ids {
       results.count(game => game.winner == at) == wins_of(games[..done], id)
     }
@@ -222,10 +225,7 @@ fn finished_games(state: State, team_ids: [Text]) -> (List<Win>, List<DrawShots>
       results.count(game => game.loser == at) == losses_of(games[..done], id)
     }
 
-    invariant every at, id in team_ids { shots[at].total_mm == recorded_mm_of(games[..done], id) }
-    invariant every at, id in team_ids {
-      shots[at].missing == unrecorded_shots_of(games[..done], id)
-    }
+    invariant every at, id in team_ids { tallies[at].is_of(games[..done], id) }
 
     game = state.games.get(game_id) else panic("the key was just listed")
     prove identical(games[done].1, game)
@@ -235,13 +235,51 @@ fn finished_games(state: State, team_ids: [Text]) -> (List<Win>, List<DrawShots>
     prove team_ids.find(game.team(won)) == winner and team_ids.find(game.team(won.other())) == loser
     prove result_of(game, team_ids) == Win { winner, loser }
     results.push(Win { winner, loser })
-    add_shot(edit shots[winner], game.draw_shot(won))
-    add_shot(edit shots[loser], game.draw_shot(won.other()))
+    tallies[winner].add(game.draw_shot(won), won_by_forfeit: game.card.is_forfeit())
+    tallies[loser].add(game.draw_shot(won.other()), won_by_forfeit: false)
   }
 
-  (results, shots)
+  (results, tallies)
 }
 
-fn add_shot(edit shots: DrawShots, measured: Distance?) {
-  if measured is some(cm) { shots.total_mm += cm.units } else { shots.missing += 1 }
+// ## A team's draw shots
+
+// `unrecorded_forfeits` counts those of the unrecorded shots that are in games it won by forfeit.
+data Tally {
+  recorded: Size = 0,
+  recorded_mm: Size = 0,
+  unrecorded: Size = 0,
+  unrecorded_forfeits: Size = 0,
+}
+
+spec fn Tally.is_of(self, games: [(Text, Game)], team: Str) -> Bool {
+  @recorded == recorded_shots_of(games, team)
+    and @recorded_mm == recorded_mm_of(games, team)
+    and @unrecorded == unrecorded_shots_of(games, team)
+    and @unrecorded_forfeits == unrecorded_forfeits_of(games, team)
+}
+
+fn Tally.add(edit self, measured: Distance?, won_by_forfeit: Bool) {
+  if measured is some(cm) {
+    @recorded += 1
+    @recorded_mm += cm.units
+  } else {
+    @unrecorded += 1
+    if won_by_forfeit { @unrecorded_forfeits += 1 }
+  }
+}
+
+// A team with no recorded distance has no mean to be credited with.
+fn Tally.credits(self) -> Size {
+  if @recorded > 0 { @unrecorded_forfeits } else { 0 }
+}
+
+fn Tally.with_credits(self) -> DrawShots {
+  credits = @credits()
+  if credits == 0 {
+    return DrawShots { missing: @unrecorded, total_mm: @recorded_mm }
+  }
+
+  mean_mm = @recorded_mm.mul_div(1, @recorded, :half_up) else never
+  DrawShots { missing: @unrecorded - credits, total_mm: @recorded_mm + credits * mean_mm }
 }
