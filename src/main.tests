@@ -473,6 +473,49 @@ test "a correction and a confirmation at the same time never overwrite each othe
   })
 }
 
+// A game of eight ends, whose first end was agreed as 2-0 at revision 3.
+fn set_up_second_end() -> Match {
+  short = set_up_match()
+  fixture = json.object()
+    .put("home", short.show().text_at("home.team"))
+    .put("away", short.show().text_at("away.team"))
+    .object("slot", json.object().put("sheet", "A").put("starts_at", "2027-03-06T09:00:00Z"))
+
+  id = organizer().post("/games", fixture.finish()).text_at("id")
+  game = Match { ..short, path: "/games/{id}" }
+  expect game.agree(1, 2, 0).int_at("revision") == 3
+  game
+}
+
+// Gives the first end to the away team, as an umpire who read the game at this revision.
+fn Match.reverse_first_end(self, revision: Int) -> Reply {
+  @umpire.put("{@path}/card", card_json(revision, [(0, 2)]))
+}
+
+test "a skip can't hold off a correction by entering, withdrawing and disputing" with scenarios {
+  with_server(() => {
+    game = set_up_second_end()
+    expect game.enter(game.ann, 2, 1, 0).status() == 200
+    expect game.ann.delete("{game.path}/waiting").status() == 200
+    expect game.dispute(game.ann).status() == 200
+    expect game.enter(game.ann, 2, 1, 0).status() == 200
+    expect game.measure(game.umpire, "home", "12.5").int_at("revision") == 8
+
+    corrected = game.reverse_first_end(3)
+    expect corrected.status() == 200
+    expect corrected.int_at("revision") == 9 and corrected.json_at("waiting") == "null"
+    expect corrected.json_at("ends") == "[{score_json(0, 2)}]"
+    expect corrected.json_at("home.draw_shot_cm") == "12.5"
+    expect corrected.int_at("open_disputes.size") == 1
+
+    records = game.ann.get("{game.path}/history")
+    expect records.int_at("items.size") == 9
+    expect records.text_at("items.6.event.type") == "end_entered"
+    expect records.text_at("items.8.event.type") == "corrected"
+    expect records.int_at("items.8.event.revision") == 3
+  })
+}
+
 test "a card has at most 100 ends" with scenarios {
   with_server(() => {
     game = set_up_match()
