@@ -5,6 +5,7 @@ import server/http { Request, Response, SignedIn }
 import server/saved_state { Tx }
 import server/verbs { Verbs }
 import ./access
+import ./card { Card }
 import ./event { Event, Fixture }
 import ./game { Game }
 import ./paging { Page, Wanted }
@@ -27,6 +28,21 @@ pub fn begin(edit state: State, tx: Tx, id: Str, fixture: Fixture) -> Game {
   game
 }
 
+// Whether each of the game's events after this revision is one that can't make a correction stale.
+spec fn is_card_left_alone(state: State, id: Str, revision: Int) -> Bool {
+  every later: Int {
+    if later > revision and state.history.row((id, later)) is some(record) {
+      record.event is :end_entered(_)
+        | :conceded
+        | :withdrawn
+        | :disputed(_)
+        | :ruled(_)
+        | :draw_shot_recorded(_)
+        | :moved(_)
+    }
+  }
+}
+
 // Applies an event as whoever the change is for, and saves it.
 pub fn record(edit state: State, tx: Tx, id: Str, event: Event) -> Game {
   // The event that's recorded is the one that was sent, so by `State.rules` it's what was done.
@@ -45,6 +61,17 @@ pub fn record(edit state: State, tx: Tx, id: Str, event: Event) -> Game {
     == (role is some(by)
       and (old state).games.row(id) is some(was)
       and was.should_accept(by, event))
+
+  // An umpire who has seen the card can correct it, whatever else has been done since.
+  claim if role == :umpire
+      and event is :corrected(correction)
+      and (old state).games.row(id) is some(was)
+      and not was.is_canceled
+      and Card { ..was.card, ends: correction.ends }.stops_when_decided()
+      and 1 <= correction.revision <= was.revision
+      and is_card_left_alone(old state, id, correction.revision) {
+    succeeds
+  }
 
   by = state.actor(tx.user_id, tx.role)
   var game = error.found(state.games.get(id))

@@ -1179,6 +1179,9 @@ table Shot   | cm: Str | mm: Size {
   far        | "1.0"   | 10
 }
 
+// How many revisions ago the umpire read the game. At -1, they name one that doesn't exist yet.
+type Lag = Int where -1 <= it <= 6
+
 type Step =
   | enter(Who, Outcome)
   | confirm(Who, Outcome)
@@ -1188,6 +1191,7 @@ type Step =
   | withdraw(Who)
   | correct(Who, Outcomes)
   | forfeit(Skip, Outcomes)  // The umpire's card says that this team conceded.
+  | correct_late(Lag, Outcomes)
   | measure(Who, Skip, Shot)
   | dispute(Who)
   | rule_on(Who, Skip)
@@ -1280,6 +1284,17 @@ fn Model.correct(edit self, who: Who, ends: [Outcome], conceder: Who? = none) ->
   @record(who, "corrected")
 }
 
+// The error that an umpire who names this revision gets, whatever their card is.
+fn Model.refusal_at(self, revision: Int) -> Text? {
+  if @is_canceled { return "game_canceled" }
+  if revision < 1 or revision > @history.size { return "stale_revision" }
+  for (_, event) in @history[revision..] {
+    if event is "end_confirmed" | "concession_confirmed" | "corrected" { return "stale_revision" }
+  }
+
+  none
+}
+
 fn Model.measure(edit self, who: Who, team: Skip, shot: Shot) -> Int {
   if who is not :umpire { return 403 }
   if @is_canceled { return 409 }
@@ -1347,6 +1362,16 @@ fn take_step(game: Match, edit model: Model, step: Step) {
       reply = game.correct(ends.map(end => end.points()), json.quote(team.who().side()))
       expect reply.status() == model.correct(:umpire, ends, team.who())
     }
+    :correct_late(lag, ends) => {
+      revision = model.history.size - lag
+      reply =
+        game.umpire.put("{game.path}/card", card_json(revision, ends.map(end => end.points())))
+      if model.refusal_at(revision) is some(code) {
+        expect is_conflict(reply, code)
+      } else {
+        expect reply.status() == model.correct(:umpire, ends)
+      }
+    }
     :measure(who, team, shot) => {
       reply = game.measure(game.client(who), team.who().side(), shot.cm)
       expect reply.status() == model.measure(who, team, shot)
@@ -1410,6 +1435,14 @@ fn expect_history_as_model(game: Match, model: Model) {
   }
 }
 
+// Tries every revision with a card that can't have been played, so that the game stays as it is.
+fn expect_staleness_as_model(game: Match, model: Model) {
+  for revision in 0..=model.history.size + 1 {
+    reply = game.umpire.put("{game.path}/card", card_json(revision, [(1, 0), (1, 0), (1, 0)]))
+    expect is_conflict(reply, model.refusal_at(revision) else "end_after_result")
+  }
+}
+
 test "a game, its history and the standings agree with the model after every step" (steps: Steps)
     with scenarios {
   with_server(() => {
@@ -1426,6 +1459,7 @@ test "a game, its history and the standings agree with the model after every ste
     }
 
     expect_history_as_model(game, model)
+    expect_staleness_as_model(game, model)
   })
 }
 
@@ -1566,6 +1600,7 @@ test "every row of a bonspiel's standings agrees with the model after every step
     for game in games {
       expect_game_as_model(game.served, game.model)
       expect_history_as_model(game.served, game.model)
+      expect_staleness_as_model(game.served, game.model)
     }
   })
 }
