@@ -13,10 +13,6 @@
 - **May an organizer rename a team that has results?** They may, and no history shows it, so swapping
   two teams' names seems to swap their results. A name could be fixed at the first result, but then a
   misspelling couldn't be mended.
-- **Should a correction wait on a skip's unconfirmed entries?** Any change to the game makes the
-  umpire read it again. So a skip who keeps entering and withdrawing can hold off a correction to an
-  unfinished game up to 1,000 times, or until an organizer revokes their token. Refusing it only when
-  the card has changed would stop that, but it could then drop an entry that the umpire hadn't seen.
 - **May spectators read the draw and the standings?** The spec names only people who sign in, so
   every route but the health check needs a token.
 
@@ -33,6 +29,9 @@
 7. Every change to a game is in its history, with who made it, and nothing that was acknowledged is
    lost or rewritten.
 8. No token, and nothing else that a caller writes, reaches the log.
+9. A correction never replaces a confirmed end, a confirmed concession or another correction that came
+   after the revision it names.
+10. Nothing that a skip enters, withdraws or disputes makes an umpire's correction stale.
 
 ## Other rules
 - One server is one bonspiel, with one table of standings, and no pools or playoff brackets.
@@ -54,9 +53,10 @@
   the deciding end, or a concession, is what makes a result agreed.
 - Either skip may raise a dispute at any time, even after the result, with one open for each team in
   a game. It changes no score and stops no play. Only a ruling closes it, and a correction doesn't.
-- A correction needs no confirmation, and drops any waiting entry. It records a forfeit as a
-  concession. One that leaves no winner opens the game again, and takes it out of the standings.
-  It's refused if it has an extra end after the game was decided.
+- A correction needs no confirmation, and drops any waiting entry, even one that the umpire hadn't
+  seen. That entry stays in the history, and the skip can enter it again. A correction records a
+  forfeit as a concession. One that leaves no winner opens the game again, and takes it out of the
+  standings. It's refused if it has an extra end after the game was decided.
 - Each team has one draw shot in a game, in centimeters to one decimal place. Recording it again
   replaces it. It counts once the game is finished, even by a concession.
 - The limits are 512 teams, 10,000 games including canceled ones, 20 scheduled ends and 100 in all, 8

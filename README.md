@@ -56,13 +56,17 @@ call $bo GET /standings
 | | `POST /games/:id/concession/confirm` | From the opposing skip |
 | | `DELETE /games/:id/waiting` | Withdraws their own unconfirmed entry |
 | | `POST /games/:id/disputes` | `{reason}` |
-| Umpire | `PUT /games/:id/card` | `{revision, ends, conceded_by, reason}` replaces the whole card. `revision` is the game's current one, and `conceded_by` is `"home"`, `"away"` or `null` |
+| Umpire | `PUT /games/:id/card` | `{revision, ends, conceded_by, reason}` replaces the whole card. `revision` is the one that the umpire read, and `conceded_by` is `"home"`, `"away"` or `null` |
 | | `POST /games/:id/disputes/:number/ruling` | `{decision}` closes the dispute |
 | | `PUT /games/:id/draw-shots/:side` | `{cm}`, for `home` or `away` |
 
 A change to a game replies with the game. Games, history and people come in pages: pass `limit` (up
 to 200), and the last page's `next` as `from`. A refusal is `{error, message}`. To retry a write
 safely, send an `Idempotency-Key` header. `GET /healthz` needs no token.
+
+A correction gets 409 `stale_revision` if the game has never had the revision that it names, or if an
+end or a concession was confirmed or another correction was made after it, even one that left the card
+the same. Nothing else makes it stale. Its record in the history shows the revision that was sent.
 
 ## Standings
 
@@ -104,8 +108,10 @@ proofs.
 - A conceded game is won by the other team. Any other has a winner just when the scheduled ends have
   been played and one team has more points. A card never gets an end after the game was decided.
 - Just which entries, confirmations, corrections, disputes and other events a game accepts, and from
-  whom, going by the game and the person as they're stored. The server may still refuse one for a
-  limit or a double booking.
+  whom, going by the game, its history and the person as they're stored. The server may still refuse
+  one for a limit or a double booking.
+- So no entry, withdrawal, dispute, ruling, draw shot or change of slot gets an umpire's correction
+  refused, and a confirmation or a correction after the revision that it names always does.
 - The event that's handed to a game is the one that's recorded. The end that a skip confirms has that
   event's number and score, and an accepted correction leaves the card as the event has it.
 

@@ -21,6 +21,11 @@ pub type Event =
 
 pub Event is Json { tag = :member("type") }
 
+// A correction counts even if it leaves the card the same.
+pub fn Event.writes_card(self) -> Bool {
+  self is :end_confirmed(_) | :concession_confirmed | :corrected(_)
+}
+
 // `home` and `away` are the teams' ids.
 pub data Fixture { home: Text, away: Text, slot: Slot, scheduled_ends: ScheduledEnds = 8 }
   where home != away, "a team can't play itself"
@@ -35,7 +40,7 @@ pub type Reason = Text
     "must have 1 to 1,000 characters"
 
 // This replaces the whole card. `revision` is the game's when the umpire read it, so that they
-// can't overwrite something that they haven't seen.
+// can't overwrite a confirmation or a correction that they haven't seen.
 pub data Correction { revision: Int, ends: Ends, conceded_by: Side?, reason: Reason }
 
 pub data Complaint { reason: Reason }

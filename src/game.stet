@@ -68,7 +68,7 @@ fn Game.allows(self, role: Role, event: Event) -> Bool {
 }
 
 // Whether the game should take this event from this person, as the claims state it.
-pub spec fn Game.should_accept(self, role: Role, event: Event) -> Bool {
+pub spec fn Game.should_accept(self, role: Role, event: Event, is_overtaken: Bool) -> Bool {
   side: Side? = if role == :skip(@home) {
     :home
   } else if role == :skip(@away) {
@@ -93,7 +93,8 @@ pub spec fn Game.should_accept(self, role: Role, event: Event) -> Bool {
     :concession_confirmed => to_confirm == :concession
     :withdrawn => side is not none and @waiting?.by == side
     :corrected(correction) => role is :umpire
-      and correction.revision == @revision
+      and 1 <= correction.revision <= @revision
+      and not is_overtaken
       and Card { ..@card, ends: correction.ends }.stops_when_decided()
     :disputed(_) => side is not none and @open_disputes.all(dispute => dispute.by != side)
     :ruled(ruling) =>
@@ -102,10 +103,11 @@ pub spec fn Game.should_accept(self, role: Role, event: Event) -> Bool {
   }
 }
 
-// `State.rules` says what each event does to the game.
-pub fn Game.apply(edit self, role: Role, event: Event) {
+// `State.rules` says what each event does to the game. `is_overtaken` says that the event is a
+// correction, and that the card was written after the revision that it names.
+pub fn Game.apply(edit self, role: Role, event: Event, is_overtaken: Bool) {
   // The rules would all be kept by a game that refused everything, so this says what it accepts.
-  claim succeeds == (old self).should_accept(role, event)
+  claim succeeds == (old self).should_accept(role, event, is_overtaken)
 
   // Nothing but measuring it again changes a draw shot, or loses it.
   claim if event is not :draw_shot_recorded(_) {
@@ -127,12 +129,13 @@ pub fn Game.apply(edit self, role: Role, event: Event) {
     @card.ends == (old @card).ends + [end.score] and @card.ends.size == end.number
   }
 
-  // An umpire who has read the game can always correct it, and the card is then as they sent it.
+  // An umpire who has seen the card can always correct it, and it's then as they sent it.
   claim if role is :umpire and event is :corrected(correction) {
     spec sent = Card { ..old @card, ends: correction.ends, conceded_by: correction.conceded_by }
     succeeds
         == (not old @is_canceled
-          and correction.revision == old @revision
+          and 1 <= correction.revision <= old @revision
+          and not is_overtaken
           and sent.stops_when_decided())
       and (fails or @card == sent)
   }
@@ -155,7 +158,7 @@ pub fn Game.apply(edit self, role: Role, event: Event) {
     :conceded => @enter(@skip_side(role), :concession)
     :concession_confirmed => @confirm(@skip_side(role), :concession)
     :withdrawn => @withdraw(@skip_side(role))
-    :corrected(correction) => @correct(correction)
+    :corrected(correction) => @correct(correction, is_overtaken)
     :disputed(complaint) => @open_dispute(@skip_side(role), complaint.reason)
     :ruled(ruling) => @close_dispute(ruling.dispute)
     :draw_shot_recorded(shot) => @record_draw_shot(shot)
@@ -204,9 +207,10 @@ fn Game.withdraw(edit self, side: Side) {
   @waiting = none
 }
 
-// A waiting entry is dropped, since it was made for the card as it was.
-fn Game.correct(edit self, correction: Correction) {
-  if correction.revision != @revision { fail Refusal.stale_revision }
+// A waiting entry is dropped, even one that the umpire hasn't seen, since it was made for the card
+// as it was.
+fn Game.correct(edit self, correction: Correction, is_overtaken: Bool) {
+  if is_overtaken or not (1 <= correction.revision <= @revision) { fail Refusal.stale_revision }
   card = Card { ..@card, ends: correction.ends, conceded_by: correction.conceded_by }
   if not card.stops_when_decided() { fail Refusal.end_after_result }
   @waiting = none

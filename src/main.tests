@@ -513,6 +513,59 @@ test "a skip can't hold off a correction by entering, withdrawing and disputing"
     expect records.text_at("items.6.event.type") == "end_entered"
     expect records.text_at("items.8.event.type") == "corrected"
     expect records.int_at("items.8.event.revision") == 3
+
+    // A correction makes earlier revisions stale, even if it leaves the card the same.
+    for revision in [3, 8, 0, 10, Int.min_value(), Int.max_value()] {
+      expect is_conflict(game.reverse_first_end(revision), "stale_revision")
+    }
+
+    expect game.reverse_first_end(9).status() == 200
+    expect is_conflict(game.reverse_first_end(9), "stale_revision")
+    expect game.enter(game.ann, 2, 1, 0).status() == 200
+  })
+}
+
+test "a stored game's confirmed end makes a correction stale, and a withdrawn one doesn't"
+    with scenarios {
+  with_server(() => {
+    game = set_up_second_end()
+    expect game.enter(game.ann, 2, 1, 0).status() == 200
+    expect game.ann.delete("{game.path}/waiting").int_at("revision") == 5
+    kill()
+    start([])
+    expect is_conflict(game.reverse_first_end(2), "stale_revision")
+    expect game.reverse_first_end(3).status() == 200
+  })
+}
+
+test "a concession makes a correction stale once it's confirmed, but a move or a ruling never does"
+    with scenarios {
+  is_confirmed = each(false, true)
+  with_server(() => {
+    game = set_up_second_end()
+    expect game.bo.post("{game.path}/concession", "").status() == 200
+    if is_confirmed {
+      expect game.ann.post("{game.path}/concession/confirm", "").status() == 200
+    }
+
+    expect organizer().put("{game.path}/slot", slot_json("B", "15:00")).status() == 200
+    expect game.rule_on(game.umpire, game.dispute(game.bo).int_at("revision")).status() == 200
+    reply = game.reverse_first_end(3)
+    expect if is_confirmed { is_conflict(reply, "stale_revision") } else { reply.status() == 200 }
+  })
+}
+
+test "a correction gets through while both skips are entering and withdrawing" with scenarios {
+  with_server(() => {
+    game = set_up_second_end()
+    statuses = simulate(only: [], () => tasks.map_index(3, i => {
+      if i == 2 { return game.reverse_first_end(3).status() }
+      skip = [game.ann, game.bo][i]
+      _ = game.enter(skip, 2, 1, 0)
+      skip.delete("{game.path}/waiting").status()
+    }))
+
+    expect statuses[2] == 200 and game.show().json_at("ends") == "[{score_json(0, 2)}]"
   })
 }
 
