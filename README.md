@@ -103,6 +103,8 @@ proofs.
   is edited or removed, or added without a change.
 - A game changes just as its record says, and in no other way. So a correction leaves the draw shots
   and disputes alone, a dispute changes no score, and only an umpire's ruling closes one.
+- No correction is saved if an end or a concession was confirmed, or another correction was made,
+  after the revision in its record.
 
 **Proved of a game** (src/card.stet, src/game.stet and src/history.stet):
 - A conceded game is won by the other team. Any other has a winner just when the scheduled ends have

@@ -28,15 +28,6 @@ pub fn begin(edit state: State, tx: Tx, id: Str, fixture: Fixture) -> Game {
   game
 }
 
-// Whether an end or a concession was confirmed, or a correction made, after this revision.
-spec fn has_card_after(state: State, id: Str, revision: Int) -> Bool {
-  any later: Int {
-    later > revision
-      and state.history.row((id, later)) is some(record)
-      and record.event is :end_confirmed(_) | :concession_confirmed | :corrected(_)
-  }
-}
-
 // Whether each of the game's events after this revision is one that can't make a correction stale.
 spec fn is_card_left_alone(state: State, id: Str, revision: Int) -> Bool {
   every later: Int {
@@ -67,7 +58,7 @@ pub fn record(edit state: State, tx: Tx, id: Str, event: Event) -> Game {
   }
 
   spec has_missed_card =
-    event is :corrected(correction) and has_card_after(old state, id, correction.revision)
+    event is :corrected(correction) and (old state).has_card_after(id, correction.revision)
 
   claim succeeds
     == (role is some(by)
@@ -87,26 +78,11 @@ pub fn record(edit state: State, tx: Tx, id: Str, event: Event) -> Game {
 
   by = state.actor(tx.user_id, tx.role)
   var game = error.found(state.games.get(id))
-  game.apply(by.role, event, is_overtaken(state, id, event)) catch refusal { fail refusal.error() }
+  is_overtaken = event is :corrected(sent) and state.has_card_after(id, sent.revision)
+  game.apply(by.role, event, is_overtaken) catch refusal { fail refusal.error() }
   state.games.put(id, game)
   state.history.insert((id, game.revision), Record { at: tx.now, by, event })
   game
-}
-
-// Whether this is a correction, and the card was written after the revision that it names.
-fn is_overtaken(state: State, id: Str, event: Event) -> Bool {
-  claim result == (event is :corrected(sent) and has_card_after(state, id, sent.revision))
-
-  :corrected(correction) = event else return false
-  since = state.history.all().under(id).after((id, correction.revision))
-  for row in since {
-    if row.value().event.writes_card() {
-      prove state.history.row((id, row.key().1)) is some(record) and record.event.writes_card()
-      return true
-    }
-  }
-
-  false
 }
 
 // Handles a request that's just one event, and responds with the game as it then is.

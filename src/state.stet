@@ -84,6 +84,25 @@ pub fn State.actor(self, id: Str, level: Int) -> Actor {
   Actor { id, name: person.name, role: person.role }
 }
 
+// Whether an end or a concession was confirmed, or a correction made, after this revision of a
+// game.
+pub fn State.has_card_after(self, id: Str, revision: Int) -> Bool {
+  claim result == any later: Int {
+    later > revision
+      and @history.row((id, later)) is some(record)
+      and record.event is :end_confirmed(_) | :concession_confirmed | :corrected(_)
+  }
+
+  for row in @history.all().under(id).after((id, revision)) {
+    if row.value().event.writes_card() {
+      prove @history.row((id, row.key().1)) is some(record) and record.event.writes_card()
+      return true
+    }
+  }
+
+  false
+}
+
 pub State is saved_state.Stored {
   // A token may be revoked while a request that used it is still running.
   fn check_caller(self, user: saved_state.AppUser, _now: Moment) { _ = @actor(user.id, user.role) }
@@ -195,6 +214,17 @@ pub State is saved_state.Stored {
       events_fit,
       message: "You've changed this game too often. Ask an umpire.",
     )
+
+    corrections_are_fresh = history.all_changes(before.history, ((id, _), _, record) => {
+      some(:corrected(correction)) = record?.event else return true
+      not before.has_card_after(id, correction.revision)
+    })
+
+    kept_corrections_are_fresh = tx.keeps_rule(
+      "a correction replaces no card that came after the revision it names",
+      corrections_are_fresh,
+    )
+    proved require kept_corrections_are_fresh
 
     // This also says what each event leaves alone, such as the draw shots in a correction. It comes
     // last, since most changes that break another rule break it too, and the log names the first.

@@ -298,3 +298,33 @@ test "no record is added without a change to its game" {
     expect rule == "history says just what happened"
   }
 }
+
+test "no correction is saved over a card that came after the revision it names" {
+  for story in stories() {
+    var before = bonspiel()
+    before.games.put("g", Game { ..story.now, revision: 2 })
+    before.history.put(("g", 2), Record { ..record_by(story.by), event: story.event })
+    writes_card = story.event is :end_confirmed(_) | :concession_confirmed | :corrected(_)
+    for revision in [1, 2] {
+      rule = broken_rule(before, "umpire", (state, id) => {
+        card = story.now.card
+        correction = Correction {
+          revision,
+          ends: card.ends,
+          conceded_by: card.conceded_by,
+          reason: "Same.",
+        }
+
+        by = state.actor(id, 0)
+        state.games.put("g", Game { ..story.now, waiting: none, revision: 3 })
+        state.history.put(("g", 3), Record { ..record_by(id), by, event: :corrected(correction) })
+      })
+
+      if writes_card and revision == 1 {
+        expect rule == "a correction replaces no card that came after the revision it names"
+      } else {
+        expect rule is none
+      }
+    }
+  }
+}
