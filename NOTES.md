@@ -1,20 +1,7 @@
 # Notes
 
 ## Open questions about the spec
-- **Is the draw-shot total meant for teams that have played different numbers of games?** The spec
-  says "total", so it's a plain sum, which favors the team that has played fewer: one shot of 100 cm
-  beats three of 40. An average wouldn't.
-- **What if an umpire never recorded a distance?** Counting it as 0 would reward the team. So where
-  draw shots decide, a team with fewer missing distances goes ahead, and totals are compared after
-  that.
-- **Should losses count when level teams haven't all met?** They do, so a team that went 1-3 among
-  them goes behind the 0-1 team that it beat. Counting only wins would reverse that, but would treat a
-  game that was never played as a loss.
-- **May an organizer rename a team that has results?** They may, and no history shows it, so swapping
-  two teams' names seems to swap their results. A name could be fixed at the first result, but then a
-  misspelling couldn't be mended.
-- **May spectators read the draw and the standings?** The spec names only people who sign in, so
-  every route but the health check needs a token.
+None.
 
 ## Rules that must always hold
 1. Both teams never score in the same end.
@@ -36,7 +23,8 @@
 ## Other rules
 - One server is one bonspiel, with one table of standings, and no pools or playoff brackets.
 - Organizers are trusted: they issue every token, so they could pose as an umpire or a skip. The
-  history shows which token's holder made each change.
+  history shows which token's holder made each change to a game. They may rename a team at any time,
+  even one that has results, and no history shows that.
 - Any umpire may act on any game. A team has one skip at a time. To replace a skip or a lost token,
   remove the person and add them again. A team's waiting entry and dispute stay the team's.
 - The log has the id of each person and team that was removed, since restoring a backup brings them

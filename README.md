@@ -62,7 +62,7 @@ call $bo GET /standings
 
 A change to a game replies with the game. Games, history and people come in pages: pass `limit` (up
 to 200), and the last page's `next` as `from`. A refusal is `{error, message}`. To retry a write
-safely, send an `Idempotency-Key` header. `GET /healthz` needs no token.
+safely, send an `Idempotency-Key` header. Only `GET /healthz` needs no token.
 
 A correction gets 409 `stale_revision` if the game has never had the revision that it names, or if an
 end or a concession was confirmed or another correction was made after it, even one that left the card
@@ -76,7 +76,8 @@ Only finished games count. Teams are ranked by:
 2. Wins less losses in the games among the teams that are level, so a game that was never played is
    worth more than a loss and less than a win. Teams that are still tied are compared again on just
    their own games, for as long as that separates any.
-3. Fewer missing draw shots, and then the lower draw-shot total.
+3. Fewer missing draw shots, and then the lower draw-shot total. That's a sum, even between teams that
+   have played different numbers of games.
 
 Teams that none of these separates share a rank, and are listed by name.
 

@@ -746,6 +746,22 @@ test "teams that share a rank are listed by name, whatever its case" with scenar
   })
 }
 
+test "a team that's renamed keeps its results" with scenarios {
+  with_server(() => {
+    bern = set_up_match().correct([(0, 1), (0, 0)]).text_at("away.team")
+    expect organizer().put("/teams/{bern}", named("Zug")).status() == 200
+    expect table_of_standings() == ["1 Zug 1-0", "2 Ayr 0-1"]
+  })
+}
+
+test "reading the draw or the standings needs a token" with scenarios {
+  with_server(() => {
+    for path in ["/games", set_up_match().path, "/standings"] {
+      expect anonymous().get(path).status() == 401
+    }
+  })
+}
+
 // Each row's name, draw-shot total and number of missing draw shots.
 fn table_of_draw_shots() -> List<Text> {
   reply = organizer().get("/standings")
