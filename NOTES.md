@@ -12,16 +12,30 @@ None.
    worked out from the results and distances as they are now.
 5. More wins rank higher. Teams level on wins are ranked by their games against each other, and draw
    shots decide only between teams that those games leave tied. So a credit never overturns either.
-6. Only an organizer schedules games and hands out tokens, and only an umpire records draw shots.
+6. Only an organizer schedules games, draws or cancels pools and hands out tokens, and only an umpire
+   records draw shots.
 7. Every change to a game is in its history, with who made it, and nothing that was acknowledged is
    lost or rewritten.
 8. No token, and nothing else that a caller writes, reaches the log.
 9. A correction never replaces a confirmed end, a confirmed concession or another correction that came
    after the revision it names.
 10. Nothing that a skip enters, withdraws or disputes makes an umpire's correction stale.
+11. Two teams never have more than one uncanceled game in a pool, and a game's pool never changes.
+12. A pool's table depends on its own games alone.
+13. A pool is drawn or canceled whole or not at all, even through a crash.
+14. No sheet or team is double-booked, and drawing a pool changes no existing game.
 
 ## Other rules
-- One server is one bonspiel, with one table of standings, and no pools or playoff brackets.
+- One server is one bonspiel, with a table of all its games and one for each pool, and no playoff
+  brackets. A team may be in several pools.
+- A pool's name follows the rules for a team's, and is unique among uncanceled pools. Its name and its
+  teams never change. Pools are listed in the order they were drawn, including canceled ones.
+- Rest matters only while a pool is drawn. A game that's added or moved later needs none.
+- A new pool is refused for bad input, then for its name, then for not fitting, and last for the limit
+  on games. A game for a pool is refused for bad input, then because the pool is canceled, then because
+  its teams are already paired, and last for a double booking.
+- If several of a pool's games can't be canceled, the refusal is that of the one that was made first.
+- `GET /games?pool=` with an unknown id lists nothing, as `?team=` does.
 - Organizers are trusted: they issue every token, so they could pose as an umpire or a skip. The
   history shows which token's holder made each change to a game. They may rename a team at any time,
   even one that has results, and no history shows that.
@@ -31,8 +45,8 @@ None.
   back, tokens and all.
 - Team names are unique, and sheets are compared, without regard to case or surrounding spaces.
 - Neither a sheet nor a team is booked for two games whose times overlap. Teams may meet more than
-  once. A slot's time doesn't limit when scores can be entered. It's shown in UTC, with a sign and a
-  six-digit year if it's outside the years 0 to 9999.
+  once, though not in the same pool. A slot's time doesn't limit when scores can be entered. It's shown
+  in UTC, with a sign and a six-digit year if it's outside the years 0 to 9999.
 - A game can be canceled only while it has no score, waiting entry or open dispute, and is then
   closed for good. A team that has a game, even a canceled one, can't be removed.
 - Ends are entered in order, and one entry waits at a time. A skip who disagrees with it leaves it
@@ -49,4 +63,5 @@ None.
   replaces it. It counts once the game is finished, even by a concession.
 - The limits are 512 teams, 10,000 games including canceled ones, 20 scheduled ends and 100 in all, 8
   points in an end, 5,000 cm for a draw shot, 24 hours for a slot, and 1,000 changes to one game by a
-  team's skips. A name has up to 100 characters, a sheet 40 and a reason or a decision 1,000.
+  team's skips. A name has up to 100 characters, a sheet 40 and a reason or a decision 1,000. A pool
+  has 2 to 24 teams, and is drawn on 1 to 26 sheets and 1 to 500 times, with up to 24 hours of rest.
