@@ -19,6 +19,7 @@ pub data End { home: Points, away: Points }
 pub End is Json
 
 pub const max_ends = 100
+pub const usual_ends = 8
 
 pub type ScheduledEnds = Int where 1 <= it <= 20
 pub type Ends = List<End> where it.size <= max_ends

@@ -2,7 +2,7 @@
 // the history keeps, so the two can't disagree.
 import json { Json }
 import unicode
-import ./card { End, Ends, ScheduledEnds, Side }
+import ./card { End, Ends, ScheduledEnds, Side, usual_ends }
 import ./slot { Slot }
 
 pub type Event =
@@ -27,7 +27,7 @@ pub fn Event.writes_card(self) -> Bool {
 }
 
 // `home` and `away` are the teams' ids.
-pub data Fixture { home: Text, away: Text, slot: Slot, scheduled_ends: ScheduledEnds = 8 }
+pub data Fixture { home: Text, away: Text, slot: Slot, scheduled_ends: ScheduledEnds = usual_ends }
   where home != away, "a team can't play itself"
 
 pub Fixture is Json

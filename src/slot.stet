@@ -6,10 +6,11 @@ pub type Sheet = Text
   where not unicode.trim(it).is_empty() and it.char_count() <= 40, "must have 1 to 40 characters"
 
 pub const max_minutes = 1_440
+pub const usual_minutes = 120
 
 pub type Minutes = Int where 1 <= it <= max_minutes
 
-pub data Slot { sheet: Sheet, starts_at: Moment, minutes: Minutes = 120 }
+pub data Slot { sheet: Sheet, starts_at: Moment, minutes: Minutes = usual_minutes }
 pub Slot is Json
 
 pub fn Slot.sheet_key(self) -> Text { unicode.name_key(@sheet) }
