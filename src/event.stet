@@ -26,9 +26,14 @@ pub fn Event.writes_card(self) -> Bool {
   self is :end_confirmed(_) | :concession_confirmed | :corrected(_)
 }
 
-// `home` and `away` are the teams' ids.
-pub data Fixture { home: Text, away: Text, slot: Slot, scheduled_ends: ScheduledEnds = usual_ends }
-  where home != away, "a team can't play itself"
+// `home`, `away` and `pool` are ids.
+pub data Fixture {
+  home: Text,
+  away: Text,
+  slot: Slot,
+  scheduled_ends: ScheduledEnds = usual_ends,
+  pool: Text? = none,
+} where home != away, "a team can't play itself"
 
 pub Fixture is Json
 

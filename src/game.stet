@@ -13,7 +13,7 @@ pub data Entry { by: Side, offer: Offer }
 // `number` is the revision at which it was raised. A dispute changes no score and stops no play.
 pub data Dispute { number: Int, by: Side, reason: Reason }
 
-// `home` and `away` are the teams' ids, and `revision` counts the game's events.
+// `home`, `away` and `pool` are ids, and `revision` counts the game's events.
 pub data Game {
   home: Text,
   away: Text,
@@ -25,11 +25,22 @@ pub data Game {
   open_disputes: List<Dispute> = [],
   revision: Int = 1,
   is_canceled: Bool = false,
+  pool: Text? = none,
 } where home != away
 
 pub fn Game.new(fixture: Fixture) -> Game {
   card = Card { scheduled_ends: fixture.scheduled_ends }
-  Game { home: fixture.home, away: fixture.away, slot: fixture.slot, card }
+  Game { home: fixture.home, away: fixture.away, slot: fixture.slot, card, pool: fixture.pool }
+}
+
+pub fn Game.fixture(self) -> Fixture {
+  Fixture {
+    home: @home,
+    away: @away,
+    slot: @slot,
+    scheduled_ends: @card.scheduled_ends,
+    pool: @pool,
+  }
 }
 
 pub fn Game.team(self, side: Side) -> Str {

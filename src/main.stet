@@ -11,6 +11,7 @@ import ./access
 import ./disputes
 import ./history
 import ./people
+import ./pools
 import ./schedule
 import ./scoring
 import ./standings
@@ -22,6 +23,7 @@ fn add_routes(edit router: http.Router<Text>) {
   teams.add_routes(edit router)
   people.add_routes(edit router)
   schedule.add_routes(edit router)
+  pools.add_routes(edit router)
   scoring.add_routes(edit router)
   umpiring.add_routes(edit router)
   disputes.add_routes(edit router)

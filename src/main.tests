@@ -931,6 +931,183 @@ test "the mean is rounded before it's credited for each forfeit" with scenarios 
   })
 }
 
+// ## Pools
+
+// The teams of the pools' tests, whose ids are kept by name.
+data Desk { ids: Map<Text, Text> }
+
+fn set_up_desk() -> Desk {
+  Desk { ids: Map.of(["Ayr", "Bern", "Cork", "Oslo", "Perth"], name => (name, add_team(name))) }
+}
+
+fn Desk.id(self, name: Str) -> Text { @ids.get(name) else "nowhere" }
+
+data PoolRequest is json.Json {
+  name: Text,
+  teams: List<Text>,
+  sheets: List<Text> = ["A", "B"],
+  times: List<Text>,
+  minutes: Int? = none,
+  scheduled_ends: Int? = none,
+  rest_minutes: Int? = none,
+}
+
+fn PoolRequest.send(self, by: TestClient = organizer()) -> Reply {
+  by.post("/pools", json.encode(self))
+}
+
+fn on_the_day(hours: [Int]) -> List<Text> {
+  hours.map(hour => "2027-03-05T{hour.zero_pad(2)}:00:00Z")
+}
+
+fn Desk.pool(self, name: Str, teams: [Str], hours: [Int]) -> PoolRequest {
+  PoolRequest { name, teams: teams.map(team => @id(team)), times: on_the_day(hours) }
+}
+
+fn Desk.red(self) -> PoolRequest { @pool("Red", ["Ayr", "Bern", "Cork", "Oslo"], [15, 9, 12]) }
+
+const red_draw: List<Text> = [
+  "09:00 A Ayr v Oslo",
+  "09:00 B Bern v Cork",
+  "12:00 A Cork v Ayr",
+  "12:00 B Oslo v Bern",
+  "15:00 A Ayr v Bern",
+  "15:00 B Cork v Oslo",
+]
+
+// The id of each game that's listed, with its time, its sheet and its teams.
+fn listed_games(query: Str = "") -> List<(Text, Text)> {
+  reply = organizer().get("/games?limit=200&{query}")
+  List.filled_by(reply.int_at("items.size"), at => {
+    [id, time, sheet, home, away] = [
+      "id", "slot.starts_at", "slot.sheet", "home.name", "away.name",
+    ].map(field => reply.text_at("items.{at}.{field}")) else never
+
+    (id, "{time[11..16]} {sheet} {home} v {away}")
+  })
+}
+
+fn draw_sheet(query: Str = "") -> List<Text> { listed_games(query).map(((_, line)) => line) }
+
+fn pool_count() -> Int { organizer().get("/pools").int_at("items.size") }
+
+test "a pool of four is drawn as six ordinary games" with scenarios {
+  with_server(() => {
+    request = set_up_desk().red()
+    made = request.send()
+    red = made.text_at("id")
+    expect made.status() == 201
+    expect made.body
+      == json.object()
+        .put("id", red)
+        .put("name", "Red")
+        .put("teams", request.teams)
+        .put("canceled", false)
+        .finish()
+
+    expect draw_sheet() == red_draw
+    for (id, _) in listed_games() {
+      (game, records) = (organizer().get("/games/{id}"), organizer().get("/games/{id}/history"))
+      expect game.int_at("scheduled_ends") == 8 and game.int_at("slot.minutes") == 120
+      expect game.text_at("pool") == red and game.int_at("revision") == 1
+      expect records.int_at("items.size") == 1 and records.text_at("items.0.by.name") == "olga"
+      expect records.text_at("items.0.event.pool") == red
+    }
+  })
+}
+
+test "a team rests between its games for as long as the organizer asks" with scenarios {
+  (rest_minutes, times) = each((some(120), ["09", "13", "17"]), (none, ["09", "11", "13"]))
+  with_server(() => {
+    request = set_up_desk().pool("Blue", ["Ayr", "Bern", "Cork"], [9, 11, 13, 15, 17])
+    expect is_conflict(PoolRequest { ..request, rest_minutes: 121 }.send(), "draw_does_not_fit")
+    expect PoolRequest { ..request, rest_minutes }.send().status() == 201
+    expect draw_sheet()
+      == ["{times[0]}:00 A Bern v Cork", "{times[1]}:00 B Cork v Ayr", "{times[2]}:00 A Ayr v Bern"]
+  })
+}
+
+test "a pool is drawn around the games that are there, or not at all" with scenarios {
+  with_server(() => {
+    desk = set_up_desk()
+    friendly = book(desk.id("Ayr"), desk.id("Perth"), " a", "10:00")
+    expect is_conflict(desk.red().send(), "draw_does_not_fit")
+    expect draw_sheet().size == 1 and pool_count() == 0
+
+    expect PoolRequest { ..desk.red(), times: on_the_day([15, 9, 12, 18]) }.send().status() == 201
+    expect draw_sheet() == [
+      "09:00 B Bern v Cork",
+      "10:00  a Ayr v Perth",
+      "12:00 A Ayr v Oslo",
+      "15:00 A Cork v Ayr",
+      "15:00 B Oslo v Bern",
+      "18:00 A Ayr v Bern",
+      "18:00 B Cork v Oslo",
+    ]
+
+    expect organizer().get("/games/{friendly.text_at("id")}").body == friendly.body
+    expect friendly.int_at("revision") == 1 and friendly.json_at("pool") == "null"
+  })
+}
+
+test "anyone who's signed in reads the pools, in pages, but only an organizer draws one"
+    with scenarios {
+  with_server(() => {
+    desk = set_up_desk()
+    (red, blue) = (desk.red().send(), desk.pool("Blue", ["Perth", "Ayr"], [18]).send())
+    for person in [
+      add_person("/teams/{desk.id("Ayr")}/skip", "Ann"),
+      add_person("/umpires", "Una"),
+    ] {
+      expect desk.pool("Green", ["Ayr", "Bern"], [21]).send(person).status() == 403
+      first = person.get("/pools?limit=1")
+      expect first.int_at("items.size") == 1 and first.json_at("items.0") == red.body
+      expect person.get("/pools?from={first.text_at("next")}").json_at("items") == "[{blue.body}]"
+      expect person.get("/pools/{blue.text_at("id")}").body == blue.body
+      expect person.get("/pools/nowhere").status() == 404
+    }
+
+    expect anonymous().get("/pools").status() == 401
+    expect is_conflict(organizer().delete("/teams/{desk.id("Perth")}"), "has_games")
+  })
+}
+
+test "a pool needs a name of its own, and teams, sheets and times without repeats" with scenarios {
+  with_server(() => {
+    desk = set_up_desk()
+    expect desk.red().send().status() == 201
+    free = desk.pool("Blue", ["Ayr", "Bern"], [18])
+    expect is_conflict(PoolRequest { ..free, name: " red " }.send(), "name_taken")
+
+    for (field, request) in [
+      ("name", PoolRequest { ..free, name: " " }),
+      ("name", PoolRequest { ..free, name: "é".repeat(101) }),
+      ("teams", desk.pool("Blue", ["Ayr"], [18])),
+      ("teams", desk.pool("Red", ["Ayr", "Zug"], [9])),
+      ("teams", desk.pool("Blue", ["Ayr", "Bern", "Ayr"], [18])),
+      ("sheets", PoolRequest { ..free, sheets: [] }),
+      ("sheets", PoolRequest { ..free, sheets: ["A", " a"] }),
+      ("sheets[1]", PoolRequest { ..free, sheets: ["A", " "] }),
+      ("times", PoolRequest { ..free, times: [] }),
+      (
+        "times",
+        PoolRequest { ..free, times: ["2027-03-06T09:00:00Z", "2027-03-06T10:00:00+01:00"] },
+      ),
+      ("minutes", PoolRequest { ..free, minutes: 0 }),
+      ("minutes", PoolRequest { ..free, minutes: 1_441 }),
+      ("scheduled_ends", PoolRequest { ..free, scheduled_ends: 0 }),
+      ("scheduled_ends", PoolRequest { ..free, scheduled_ends: 21 }),
+      ("rest_minutes", PoolRequest { ..free, rest_minutes: -1 }),
+      ("rest_minutes", PoolRequest { ..free, rest_minutes: 1_441 }),
+    ] {
+      reply = request.send()
+      expect reply.status() == 400 and reply.text_at("field") == field
+    }
+
+    expect draw_sheet() == red_draw and pool_count() == 1
+  })
+}
+
 // ## Limits and defaults
 
 test "names, sheets and reasons are accepted up to their limits, which are in characters"
@@ -1203,8 +1380,11 @@ fn set_up_club(name: Str) -> Customer {
   expect withdrawn.enter(game.ann, 1, 1, 0).status() == 200
   expect agreed.agree(1, 1, 0).status() == 200
 
+  pool = PoolRequest { name, teams: [home, away], sheets: [name], times: on_the_day([20, 22]) }
+  expect pool.send().status() == 201
+
   by_organizers =
-    "POST PUT DELETE /teams/* /umpires /people/* /games /games/:id/slot /games/:id/cancel"
+    "POST PUT DELETE /teams/* /umpires /people/* /pools/* /games /games/:id/slot /games/:id/cancel"
   by_umpires = "POST PUT /games/:id/card /games/:id/draw-shots/* /games/:id/disputes/:number/ruling"
   by_skips = "POST PUT DELETE /games/:id/ends/* /games/:id/concession/* /games/:id/waiting /games/:id/disputes"
   Customer {

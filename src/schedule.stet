@@ -1,6 +1,7 @@
 // The routes for the draw: which teams play, where and when.
 import error
 import server/http { Created, Reply, Request, Response, SignedIn }
+import server/saved_state { Tx }
 import server/verbs { Verbs }
 import ./access { Organizer }
 import ./event { Fixture }
@@ -8,7 +9,7 @@ import ./game { Game }
 import ./history
 import ./paging { Page, PageSize }
 import ./slot { max_minutes, Slot }
-import ./state { database, State }
+import ./state { database, pairing_key, State }
 import ./views { GameView }
 
 pub fn add_routes(edit router: http.Router<Text>) {
@@ -42,13 +43,29 @@ fn show_game(_: SignedIn<Text>, request: Request, id: Str) -> GameView {
 
 fn add_game(organizer: Organizer, request: Request, fixture: Fixture) -> Response {
   database.write(request, organizer.caller, (state, tx) => {
-    _ = error.check_field("home", state.teams.get(fixture.home), "must be a team's id")
-    _ = error.check_field("away", state.teams.get(fixture.away), "must be a team's id")
     id = tx.new_id()
-    game = history.begin(edit state, tx, id, fixture)
-    check_is_free(state, id, game)
+    game = book(edit state, tx, id, fixture)
     Created(views.of_game(state, id, game)).respond()
   })
+}
+
+// Saves a new game, whether it was sent by itself or drawn with its pool.
+pub fn book(edit state: State, tx: Tx, id: Str, fixture: Fixture) -> Game {
+  _ = error.check_field("home", state.teams.get(fixture.home), "must be a team's id")
+  _ = error.check_field("away", state.teams.get(fixture.away), "must be a team's id")
+  if fixture.pool is some(pool) { check_pool_takes(state, pool, fixture) }
+  game = history.begin(edit state, tx, id, fixture)
+  check_is_free(state, id, game)
+  game
+}
+
+fn check_pool_takes(state: State, id: Str, fixture: Fixture) {
+  pool = error.check_field("pool", state.pools.get(id), "must be a pool's id")
+  _ = error.check_field("home", pool.teams.find(fixture.home), "must be in the pool")
+  _ = error.check_field("away", pool.teams.find(fixture.away), "must be in the pool")
+  if state.games.count_by(it => it.pairing, pairing_key(id, fixture.home, fixture.away)) > 0 {
+    fail error.conflict("The teams already have a game in that pool.", code: "already_paired")
+  }
 }
 
 fn move_game(organizer: Organizer, request: Request, id: Str, slot: Slot) -> Response {

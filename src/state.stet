@@ -4,6 +4,7 @@ import unicode
 import server/saved_state { Tx }
 import server/store
 import ./card { Card, Side }
+import ./draw { TeamIds }
 import ./event { Event }
 import ./game { Dispute, Entry, Game }
 import ./roles { Actor, Role }
@@ -36,11 +37,21 @@ pub PersonIndexes is store.Indexes<Text, Person> {
   }
 }
 
+pub data Pool { name: Name, teams: TeamIds, is_canceled: Bool = false }
+pub data PoolIndexes { name: store.Index<Text> }
+
+pub PoolIndexes is store.Indexes<Text, Pool> {
+  fn add_keys(edit self, _id: Text, pool: Pool) {
+    if not pool.is_canceled { @name.add_unique(unicode.name_key(pool.name)) }
+  }
+}
+
 pub data GameIndexes {
   starts_at: store.Index<Moment>,
   team: store.Index<Text>,
   sheet_booking: store.Index<(Text, Moment)>,
   team_booking: store.Index<(Text, Moment)>,
+  pairing: store.Index<(Text, Text, Text)>,
 }
 
 pub GameIndexes is store.Indexes<Text, Game> {
@@ -52,7 +63,14 @@ pub GameIndexes is store.Indexes<Text, Game> {
     @sheet_booking.add((game.slot.sheet_key(), game.slot.starts_at))
     @team_booking.add((game.home, game.slot.starts_at))
     @team_booking.add((game.away, game.slot.starts_at))
+
+    // Two teams have one uncanceled game in a pool at most, whichever of them is at home.
+    if game.pool is some(pool) { @pairing.add_unique(pairing_key(pool, game.home, game.away)) }
   }
+}
+
+pub fn pairing_key(pool: Str, one: Str, other: Str) -> (Text, Text, Text) {
+  if one < other { (pool, one, other) } else { (pool, other, one) }
 }
 
 // This has its own copy of who made the event, so that it outlasts their token.
@@ -71,6 +89,7 @@ pub type State {
   pub games: store.Table<Text, Game, store.InMemory, GameIndexes> = store.Table(),
   // By game and revision.
   pub history: store.Table<(Text, Int), Record, store.InMemory, RecordIndexes> = store.Table(),
+  pub pools: store.Table<Text, Pool, store.InMemory, PoolIndexes> = store.Table(),
 }
 
 pub State is store.Tables
@@ -110,13 +129,16 @@ pub State is saved_state.Stored {
   // This runs after every change, whichever route made it. If a rule is broken, nothing is saved.
   fn rules(before: State, after: State, edit tx: Tx) {
     // A new table won't compile until it's listed here.
-    State { teams, people, games, history } = after
+    State { teams, people, games, history, pools } = after
 
     is_organizer = tx.role == organizer_level
     organizer_keeps_lists = teams.all_changes(before.teams, (_, _, _) => is_organizer)
       and people.all_changes(before.people, (_, _, _) => is_organizer)
-    kept_organizer_keeps_lists =
-      tx.keeps_rule("only an organizer changes the teams and the people", organizer_keeps_lists)
+      and pools.all_changes(before.pools, (_, _, _) => is_organizer)
+    kept_organizer_keeps_lists = tx.keeps_rule(
+      "only an organizer changes the teams, the people and the pools",
+      organizer_keeps_lists,
+    )
     proved require kept_organizer_keeps_lists
 
     organizer_keeps_draw = games.all_changes(before.games, (_, was, now) => {
@@ -282,7 +304,8 @@ fn is_confirmation(role: Role?, was: Game, now: Game) -> Bool {
 fn is_start(record: Record, game: Game) -> Bool {
   :scheduled(fixture) = record.event else return false
   card = Card { scheduled_ends: fixture.scheduled_ends }
-  game == Game { home: fixture.home, away: fixture.away, slot: fixture.slot, card }
+  game
+    == Game { home: fixture.home, away: fixture.away, slot: fixture.slot, card, pool: fixture.pool }
 }
 
 // Whether a game has changed as the record says, by someone who may do that, and in no other way.

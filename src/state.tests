@@ -28,6 +28,8 @@ fn fixture() -> Fixture {
 
 fn new_game() -> Game { Game(fixture()) }
 
+fn red() -> Pool { Pool { name: "Red", teams: ["ayr", "bern"] } }
+
 fn record_by(id: Str) -> Record {
   Record { at: Moment.epoch(), by: Actor { id, name: id, role: :umpire }, event: :withdrawn }
 }
@@ -72,6 +74,7 @@ fn confirm(edit game: Game, score: End) {
 test "only an organizer changes the teams, the people and the draw" {
   expect who_may(bonspiel(), (state, _) => state.teams.put("ayr", Team { name: "A" })) == ["olga"]
   expect who_may(bonspiel(), (state, _) => state.people.remove("bo")) == ["olga"]
+  expect who_may(bonspiel(), (state, _) => state.pools.put("red", red())) == ["olga"]
   expect who_may_edit_game(game => game.slot.sheet = "B") == ["olga"]
   expect who_may_edit_game(game => game.is_canceled = true) == ["olga"]
 }

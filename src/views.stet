@@ -19,6 +19,7 @@ pub data GameView {
   id: Text,
   revision: Int,
   status: Status,
+  pool: Text?,
   slot: Slot,
   home: SideView,
   away: SideView,
@@ -37,6 +38,7 @@ pub fn of_game(state: State, id: Str, game: Game) -> GameView {
     id,
     revision: game.revision,
     status: game.status(),
+    pool: game.pool,
     slot: game.slot,
     home: of_side(state, game, :home),
     away: of_side(state, game, :away),
