@@ -1108,6 +1108,80 @@ test "a pool needs a name of its own, and teams, sheets and times without repeat
   })
 }
 
+// The path of the first game that's listed with these teams, as in "Ayr v Oslo".
+fn path_of(teams: Str) -> Text {
+  (id, _) =
+    listed_games().first_where(((_, line)) => line.ends_with(teams)) else panic("no such game")
+  "/games/{id}"
+}
+
+fn book_in(pool: Str, home: Str, away: Str, time: Str, sheet: Str = "A") -> Reply {
+  slot = json.object().put("sheet", sheet).put("starts_at", "2027-03-05T{time}:00Z")
+  fixture = json.object().put("home", home).put("away", away).put("pool", pool).object("slot", slot)
+  organizer().post("/games", fixture.finish())
+}
+
+test "a game is added to a pool only in place of a canceled one" with scenarios {
+  with_server(() => {
+    desk = set_up_desk()
+    (ayr, oslo, perth) = (desk.id("Ayr"), desk.id("Oslo"), desk.id("Perth"))
+    red = desk.red().send().text_at("id")
+    for time in ["18:00", "09:00"] {
+      expect is_conflict(book_in(red, oslo, ayr, time), "already_paired")
+      expect is_conflict(book_in(red, ayr, oslo, time), "already_paired")
+    }
+
+    expect organizer().post("{path_of("Ayr v Oslo")}/cancel", "").text_at("pool") == red
+    expect is_conflict(book_in(red, oslo, ayr, "12:00"), "sheet_busy")
+    replay = book_in(red, oslo, ayr, "18:00")
+    expect replay.status() == 201 and replay.text_at("pool") == red
+    expect organizer().get("{path_of("Oslo v Ayr")}/history").text_at("items.0.event.pool") == red
+    expect is_conflict(book_in(red, oslo, ayr, "18:00"), "already_paired")
+
+    for (field, reply) in [
+      ("away", book_in(red, ayr, perth, "21:00")),
+      ("home", book_in(red, perth, ayr, "21:00")),
+      ("pool", book_in("nowhere", ayr, oslo, "21:00")),
+      ("pool", book_in("", ayr, oslo, "21:00")),
+      ("pool", book_in("x".repeat(40_000), ayr, oslo, "21:00")),
+    ] {
+      expect reply.status() == 400 and reply.text_at("field") == field
+    }
+
+    expect draw_sheet("pool={red}").size == 7 and draw_sheet("pool={red}&team={ayr}").size == 4
+  })
+}
+
+test "games are listed for one pool, along with the other filters" with scenarios {
+  with_server(() => {
+    desk = set_up_desk()
+    red = desk.red().send().text_at("id")
+    blue = desk.pool("Blue", ["Oslo", "Ayr"], [18]).send().text_at("id")
+    expect book(desk.id("Ayr"), desk.id("Oslo"), "A", "21:00").status() == 201
+    ann = add_person("/teams/{desk.id("Ayr")}/skip", "Ann")
+    for teams in ["Ayr v Bern", "Oslo v Ayr"] {
+      expect ann.post("{path_of(teams)}/disputes", `{"reason":"Bad ice."}`).status() == 200
+    }
+
+    expect draw_sheet("pool={red}") == red_draw
+    expect draw_sheet("pool={blue}") == ["18:00 A Oslo v Ayr"]
+    expect draw_sheet("pool={red}&disputed=true") == ["15:00 A Ayr v Bern"]
+    expect draw_sheet("pool=nowhere") == []
+    next = ann.get("/games?pool={red}&limit=4").text_at("next")
+    expect draw_sheet("pool={red}&from={next}") == red_draw[4..]
+  })
+}
+
+test "a pool's game keeps its pool when it's moved, and needs no rest then" with scenarios {
+  with_server(() => {
+    request = set_up_desk().pool("Blue", ["Ayr", "Bern", "Cork"], [9, 13, 17])
+    blue = PoolRequest { ..request, rest_minutes: 120 }.send().text_at("id")
+    slot = "{path_of("Cork v Ayr")}/slot"
+    expect is_conflict(organizer().put(slot, slot_json("B", "10:59")), "team_busy")
+    expect organizer().put(slot, slot_json("B", "11:00")).text_at("pool") == blue
+  })
+}
+
 // ## Limits and defaults
 
 test "names, sheets and reasons are accepted up to their limits, which are in characters"
@@ -1380,8 +1454,20 @@ fn set_up_club(name: Str) -> Customer {
   expect withdrawn.enter(game.ann, 1, 1, 0).status() == 200
   expect agreed.agree(1, 1, 0).status() == 200
 
-  pool = PoolRequest { name, teams: [home, away], sheets: [name], times: on_the_day([20, 22]) }
-  expect pool.send().status() == 201
+  pool = PoolRequest {
+    name,
+    teams: [home, away],
+    sheets: [name, "{name} 2"],
+    times: on_the_day([20, 22]),
+    minutes: 60,
+    scheduled_ends: 2,
+    rest_minutes: 0,
+  }
+
+  pool_id = pool.send().text_at("id")
+  (drawn, _) = listed_games("pool={pool_id}")[0]
+  expect organizer().post("/games/{drawn}/cancel", "").status() == 200
+  expect book_in(pool_id, away, home, "22:00", sheet: name).status() == 201
 
   by_organizers =
     "POST PUT DELETE /teams/* /umpires /people/* /pools/* /games /games/:id/slot /games/:id/cancel"

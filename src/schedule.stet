@@ -20,10 +20,17 @@ pub fn add_routes(edit router: http.Router<Text>) {
   router.write("POST /games/:id/cancel", cancel_game)
 }
 
-data Search is http.Query { team: Text?, disputed: Bool?, from: Text = "", limit: PageSize = 50 }
+data Search is http.Query {
+  team: Text?,
+  pool: Text?,
+  disputed: Bool?,
+  from: Text = "",
+  limit: PageSize = 50,
+}
 
 fn Search.matches(self, game: Game) -> Bool {
   if @team is some(team) and team != game.home and team != game.away { return false }
+  if @pool is not none and @pool != game.pool { return false }
   @disputed is none or @disputed == (game.open_disputes.size > 0)
 }
 
