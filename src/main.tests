@@ -669,8 +669,8 @@ test "only an umpire records a draw shot, and may measure it again" with scenari
 // ## Standings
 
 // Each row's rank, name, wins and losses.
-fn table_of_standings() -> List<Text> {
-  reply = organizer().get("/standings")
+fn table_of_standings(path: Str = "/standings") -> List<Text> {
+  reply = organizer().get(path)
   List.filled_by(reply.int_at("items.size"), at => {
     (wins, losses) = (reply.int_at("items.{at}.wins"), reply.int_at("items.{at}.losses"))
     "{reply.int_at("items.{at}.rank")} {reply.text_at("items.{at}.name")} {wins}-{losses}"
@@ -763,8 +763,8 @@ test "reading the draw or the standings needs a token" with scenarios {
 }
 
 // Each row's name, draw-shot total and number of missing draw shots.
-fn table_of_draw_shots() -> List<Text> {
-  reply = organizer().get("/standings")
+fn table_of_draw_shots(path: Str = "/standings") -> List<Text> {
+  reply = organizer().get(path)
   List.filled_by(reply.int_at("items.size"), at => {
     total = reply.json_at("items.{at}.draw_shot_total_cm")
     "{reply.text_at("items.{at}.name")} {total} {reply.int_at("items.{at}.missing_draw_shots")}"
@@ -854,8 +854,8 @@ fn set_up_circle() -> Circle {
 }
 
 // Each row's number of credited draw shots.
-fn credits() -> List<Int> {
-  reply = organizer().get("/standings")
+fn credits(path: Str = "/standings") -> List<Int> {
+  reply = organizer().get(path)
   List.filled_by(reply.int_at("items.size"), at => reply.int_at("items.{at}.credited_draw_shots"))
 }
 
@@ -1006,6 +1006,8 @@ test "a pool of four is drawn as six ordinary games" with scenarios {
         .finish()
 
     expect draw_sheet() == red_draw
+    expect table_of_standings("/pools/{red}/standings")
+      == ["1 Ayr 0-0", "1 Bern 0-0", "1 Cork 0-0", "1 Oslo 0-0"]
     for (id, _) in listed_games() {
       (game, records) = (organizer().get("/games/{id}"), organizer().get("/games/{id}/history"))
       expect game.int_at("scheduled_ends") == 8 and game.int_at("slot.minutes") == 120
@@ -1064,7 +1066,9 @@ test "anyone who's signed in reads the pools, in pages, but only an organizer dr
       expect first.int_at("items.size") == 1 and first.json_at("items.0") == red.body
       expect person.get("/pools?from={first.text_at("next")}").json_at("items") == "[{blue.body}]"
       expect person.get("/pools/{blue.text_at("id")}").body == blue.body
+      expect person.get("/pools/{blue.text_at("id")}/standings").int_at("items.size") == 2
       expect person.get("/pools/nowhere").status() == 404
+      expect person.get("/pools/nowhere/standings").status() == 404
     }
 
     expect anonymous().get("/pools").status() == 401
@@ -1149,6 +1153,9 @@ test "a game is added to a pool only in place of a canceled one" with scenarios 
     }
 
     expect draw_sheet("pool={red}").size == 7 and draw_sheet("pool={red}&team={ayr}").size == 4
+    award(add_person("/umpires", "Una"), path_of("Oslo v Ayr"), "home")
+    expect table_of_standings("/pools/{red}/standings")
+      == ["1 Oslo 1-0", "2 Bern 0-0", "2 Cork 0-0", "4 Ayr 0-1"]
   })
 }
 
@@ -1179,6 +1186,58 @@ test "a pool's game keeps its pool when it's moved, and needs no rest then" with
     slot = "{path_of("Cork v Ayr")}/slot"
     expect is_conflict(organizer().put(slot, slot_json("B", "10:59")), "team_busy")
     expect organizer().put(slot, slot_json("B", "11:00")).text_at("pool") == blue
+  })
+}
+
+// Has the umpire record eight ends, which this side wins.
+fn award(umpire: TestClient, path: Str, side: Str) {
+  ends = List.filled(8, if side == "home" { (1, 0) } else { (0, 1) })
+  card = card_json(umpire.get(path).int_at("revision"), ends)
+  expect umpire.put("{path}/card", card).text_at("winner") == side
+}
+
+fn measure(umpire: TestClient, path: Str, home_cm: Int, away_cm: Int) {
+  for (side, cm) in [("home", home_cm), ("away", away_cm)] {
+    expect umpire.put("{path}/draw-shots/{side}", json.object().put("cm", cm).finish()).status()
+      == 200
+  }
+}
+
+test "a pool's table follows its own games and their corrections, and not the final"
+    with scenarios {
+  with_server(() => {
+    (desk, umpire) = (set_up_desk(), add_person("/umpires", "Una"))
+    red = "/pools/{desk.red().send().text_at("id")}/standings"
+    expect umpire.put("{path_of("Ayr v Oslo")}/card", card_json(1, [], `"away"`)).status() == 200
+    for (teams, winner, home_cm, away_cm) in [
+      ("Ayr v Bern", "home", 40, 150),
+      ("Bern v Cork", "home", 150, 100),
+      ("Cork v Ayr", "home", 100, 40),
+      ("Oslo v Bern", "away", 80, 150),
+      ("Cork v Oslo", "home", 100, 80),
+    ] {
+      award(umpire, path_of(teams), winner)
+      measure(umpire, path_of(teams), home_cm, away_cm)
+    }
+
+    expect table_of_draw_shots(red)
+      == ["Ayr 120.0 0", "Cork 300.0 0", "Bern 450.0 0", "Oslo 160.0 1"]
+    expect credits(red) == [1, 0, 0, 0]
+
+    before = umpire.get(red).body
+    final = "/games/{book(desk.id("Ayr"), desk.id("Cork"), "A", "19:00").text_at("id")}"
+    expect umpire.put("{final}/card", card_json(1, [(0, 1), (0, 0)])).text_at("winner") == "away"
+    measure(umpire, final, 190, 10)
+    expect umpire.get(red).body == before
+    expect table_of_standings()[..3] == ["1 Cork 3-1", "2 Ayr 2-2", "3 Bern 2-1"]
+    expect table_of_draw_shots()[..3] == ["Cork 310.0 0", "Ayr 360.0 0", "Bern 450.0 0"]
+
+    award(umpire, path_of("Cork v Ayr"), "away")
+    expect table_of_standings(red) == ["1 Ayr 3-0", "2 Bern 2-1", "3 Cork 1-2", "4 Oslo 0-3"]
+    corrected = umpire.get(red).body
+    kill()
+    start([])
+    expect umpire.get(red).body == corrected
   })
 }
 

@@ -1,4 +1,5 @@
 // The standings. Nothing about them is stored or cached, so they can't miss a correction.
+import error
 import json { Json }
 import unicode
 import server/http { Request, SignedIn }
@@ -6,9 +7,15 @@ import server/verbs { Verbs }
 import ./event { Centimeters, Distance }
 import ./game { Game }
 import ./ranking { DrawShots, Win }
-import ./state { database, State }
+import ./state { database, State, Team }
 
-pub fn add_routes(edit router: http.Router<Text>) { router.read("GET /standings", show_standings) }
+pub fn add_routes(edit router: http.Router<Text>) {
+  router.read("GET /standings", show_standings)
+  router.read("GET /pools/:id/standings", show_pool_standings)
+}
+
+// Which teams and games a table is of.
+type Scope = bonspiel | pool(id: Text, teams: List<Text>)
 
 data Row {
   rank: Int,
@@ -24,7 +31,26 @@ data Row {
 data Standings is Json { items: List<Row> }
 
 fn show_standings(_: SignedIn<Text>, request: Request) -> Standings {
-  database.read(request, state => Standings { items: rows(state) })
+  database.read(request, state => Standings { items: rows(state, :bonspiel) })
+}
+
+fn show_pool_standings(_: SignedIn<Text>, request: Request, id: Str) -> Standings {
+  database.read(request, state => {
+    pool = error.found(state.pools.get(id))
+    Standings { items: rows(state, :pool(id, pool.teams)) }
+  })
+}
+
+// ## What a table is of, as the claims state it
+
+spec fn teams_in(state: State, scope: Scope) -> [(Text, Team)] {
+  :pool(_, members) = scope else return state.teams.entries()
+  state.teams.entries().filter(((id, _)) => members.has(id))
+}
+
+spec fn games_in(state: State, scope: Scope) -> [(Text, Game)] {
+  :pool(id, _) = scope else return state.games.entries()
+  state.games.entries().filter(((_, game)) => game.pool == id)
 }
 
 // ## What the games add up to, as the claims state it
@@ -108,18 +134,18 @@ spec fn are_distinct(ids: [Text]) -> Bool {
 // ## The rows
 
 // Teams that share a rank are listed by name.
-fn rows(state: State) -> List<Row> {
-  claim is_permutation(result, unsorted_rows(state))
+fn rows(state: State, scope: Scope) -> List<Row> {
+  claim is_permutation(result, unsorted_rows(state, scope))
   claim every at in 1..result.size { result[at - 1].rank <= result[at].rank }
 
-  unsorted_rows(state).sorted_by(row => (row.rank, unicode.name_key(row.name)))
+  unsorted_rows(state, scope).sorted_by(row => (row.rank, unicode.name_key(row.name)))
 }
 
-fn unsorted_rows(state: State) -> List<Row> {
-  spec games = state.games.entries()
+fn unsorted_rows(state: State, scope: Scope) -> List<Row> {
+  spec games = games_in(state, scope)
 
   // Each team has one row, under its own name.
-  claim result.map(row => row.team) == state.teams.entries().map(((id, _)) => id)
+  claim result.map(row => row.team) == teams_in(state, scope).map(((id, _)) => id)
   claim every row in result { state.teams.row(row.team)?.name == row.name }
 
   // A row counts each of the team's finished games, as it is now.
@@ -165,9 +191,9 @@ fn unsorted_rows(state: State) -> List<Row> {
     }
   }
 
-  teams = state.teams.all().to_list()
+  teams = scope.teams(state)
   team_ids = teams.map(((id, _)) => id)
-  (results, tallies) = finished_games(state, team_ids)
+  (results, tallies) = finished_games(state, scope, team_ids)
   shots = tallies.map(tally => tally.with_credits())
   places = ranking.places(results, shots)
   unsorted = List.filled_by(teams.size, at => Row {
@@ -185,6 +211,20 @@ fn unsorted_rows(state: State) -> List<Row> {
   unsorted
 }
 
+fn Scope.teams(self, state: State) -> List<(Text, Team)> {
+  everyone = state.teams.all().to_list()
+  if self is :pool(_, members) { everyone.filter(((id, _)) => members.has(id)) } else { everyone }
+}
+
+fn Scope.game_ids(self, state: State) -> List<Text> {
+  claim result == games_in(state, self).map(((id, _)) => id)
+
+  match self {
+    :bonspiel => state.games.all().keys()
+    :pool(id, _) => state.games.all_with_key(it => it.pool, id).keys()
+  }
+}
+
 // The draw shots that a row shows, in the form that the ranking takes.
 spec fn Row.shots(self) -> DrawShots {
   DrawShots {
@@ -194,8 +234,8 @@ spec fn Row.shots(self) -> DrawShots {
 }
 
 // Returns the results and each team's draw shots, naming each team by its index in `team_ids`.
-fn finished_games(state: State, team_ids: [Text]) -> (List<Win>, List<Tally>) {
-  spec games = state.games.entries()
+fn finished_games(state: State, scope: Scope, team_ids: [Text]) -> (List<Win>, List<Tally>) {
+  spec games = games_in(state, scope)
   proved require are_distinct(team_ids)
   claim result.0 == results_of(games, team_ids) and result.1.size == team_ids.size
   claim every at, id in team_ids {
@@ -215,7 +255,7 @@ fn finished_games(state: State, team_ids: [Text]) -> (List<Win>, List<Tally>) {
   var results = List<Win>(), tallies = List.filled(team_ids.size, Tally {})
 
   // This goes by the keys, since a proof doesn't know the order of a loop over the rows.
-  for done, game_id in state.games.all().keys() {
+  for done, game_id in scope.game_ids(state) {
     invariant results == results_of(games[..done], team_ids) and tallies.size == team_ids.size
     invariant every at, id in team_ids {
       results.count(game => game.winner == at) == wins_of(games[..done], id)
@@ -230,8 +270,8 @@ fn finished_games(state: State, team_ids: [Text]) -> (List<Win>, List<Tally>) {
     game = state.games.get(game_id) else panic("the key was just listed")
     prove identical(games[done].1, game)
     won = game.card.winner() else continue
-    winner = indexes.get(game.team(won)) else panic("a team that has games is never removed")
-    loser = indexes.get(game.team(won.other())) else panic("a team that has games is never removed")
+    winner = indexes.get(game.team(won)) else panic("a table has the teams of all its games")
+    loser = indexes.get(game.team(won.other())) else panic("a table has the teams of all its games")
     prove team_ids.find(game.team(won)) == winner and team_ids.find(game.team(won.other())) == loser
     prove result_of(game, team_ids) == Win { winner, loser }
     results.push(Win { winner, loser })

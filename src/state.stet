@@ -49,6 +49,7 @@ pub PoolIndexes is store.Indexes<Text, Pool> {
 pub data GameIndexes {
   starts_at: store.Index<Moment>,
   team: store.Index<Text>,
+  pool: store.Index<Text>,
   sheet_booking: store.Index<(Text, Moment)>,
   team_booking: store.Index<(Text, Moment)>,
   pairing: store.Index<(Text, Text, Text)>,
@@ -59,6 +60,7 @@ pub GameIndexes is store.Indexes<Text, Game> {
     @starts_at.add(game.slot.starts_at)
     @team.add(game.home)
     @team.add(game.away)
+    if game.pool is some(pool) { @pool.add(pool) }
     if game.is_canceled { return }
     @sheet_booking.add((game.slot.sheet_key(), game.slot.starts_at))
     @team_booking.add((game.home, game.slot.starts_at))
