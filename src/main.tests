@@ -1052,7 +1052,7 @@ test "a pool is drawn around the games that are there, or not at all" with scena
   })
 }
 
-test "anyone who's signed in reads the pools, in pages, but only an organizer draws one"
+test "anyone who's signed in reads the pools, in pages, but only an organizer draws or cancels one"
     with scenarios {
   with_server(() => {
     desk = set_up_desk()
@@ -1062,6 +1062,7 @@ test "anyone who's signed in reads the pools, in pages, but only an organizer dr
       add_person("/umpires", "Una"),
     ] {
       expect desk.pool("Green", ["Ayr", "Bern"], [21]).send(person).status() == 403
+      expect person.post("/pools/{red.text_at("id")}/cancel", "").status() == 403
       first = person.get("/pools?limit=1")
       expect first.int_at("items.size") == 1 and first.json_at("items.0") == red.body
       expect person.get("/pools?from={first.text_at("next")}").json_at("items") == "[{blue.body}]"
@@ -1239,6 +1240,66 @@ test "a pool's table follows its own games and their corrections, and not the fi
     start([])
     expect umpire.get(red).body == corrected
   })
+}
+
+test "a pool is canceled with all its games or not at all, and can then be drawn again"
+    with scenarios {
+  with_server(() => {
+    desk = set_up_desk()
+    (red, ann) =
+      (desk.red().send().text_at("id"), add_person("/teams/{desk.id("Ayr")}/skip", "Ann"))
+    expect organizer().post("{path_of("Bern v Cork")}/cancel", "").status() == 200
+    expect ann.put("{path_of("Ayr v Bern")}/ends/1", score_json(1, 0)).status() == 200
+    before = ann.get("/games").body
+    expect is_conflict(organizer().post("/pools/{red}/cancel", ""), "game_started")
+    expect ann.get("/games").body == before
+      and ann.get("/pools/{red}").json_at("canceled") == "false"
+
+    expect ann.delete("{path_of("Ayr v Bern")}/waiting").status() == 200
+    canceled = organizer().post("/pools/{red}/cancel", "")
+    expect canceled.status() == 200 and canceled.json_at("canceled") == "true"
+    expect draw_sheet("pool={red}") == red_draw
+    for (id, _) in listed_games() {
+      expect ann.get("/games/{id}").text_at("status") == "canceled"
+      expect ann.get("/games/{id}/history").body.count(`"type":"canceled"`) == 1
+    }
+
+    expect ann.get("/pools/{red}").body == canceled.body
+    expect table_of_standings("/pools/{red}/standings").size == 4
+    expect is_conflict(organizer().post("/pools/{red}/cancel", ""), "pool_canceled")
+    expect is_conflict(book_in(red, desk.id("Ayr"), desk.id("Bern"), "18:00"), "pool_canceled")
+    expect organizer().post("/pools/nowhere/cancel", "").status() == 404
+
+    again = desk.red().send()
+    expect again.status() == 201 and again.text_at("id") != red
+    expect draw_sheet("pool={again.text_at("id")}") == red_draw and pool_count() == 2
+  })
+}
+
+test "canceling a pool waits for a ruling, takes a replacement too, and leaves other games alone"
+    with scenarios {
+  with_server(() => {
+    desk = set_up_desk()
+    (ayr, bern) = (desk.id("Ayr"), desk.id("Bern"))
+    blue = desk.pool("Blue", ["Ayr", "Bern"], [9]).send().text_at("id")
+    expect desk.pool("Green", ["Ayr", "Bern"], [11]).send().status() == 201
+    expect book(ayr, bern, "A", "13:00").status() == 201
+    expect organizer().post("{path_of("Ayr v Bern")}/cancel", "").status() == 200
+    replay = "/games/{book_in(blue, bern, ayr, "15:00").text_at("id")}"
+
+    ann = add_person("/teams/{ayr}/skip", "Ann")
+    expect ann.post("{replay}/disputes", `{"reason":"Bad ice."}`).status() == 200
+    expect is_conflict(organizer().post("/pools/{blue}/cancel", ""), "dispute_open")
+    umpire = add_person("/umpires", "Una")
+    expect umpire.post("{replay}/disputes/2/ruling", `{"decision":"It is."}`).status() == 200
+    expect organizer().post("/pools/{blue}/cancel", "").status() == 200
+    expect statuses_of_games() == ["canceled", "scheduled", "scheduled", "canceled"]
+  })
+}
+
+fn statuses_of_games() -> List<Text> {
+  reply = organizer().get("/games")
+  List.filled_by(reply.int_at("items.size"), at => reply.text_at("items.{at}.status"))
 }
 
 // ## Limits and defaults
@@ -1527,6 +1588,8 @@ fn set_up_club(name: Str) -> Customer {
   (drawn, _) = listed_games("pool={pool_id}")[0]
   expect organizer().post("/games/{drawn}/cancel", "").status() == 200
   expect book_in(pool_id, away, home, "22:00", sheet: name).status() == 201
+  spare = PoolRequest { ..pool, name: "{name} spare", times: on_the_day([6]) }.send()
+  expect organizer().post("/pools/{spare.text_at("id")}/cancel", "").status() == 200
 
   by_organizers =
     "POST PUT DELETE /teams/* /umpires /people/* /pools/* /games /games/:id/slot /games/:id/cancel"

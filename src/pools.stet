@@ -7,6 +7,7 @@ import server/verbs { Verbs }
 import ./access { Organizer }
 import ./draw { Plan }
 import ./event { Fixture }
+import ./history
 import ./paging { Page, Wanted }
 import ./schedule
 import ./state { database, Name, Pool, State }
@@ -15,6 +16,7 @@ pub fn add_routes(edit router: http.Router<Text>) {
   router.read("GET /pools", list_pools)
   router.read("GET /pools/:id", show_pool)
   router.write("POST /pools", add_pool)
+  router.write("POST /pools/:id/cancel", cancel_pool)
 }
 
 data PoolView is Json { id: Text, name: Text, teams: List<Text>, canceled: Bool }
@@ -71,4 +73,22 @@ fn booked(state: State) -> List<Fixture> {
   }
 
   fixtures
+}
+
+// This is one change too, so if any of the games refuses, none is canceled.
+fn cancel_pool(organizer: Organizer, request: Request, id: Str) -> Response {
+  database.write(request, organizer.caller, (state, tx) => {
+    access.check_organizer(tx)
+    var pool = error.found(state.pools.get(id))
+    schedule.check_is_open(pool)
+    for game_id in state.games.all_with_key(it => it.pool, id).keys() {
+      if state.games.get(game_id)?.is_canceled == false {
+        _ = history.record(edit state, tx, game_id, :canceled)
+      }
+    }
+
+    pool.is_canceled = true
+    state.pools.put(id, pool)
+    http.json_of(200, view(id, pool))
+  })
 }

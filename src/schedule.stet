@@ -9,7 +9,7 @@ import ./game { Game }
 import ./history
 import ./paging { Page, PageSize }
 import ./slot { max_minutes, Slot }
-import ./state { database, pairing_key, State }
+import ./state { database, pairing_key, Pool, State }
 import ./views { GameView }
 
 pub fn add_routes(edit router: http.Router<Text>) {
@@ -70,8 +70,15 @@ fn check_pool_takes(state: State, id: Str, fixture: Fixture) {
   pool = error.check_field("pool", state.pools.get(id), "must be a pool's id")
   _ = error.check_field("home", pool.teams.find(fixture.home), "must be in the pool")
   _ = error.check_field("away", pool.teams.find(fixture.away), "must be in the pool")
+  check_is_open(pool)
   if state.games.count_by(it => it.pairing, pairing_key(id, fixture.home, fixture.away)) > 0 {
     fail error.conflict("The teams already have a game in that pool.", code: "already_paired")
+  }
+}
+
+pub fn check_is_open(pool: Pool) {
+  if pool.is_canceled {
+    fail error.conflict("The pool has been canceled.", code: "pool_canceled")
   }
 }
 
