@@ -39,12 +39,12 @@ pub fn fixtures(plan: Plan, booked: [Fixture]) -> List<Fixture>? {
 
   for pairing in round_robin.pairings(plan.teams.size) {
     (home, away) = (plan.teams[pairing.home], plan.teams[pairing.away])
-    starts_at = try plan.times.filter(time => openings.has_room(pairing, time)).min()
-    sheet = openings.free_sheets(plan, starts_at)
+    time = try openings.earliest(pairing)
+    sheet = openings.free_sheets(plan, time)
         .min_by(sheet => games_on(drawn, sheet, home) + games_on(drawn, sheet, away))
       else panic("a sheet is free at that time")
 
-    slot = Slot { sheet, starts_at, minutes: plan.minutes }
+    slot = Slot { sheet, starts_at: openings.times[time], minutes: plan.minutes }
     game = Fixture { home, away, slot, scheduled_ends: plan.scheduled_ends }
     openings.book(plan, game)
     drawn.push(game)
@@ -58,19 +58,21 @@ fn games_on(games: [Fixture], sheet: Str, team: Str) -> Int {
 }
 
 // ## What's still free
+// Here a time is its position among the plan's times, from the earliest to the latest.
 
-// The times at which a sheet or a team could still be given a game. `key` is the sheet's key or the
-// team's id.
-data Diary { key: Text, free_times: Set<Moment> }
+// Whether a sheet or a team could still be given a game at each time. `key` is the sheet's key or
+// the team's id.
+data Diary { key: Text, is_free: List<Bool> }
 
-// These are in the order of the plan's sheets and teams.
-data Openings { sheets: List<Diary>, teams: List<Diary> }
+// The diaries are in the order of the plan's sheets and teams.
+data Openings { times: List<Moment>, sheets: List<Diary>, teams: List<Diary> }
 
 fn Openings.new(plan: Plan) -> Openings {
-  free_times = Set.of(plan.times)
+  is_free = List.filled(plan.times.size, true)
   Openings {
-    sheets: plan.sheets.map(sheet => Diary { key: unicode.name_key(sheet), free_times }),
-    teams: plan.teams.map(id => Diary { key: id, free_times }),
+    times: plan.times.sorted(),
+    sheets: plan.sheets.map(sheet => Diary { key: unicode.name_key(sheet), is_free }),
+    teams: plan.teams.map(id => Diary { key: id, is_free }),
   }
 }
 
@@ -78,35 +80,40 @@ fn Openings.new(plan: Plan) -> Openings {
 fn Openings.book(edit self, plan: Plan, game: Fixture) {
   sheet_key = game.slot.sheet_key()
   for edit sheet in @sheets {
-    if sheet.key == sheet_key {
-      sheet.free_times.retain(time => plan.leaves_gap(time, game.slot, 0))
-    }
+    if sheet.key == sheet_key { sheet.block(@times, plan.minutes, game.slot, 0) }
   }
 
   for edit team in @teams {
     if team.key == game.home or team.key == game.away {
-      team.free_times.retain(time => plan.leaves_gap(time, game.slot, plan.rest_minutes))
+      team.block(@times, plan.minutes, game.slot, plan.rest_minutes)
     }
   }
 }
 
-// Whether a game at this time would be at least `gap` minutes before or after the other.
-fn Plan.leaves_gap(self, time: Moment, other: Slot, gap: RestMinutes) -> Bool {
+// Takes away each time at which a game of these minutes would be less than `gap` minutes from the
+// slot. It searches, since there may be 10,000 games to keep clear of.
+fn Diary.block(edit self, times: [Moment], minutes: Minutes, slot: Slot, gap: RestMinutes) {
   // A time plus a length can be clamped, but the difference between two times is exact.
-  other.starts_at - time >= 1m * (@minutes + gap)
-    or time - other.starts_at >= 1m * (other.minutes + gap)
+  first = times.partition_point(time => slot.starts_at - time >= 1m * (minutes + gap))
+  end = times.partition_point(time => time - slot.starts_at < 1m * (slot.minutes + gap))
+  for time in first..end { @is_free[time] = false }
 }
 
-fn Openings.has_room(self, pairing: round_robin.Pairing, time: Moment) -> Bool {
-  @teams[pairing.home].free_times.has(time)
-    and @teams[pairing.away].free_times.has(time)
-    and @sheets.any(sheet => sheet.free_times.has(time))
+fn Openings.earliest(self, pairing: round_robin.Pairing) -> Size? {
+  (home, away) = (@teams[pairing.home], @teams[pairing.away])
+  for time in 0..@times.size {
+    if home.is_free[time] and away.is_free[time] and @sheets.any(sheet => sheet.is_free[time]) {
+      return time
+    }
+  }
+
+  none
 }
 
-fn Openings.free_sheets(self, plan: Plan, time: Moment) -> List<Sheet> {
+fn Openings.free_sheets(self, plan: Plan, time: Size) -> List<Sheet> {
   var free = List<Sheet>()
   for at, sheet in @sheets {
-    if sheet.free_times.has(time) { free.push(plan.sheets[at]) }
+    if sheet.is_free[time] { free.push(plan.sheets[at]) }
   }
 
   free

@@ -1343,6 +1343,62 @@ test "a game has 1 to 20 ends and up to 24 hours, or else 8 ends and 2 hours" wi
   })
 }
 
+// A pool of the first `size` teams, on 26 sheets and 500 hours that no other number's pool has.
+fn large_pool(teams: [Text], number: Int, size: Int) -> PoolRequest {
+  PoolRequest {
+    name: "{number}",
+    teams: teams[..size],
+    sheets: List.filled_by(26, sheet => "{sheet}"),
+    times: List.filled_by(500, hour => "{Moment.epoch() + 1h * (1_000 * number + hour)}"),
+  }
+}
+
+test "a pool has up to 24 teams, 26 sheets and 500 times, and no other fields" with scenarios {
+  with_server(() => {
+    teams = List.filled_by(25, number => add_team("{number}"))
+    most = PoolRequest {
+      ..large_pool(teams, 0, 24),
+      scheduled_ends: 20,
+      minutes: 60,
+      rest_minutes: 1_440,
+    }
+
+    for request in [
+      PoolRequest { ..most, teams },
+      PoolRequest { ..most, sheets: most.sheets + ["26"] },
+      PoolRequest { ..most, times: most.times + on_the_day([9]) },
+    ] {
+      expect request.send().status() == 400
+    }
+
+    misspelled = json.encode(most).replace("rest_minutes", "rest")
+    expect organizer().post("/pools", misspelled).status() == 400
+    expect is_conflict(most.send(), "draw_does_not_fit")
+    expect PoolRequest { ..most, rest_minutes: 1_200 }.send().status() == 201
+    first = organizer().get("/games?limit=200")
+    expect first.int_at("items.0.scheduled_ends") == 20
+      and first.int_at("items.0.slot.minutes") == 60
+    expect draw_sheet("from={first.text_at("next")}").size == 76
+  })
+}
+
+test "a pool that would pass the limit on games stores nothing" with scenarios {
+  set_time_limit(2m)
+  with_server(() => {
+    teams = List.filled_by(24, number => add_team("{number}"))
+    sizes = List.filled(36, 24) + [11, 3, 2]
+    expect sizes.sum(size => size * (size - 1) / 2) == 9_995
+    for number, size in sizes {
+      expect large_pool(teams, number, size).send().status() == 201
+    }
+
+    refused = large_pool(teams, 40, 4).send()
+    expect refused.status() == 409 and refused.contains("too many games")
+    expect pool_count() == sizes.size and scenarios.stored_rows("games").size == 9_995
+    expect large_pool(teams, 40, 3).send().status() == 201
+  })
+}
+
 // ## Tokens
 
 test "a token is shown once, and no other reply, log line or file gives it away" with scenarios {
@@ -1538,6 +1594,91 @@ test "of two organizers who book a sheet at once, only one gets it" with scenari
     }))
 
     expect statuses.has(201) and statuses.has(409)
+  })
+}
+
+test "whatever fails, a pool is drawn whole or not at all, and a retry doesn't draw it twice"
+    with scenarios {
+  with_server(() => {
+    (request, olga) = (set_up_desk().red(), with_key(organizer(), "draw"))
+    reply = simulate(() => request.send(olga))
+    scenarios.power_loss()
+    start([])
+
+    is_drawn = pool_count() == 1
+    if reply.end is :status(201) { expect is_drawn }
+    expect draw_sheet() == if is_drawn { red_draw } else { [] }
+    expect scenarios.stored_rows("history").size == draw_sheet().size
+
+    again = request.send(olga)
+    expect again.status() == 201 and pool_count() == 1
+    expect draw_sheet() == red_draw and draw_sheet("pool={again.text_at("id")}") == red_draw
+  })
+}
+
+test "whatever fails, a pool is canceled whole or not at all" with scenarios {
+  with_server(() => {
+    red = "/pools/{set_up_desk().red().send().text_at("id")}"
+    reply = simulate(() => organizer().post("{red}/cancel", ""))
+    scenarios.power_loss()
+    start([])
+
+    is_canceled = organizer().get(red).json_at("canceled") == "true"
+    if reply.end is :status(200) { expect is_canceled }
+    expect statuses_of_games()
+      == List.filled(6, Text(if is_canceled { "canceled" } else { "scheduled" }))
+    expect scenarios.stored_rows("history").size == if is_canceled { 12 } else { 6 }
+  })
+}
+
+test "of two pools and a game that want a sheet at once, only one gets it" with scenarios {
+  with_server(() => {
+    desk = set_up_desk()
+    requests = [desk.red(), PoolRequest { ..desk.red(), name: "Blue" }]
+    statuses = simulate(only: [], () => tasks.map_index(3, i => {
+      if i < 2 { return requests[i].send().status() }
+      book(desk.id("Perth"), desk.id("Ayr"), "B", "15:00").status()
+    }))
+
+    expect statuses.sorted() == [201, 409, 409]
+    expect draw_sheet() == if statuses[2] == 201 { ["15:00 B Perth v Ayr"] } else { red_draw }
+  })
+}
+
+test "of two games that replace a pool's canceled one at once, only one is added" with scenarios {
+  with_server(() => {
+    desk = set_up_desk()
+    (red, teams) = (desk.red().send().text_at("id"), [desk.id("Ayr"), desk.id("Oslo")])
+    expect organizer().post("{path_of("Ayr v Oslo")}/cancel", "").status() == 200
+    replies = simulate(only: [], () => tasks.map_index(2, i => {
+      book_in(red, teams[i], teams[1 - i], ["18:00", "21:00"][i])
+    }))
+
+    expect replies.count(reply => is_conflict(reply, "already_paired")) == 1
+    expect draw_sheet("pool={red}").size == 7
+  })
+}
+
+test "a pool that's canceled as a skip enters an end and a game is added is left with neither"
+    with scenarios {
+  with_server(() => {
+    desk = set_up_desk()
+    (red, ann) =
+      (desk.red().send().text_at("id"), add_person("/teams/{desk.id("Ayr")}/skip", "Ann"))
+    expect organizer().post("{path_of("Ayr v Oslo")}/cancel", "").status() == 200
+    game = path_of("Ayr v Bern")
+    statuses = simulate(only: [], () => tasks.map_index(3, i => match i {
+      0 => organizer().post("/pools/{red}/cancel", "").status()
+      1 => ann.put("{game}/ends/1", score_json(1, 0)).status()
+      else => book_in(red, desk.id("Oslo"), desk.id("Ayr"), "18:00").status()
+    }))
+
+    if statuses[0] == 200 {
+      expect statuses[1] == 409 and statuses_of_games().all(status => status == "canceled")
+    } else {
+      expect statuses == [409, 200, 201]
+      expect statuses_of_games().count(status => status == "canceled") == 1
+    }
   })
 }
 

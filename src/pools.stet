@@ -58,7 +58,7 @@ fn add_pool(organizer: Organizer, request: Request, new: NewPool) -> Response {
     state.pools.insert(id, pool)
     for fixture in fixtures {
       game_id = tx.new_id()
-      _ = schedule.book(edit state, tx, game_id, Fixture { ..fixture, pool: id })
+      _ = history.begin(edit state, tx, game_id, Fixture { ..fixture, pool: id })
     }
 
     Created(view(id, pool)).respond()

@@ -1,7 +1,6 @@
 // The routes for the draw: which teams play, where and when.
 import error
 import server/http { Created, Reply, Request, Response, SignedIn }
-import server/saved_state { Tx }
 import server/verbs { Verbs }
 import ./access { Organizer }
 import ./event { Fixture }
@@ -50,20 +49,14 @@ fn show_game(_: SignedIn<Text>, request: Request, id: Str) -> GameView {
 
 fn add_game(organizer: Organizer, request: Request, fixture: Fixture) -> Response {
   database.write(request, organizer.caller, (state, tx) => {
+    _ = error.check_field("home", state.teams.get(fixture.home), "must be a team's id")
+    _ = error.check_field("away", state.teams.get(fixture.away), "must be a team's id")
+    if fixture.pool is some(pool) { check_pool_takes(state, pool, fixture) }
     id = tx.new_id()
-    game = book(edit state, tx, id, fixture)
+    game = history.begin(edit state, tx, id, fixture)
+    check_is_free(state, id, game)
     Created(views.of_game(state, id, game)).respond()
   })
-}
-
-// Saves a new game, whether it was sent by itself or drawn with its pool.
-pub fn book(edit state: State, tx: Tx, id: Str, fixture: Fixture) -> Game {
-  _ = error.check_field("home", state.teams.get(fixture.home), "must be a team's id")
-  _ = error.check_field("away", state.teams.get(fixture.away), "must be a team's id")
-  if fixture.pool is some(pool) { check_pool_takes(state, pool, fixture) }
-  game = history.begin(edit state, tx, id, fixture)
-  check_is_free(state, id, game)
-  game
 }
 
 fn check_pool_takes(state: State, id: Str, fixture: Fixture) {
