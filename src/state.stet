@@ -224,6 +224,42 @@ pub State is saved_state.Stored {
     kept_teams_exist = tx.keeps_rule("a game's teams exist", teams_exist)
     proved require kept_teams_exist
 
+    pools_stay_put = pools.all_changes(before.pools, (_, was, now) => {
+      earlier = was else return true
+      now == Pool { ..earlier, is_canceled: true }
+    })
+
+    kept_pools_stay_put = tx.keeps_rule("a pool changes only by being canceled", pools_stay_put)
+    proved require kept_pools_stay_put
+
+    games_suit_pools = games.all_changes(before.games, (_, was, now) => {
+      game = now else return true
+      if was is some(earlier) { return game.pool == earlier.pool }
+      pool = pools.get(game.pool else return true) else return false
+      not pool.is_canceled and pool.teams.has(game.home) and pool.teams.has(game.away)
+    })
+
+    kept_games_suit_pools = tx.keeps_rule(
+      "a game keeps its pool, and joins only an uncanceled one that has its teams",
+      games_suit_pools,
+    )
+    proved require kept_games_suit_pools
+
+    draws_change_no_game = pools.all_changes(before.pools, (_, was, _) => was is not none)
+      or games.all_old_rows(before.games, _ => false)
+    kept_draws_change_no_game =
+      tx.keeps_rule("drawing a pool changes no existing game", draws_change_no_game)
+    proved require kept_draws_change_no_game
+
+    // A pool's uncanceled games are each between another two of its teams, so counting is enough.
+    pools_are_whole = pools.all_changes(before.pools, (id, _, now) => {
+      pool = now else return true
+      pairs = pool.teams.size * (pool.teams.size - 1) / 2
+      games.all_by(it => it.pairing).under(id).count() == if pool.is_canceled { 0 } else { pairs }
+    })
+
+    tx.guard_rule("a pool is drawn or canceled with all its games", pools_are_whole)
+
     tx.guard_rule("the teams fit", teams.size() <= max_teams, message: "There are too many teams.")
     tx.guard_rule("the games fit", games.size() <= max_games, message: "There are too many games.")
 

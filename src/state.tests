@@ -28,8 +28,6 @@ fn fixture() -> Fixture {
 
 fn new_game() -> Game { Game(fixture()) }
 
-fn red() -> Pool { Pool { name: "Red", teams: ["ayr", "bern"] } }
-
 fn record_by(id: Str) -> Record {
   Record { at: Moment.epoch(), by: Actor { id, name: id, role: :umpire }, event: :withdrawn }
 }
@@ -74,7 +72,7 @@ fn confirm(edit game: Game, score: End) {
 test "only an organizer changes the teams, the people and the draw" {
   expect who_may(bonspiel(), (state, _) => state.teams.put("ayr", Team { name: "A" })) == ["olga"]
   expect who_may(bonspiel(), (state, _) => state.people.remove("bo")) == ["olga"]
-  expect who_may(bonspiel(), (state, _) => state.pools.put("red", red())) == ["olga"]
+  expect who_may(bonspiel(), (state, id) => draw_red(edit state, id)) == ["olga"]
   expect who_may_edit_game(game => game.slot.sheet = "B") == ["olga"]
   expect who_may_edit_game(game => game.is_canceled = true) == ["olga"]
 }
@@ -157,6 +155,86 @@ test "there are at most 512 teams and 10,000 games" {
 
 fn add_teams(edit state: State, count: Int) {
   for number in 0..count { state.teams.put("{number}", Team { name: "{number}" }) }
+}
+
+// ## Pools
+
+fn red() -> Pool { Pool { name: "Red", teams: ["ayr", "bern"] } }
+fn red_game() -> Game { Game { ..new_game(), pool: "red" } }
+
+fn save_game(edit state: State, by: Str, id: Str, game: Game) {
+  state.games.put(id, game)
+  state.history.put((id, game.revision), record_by(by))
+}
+
+fn draw_red(edit state: State, by: Str) {
+  state.pools.put("red", red())
+  save_game(edit state, by, "r", red_game())
+}
+
+// Red has been drawn, and its one game has been canceled.
+fn with_red(pool: Pool = red()) -> State {
+  var state = bonspiel()
+  state.pools.put("red", pool)
+  state.games.put("r", Game { ..red_game(), is_canceled: true })
+  state
+}
+
+fn cancel_red(edit state: State) { state.pools.put("red", Pool { ..red(), is_canceled: true }) }
+
+test "a pool is canceled by an organizer, for good, and changes in no other way" {
+  expect who_may(with_red(), (state, _) => cancel_red(edit state)) == ["olga"]
+  expect who_may(with_red(), (state, _) => state.pools.remove("red")) == []
+  for pool in [Pool { ..red(), name: "Blue" }, Pool { ..red(), teams: ["ayr", "cork"] }] {
+    expect who_may(with_red(), (state, _) => state.pools.put("red", Pool {
+      ..pool,
+      is_canceled: true,
+    })) == []
+  }
+
+  expect who_may(with_red(Pool { ..red(), is_canceled: true }), (state, id) => {
+    state.pools.put("red", red())
+    save_game(edit state, id, "new", red_game())
+  }) == []
+}
+
+test "a game keeps its pool, and joins only an uncanceled one that has its teams" {
+  expect who_may_edit_game(game => game.pool = "red", with_red()) == []
+  expect who_may_add(red_game(), with_red()) == ["olga"]
+  expect who_may_add(red_game(), bonspiel()) == []
+  expect who_may_add(red_game(), with_red(Pool { ..red(), is_canceled: true })) == []
+  expect who_may_add(Game { ..red_game(), home: "cork" }, with_red()) == []
+  expect who_may_add(Game { ..red_game(), away: "cork" }, with_red()) == []
+}
+
+fn who_may_add(game: Game, before: State) -> List<Text> {
+  who_may(before, (state, id) => save_game(edit state, id, "new", game))
+}
+
+test "the store refuses two teams a second uncanceled game in a pool" {
+  var state = with_red()
+  expect not state.games.has_conflict("new", red_game())
+  state.games.put("r", red_game())
+  expect state.games.has_conflict("new", red_game())
+  expect state.games.has_conflict("new", Game { ..red_game(), home: "bern", away: "ayr" })
+  expect not state.games.has_conflict("new", Game { ..red_game(), pool: "blue" })
+}
+
+test "a pool is drawn or canceled with all its games, and drawing it changes no other" {
+  expect who_may(bonspiel(), (state, _) => state.pools.put("red", red())) == []
+  expect who_may(bonspiel(), (state, id) => {
+    draw_red(edit state, id)
+    state.pools.put("red", Pool { ..red(), teams: ["ayr", "bern", "cork"] })
+  }) == []
+
+  expect who_may(bonspiel(), (state, id) => {
+    draw_red(edit state, id)
+    save_game(edit state, id, "g", Game { ..new_game(), revision: 2 })
+  }) == []
+
+  var drawn = bonspiel()
+  draw_red(edit drawn, "olga")
+  expect who_may(drawn, (state, _) => cancel_red(edit state)) == []
 }
 
 // ## History says just what happened
