@@ -1,16 +1,21 @@
 // The routes for pools, in each of which every two teams have one game.
+part proofs/pools
+
 import error
 import format
 import json { Json }
 import server/http { Created, Reply, Request, Response, SignedIn }
+import server/saved_state { Tx }
 import server/verbs { Verbs }
 import ./access { Organizer }
 import ./draw { Plan }
-import ./event { Fixture }
+import ./event { Event, Fixture }
+import ./game { Game }
 import ./history
 import ./paging { Page, Wanted }
+import ./roles { Actor }
 import ./schedule
-import ./state { database, Name, Pool, State }
+import ./state { database, Name, organizer_level, Pool, State }
 
 pub fn add_routes(edit router: http.Router<Text>) {
   router.read("GET /pools", list_pools)
@@ -43,7 +48,9 @@ fn add_pool(organizer: Organizer, request: Request, new: NewPool) -> Response {
   plan = new.plan.value
   database.write(request, organizer.caller, (state, tx) => {
     access.check_organizer(tx)
-    for team in plan.teams {
+    for done, team in plan.teams {
+      invariant every earlier in plan.teams[..done] { state.teams.row(earlier) is not none }
+
       _ = error.check_field("teams", state.teams.get(team), "must be teams' ids")
     }
 
@@ -56,23 +63,40 @@ fn add_pool(organizer: Organizer, request: Request, new: NewPool) -> Response {
       else fail error.conflict("One of the games finds no time.", code: "draw_does_not_fit")
 
     state.pools.insert(id, pool)
-    for fixture in fixtures {
-      game_id = tx.new_id()
-      _ = history.begin(edit state, tx, game_id, Fixture { ..fixture, pool: id })
-    }
-
+    save_games(edit state, edit tx, id, fixtures)
     Created(view(id, pool)).respond()
   })
 }
 
 fn booked(state: State) -> List<Fixture> {
+  claim result == state.games.entries()
+    .filter(((_, game)) => not game.is_canceled)
+    .map(((_, game)) => game.fixture())
+
+  spec games = state.games.entries()
   var fixtures = List<Fixture>()
-  for row in state.games.all() {
-    game = row.value()
+  for done, id in state.games.all().keys() {
+    invariant fixtures == games[..done]
+      .filter(((_, game)) => not game.is_canceled)
+      .map(((_, game)) => game.fixture())
+
+    game = state.games.get(id) else panic("the key was just listed")
+    prove identical(games[done].1, game)
     if not game.is_canceled { fixtures.push(game.fixture()) }
   }
 
   fixtures
+}
+
+fn save_games(edit state: State, edit tx: Tx, pool: Text, fixtures: [Fixture]) {
+  claim if succeeds { has_added(old state, state, tx, pool, fixtures) }
+
+  for fixture in fixtures {
+    invariant has_added(old state, state, tx, pool, fixtures)
+
+    id = tx.new_id()
+    _ = history.begin(edit state, tx, id, Fixture { ..fixture, pool })
+  }
 }
 
 // This is one change too, so if any of the games refuses, none is canceled.
@@ -81,14 +105,22 @@ fn cancel_pool(organizer: Organizer, request: Request, id: Str) -> Response {
     access.check_organizer(tx)
     var pool = error.found(state.pools.get(id))
     schedule.check_is_open(pool)
-    for game_id in state.games.all_with_key(it => it.pool, id).keys() {
-      if state.games.get(game_id)?.is_canceled == false {
-        _ = history.record(edit state, tx, game_id, :canceled)
-      }
-    }
-
+    cancel_games(edit state, tx, state.games.all_with_key(it => it.pool, id).keys())
     pool.is_canceled = true
     state.pools.put(id, pool)
     http.json_of(200, view(id, pool))
   })
+}
+
+fn cancel_games(edit state: State, tx: Tx, ids: [Text]) {
+  require tx.role == organizer_level
+  claim if succeeds { has_canceled(old state, state, tx) }
+
+  for id in ids {
+    invariant has_canceled(old state, state, tx)
+
+    if state.games.get(id)?.is_canceled == false {
+      _ = history.record(edit state, tx, id, :canceled)
+    }
+  }
 }

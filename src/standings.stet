@@ -219,10 +219,20 @@ fn Scope.teams(self, state: State) -> List<(Text, Team)> {
 fn Scope.game_ids(self, state: State) -> List<Text> {
   claim result == games_in(state, self).map(((id, _)) => id)
 
-  match self {
-    :bonspiel => state.games.all().keys()
-    :pool(id, _) => state.games.all_with_key(it => it.pool, id).keys()
+  ids = state.games.all().keys()
+  :pool(pool, _) = self else return ids
+
+  // This doesn't use the index, since a proof doesn't know the order of its rows.
+  spec games = state.games.entries()
+  var found = List<Text>()
+  for done, id in ids {
+    invariant found == games[..done].filter(((_, game)) => game.pool == pool).map(((key, _)) => key)
+
+    prove identical(state.games.row(id), some(games[done].1))
+    if state.games.get(id)?.pool == pool { found.push(id) }
   }
+
+  found
 }
 
 // The draw shots that a row shows, in the form that the ranking takes.
