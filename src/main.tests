@@ -6,6 +6,7 @@ import tasks
 import server/access_test { Customer }
 import server/request_search
 import server/scenarios { Reply, TestClient, anonymous, as_user, kill, start }
+import ./draw_model { model_draw, Placed, Wish }
 import ./ranking { DrawShots, Win }
 import ./ranking_model { model_place }
 
@@ -2203,6 +2204,77 @@ test "every row of a bonspiel's standings agrees with the model after every step
   })
 }
 
+// A pool of the first `size` teams, or the whole bonspiel, and the positions of its games.
+data ModelTable { path: Text, size: Int, games: List<Int> }
+
+type PoolGameNumber = Int where 0 <= it < 10
+type PoolSteps = List<(PoolGameNumber, Step)> where it.size <= 16
+
+test "the tables of two pools that share teams agree with the model after every step" (
+  pairings: [Pairing; 10],
+  steps: PoolSteps,
+) with scenarios {
+  set_time_limit(5m)
+  with_server(() => {
+    team_ids = team_names.map(name => add_team(name))
+    skips = team_ids.map(id => add_person("/teams/{id}/skip", "Skip {id}"))
+    umpire = add_person("/umpires", "Una")
+
+    var ids = List<Text>(), tables = List<ModelTable>()
+    for size in [4, 3] {
+      times = on_the_day([0, 2, 4, 6, 8, 10])
+      request = PoolRequest {
+        name: "{size}",
+        teams: team_ids[..size].reversed(),
+        times,
+        scheduled_ends: 2,
+      }
+
+      pool = request.send().text_at("id")
+      drawn = listed_games("pool={pool}").map(((id, _)) => id)
+      games = List.filled_by(drawn.size, at => ids.size + at)
+      tables.push(ModelTable { path: "/pools/{pool}/standings", size, games })
+      ids += drawn
+    }
+
+    ids.push(book(team_ids[0], team_ids[pairings[9].gap], "A", "20:00").text_at("id"))
+    tables.push(ModelTable {
+      path: "/standings",
+      size: 5,
+      games: List.filled_by(10, at => Int(at)),
+    })
+
+    var games = ids.map(id => {
+      shown = umpire.get("/games/{id}")
+      home = team_ids.find(shown.text_at("home.team")) else never
+      away = team_ids.find(shown.text_at("away.team")) else never
+      served = Match { path: "/games/{id}", ann: skips[home], bo: skips[away], umpire }
+      ModelGame { teams: [home, away], served }
+    })
+
+    for number, pairing in pairings {
+      for step in pairing.steps() {
+        take_step(games[number].served, edit games[number].model, step)
+      }
+    }
+
+    expect_tables_as_model(tables, team_ids, games)
+    for (number, step) in steps {
+      take_step(games[number].served, edit games[number].model, step)
+      expect_tables_as_model(tables, team_ids, games)
+    }
+
+    for game in games { expect_history_as_model(game.served, game.model) }
+  })
+}
+
+fn expect_tables_as_model(tables: [ModelTable], team_ids: [Text], games: [ModelGame]) {
+  for table in tables {
+    expect organizer().get(table.path).body
+      == model_standings(team_ids[..table.size], table.games.map(at => games[at]))
+  }
+}
+
 // ## The draw against a plain list of bookings
 
 // A slot is in whole hours, so that games often meet end to end. The long ones take a whole day.
@@ -2233,7 +2305,14 @@ fn Era.origin(self) -> Moment {
   }
 }
 
-type DrawStep = add(TeamNumber, Gap, Hours) | move(GameNumber, Hours) | cancel(GameNumber)
+type DrawStep =
+  | add(TeamNumber, Gap, Hours)
+  | move(GameNumber, Hours)
+  | cancel(GameNumber)
+  | draw_pool(TeamNumber, PoolSize, RestHours)
+
+type PoolSize = Int where 2 <= it <= 4
+type RestHours = Int where 0 <= it <= 1
 type DrawSteps = List<DrawStep> where it.size <= 24
 
 data Booking { id: Text, teams: [TeamNumber; 2], hours: Hours }
@@ -2269,14 +2348,64 @@ fn expect_booking(reply: Reply, wanted: Booking, booked: [Booking]) -> Bool {
   true
 }
 
+// Draws a pool of one-hour games, expects the model's draw, and returns its bookings.
+fn expect_pool(
+  name: Str,
+  wish: Wish,
+  team_ids: [Text],
+  era: Era,
+  booked: [Booking],
+) -> List<Booking> {
+  reply = PoolRequest {
+    name,
+    teams: wish.teams.map(team => team_ids[team]),
+    times: wish.starts.map(hour => "{era.origin() + 1h * hour}"),
+    minutes: 60,
+    rest_minutes: 60 * wish.rest,
+  }.send()
+
+  others = booked.map(other => Placed {
+    home: other.teams[0],
+    away: other.teams[1],
+    sheet: other.hours.sheet.number,
+    start: other.hours.taken()[0],
+    hours: other.hours.length.hours,
+  })
+
+  drawn = model_draw(wish, others) else {
+    expect is_conflict(reply, "draw_does_not_fit")
+    return []
+  }
+
+  listed = organizer().get("/games?pool={reply.text_at("id")}")
+  expect listed.int_at("items.size") == drawn.size
+  var made = List<Booking>()
+  for at, game in drawn.sorted_by(game => game.start) {
+    sheet: ModelSheet = if game.sheet == 1 { :a } else { :b }
+    expect listed.text_at("items.{at}.home.team") == team_ids[game.home]
+    expect listed.text_at("items.{at}.away.team") == team_ids[game.away]
+    expect listed.text_at("items.{at}.slot.sheet") == sheet.spelling
+    expect listed.text_at("items.{at}.slot.starts_at") == "{era.origin() + 1h * game.start}"
+    hours = Hours { sheet, start: game.start, length: :short }
+    made.push(Booking { id: listed.text_at("items.{at}.id"), teams: [game.home, game.away], hours })
+  }
+
+  made
+}
+
 test "a slot is refused just when its sheet or one of its teams is taken" (steps: DrawSteps)
     with scenarios {
   era = each(Era.all)
   with_server(() => {
     team_ids = team_names.map(name => add_team(name))
     var booked = List<Booking>()
-    for step in steps {
+    for step_number, step in steps {
       match step {
+        :draw_pool(first, size, rest) => {
+          teams = List.filled_by(size, at => (first + at) % team_ids.size)
+          wish = Wish { teams, sheets: [1, 2], starts: [5, 0, 1, 2, 3, 4], hours: 1, rest }
+          booked += expect_pool("{step_number}", wish, team_ids, era, booked)
+        }
         :add(home, gap, hours) => {
           away = (home + gap) % team_ids.size
           fixture = json.object().put("home", team_ids[home]).put("away", team_ids[away])
