@@ -6,8 +6,7 @@ import settings
 import tasks
 import time
 import web
-
-const organizer_token: Literal = "olga-0123456789abcdef"
+import ./support/program { Listed, Made, organizer_token, start }
 
 const team_count = 512
 const game_count = 10_000
@@ -16,26 +15,8 @@ const game_count = 10_000
 // slowest tie to break, since each comparison only splits off the two teams at its ends.
 const rematches = 19
 
-data Made is Json { id: Text }
 data Issued is Json { token: Text }
 data Row is Json { rank: Int, team: Text }
-data Listed<T> { items: List<T> }
-Listed<T: Json> is Json
-
-// Starts the server, and waits until it says that it's ready.
-fn start() -> exec.Child {
-  program = settings.program("PROGRAM") else panic("PROGRAM isn't set")
-  options = exec.Start {
-    output: :pipe,
-    error: :inherit,
-    settings: [exec.EnvVar { name: "ORGANIZER_TOKENS", value: "olga:{organizer_token}" }],
-    overrides: exec.any_environment(),
-  }
-
-  :started(server) = exec.start(program, options) else panic("the server didn't start")
-  if Exec.stream(server, :output)?.next() is none { panic("the server didn't start") }
-  server
-}
 
 fn add_game(organizer: web.Client, teams: [Text], number: Int) -> Text {
   home = number % (team_count - 1)
