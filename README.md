@@ -1,8 +1,9 @@
 # Bonspiel draw desk
 
 An HTTP service for one curling tournament. An organizer enters the teams and schedules their games,
-one skip enters each end for the other to confirm, and umpires record draw shots, rule on disputes
-and correct results. The standings are worked out from the games as they are now.
+one at a time or a pool at a time. One skip enters each end for the other to confirm, and umpires record
+draw shots, rule on disputes and correct results. The standings are worked out from the games as they
+are now.
 
 ## Running it
 
@@ -41,15 +42,18 @@ call $bo GET /standings
 | Who | Route | Body, or what it shows |
 |-|-|-|
 | Anyone signed in | `GET /me`, `/teams`, `/games/:id`, `/standings` | |
-| | `GET /games` | By time. `?team=ID` and `?disputed=true` narrow it |
+| | `GET /games` | By time. `?team=ID`, `?pool=ID` and `?disputed=true` narrow it |
+| | `GET /pools`, `/pools/:id`, `/pools/:id/standings` | A pool is `{id, name, teams, canceled}` |
 | | `GET /games/:id/history` | Each change, with who made it and when |
 | Organizer | `POST /teams`, `PUT /teams/:id` | `{name}` |
 | | `DELETE /teams/:id` | |
 | | `POST /umpires`, `POST /teams/:id/skip` | `{name}`. The reply has their `token`, which is shown only once |
 | | `GET /people`, `DELETE /people/:id` | Lists the umpires and skips, or revokes one's token |
-| | `POST /games` | `{home, away, slot, scheduled_ends}`, with 8 ends unless it says |
+| | `POST /games` | `{home, away, slot, scheduled_ends, pool}`, with 8 ends and no pool unless it says |
 | | `PUT /games/:id/slot` | A slot is `{sheet, starts_at, minutes}`, with 120 minutes unless it says |
 | | `POST /games/:id/cancel` | |
+| | `POST /pools` | `{name, teams, sheets, times, minutes, scheduled_ends, rest_minutes}` draws a pool |
+| | `POST /pools/:id/cancel` | Cancels the pool and all its games |
 | The game's skips | `PUT /games/:id/ends/:number` | `{home, away}`, the points in that end |
 | | `POST /games/:id/ends/:number/confirm` | The same points, from the opposing skip |
 | | `POST /games/:id/concession` | |
@@ -60,15 +64,46 @@ call $bo GET /standings
 | | `POST /games/:id/disputes/:number/ruling` | `{decision}` closes the dispute |
 | | `PUT /games/:id/draw-shots/:side` | `{cm}`, for `home` or `away` |
 
-A change to a game replies with the game. Games, history and people come in pages: pass `limit` (up
-to 200), and the last page's `next` as `from`. A refusal is `{error, message}`. To retry a write
+A change to a game replies with the game. Games, pools, history and people come in pages: pass `limit`
+(up to 200), and the last page's `next` as `from`. A refusal is `{error, message}`. To retry a write
 safely, send an `Idempotency-Key` header. Only `GET /healthz` needs no token.
 
 A correction gets 409 `stale_revision` if the game has never had the revision that it names, or if an
 end or a concession was confirmed or another correction was made after it, even one that left the card
 the same. Nothing else makes it stale. Its record in the history shows the revision that was sent.
 
+## Pools
+
+`POST /pools` takes 2 to 24 team ids, 1 to 26 sheets and 1 to 500 start times, with no repeats. Unless
+it says otherwise, games have 120 minutes and 8 ends, and `rest_minutes` is 0. Every two teams get one
+game:
+
+- **Pairings.** The teams are listed as given, with a bye at the end if their number is odd. In each
+  round the first plays the last, the second plays the second last, and so on. Between rounds, the last
+  entry moves to second place.
+- **Home.** The earlier team in `teams` is home if their positions differ by an odd number, and
+  otherwise the later is.
+- **Time.** In that order, each game gets the earliest time at which a listed sheet is free and both
+  teams are rested. That's at least `rest_minutes` from each of their other uncanceled games, earlier
+  or later, in any pool or none.
+- **Sheet.** It gets the free sheet on which its two teams together have had the fewest games so far in
+  this pool, or the first listed of those.
+
+If some game finds no time, the reply is 409 `draw_does_not_fit` and nothing is stored, **even if
+another arrangement would fit.** Send it again with more times or sheets, or less rest.
+
+A pool's games are ordinary ones, and show its id as their `pool`, which is null on other games. To
+replace a canceled one, pass `pool` to `POST /games`. Both teams have to be in the pool, and it gets
+409 `already_paired` if they have an uncanceled game there.
+
+Canceling a pool cancels each of its uncanceled games and frees its name. If one of them can't be
+canceled, the reply is that game's refusal, and nothing changes. A canceled pool can still be read,
+but adding a game or canceling it again gets 409 `pool_canceled`.
+
 ## Standings
+
+`GET /standings` counts every game. A pool's table has the same form and rules, with only the pool's
+teams and games, even for the mean behind a credit.
 
 Only finished games count. Teams are ranked by:
 
@@ -98,14 +133,17 @@ proofs.
 - A card changes only by an umpire, or by a skip adding exactly what the opposing team's skip entered
   to an unfinished game. A game keeps its teams, and isn't canceled with a score. So only an umpire
   can change an agreed end or result. These go by a team's id, and an organizer can change its name.
-- Only an organizer changes the teams, the people or the draw, and only an umpire records a draw shot.
-  No game is removed, and nor is a team that has one.
+- Only an organizer changes the teams, the people, the pools or the draw, and only an umpire records a
+  draw shot. No game is removed, and nor is a team that has one.
 - Each change to a game adds one record, with its time and its maker's id, name and role. No record
   is edited or removed, or added without a change.
 - A game changes just as its record says, and in no other way. So a correction leaves the draw shots
   and disputes alone, a dispute changes no score, and only an umpire's ruling closes one.
 - No correction is saved if an end or a concession was confirmed, or another correction was made,
   after the revision in its record.
+- A pool keeps its name and its teams, and is never removed or uncanceled. A game keeps its pool, and
+  a new one joins only an uncanceled pool that has both its teams. Drawing a pool changes no existing
+  game.
 
 **Proved of a game** (src/card.stet, src/game.stet and src/history.stet):
 - A conceded game is won by the other team. Any other has a winner just when the scheduled ends have
@@ -121,8 +159,14 @@ proofs.
 **Proved of two slots** (src/slot.stet): they overlap just when there's a time at which both are in
 use, however far in the past or the future.
 
+**Proved of a pool's draw** (src/draw.stet and src/pools.stet), whenever one is made:
+- Each game has the requested length and ends, and teams, a sheet and a time from the request. Its time
+  is the earliest at which a listed sheet is free and both teams are rested, given the games that were
+  booked and those drawn before it. The booked games are all the uncanceled ones that are stored.
+- No drawn game needs a sheet or a team at the same time as any of those.
+
 **Proved of the standings' rows** (src/standings.stet and src/ranking.stet), whenever they're
-produced:
+produced. In a pool's table, the teams and games below are just the pool's, so no other game sways it.
 - Each team has one row. Its wins, losses, draw-shot total, and missing and credited draw shots are
   those of all its finished games as they're stored now, whether played out, conceded, corrected or
   disputed.
@@ -134,17 +178,22 @@ produced:
   against the others, whatever the draw shots and credits. Breaking ties always comes to an end.
 
 **Checked at run time:** both teams never score in one end, which the type of an end refuses wherever
-one is read or made; and the limits in NOTES.md.
+one is read or made; and the limits in NOTES.md. Every save also checks that two teams have at most one
+uncanceled game in a pool, that a new pool has a game for every two teams, and that a canceled pool has
+no uncanceled game.
 
 **Only tested:**
 - That each route turns its request into the right event and hands that to the game, and that replies
   show the games, the history and the standings' rows as they are. The server is compared with plain
   models of one game, and of a bonspiel of five teams and eight games, in which every row is checked
-  after every step.
-- Finding the games that a booking may clash with, against a plain list of slots, and that teams who
-  share a rank are listed by name.
+  after every step. So are the tables of two pools that share teams.
+- A pool's pairings, who is at home, which free sheet a game gets, that the route saves the draw that
+  was made, and that a pool is refused only if some game finds no time. Draws are compared with a plain
+  model.
+- Finding the games that a single booking may clash with, against a plain list of slots, and that teams
+  who share a rank are listed by name.
 - Signing in and revoking, even during a request, that a token is shown only once, and that nothing a
   caller writes is logged.
-- What survives races, crashes and disk faults.
+- What survives races, crashes and disk faults, including that a pool is saved whole or not at all.
 - That the standings are produced at the largest size. test/run.stet runs the built server with 512
-  teams and 10,000 games.
+  teams and 10,000 games, and test/pool.stet draws and cancels a pool of 24 teams among as many games.
