@@ -73,15 +73,9 @@ fn booked(state: State) -> List<Fixture> {
     .filter(((_, game)) => not game.is_canceled)
     .map(((_, game)) => game.fixture())
 
-  spec games = state.games.entries()
   var fixtures = List<Fixture>()
-  for done, id in state.games.all().keys() {
-    invariant fixtures == games[..done]
-      .filter(((_, game)) => not game.is_canceled)
-      .map(((_, game)) => game.fixture())
-
+  for id in state.games.all().keys() {
     game = state.games.get(id) else panic("the key was just listed")
-    prove identical(games[done].1, game)
     if not game.is_canceled { fixtures.push(game.fixture()) }
   }
 

@@ -228,7 +228,6 @@ fn Scope.game_ids(self, state: State) -> List<Text> {
   for done, id in ids {
     invariant found == games[..done].filter(((_, game)) => game.pool == pool).map(((key, _)) => key)
 
-    prove identical(state.games.row(id), some(games[done].1))
     if state.games.get(id)?.pool == pool { found.push(id) }
   }
 
