@@ -34,6 +34,9 @@ pub fn Game.new(fixture: Fixture) -> Game {
 }
 
 pub fn Game.fixture(self) -> Fixture {
+  // A draw keeps clear of where the game is now, even if it has been moved.
+  claim result.home == @home and result.away == @away and result.slot == @slot
+
   Fixture {
     home: @home,
     away: @away,

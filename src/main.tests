@@ -1298,6 +1298,19 @@ test "canceling a pool waits for a ruling, takes a replacement too, and leaves o
   })
 }
 
+test "if several of a pool's games can't be canceled, the first that was made gives the refusal"
+    with scenarios {
+  with_server(() => {
+    desk = set_up_desk()
+    red = desk.red().send().text_at("id")
+    ann = add_person("/teams/{desk.id("Ayr")}/skip", "Ann")
+    expect ann.put("{path_of("Ayr v Bern")}/ends/1", score_json(1, 0)).status() == 200
+    expect ann.post("{path_of("Ayr v Oslo")}/disputes", `{"reason":"Bad ice."}`).status() == 200
+    expect organizer().put("{path_of("Ayr v Oslo")}/slot", slot_json("A", "21:00")).status() == 200
+    expect is_conflict(organizer().post("/pools/{red}/cancel", ""), "dispute_open")
+  })
+}
+
 fn statuses_of_games() -> List<Text> {
   reply = organizer().get("/games")
   List.filled_by(reply.int_at("items.size"), at => reply.text_at("items.{at}.status"))
