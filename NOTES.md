@@ -1,7 +1,10 @@
 # Notes
 
 ## Open questions about the spec
-None.
+- **Should a delay that would double-book a sheet or a team be refused?** The ticket moves each game
+  that a delay takes, and doesn't say what happens if one lands on a game that stays, such as one that
+  starts after `until` or is already in progress or final. Rule 14 outranks it, so for now the whole
+  delay gets 409 `sheet_busy` or `team_busy`, as a single move does.
 
 ## Rules that must always hold
 1. Both teams never score in the same end.
@@ -12,8 +15,8 @@ None.
    worked out from the results and distances as they are now.
 5. More wins rank higher. Teams level on wins are ranked by their games against each other, and draw
    shots decide only between teams that those games leave tied. So a credit never overturns either.
-6. Only an organizer schedules games, draws or cancels pools and hands out tokens, and only an umpire
-   records draw shots.
+6. Only an organizer schedules or delays games, draws or cancels pools and hands out tokens, and only an
+   umpire records draw shots.
 7. Every change to a game is in its history, with who made it, and nothing that was acknowledged is
    lost or rewritten.
 8. No token, and nothing else that a caller writes, reaches the log.
@@ -24,6 +27,9 @@ None.
 12. A pool's table depends on its own games alone.
 13. A pool is drawn or canceled whole or not at all, even through a crash.
 14. No sheet or team is double-booked, and drawing a pool changes no existing game.
+15. A delay moves all the games that it takes or none of them, even through a crash, and changes no other
+    game. Each starts exactly its minutes later, and is recorded as if it had been moved alone.
+16. A delay changes no score, draw shot, dispute or table.
 
 ## Other rules
 - One server is one bonspiel, with a table of all its games and one for each pool, and no playoff
@@ -47,6 +53,12 @@ None.
 - Neither a sheet nor a team is booked for two games whose times overlap. Teams may meet more than
   once, though not in the same pool. A slot's time doesn't limit when scores can be entered. It's shown
   in UTC, with a sign and a six-digit year if it's outside the years 0 to 9999.
+- A delay is judged by where all the games end up, so a game may take the slot that another leaves. It's
+  refused for bad input, then for pushing a game past the last time that a slot can have, and last for a
+  double booking. If several of its games would be double-booked, the refusal is that of the one that
+  `GET /games` lists first.
+- A delay goes by a game's status alone, so it takes a `scheduled` game that has a draw shot or an open
+  dispute, or whose start has already passed.
 - A game can be canceled only while it has no score, waiting entry or open dispute, and is then
   closed for good. A team that has a game, even a canceled one, can't be removed.
 - Ends are entered in order, and one entry waits at a time. A skip who disagrees with it leaves it
