@@ -8,6 +8,7 @@ import server/config
 import server/http
 import server/saved_state
 import ./access
+import ./delays
 import ./disputes
 import ./history
 import ./people
@@ -24,6 +25,7 @@ fn add_routes(edit router: http.Router<Text>) {
   people.add_routes(edit router)
   schedule.add_routes(edit router)
   pools.add_routes(edit router)
+  delays.add_routes(edit router)
   scoring.add_routes(edit router)
   umpiring.add_routes(edit router)
   disputes.add_routes(edit router)

@@ -1316,6 +1316,247 @@ fn statuses_of_games() -> List<Text> {
   List.filled_by(reply.int_at("items.size"), at => reply.text_at("items.{at}.status"))
 }
 
+// ## Delays
+
+fn at_time(time: Str, day: Int = 5) -> Text { "2027-03-{day.zero_pad(2)}T{time}:00.000Z" }
+
+data DelayRequest is json.Json { from: Text, until: Text = "2027-03-06T00:00:00Z", minutes: Int }
+
+fn DelayRequest.send(self, by: TestClient = organizer()) -> Reply {
+  by.post("/delays", json.encode(self))
+}
+
+fn has_moved(reply: Reply, count: Int) -> Bool {
+  reply.status() == 200 and reply.body == json.object().put("moved", count).finish()
+}
+
+// The pool Red, whose id is `red`, and a final on the next morning.
+data Day { desk: Desk, red: Text }
+
+fn set_up_day() -> Day {
+  desk = set_up_desk()
+  red = desk.red().send().text_at("id")
+  fixture = json.object()
+    .put("home", desk.id("Ayr"))
+    .put("away", desk.id("Cork"))
+    .object("slot", json.object().put("sheet", "A").put("starts_at", at_time("09:00", day: 6)))
+
+  expect organizer().post("/games", fixture.finish()).status() == 201
+  Day { desk, red }
+}
+
+fn Day.add_skip(self, team: Str) -> TestClient {
+  add_person("/teams/{@desk.id(team)}/skip", "{team}'s skip")
+}
+
+fn noon_delay() -> DelayRequest { DelayRequest { from: at_time("12:00"), minutes: 45 } }
+
+// Each of these has every game, in the order that they're listed.
+fn start_times() -> Text { draw_sheet().map(line => Text(line[..5])).join(" ") }
+
+fn revisions() -> List<Int> {
+  reply = organizer().get("/games")
+  List.filled_by(reply.int_at("items.size"), at => reply.int_at("items.{at}.revision"))
+}
+
+fn games_and_histories() -> List<Text> {
+  listed_games().map(((id, _)) => {
+    organizer().get("/games/{id}").body + organizer().get("/games/{id}/history").body
+  })
+}
+
+test "a delay moves each later game as the organizer would have, and outlasts a restart"
+    with scenarios {
+  with_server(() => {
+    day = set_up_day()
+    expect has_moved(noon_delay().send(), 4)
+    expect draw_sheet() == [
+      "09:00 A Ayr v Oslo",
+      "09:00 B Bern v Cork",
+      "12:45 A Cork v Ayr",
+      "12:45 B Oslo v Bern",
+      "15:45 A Ayr v Bern",
+      "15:45 B Cork v Oslo",
+      "09:00 A Ayr v Cork",
+    ]
+
+    expect revisions() == [1, 1, 2, 2, 2, 2, 1]
+    for (id, _) in listed_games()[2..6] {
+      (game, records) = (organizer().get("/games/{id}"), organizer().get("/games/{id}/history"))
+      expect game.int_at("slot.minutes") == 120 and game.text_at("pool") == day.red
+      expect records.int_at("items.size") == 2 and records.text_at("items.1.event.type") == "moved"
+      expect records.json_at("items.1.by") == organizer().get("/me").body
+      for field in ["sheet", "starts_at", "minutes"] {
+        expect records.json_at("items.1.event.{field}") == game.json_at("slot.{field}")
+      }
+    }
+
+    saved = games_and_histories()
+    kill()
+    start([])
+    expect games_and_histories() == saved
+  })
+}
+
+test "a delayed game may take the slot that another leaves, even past `until`" with scenarios {
+  with_server(() => {
+    _ = set_up_day()
+    delay = DelayRequest { from: at_time("09:00"), until: at_time("15:01"), minutes: 180 }
+    expect has_moved(delay.send(), 6)
+    expect start_times() == "12:00 12:00 15:00 15:00 18:00 18:00 09:00"
+    expect revisions() == [2, 2, 2, 2, 2, 2, 1]
+  })
+}
+
+test "a delay takes a game in no pool too, but not one that starts at `until`" with scenarios {
+  (until, moved, final_time) = each(("09:00", 2, "09:00"), ("09:01", 3, "09:30"))
+  with_server(() => {
+    _ = set_up_day()
+    delay = DelayRequest { from: at_time("12:01"), until: at_time(until, day: 6), minutes: 30 }
+    expect has_moved(delay.send(), moved)
+    expect start_times() == "09:00 09:00 12:00 12:00 15:30 15:30 {final_time}"
+    expect organizer().get(path_of("Ayr v Cork")).text_at("slot.starts_at")
+      == at_time(final_time, day: 6)
+  })
+}
+
+test "a delay leaves games that are in progress, final or canceled, and changes no table"
+    with scenarios {
+  with_server(() => {
+    (day, una) = (set_up_day(), add_person("/umpires", "Una"))
+    ann = day.add_skip("Ayr")
+    expect ann.put("{path_of("Ayr v Oslo")}/ends/1", score_json(1, 0)).status() == 200
+    expect una.put("{path_of("Bern v Cork")}/card", card_json(1, [], `"away"`)).status() == 200
+    expect una.put("{path_of("Cork v Ayr")}/draw-shots/home", `{"cm":42.5}`).status() == 200
+    expect organizer().post("{path_of("Oslo v Bern")}/cancel", "").status() == 200
+
+    var paths: List<Text> = ["/standings", "/pools/{day.red}/standings"]
+    paths += ["Ayr v Oslo", "Bern v Cork", "Oslo v Bern", "Ayr v Cork"].map(teams => path_of(teams))
+    shown = paths.map(path => una.get(path).body)
+
+    expect has_moved(DelayRequest { from: at_time("09:00"), minutes: 30 }.send(), 3)
+    expect draw_sheet()[3..6] == ["12:30 A Cork v Ayr", "15:30 A Ayr v Bern", "15:30 B Cork v Oslo"]
+    expect una.get(path_of("Cork v Ayr")).json_at("home.draw_shot_cm") == "42.5"
+    expect paths.map(path => una.get(path).body) == shown
+  })
+}
+
+test "a delay takes a game that's overdue and disputed, and the dispute stays open" with scenarios {
+  with_server(() => {
+    (ann, game) = (set_up_day().add_skip("Ayr"), path_of("Cork v Ayr"))
+    disputes = ann.post("{game}/disputes", `{"reason":"No ice."}`).json_at("open_disputes")
+    scenarios.wait(24h * 5)
+    expect has_moved(noon_delay().send(), 4)
+    expect ann.get(game).json_at("open_disputes") == disputes
+    expect draw_sheet("disputed=true") == ["12:45 A Cork v Ayr"]
+  })
+}
+
+test "a delay doesn't make a correction stale" with scenarios {
+  with_server(() => {
+    _ = set_up_day()
+    (una, game) = (add_person("/umpires", "Una"), path_of("Cork v Ayr"))
+    expect una.get(game).int_at("revision") == 1
+    expect has_moved(noon_delay().send(), 4)
+    corrected = una.put("{game}/card", card_json(1, [(1, 0)]))
+    expect corrected.status() == 200 and corrected.int_at("revision") == 3
+    expect corrected.text_at("slot.starts_at") == at_time("12:45")
+  })
+}
+
+test "a delay that's sent again moves the games again, unless it has the same key" with scenarios {
+  with_server(() => {
+    _ = set_up_day()
+    for _ in 0..2 {
+      expect has_moved(noon_delay().send(with_key(organizer(), "late")), 4)
+    }
+
+    expect start_times() == "09:00 09:00 12:45 12:45 15:45 15:45 09:00"
+    expect has_moved(noon_delay().send(), 4)
+    expect start_times() == "09:00 09:00 13:30 13:30 16:30 16:30 09:00"
+    expect revisions() == [1, 1, 3, 3, 3, 3, 1]
+  })
+}
+
+test "a delay that takes no game, is malformed or isn't an organizer's changes nothing"
+    with scenarios {
+  with_server(() => {
+    (day, delay) = (set_up_day(), noon_delay())
+    saved = games_and_histories()
+    expect has_moved(DelayRequest { from: at_time("16:00"), minutes: 1_440 }.send(), 0)
+
+    for minutes in [0, -30, 1_441] {
+      expect DelayRequest { ..delay, minutes }.send().status() == 400
+    }
+
+    for until in [delay.from, at_time("11:59"), "tonight"] {
+      expect DelayRequest { ..delay, until }.send().status() == 400
+    }
+
+    for body in [
+      json.object().put("from", delay.from).put("minutes", 45).finish(),
+      json.object().put("until", delay.until).put("minutes", 45).finish(),
+      json.object().put("from", delay.from).put("until", delay.until).finish(),
+      json.encode(delay).replace("45", "4.5"),
+    ] {
+      expect organizer().post("/delays", body).status() == 400
+    }
+
+    expect delay.send(add_person("/umpires", "Una")).status() == 403
+    expect delay.send(day.add_skip("Ayr")).status() == 403
+    expect delay.send(anonymous()).status() == 401
+    expect games_and_histories() == saved
+  })
+}
+
+test "a delay that would double-book a sheet or a team moves nothing" with scenarios {
+  (sheet, code) = each((" a", "sheet_busy"), ("C", "team_busy"))
+  with_server(() => {
+    _ = set_up_day()
+    slot = json.object().put("sheet", sheet).put("starts_at", at_time("09:00", day: 6))
+    expect organizer().put("{path_of("Ayr v Cork")}/slot", slot.finish()).status() == 200
+    saved = games_and_histories()
+
+    // After 16 hours, the last games end just as the final starts.
+    expect is_conflict(DelayRequest { ..noon_delay(), minutes: 16 * 60 + 1 }.send(), code)
+    expect games_and_histories() == saved
+    expect has_moved(DelayRequest { ..noon_delay(), minutes: 16 * 60 }.send(), 4)
+  })
+}
+
+test "a delay can't put a game on one that's in progress or final, but can on a canceled one"
+    with scenarios {
+  with_server(() => {
+    game = set_up_match()
+    (ayr, bern) = (game.show().text_at("home.team"), game.show().text_at("away.team"))
+    expect book(ayr, bern, "A", "07:00").status() == 201
+    delay = DelayRequest { from: at_time("07:00"), minutes: 1 }
+
+    expect game.enter(game.ann, 1, 1, 0).text_at("status") == "in_progress"
+    expect is_conflict(delay.send(), "sheet_busy")
+    expect game.correct([], `"home"`).text_at("status") == "final"
+    expect is_conflict(delay.send(), "sheet_busy")
+    expect game.correct([]).text_at("status") == "scheduled"
+    expect organizer().post("{game.path}/cancel", "").status() == 200
+    expect has_moved(delay.send(), 1)
+  })
+}
+
+test "a delay that would pass the last time that a slot can have moves nothing" with scenarios {
+  with_server(() => {
+    last = Moment.epoch() + 1us * (1 << 59)
+    times = [7, 4, 1].map(hours => "{last - 1h * hours}")
+    expect PoolRequest { ..set_up_desk().red(), times }.send().status() == 201
+    saved = games_and_histories()
+
+    delay = DelayRequest { from: times[0], until: "{last}", minutes: 61 }
+    expect is_conflict(delay.send(), "time_out_of_range")
+    expect games_and_histories() == saved
+    expect has_moved(DelayRequest { ..delay, minutes: 60 }.send(), 6)
+    expect organizer().get(path_of("Ayr v Bern")).text_at("slot.starts_at") == "{last}"
+  })
+}
+
 // ## Limits and defaults
 
 test "names, sheets and reasons are accepted up to their limits, which are in characters"
@@ -1745,9 +1986,9 @@ fn set_up_club(name: Str) -> Customer {
   expect book_in(pool_id, away, home, "22:00", sheet: name).status() == 201
   spare = PoolRequest { ..pool, name: "{name} spare", times: on_the_day([6]) }.send()
   expect organizer().post("/pools/{spare.text_at("id")}/cancel", "").status() == 200
+  expect DelayRequest { from: at_time("22:00"), minutes: 5 }.send().status() == 200
 
-  by_organizers =
-    "POST PUT DELETE /teams/* /umpires /people/* /pools/* /games /games/:id/slot /games/:id/cancel"
+  by_organizers = "POST PUT DELETE /teams/* /umpires /people/* /pools/* /delays /games /games/:id/slot /games/:id/cancel"
   by_umpires = "POST PUT /games/:id/card /games/:id/draw-shots/* /games/:id/disputes/:number/ruling"
   by_skips = "POST PUT DELETE /games/:id/ends/* /games/:id/concession/* /games/:id/waiting /games/:id/disputes"
   Customer {

@@ -88,7 +88,7 @@ fn cancel_game(organizer: Organizer, request: Request, id: Str) -> Response {
 }
 
 // Fails if another game has this one's sheet, or one of its teams, for any of its time.
-fn check_is_free(state: State, id: Str, game: Game) {
+pub fn check_is_free(state: State, id: Str, game: Game) {
   // Only a game that starts between these times can overlap this one. The search includes them
   // both, since they may have been clamped to the first or the last time that there is.
   (earliest, latest) = (game.slot.starts_at - 1m * max_minutes, game.slot.ends_at())
