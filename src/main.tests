@@ -2564,12 +2564,32 @@ type DrawStep =
   | move(GameNumber, Hours)
   | cancel(GameNumber)
   | draw_pool(TeamNumber, PoolSize, RestHours)
+  | forfeit(GameNumber)
+  | delay(ModelDelay)
 
 type PoolSize = Int where 2 <= it <= 4
 type RestHours = Int where 0 <= it <= 1
 type DrawSteps = List<DrawStep> where it.size <= 24
 
-data Booking { id: Text, teams: [TeamNumber; 2], hours: Hours }
+// It takes the games that start in the `span` before hour `until`.
+data ModelDelay { until: StartHour, span: Span, by: Length }
+
+table Span | hours: Int {
+  hour     | 1
+  morning  | 3
+  day      | 23
+}
+
+// `hours` is where it was last put by hand, and `hours_late` is how far it's been delayed since.
+data Booking {
+  id: Text,
+  teams: [TeamNumber; 2],
+  hours: Hours,
+  hours_late: Int = 0,
+  is_final: Bool = false,
+}
+
+fn Booking.taken(self) -> List<Int> { @hours.taken().map(hour => hour + @hours_late) }
 
 fn Hours.taken(self) -> List<Int> {
   List.filled_by(@length.hours, hour => @start - @length.hours_early + hour)
@@ -2582,24 +2602,61 @@ fn Hours.slot(self, era: Era) -> json.Writer {
     .put("minutes", 60 * @length.hours)
 }
 
+fn Booking.refusal(self, booked: [Booking]) -> Text? {
+  at_once =
+    booked.filter(other => other.id != @id and other.taken().any(hour => @taken().has(hour)))
+  if at_once.any(other => other.hours.sheet.number == @hours.sheet.number) { return "sheet_busy" }
+  if at_once.any(other => other.teams.any(team => @teams.has(team))) { return "team_busy" }
+  none
+}
+
 // Expects the reply that this booking should get, and returns whether it was made.
 fn expect_booking(reply: Reply, wanted: Booking, booked: [Booking]) -> Bool {
-  at_once = booked.filter(other => {
-    other.id != wanted.id and other.hours.taken().any(hour => wanted.hours.taken().has(hour))
-  })
-
-  if at_once.any(other => other.hours.sheet.number == wanted.hours.sheet.number) {
-    expect is_conflict(reply, "sheet_busy")
-    return false
-  }
-
-  if at_once.any(other => other.teams.any(team => wanted.teams.has(team))) {
-    expect is_conflict(reply, "team_busy")
+  if wanted.refusal(booked) is some(code) {
+    expect is_conflict(reply, code)
     return false
   }
 
   expect reply.status() == if wanted.id == "" { 201 } else { 200 }
   true
+}
+
+// Sends a delay, expects the model's reply, and returns the bookings as they then are.
+fn expect_delay(delay: ModelDelay, era: Era, booked: List<Booking>) -> List<Booking> {
+  from = delay.until - delay.span.hours
+  reply = DelayRequest {
+    from: "{era.origin() + 1h * from}",
+    until: "{era.origin() + 1h * delay.until}",
+    minutes: 60 * delay.by.hours,
+  }.send()
+
+  var delayed = copy booked, moved = List<Booking>()
+  for edit game in delayed {
+    if game.is_final or not (from <= game.taken()[0] < delay.until) { continue }
+    game.hours_late += delay.by.hours
+    moved.push(game)
+  }
+
+  refusals: List<Text> = if era is :last and moved.any(game => game.taken()[0] > 5) {
+    ["time_out_of_range"]
+  } else {
+    moved.sorted_by(game => game.taken()[0]).filter_map(game => game.refusal(delayed))
+  }
+
+  if refusals.first() is some(code) {
+    expect is_conflict(reply, code)
+    return booked
+  }
+
+  expect has_moved(reply, moved.size)
+  delayed
+}
+
+fn expect_times_as_model(era: Era, booked: [Booking]) {
+  for game in booked {
+    expect organizer().get("/games/{game.id}").text_at("slot.starts_at")
+      == "{era.origin() + 1h * game.taken()[0]}"
+  }
 }
 
 // Draws a pool of one-hour games, expects the model's draw, and returns its bookings.
@@ -2622,7 +2679,7 @@ fn expect_pool(
     home: other.teams[0],
     away: other.teams[1],
     sheet: other.hours.sheet.number,
-    start: other.hours.taken()[0],
+    start: other.taken()[0],
     hours: other.hours.length.hours,
   })
 
@@ -2652,6 +2709,7 @@ test "a slot is refused just when its sheet or one of its teams is taken" (steps
   era = each(Era.all)
   with_server(() => {
     team_ids = team_names.map(name => add_team(name))
+    una = add_person("/umpires", "Una")
     var booked = List<Booking>()
     for step_number, step in steps {
       match step {
@@ -2671,13 +2729,30 @@ test "a slot is refused just when its sheet or one of its teams is taken" (steps
         }
         :move(number, hours) => if booked.size > 0 {
           at = number % booked.size
-          wanted = Booking { ..booked[at], hours }
+          wanted = Booking { ..booked[at], hours, hours_late: 0 }
           reply = organizer().put("/games/{wanted.id}/slot", hours.slot(era).finish())
           if expect_booking(reply, wanted, booked) { booked[at] = wanted }
         }
         :cancel(number) => if booked.size > 0 {
-          id = booked.remove(number % booked.size).id
-          expect organizer().post("/games/{id}/cancel", "").status() == 200
+          at = number % booked.size
+          reply = organizer().post("/games/{booked[at].id}/cancel", "")
+          if booked[at].is_final {
+            expect is_conflict(reply, "game_started")
+          } else {
+            expect reply.status() == 200
+            _ = booked.remove(at)
+          }
+        }
+        :forfeit(number) => if booked.size > 0 {
+          at = number % booked.size
+          path = "/games/{booked[at].id}"
+          card = card_json(una.get(path).int_at("revision"), [], `"away"`)
+          expect una.put("{path}/card", card).status() == 200
+          booked[at].is_final = true
+        }
+        :delay(delay) => {
+          booked = expect_delay(delay, era, booked)
+          expect_times_as_model(era, booked)
         }
       }
     }
