@@ -54,9 +54,8 @@
   once, though not in the same pool. A slot's time doesn't limit when scores can be entered. It's shown
   in UTC, with a sign and a six-digit year if it's outside the years 0 to 9999.
 - A delay is judged by where all the games end up, so a game may take the slot that another leaves. It's
-  refused for bad input, then for pushing a game past the last time that a slot can have, and last for a
-  double booking. If several of its games would be double-booked, the refusal is that of the one that
-  `GET /games` lists first.
+  refused for bad input, then for pushing a game past the last time that a slot can have, then for
+  double-booking any sheet, and last for double-booking a team.
 - A delay goes by a game's status alone, so it takes a `scheduled` game that has a draw shot or an open
   dispute, or whose start has already passed.
 - A game can be canceled only while it has no score, waiting entry or open dispute, and is then

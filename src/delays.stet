@@ -10,7 +10,10 @@ import ./schedule
 import ./slot { Slot }
 import ./state { database, State }
 
-pub fn add_routes(edit router: http.Router<Text>) { router.write("POST /delays", delay_games) }
+pub fn add_routes(edit router: http.Router<Text>) {
+  // Moving 10,000 games takes about a second, which is all that a change gets by default.
+  router.with(http.Options { cpu: 10s }, group => group.write("POST /delays", delay_games))
+}
 
 type DelayMinutes = Int where 1 <= it <= 1_440
 
@@ -25,35 +28,24 @@ data Delayed is Json { moved: Int }
 fn delay_games(organizer: Organizer, request: Request, delay: Delay) -> Response {
   database.write(request, organizer.caller, (state, tx) => {
     access.check_organizer(tx)
-    moved = move_games(edit state, tx, delay)
-
-    // This waits until they've all moved, since a game may take the slot that another leaves.
-    for id in moved {
-      schedule.check_is_free(state, id, state.games.get(id) else panic("it was just moved"))
-    }
-
-    http.json_of(200, Delayed { moved: moved.size })
+    http.json_of(200, Delayed { moved: move_games(edit state, tx, delay) })
   })
 }
 
-// Moves the games that the delay takes, and returns their ids, earliest first.
-fn move_games(edit state: State, tx: Tx, delay: Delay) -> List<Text> {
-  ids = taken_games(state, delay)
-  for id in ids {
+// Moves the games that the delay takes, and returns how many there were.
+fn move_games(edit state: State, tx: Tx, delay: Delay) -> Int {
+  var moved = 0
+  for id in state.games.all().keys() {
     game = state.games.get(id) else panic("the key was just listed")
-    _ = history.record(edit state, tx, id, :moved(delayed(game.slot, delay.minutes)))
+    if game.status() is :scheduled and delay.from <= game.slot.starts_at < delay.until {
+      _ = history.record(edit state, tx, id, :moved(delayed(game.slot, delay.minutes)))
+      moved += 1
+    }
   }
 
-  ids
-}
-
-fn taken_games(state: State, delay: Delay) -> List<Text> {
-  state.games
-    .all_by(it => it.starts_at)
-    .from(delay.from)
-    .before(delay.until)
-    .keys()
-    .filter(id => state.games.get(id)?.status() == :scheduled)
+  // This waits until they've all moved, since a game may take the slot that another leaves.
+  schedule.check_all_are_free(state)
+  moved
 }
 
 fn delayed(slot: Slot, minutes: DelayMinutes) -> Slot {

@@ -43,9 +43,12 @@ fn main() {
   // This has no `logged_params`, since what's sent as an id may be a token, which looks the same.
   http_config = http.Config { max_body: 65_536 }
 
+  // A delay may rewrite 10,000 games, each with 8 KB of open disputes.
+  store_options = saved_state.Options { max_change_bytes: 128 << 20 }
+
   // Check the settings first, since opening the data may upgrade it, and that can't be undone.
   http_config.validate(host)
-  with saved_state.Store = database.open() {
+  with saved_state.Store = database.open(store_options) {
     cores.each(config.core_count(port), _ => {
       http.serve(
         host,

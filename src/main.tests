@@ -1542,6 +1542,25 @@ test "a delay can't put a game on one that's in progress or final, but can on a 
   })
 }
 
+test "a delay that would double-book both a team and a sheet is refused for the sheet"
+    with scenarios {
+  with_server(() => {
+    desk = set_up_desk()
+    [ayr, bern, cork, oslo] = ["Ayr", "Bern", "Cork", "Oslo"].map(name => desk.id(name)) else never
+    all_day = `{"sheet":"A","starts_at":"2027-03-05T12:00:00Z","minutes":1440}`
+    id = book(ayr, bern, "A", "12:00").text_at("id")
+    expect organizer().put("/games/{id}/slot", all_day).status() == 200
+    expect book(cork, bern, "B", "05:00").status() == 201
+    expect book(cork, oslo, "A", "07:00").status() == 201
+
+    // Both would be inside the long game, and the first would start just as it does.
+    delay = DelayRequest { from: at_time("05:00"), until: at_time("12:00"), minutes: 7 * 60 }
+    expect is_conflict(delay.send(), "sheet_busy")
+    expect is_conflict(DelayRequest { ..delay, until: at_time("07:00") }.send(), "team_busy")
+    expect start_times() == "05:00 07:00 12:00"
+  })
+}
+
 test "a delay that would pass the last time that a slot can have moves nothing" with scenarios {
   with_server(() => {
     last = Moment.epoch() + 1us * (1 << 59)
@@ -2637,13 +2656,10 @@ fn expect_delay(delay: ModelDelay, era: Era, booked: List<Booking>) -> List<Book
     moved.push(game)
   }
 
-  refusals: List<Text> = if era is :last and moved.any(game => game.taken()[0] > 5) {
-    ["time_out_of_range"]
-  } else {
-    moved.sorted_by(game => game.taken()[0]).filter_map(game => game.refusal(delayed))
-  }
-
-  if refusals.first() is some(code) {
+  var refusals = moved.filter_map(game => game.refusal(delayed))
+  if era is :last and moved.any(game => game.taken()[0] > 5) { refusals.push("time_out_of_range") }
+  for code in ["time_out_of_range", "sheet_busy", "team_busy"] {
+    if not refusals.has(code) { continue }
     expect is_conflict(reply, code)
     return booked
   }

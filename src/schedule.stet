@@ -3,6 +3,7 @@ import error
 import server/http { Created, Reply, Request, Response, SignedIn }
 import server/verbs { Verbs }
 import ./access { Organizer }
+import ./bookings
 import ./event { Fixture }
 import ./game { Game }
 import ./history
@@ -87,8 +88,22 @@ fn cancel_game(organizer: Organizer, request: Request, id: Str) -> Response {
   history.submit(organizer.caller, request, id, :canceled)
 }
 
+fn sheet_busy() -> error.Error {
+  error.conflict("Another game has that sheet then.", code: "sheet_busy")
+}
+
+fn team_busy() -> error.Error {
+  error.conflict("One of the teams has another game then.", code: "team_busy")
+}
+
+// Fails if any two games need a sheet or a team at once.
+pub fn check_all_are_free(state: State) {
+  if bookings.has_sheet_clash(state) { fail sheet_busy() }
+  if bookings.has_team_clash(state) { fail team_busy() }
+}
+
 // Fails if another game has this one's sheet, or one of its teams, for any of its time.
-pub fn check_is_free(state: State, id: Str, game: Game) {
+fn check_is_free(state: State, id: Str, game: Game) {
   // Only a game that starts between these times can overlap this one. The search includes them
   // both, since they may have been clamped to the first or the last time that there is.
   (earliest, latest) = (game.slot.starts_at - 1m * max_minutes, game.slot.ends_at())
@@ -96,16 +111,12 @@ pub fn check_is_free(state: State, id: Str, game: Game) {
   sheet = game.slot.sheet_key()
   on_sheet =
     state.games.all_by(it => it.sheet_booking).from((sheet, earliest)).through((sheet, latest))
-  if clashes(id, game.slot, on_sheet.to_list()) {
-    fail error.conflict("Another game has that sheet then.", code: "sheet_busy")
-  }
+  if clashes(id, game.slot, on_sheet.to_list()) { fail sheet_busy() }
 
   for team in [game.home, game.away] {
     of_team =
       state.games.all_by(it => it.team_booking).from((team, earliest)).through((team, latest))
-    if clashes(id, game.slot, of_team.to_list()) {
-      fail error.conflict("One of the teams has another game then.", code: "team_busy")
-    }
+    if clashes(id, game.slot, of_team.to_list()) { fail team_busy() }
   }
 }
 
