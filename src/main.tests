@@ -1956,6 +1956,66 @@ test "a pool that's canceled as a skip enters an end and a game is added is left
   })
 }
 
+test "whatever fails, a delay moves all its games or none, and a retry doesn't move them twice"
+    with scenarios {
+  (on_time, late) =
+    ("09:00 09:00 12:00 12:00 15:00 15:00 09:00", "09:00 09:00 12:45 12:45 15:45 15:45 09:00")
+  with_server(() => {
+    _ = set_up_day()
+    olga = with_key(organizer(), "late")
+    reply = simulate(() => noon_delay().send(olga))
+    scenarios.power_loss()
+    start([])
+
+    is_delayed = start_times() == late
+    if reply.end is :status(200) { expect is_delayed }
+    if not is_delayed { expect start_times() == on_time }
+    expect scenarios.stored_rows("history").size == if is_delayed { 11 } else { 7 }
+
+    expect has_moved(noon_delay().send(olga), 4)
+    expect start_times() == late and revisions() == [1, 1, 2, 2, 2, 2, 1]
+  })
+}
+
+test "two delays at once add up" with scenarios {
+  with_server(() => {
+    _ = set_up_day()
+    replies = simulate(only: [], () => tasks.map_index(2, _ => noon_delay().send()))
+    expect replies.all(reply => has_moved(reply, 4))
+    expect start_times() == "09:00 09:00 13:30 13:30 16:30 16:30 09:00"
+  })
+}
+
+test "a game that's added during a delay is delayed too, or finds its sheet taken" with scenarios {
+  with_server(() => {
+    desk = set_up_day().desk
+    statuses = simulate(only: [], () => tasks.map_index(2, i => {
+      if i == 0 { return noon_delay().send().status() }
+      book(desk.id("Perth"), desk.id("Ayr"), "A", "17:00").status()
+    }))
+
+    // If the game came first, the delay takes it too.
+    is_added = statuses[1] == 201
+    expect statuses == [200, if is_added { 201 } else { 409 }]
+    expect start_times()
+      == "09:00 09:00 12:45 12:45 15:45 15:45 " + if is_added { "17:45 09:00" } else { "09:00" }
+  })
+}
+
+test "a game that starts during a delay is moved only if it hadn't started yet" with scenarios {
+  with_server(() => {
+    (ann, game) = (set_up_day().add_skip("Ayr"), path_of("Cork v Ayr"))
+    replies = simulate(only: [], () => tasks.map_index(2, i => {
+      if i == 0 { noon_delay().send() } else { ann.put("{game}/ends/1", score_json(1, 0)) }
+    }))
+
+    is_moved = ann.get("{game}/history").text_at("items.1.event.type") == "moved"
+    expect has_moved(replies[0], if is_moved { 4 } else { 3 })
+    expect ann.get(game).body == replies[1].body
+    expect replies[1].text_at("slot.starts_at") == at_time(if is_moved { "12:45" } else { "12:00" })
+  })
+}
+
 // The tools below start from these requests, so they have each kind of event.
 fn set_up_club(name: Str) -> Customer {
   (home, away, idle) = (add_team("{name} 1"), add_team("{name} 2"), add_team("{name} 3"))
