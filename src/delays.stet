@@ -1,14 +1,18 @@
 // The route that pushes games back when play runs late.
+part proofs/delays
+
 import error
 import json { Json }
 import server/http { Request, Response }
 import server/saved_state { Tx }
 import server/verbs { Verbs }
 import ./access { Organizer }
+import ./bookings
+import ./game { Game }
 import ./history
 import ./schedule
 import ./slot { Slot }
-import ./state { database, State }
+import ./state { database, organizer_level, State }
 
 pub fn add_routes(edit router: http.Router<Text>) {
   // Moving 10,000 games takes about a second, which is all that a change gets by default.
@@ -34,8 +38,28 @@ fn delay_games(organizer: Organizer, request: Request, delay: Delay) -> Response
 
 // Moves the games that the delay takes, and returns how many there were.
 fn move_games(edit state: State, tx: Tx, delay: Delay) -> Int {
+  require tx.role == organizer_level
+  claim if succeeds {
+    every id: Text { delay.is_done_to(id, old state, state, tx) }
+  }
+
+  claim if succeeds { history.has_only_new_records(old state, state) }
+
+  // Nobody arrives to find their sheet taken, or their opponent playing someone else.
+  claim if succeeds { not bookings.has_double_booking(state) }
+
+  ids = state.games.all().keys()
   var moved = 0
-  for id in state.games.all().keys() {
+  for done, id in ids {
+    invariant history.has_only_new_records(old state, state)
+    invariant every other: Text {
+      if ids[..done].has(other) {
+        delay.is_done_to(other, old state, state, tx)
+      } else {
+        identical(state.games.row(other), (old state).games.row(other))
+      }
+    }
+
     game = state.games.get(id) else panic("the key was just listed")
     if game.status() is :scheduled and delay.from <= game.slot.starts_at < delay.until {
       _ = history.record(edit state, tx, id, :moved(delayed(game.slot, delay.minutes)))

@@ -1,4 +1,6 @@
 // Saving each event along with its game, and the route that shows a game's events.
+part proofs/history
+
 import error
 import json { Json }
 import server/http { Request, Response, SignedIn }
@@ -10,7 +12,7 @@ import ./event { Event, Fixture }
 import ./game { Game }
 import ./paging { Page, Wanted }
 import ./people { PersonView }
-import ./roles { Role }
+import ./roles { Actor, Role }
 import ./state { database, organizer_level, Record, State }
 import ./views
 

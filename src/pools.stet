@@ -13,7 +13,6 @@ import ./event { Event, Fixture }
 import ./game { Game }
 import ./history
 import ./paging { Page, Wanted }
-import ./roles { Actor }
 import ./schedule
 import ./state { database, Name, organizer_level, Pool, State }
 

@@ -98,6 +98,8 @@ fn team_busy() -> error.Error {
 
 // Fails if any two games need a sheet or a team at once.
 pub fn check_all_are_free(state: State) {
+  claim fails == bookings.has_double_booking(state)
+
   if bookings.has_sheet_clash(state) { fail sheet_busy() }
   if bookings.has_team_clash(state) { fail team_busy() }
 }
