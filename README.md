@@ -54,6 +54,7 @@ call $bo GET /standings
 | | `POST /games/:id/cancel` | |
 | | `POST /pools` | `{name, teams, sheets, times, minutes, scheduled_ends, rest_minutes}` draws a pool |
 | | `POST /pools/:id/cancel` | Cancels the pool and all its games |
+| | `POST /delays` | `{from, until, minutes}` pushes games back. The reply is `{moved}` |
 | The game's skips | `PUT /games/:id/ends/:number` | `{home, away}`, the points in that end |
 | | `POST /games/:id/ends/:number/confirm` | The same points, from the opposing skip |
 | | `POST /games/:id/concession` | |
@@ -99,6 +100,19 @@ replace a canceled one, pass `pool` to `POST /games`. Both teams have to be in t
 Canceling a pool cancels each of its uncanceled games and frees its name. If one of them can't be
 canceled, the reply is that game's refusal, and nothing changes. A canceled pool can still be read,
 but adding a game or canceling it again gets 409 `pool_canceled`.
+
+## Delays
+
+`POST /delays` takes each game, in any pool or none, whose status is `scheduled` and which starts at or
+after `from` and before `until`. All three fields are required, `until` has to be later than `from`, and
+`minutes` is 1 to 1,440. Each game starts exactly that much later, even past `until`, with the same sheet
+and length, and its history shows an ordinary move. `moved` counts them, and may be 0. Sending it again
+as a new request delays them again, and only moving them back undoes it.
+
+**A delay never double-books.** If a game would land on one that stays, because that one is in progress
+or final or starts at or after `until`, the reply is 409 `sheet_busy` or `team_busy` and nothing moves.
+Send it again with a later `until`, or move the other game first. It's 409 `time_out_of_range` if a game
+would pass the last time that a slot can have, in the year 20237.
 
 ## Standings
 
@@ -165,6 +179,13 @@ use, however far in the past or the future.
   booked and those drawn before it. The booked games are all the uncanceled ones that are stored.
 - No drawn game needs a sheet or a team at the same time as any of those.
 
+**Proved of a delay** (src/delays.stet and src/bookings.stet), whenever one is accepted:
+- Each `scheduled` game between its times starts exactly its minutes later, at the next revision, with
+  one record of a move by the organizer. Nothing else about that game changes, and no other game does.
+  So no score, draw shot or dispute changes, nor anything that a table counts.
+- Afterward, no two uncanceled games need a sheet or a team at once. The check for that refuses only if
+  two would.
+
 **Proved of the standings' rows** (src/standings.stet and src/ranking.stet), whenever they're
 produced. In a pool's table, the teams and games below are just the pool's, so no other game sways it.
 - Each team has one row. Its wins, losses, draw-shot total, and missing and credited draw shots are
@@ -190,10 +211,14 @@ no uncanceled game.
 - A pool's pairings, who is at home, which free sheet a game gets, that the route saves the draw that
   was made, and that a pool is refused only if some game finds no time. Draws are compared with a plain
   model.
+- A delay's `moved`, which refusal it gets, and that it's refused only as Delays says. Delays are compared
+  with a plain list of slots.
 - Finding the games that a single booking may clash with, against a plain list of slots, and that teams
   who share a rank are listed by name.
 - Signing in and revoking, even during a request, that a token is shown only once, and that nothing a
   caller writes is logged.
-- What survives races, crashes and disk faults, including that a pool is saved whole or not at all.
+- What survives races, crashes and disk faults, including that a pool or a delay is saved whole or not
+  at all.
 - That the standings are produced at the largest size. test/run.stet runs the built server with 512
   teams and 10,000 games, and test/pool.stet draws and cancels a pool of 24 teams among as many games.
+  test/delay.stet delays 10,000 at once.
