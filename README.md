@@ -139,16 +139,20 @@ counted in `credited_draw_shots` and not in `missing_draw_shots`. It isn't in th
 
 ## How sure each rule is
 
-The proofs trust the store, and that sign-in names the right person. They start after a request has
-been read, and stop before the reply is written.
+The proofs trust the store, and that sign-in names the right person. The first list below holds whatever
+a route does. The other proofs are of the code that the routes call. **That a route hands that code the
+right things, and saves or shows its answer, is only tested.** For example, tests alone check that a draw
+is given all the booked games, that a delay is the one that was asked for, and that a pool's route asks
+for that pool's table.
 
 **Proved for every route, and also checked at every save** (src/state.stet). No route may skip these
 proofs.
 - A card changes only by an umpire, or by a skip adding exactly what the opposing team's skip entered
   to an unfinished game. A game keeps its teams, and isn't canceled with a score. So only an umpire
-  can change an agreed end or result. These go by a team's id, and an organizer can change its name.
-- Only an organizer changes the teams, the people, the pools or the draw, and only an umpire records a
-  draw shot. No game is removed, and nor is a team that has one.
+  can change an agreed end or result. An organizer is trusted, though: they can rename a team, or issue
+  themselves an umpire's or a skip's token.
+- Only an organizer changes the teams, the people, the pools or the schedule, and only an umpire records
+  a draw shot. No game is removed, and nor is a team that has one.
 - Each change to a game adds one record, with its time and its maker's id, name and role. No record
   is edited or removed, or added without a change.
 - A game changes just as its record says, and in no other way. So a correction leaves the draw shots
@@ -162,21 +166,20 @@ proofs.
 **Proved of a game** (src/card.stet, src/game.stet and src/history.stet):
 - A conceded game is won by the other team. Any other has a winner just when the scheduled ends have
   been played and one team has more points. A card never gets an end after the game was decided.
-- Just which entries, confirmations, corrections, disputes and other events a game accepts, and from
-  whom, going by the game, its history and the person as they're stored. The server may still refuse
-  one for a limit or a double booking.
+- A game accepts an event, such as an entry, a confirmation, a correction or a dispute, exactly when the
+  rules allow it from that person. The server may still refuse one for a limit or a double booking.
 - So no entry, withdrawal, dispute, ruling, draw shot or change of slot gets an umpire's correction
   refused, and a confirmation or a correction after the revision that it names always does.
-- The event that's handed to a game is the one that's recorded. The end that a skip confirms has that
-  event's number and score, and an accepted correction leaves the card as the event has it.
+- An accepted event is recorded unchanged. A confirmed end has the number and the score that the skip
+  confirmed, and a corrected card is the one that the umpire gave.
 
 **Proved of two slots** (src/slot.stet): they overlap just when there's a time at which both are in
 use, however far in the past or the future.
 
 **Proved of a pool's draw** (src/draw.stet and src/pools.stet), whenever one is made:
 - Each game has the requested length and ends, and teams, a sheet and a time from the request. Its time
-  is the earliest at which a listed sheet is free and both teams are rested, given the games that were
-  booked and those drawn before it. The booked games are all the uncanceled ones that are stored.
+  is the earliest at which a listed sheet is free and both teams are rested, going by the booked games
+  that the draw was given and those drawn before it.
 - No drawn game needs a sheet or a team at the same time as any of those.
 
 **Proved of a delay** (src/delays.stet and src/bookings.stet), whenever one is accepted:
@@ -187,7 +190,7 @@ use, however far in the past or the future.
   two would.
 
 **Proved of the standings' rows** (src/standings.stet and src/ranking.stet), whenever they're
-produced. In a pool's table, the teams and games below are just the pool's, so no other game sways it.
+produced. In a table that's worked out for a pool, the teams and games below are just the pool's.
 - Each team has one row. Its wins, losses, draw-shot total, and missing and credited draw shots are
   those of all its finished games as they're stored now, whether played out, conceded, corrected or
   disputed.
@@ -196,7 +199,7 @@ produced. In a pool's table, the teams and games below are just the pool's, so n
 - The ranks follow all three steps under Standings, including comparing a smaller tied group again.
   A rank is one more than the number of teams ahead, and the rows are in order of rank.
 - A team with more wins is always ahead, and among teams level on wins, so is one with a better record
-  against the others, whatever the draw shots and credits. Breaking ties always comes to an end.
+  against the others, whatever the draw shots and credits. Breaking ties never goes on forever.
 
 **Checked at run time:** both teams never score in one end, which the type of an end refuses wherever
 one is read or made; and the limits in NOTES.md. Every save also checks that two teams have at most one
@@ -204,17 +207,16 @@ uncanceled game in a pool, that a new pool has a game for every two teams, and t
 no uncanceled game.
 
 **Only tested:**
-- That each route turns its request into the right event and hands that to the game, and that replies
-  show the games, the history and the standings' rows as they are. The server is compared with plain
-  models of one game, and of a bonspiel of five teams and eight games, in which every row is checked
-  after every step. So are the tables of two pools that share teams.
-- A pool's pairings, who is at home, which free sheet a game gets, that the route saves the draw that
-  was made, and that a pool is refused only if some game finds no time. Draws are compared with a plain
-  model.
+- The routes' own work, as above. The server is compared with plain models of one game, and of a
+  bonspiel of five teams and eight games, in which every row is checked after every step. So are the
+  tables of two pools that share teams.
+- That adding or moving a single game never double-books a sheet or a team. Bookings are compared with
+  a plain list of slots.
+- A pool's pairings, who is at home, which free sheet a game gets, and that a pool gets
+  `draw_does_not_fit` only if some game finds no time. Draws are compared with a plain model.
 - A delay's `moved`, which refusal it gets, and that it's refused only as Delays says. Delays are compared
   with a plain list of slots.
-- Finding the games that a single booking may clash with, against a plain list of slots, and that teams
-  who share a rank are listed by name.
+- That teams who share a rank are listed by name.
 - Signing in and revoking, even during a request, that a token is shown only once, and that nothing a
   caller writes is logged.
 - What survives races, crashes and disk faults, including that a pool or a delay is saved whole or not
