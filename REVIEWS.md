@@ -45,3 +45,48 @@ Each of these was seen, and could be what you want.
 Four slips were made together in a scratch copy, and `stet prove` still passed: a draw ignored other
 pools' games, a pool's table counted the whole bonspiel, every delay was one minute, and `POST /games`
 allowed a double booking. None is in the program. README.md now says that these jobs are only tested.
+
+## 6 January 2027, at 5f26b20
+
+**No bug was found.** This review looked where the one above didn't, and left out what's called proved.
+
+### What was tried, on the built server
+- **Everyone at once, with stops.** 24 callers scored, corrected, disputed, moved and delayed one pool's
+  games through six SIGTERMs and six kills. Each of 7,194 acknowledged games matched its history,
+  replayed separately. Nothing was double-booked, and no correction replaced a newer card.
+- **Running out of room.** When the data file couldn't grow, delays got 507 and moved nothing, and their
+  retries moved the games once. With 256 MB of memory, a skip who used up their 1,000 changes in 23
+  games, with idempotency keys, stopped nobody else.
+- **Other releases.** The first release's data and a stored reply survived an upgrade after a kill. That
+  release started again on the newer data until it had a pool, and then refused it and lost nothing.
+- **Long use.** 40 delays of 9,936 games, with the longest names and nearly all with two 4 KB disputes,
+  took about 2 s each. After a kill, the server was back in 6 s with the same games.
+- **Tight draws.** Pools of 3 to 12 teams, on each number of sheets that they could fill, fitted into the
+  fewest times possible, with no rest and no other games.
+- **Requests and settings.** Pages of 1 to 200 across tied and far-off times; those times sent back as
+  they're shown; odd queries, encodings, idempotency keys and `ORGANIZER_TOKENS`; a token revoked halfway
+  through a body; and README.md's example.
+
+### For the owner to decide
+Each of these was seen, and could be what you want. The four above are still open.
+
+1. **Should an umpire be able to remove a draw shot?** Ayr has one shot of 20 cm and a forfeit win, so its
+   total is 40 cm, and it's ahead of Bern's 60. An umpire records 150 cm for Ayr in the forfeit, meaning
+   another game. Ayr drops to second with 170 cm. `{"cm":null}` gets 400, `DELETE` gets 405, and
+   correcting the card keeps the distance. So the credit is gone for good, and the umpire can only put in
+   a distance that nobody measured.
+2. **Should a move keep the game's length, and notice a delay?** A 150-minute game that's moved with just
+   `{sheet, starts_at}` becomes 120 minutes, as README.md says, and another game can then be booked on its
+   last half hour. A move also names no revision. If one organizer delays a game from 10:00 to 10:45, and
+   another who hasn't seen that changes its sheet, it's back at 10:00 with a 200.
+3. **Should a concession with a body be refused?** The home skip sends `{"conceded_by":"away"}` to
+   `POST /games/:id/concession`, meaning that the visitors gave up, and the away skip confirms with the
+   same body. Both bodies are ignored, and the home team loses. The first reply does show `"by":"home"`,
+   and an umpire can correct it.
+4. **Should sheets that look alike be one sheet?** `Sheet A` can be booked again for the same time with two
+   spaces in its name, a no-break space, or a zero-width space after it, as pasted text may have. NOTES.md
+   promises only to ignore case and surrounding spaces.
+5. **Should README.md say that a token can't be had by retrying?** It says that an `Idempotency-Key` makes
+   a retry safe. A retry of `POST /teams/:id/skip` or `POST /umpires` gets 409 `already_done`, with no
+   token or id. If the first reply was lost, the organizer has to find that person in `GET /people`,
+   remove them and add them again.
