@@ -1330,19 +1330,24 @@ fn has_moved(reply: Reply, count: Int) -> Bool {
   reply.status() == 200 and reply.body == json.object().put("moved", count).finish()
 }
 
-// The pool Red, whose id is `red`, and a final on the next morning.
+// `red` is the id of the pool Red.
 data Day { desk: Desk, red: Text }
 
-fn set_up_day() -> Day {
+fn set_up_red() -> Day {
   desk = set_up_desk()
-  red = desk.red().send().text_at("id")
+  Day { desk, red: desk.red().send().text_at("id") }
+}
+
+// The pool Red, and a final on the next morning.
+fn set_up_day() -> Day {
+  day = set_up_red()
   fixture = json.object()
-    .put("home", desk.id("Ayr"))
-    .put("away", desk.id("Cork"))
+    .put("home", day.desk.id("Ayr"))
+    .put("away", day.desk.id("Cork"))
     .object("slot", json.object().put("sheet", "A").put("starts_at", at_time("09:00", day: 6)))
 
   expect organizer().post("/games", fixture.finish()).status() == 201
-  Day { desk, red }
+  day
 }
 
 fn Day.add_skip(self, team: Str) -> TestClient {
@@ -1573,6 +1578,87 @@ test "a delay that would pass the last time that a slot can have moves nothing" 
     expect games_and_histories() == saved
     expect has_moved(DelayRequest { ..delay, minutes: 60 }.send(), 6)
     expect organizer().get(path_of("Ayr v Bern")).text_at("slot.starts_at") == "{last}"
+  })
+}
+
+// ## Removing a draw shot
+
+// In Red, Ayr and Bern win twice each. Ayr would be first by its credit for Cork's forfeit, but the
+// umpire records 150 cm for it there. Returns that game's path.
+fn record_mistaken_shot(una: TestClient) -> Text {
+  for (teams, side, body) in [
+    ("Ayr v Oslo", "home", `{"cm":20}`),
+    ("Bern v Cork", "home", `{"cm":30}`),
+    ("Oslo v Bern", "away", `{"cm":30}`),
+  ] {
+    award(una, path_of(teams), side)
+    expect una.put("{path_of(teams)}/draw-shots/{side}", body).status() == 200
+  }
+
+  forfeit = path_of("Cork v Ayr")
+  expect una.put("{forfeit}/card", card_json(1, [], `"home"`)).status() == 200
+  expect una.put("{forfeit}/draw-shots/away", `{"cm":150}`).status() == 200
+  expect table_of_draw_shots()[..2] == ["Bern 60.0 0", "Ayr 170.0 0"]
+  forfeit
+}
+
+test "removing a mistaken draw shot gives back a forfeit's credit, and the history keeps both"
+    with scenarios {
+  with_server(() => {
+    (day, una) = (set_up_red(), add_person("/umpires", "Una"))
+    forfeit = record_mistaken_shot(una)
+    removed = una.delete("{forfeit}/draw-shots/away")
+    expect removed.status() == 200
+    expect removed.int_at("revision") == 4 and removed.text_at("status") == "final"
+    expect removed.json_at("away.draw_shot_cm") == "null"
+
+    for is_restarted in [false, true] {
+      if is_restarted {
+        kill()
+        start([])
+      }
+
+      expect una.get(forfeit).body == removed.body
+      for path in ["/standings", "/pools/{day.red}/standings"] {
+        expect table_of_standings(path)[..2] == ["1 Ayr 2-0", "2 Bern 2-0"]
+        expect table_of_draw_shots(path)[0] == "Ayr 40.0 0" and credits(path)[0] == 1
+      }
+
+      records = una.get("{forfeit}/history")
+      expect records.json_at("items.2.event.cm") == "150.0"
+      expect records.json_at("items.3.event") == `{"type":"draw_shot_removed","side":"away"}`
+      expect records.json_at("items.3.by") == una.get("/me").body
+    }
+  })
+}
+
+test "an umpire removes just one distance that's there, which makes no correction stale"
+    with scenarios {
+  with_server(() => {
+    (ann, una) = (set_up_red().add_skip("Ayr"), add_person("/umpires", "Una"))
+    forfeit = record_mistaken_shot(una)
+    expect una.delete("{forfeit}/draw-shots/away").status() == 200
+    expect is_conflict(una.delete("{forfeit}/draw-shots/away"), "no_draw_shot")
+    for other in [organizer(), ann] {
+      expect other.delete("{forfeit}/draw-shots/away").status() == 403
+    }
+
+    expect una.delete("{forfeit}/draw-shots/left").status() == 404
+    expect una.get(forfeit).int_at("revision") == 4
+
+    played = path_of("Ayr v Oslo")
+    revision = una.put("{played}/draw-shots/away", `{"cm":80}`).int_at("revision")
+    expect una.delete("{played}/draw-shots/home").json_at("away.draw_shot_cm") == "80.0"
+    expect table_of_draw_shots()[1] == "Ayr 0.0 2" and credits()[1] == 0
+    expect una.put("{played}/card", card_json(revision, List.filled(8, (2, 0)))).status() == 200
+
+    canceled = path_of("Ayr v Bern")
+    expect una.put("{canceled}/draw-shots/home", `{"cm":50}`).status() == 200
+    expect organizer().post("{canceled}/cancel", "").status() == 200
+    for side in ["home", "away"] {
+      expect is_conflict(una.delete("{canceled}/draw-shots/{side}"), "game_canceled")
+      expect ann.delete("{canceled}/draw-shots/{side}").status() == 403
+    }
   })
 }
 
