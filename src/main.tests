@@ -2211,6 +2211,8 @@ type Step =
   | forfeit(Skip, Outcomes)  // The umpire's card says that this team conceded.
   | correct_late(Lag, Outcomes)
   | measure(Who, Skip, Shot)
+  | remove_shot(Who, Skip)
+  | mismeasure(Skip, Shot)  // The umpire records a distance, and takes it back.
   | dispute(Who)
   | rule_on(Who, Skip)
   | cancel(Who)
@@ -2320,6 +2322,13 @@ fn Model.measure(edit self, who: Who, team: Skip, shot: Shot) -> Int {
   @record(who, "draw_shot_recorded")
 }
 
+fn Model.remove_shot(edit self, who: Who, team: Skip) -> Int {
+  if who is not :umpire { return 403 }
+  if @is_canceled or @shots[Int(team)] is none { return 409 }
+  @shots[Int(team)] = none
+  @record(who, "draw_shot_removed")
+}
+
 fn Model.dispute_of(self, who: Who) -> Int? { @disputes.first_where(((by, _)) => by == who)?.1 }
 
 fn Model.dispute(edit self, who: Who) -> Int {
@@ -2393,6 +2402,14 @@ fn take_step(game: Match, edit model: Model, step: Step) {
     :measure(who, team, shot) => {
       reply = game.measure(game.client(who), team.who().side(), shot.cm)
       expect reply.status() == model.measure(who, team, shot)
+    }
+    :remove_shot(who, team) => {
+      reply = game.client(who).delete("{game.path}/draw-shots/{team.who().side()}")
+      expect reply.status() == model.remove_shot(who, team)
+    }
+    :mismeasure(team, shot) => {
+      take_step(game, edit model, :measure(:umpire, team, shot))
+      take_step(game, edit model, :remove_shot(:umpire, team))
     }
     :dispute(who) => expect game.dispute(game.client(who)).status() == model.dispute(who)
     :rule_on(who, team) => {
