@@ -12,11 +12,12 @@
    umpire rules on it.
 3. Once both skips have agreed to an end or a result, only an umpire can change it.
 4. The standings show the results as they are now, with every correction. A forfeit's credit is always
-   worked out from the results and distances as they are now.
+   worked out from the results and distances as they are now. After a draw shot is removed, every table
+   is as if that side had never had a distance in that game, and the history keeps both records.
 5. More wins rank higher. Teams level on wins are ranked by their games against each other, and draw
    shots decide only between teams that those games leave tied. So a credit never overturns either.
 6. Only an organizer schedules or delays games, draws or cancels pools and hands out tokens, and only an
-   umpire records draw shots.
+   umpire records or removes draw shots.
 7. Every change to a game is in its history, with who made it, and nothing that was acknowledged is
    lost or rewritten.
 8. No token, and nothing else that a caller writes, reaches the log.
@@ -71,7 +72,8 @@
   forfeit as a concession. One that leaves no winner opens the game again, and takes it out of the
   standings. It's refused if it has an extra end after the game was decided.
 - Each team has one draw shot in a game, in centimeters to one decimal place. Recording it again
-  replaces it. It counts once the game is finished, even by a concession.
+  replaces it. It counts once the game is finished, even by a concession. Removing it is refused for the
+  caller's role, then because the game is canceled, and last because that side has no distance.
 - The limits are 512 teams, 10,000 games including canceled ones, 20 scheduled ends and 100 in all, 8
   points in an end, 5,000 cm for a draw shot, 24 hours for a slot, and 1,000 changes to one game by a
   team's skips. A name has up to 100 characters, a sheet 40 and a reason or a decision 1,000. A pool

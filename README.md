@@ -64,6 +64,7 @@ call $bo GET /standings
 | Umpire | `PUT /games/:id/card` | `{revision, ends, conceded_by, reason}` replaces the whole card. `revision` is the one that the umpire read, and `conceded_by` is `"home"`, `"away"` or `null` |
 | | `POST /games/:id/disputes/:number/ruling` | `{decision}` closes the dispute |
 | | `PUT /games/:id/draw-shots/:side` | `{cm}`, for `home` or `away` |
+| | `DELETE /games/:id/draw-shots/:side` | Removes that distance, or gets 409 `no_draw_shot` if there's none |
 
 A change to a game replies with the game. Games, pools, history and people come in pages: pass `limit`
 (up to 200), and the last page's `next` as `from`. A refusal is `{error, message}`. To retry a write
@@ -152,11 +153,12 @@ proofs.
   can change an agreed end or result. An organizer is trusted, though: they can rename a team, or issue
   themselves an umpire's or a skip's token.
 - Only an organizer changes the teams, the people, the pools or the schedule, and only an umpire records
-  a draw shot. No game is removed, and nor is a team that has one.
+  or removes a draw shot. No game is removed, and nor is a team that has one.
 - Each change to a game adds one record, with its time and its maker's id, name and role. No record
   is edited or removed, or added without a change.
 - A game changes just as its record says, and in no other way. So a correction leaves the draw shots
-  and disputes alone, a dispute changes no score, and only an umpire's ruling closes one.
+  and disputes alone, a dispute changes no score, and only an umpire's ruling closes one. Removing a draw
+  shot takes away just that side's distance.
 - No correction is saved if an end or a concession was confirmed, or another correction was made,
   after the revision in its record.
 - A pool keeps its name and its teams, and is never removed or uncanceled. A game keeps its pool, and
@@ -168,7 +170,7 @@ proofs.
   been played and one team has more points. A card never gets an end after the game was decided.
 - A game accepts an event, such as an entry, a confirmation, a correction or a dispute, exactly when the
   rules allow it from that person. The server may still refuse one for a limit or a double booking.
-- So no entry, withdrawal, dispute, ruling, draw shot or change of slot gets an umpire's correction
+- So no entry, withdrawal, dispute, ruling, or change of draw shot or slot gets an umpire's correction
   refused, and a confirmation or a correction after the revision that it names always does.
 - An accepted event is recorded unchanged. A confirmed end has the number and the score that the skip
   confirmed, and a corrected card is the one that the umpire gave.

@@ -18,6 +18,7 @@ pub type Event =
   | disputed(Complaint)
   | ruled(Ruling)
   | draw_shot_recorded(DrawShot)
+  | draw_shot_removed(RemovedShot)
 
 pub Event is Json { tag = :member("type") }
 
@@ -59,3 +60,4 @@ pub type Centimeters = Decimal(1)
 pub type Distance = Centimeters where 0 <= it <= 5_000
 
 pub data DrawShot { side: Side, cm: Distance }
+pub data RemovedShot { side: Side }

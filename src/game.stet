@@ -77,7 +77,7 @@ fn Game.allows(self, role: Role, event: Event) -> Bool {
       | :concession_confirmed
       | :withdrawn
       | :disputed(_) => @side_of(role) is not none
-    :corrected(_) | :ruled(_) | :draw_shot_recorded(_) => role is :umpire
+    :corrected(_) | :ruled(_) | :draw_shot_recorded(_) | :draw_shot_removed(_) => role is :umpire
   }
 }
 
@@ -114,6 +114,8 @@ pub spec fn Game.should_accept(self, role: Role, event: Event, is_overtaken: Boo
     :ruled(ruling) =>
       role is :umpire and @open_disputes.any(dispute => dispute.number == ruling.dispute)
     :draw_shot_recorded(_) => role is :umpire
+    :draw_shot_removed(shot) => role is :umpire
+      and if shot.side is :home { @home_draw_shot is not none } else { @away_draw_shot is not none }
   }
 }
 
@@ -123,8 +125,8 @@ pub fn Game.apply(edit self, role: Role, event: Event, is_overtaken: Bool) {
   // The rules would all be kept by a game that refused everything, so this says what it accepts.
   claim succeeds == (old self).should_accept(role, event, is_overtaken)
 
-  // Nothing but measuring it again changes a draw shot, or loses it.
-  claim if event is not :draw_shot_recorded(_) {
+  // Nothing but measuring it again or removing it changes a draw shot.
+  claim if event is not :draw_shot_recorded(_) | :draw_shot_removed(_) {
     @home_draw_shot == old @home_draw_shot and @away_draw_shot == old @away_draw_shot
   }
 
@@ -176,6 +178,7 @@ pub fn Game.apply(edit self, role: Role, event: Event, is_overtaken: Bool) {
     :disputed(complaint) => @open_dispute(@skip_side(role), complaint.reason)
     :ruled(ruling) => @close_dispute(ruling.dispute)
     :draw_shot_recorded(shot) => @record_draw_shot(shot)
+    :draw_shot_removed(shot) => @remove_draw_shot(shot.side)
   }
 
   @revision += 1
@@ -244,4 +247,9 @@ fn Game.close_dispute(edit self, number: Int) {
 
 fn Game.record_draw_shot(edit self, shot: DrawShot) {
   if shot.side is :home { @home_draw_shot = shot.cm } else { @away_draw_shot = shot.cm }
+}
+
+fn Game.remove_draw_shot(edit self, side: Side) {
+  if @draw_shot(side) is none { fail Refusal.no_draw_shot }
+  if side is :home { @home_draw_shot = none } else { @away_draw_shot = none }
 }

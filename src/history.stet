@@ -40,6 +40,7 @@ spec fn is_card_left_alone(state: State, id: Str, revision: Int) -> Bool {
         | :disputed(_)
         | :ruled(_)
         | :draw_shot_recorded(_)
+        | :draw_shot_removed(_)
         | :moved(_)
     }
   }

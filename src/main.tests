@@ -1946,6 +1946,21 @@ test "of two umpires who correct a game at once, the standings follow the one wh
   })
 }
 
+test "of two umpires who remove a draw shot at once, only one is recorded" with scenarios {
+  with_server(() => {
+    game = set_up_match()
+    game.measure_both("30.5", "20")
+    umpires = [game.umpire, add_person("/umpires", "Uma")]
+    replies = simulate(only: [], () => tasks.map_index(2, i => {
+      umpires[i].delete("{game.path}/draw-shots/home")
+    }))
+
+    expect replies.count(reply => is_conflict(reply, "no_draw_shot")) == 1
+    expect game.show().int_at("revision") == 4
+    expect game.show().json_at("home.draw_shot_cm") == "null"
+  })
+}
+
 test "of two organizers who book a sheet at once, only one gets it" with scenarios {
   with_server(() => {
     teams = ["Ayr", "Bern", "Cork", "Oslo"].map(name => add_team(name))
@@ -2120,6 +2135,8 @@ fn set_up_club(name: Str) -> Customer {
     == 200
   expect organizer().put("{game.path}/slot", slot_json(name, "10:00")).status() == 200
   expect game.measure(game.umpire, "home", "12.5").status() == 200
+  expect game.umpire.delete("{game.path}/draw-shots/home").status() == 200
+  game.measure_both("12.5", "20")  // So that either can be removed again.
   expect game.rule_on(game.umpire, game.dispute(game.ann).int_at("revision")).status() == 200
   expect game.correct([(1, 0), (0, 1)]).status() == 200
 
@@ -2154,7 +2171,8 @@ fn set_up_club(name: Str) -> Customer {
   expect DelayRequest { from: at_time("22:00"), minutes: 5 }.send().status() == 200
 
   by_organizers = "POST PUT DELETE /teams/* /umpires /people/* /pools/* /delays /games /games/:id/slot /games/:id/cancel"
-  by_umpires = "POST PUT /games/:id/card /games/:id/draw-shots/* /games/:id/disputes/:number/ruling"
+  by_umpires =
+    "POST PUT DELETE /games/:id/card /games/:id/draw-shots/* /games/:id/disputes/:number/ruling"
   by_skips = "POST PUT DELETE /games/:id/ends/* /games/:id/concession/* /games/:id/waiting /games/:id/disputes"
   Customer {
     people: [organizer(), game.umpire, game.ann, game.bo, bystander],

@@ -19,6 +19,7 @@ pub type Refusal =
   | end_after_result
   | dispute_open
   | dispute_not_open
+  | no_draw_shot
 
 pub fn Refusal.error(self) -> error.Error {
   error.new(if self is :not_allowed { 403 } else { 409 }, @message(), code: "{self}")
@@ -43,5 +44,6 @@ fn Refusal.message(self) -> error.Sentence {
     :end_after_result => "The card has an extra end after the game was decided."
     :dispute_open => "An umpire has to rule on the open dispute first."
     :dispute_not_open => "No open dispute has that number."
+    :no_draw_shot => "That side has no draw shot in this game."
   }
 }

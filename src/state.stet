@@ -197,7 +197,8 @@ pub State is saved_state.Stored {
           and now?.away_draw_shot == was?.away_draw_shot)
     })
 
-    kept_umpire_measures = tx.keeps_rule("only an umpire records a draw shot", umpire_measures)
+    kept_umpire_measures =
+      tx.keeps_rule("only an umpire records or removes a draw shot", umpire_measures)
     proved require kept_umpire_measures
 
     is_recorded = games.all_changes(before.games, (id, was, now) => {
@@ -397,6 +398,13 @@ fn is_change(record: Record, was: Game, now: Game) -> Bool {
         and now == match shot.side {
           :home => Game { ..same, home_draw_shot: shot.cm }
           :away => Game { ..same, away_draw_shot: shot.cm }
+        }
+    }
+    :draw_shot_removed(shot) => {
+      role is :umpire
+        and now == match shot.side {
+          :home => Game { ..same, home_draw_shot: none }
+          :away => Game { ..same, away_draw_shot: none }
         }
     }
   }

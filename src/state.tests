@@ -1,7 +1,7 @@
 // These tests break each rule in `State.rules` on purpose. The routes never do, so nothing else
 // would notice if a rule were weakened or removed.
 import ./card { End }
-import ./event { Complaint, Correction, DrawShot, Fixture, NumberedEnd, Ruling }
+import ./event { Complaint, Correction, DrawShot, Fixture, NumberedEnd, RemovedShot, Ruling }
 import ./slot { Slot }
 
 const everyone: List<Text> = ["olga", "umpire", "ann", "bo", "cy"]
@@ -121,9 +121,14 @@ test "only a team's own skip makes its entries" {
   expect who_may_edit_game(game => game.waiting = Entry { by: :away, offer: :concession }) == ["bo"]
 }
 
-test "only an umpire records a draw shot" {
+test "only an umpire records or removes a draw shot" {
   expect who_may_edit_game(game => game.home_draw_shot = 0) == ["umpire"]
   expect who_may_edit_game(game => game.away_draw_shot = 0) == ["umpire"]
+
+  var measured = bonspiel()
+  measured.games.put("g", Game { ..new_game(), home_draw_shot: 1, away_draw_shot: 2 })
+  expect who_may_edit_game(game => game.home_draw_shot = none, measured) == ["umpire"]
+  expect who_may_edit_game(game => game.away_draw_shot = none, measured) == ["umpire"]
 }
 
 test "each change to a game is recorded under its maker's name, for good" {
@@ -276,6 +281,18 @@ fn stories() -> List<Story> {
       :draw_shot_recorded(DrawShot { side: :away, cm: 3 }),
       won,
       Game { ..won, away_draw_shot: 3 },
+      "umpire",
+    ),
+    (
+      :draw_shot_removed(RemovedShot { side: :home }),
+      won,
+      Game { ..won, home_draw_shot: none },
+      "umpire",
+    ),
+    (
+      :draw_shot_removed(RemovedShot { side: :away }),
+      won,
+      Game { ..won, away_draw_shot: none },
       "umpire",
     ),
   ]

@@ -1,15 +1,16 @@
-// The routes by which umpires correct games and record draw shots.
+// The routes by which umpires correct games and record or remove draw shots.
 import error
 import json { Json }
 import server/http { Request, Response, SignedIn }
 import server/verbs { Verbs }
 import ./card { Ends, Side }
-import ./event { Correction, Distance, DrawShot, Reason }
+import ./event { Correction, Distance, DrawShot, Reason, RemovedShot }
 import ./history
 
 pub fn add_routes(edit router: http.Router<Text>) {
   router.write("PUT /games/:id/card", correct)
   router.write("PUT /games/:id/draw-shots/:side", record_draw_shot)
+  router.write("DELETE /games/:id/draw-shots/:side", remove_draw_shot)
 }
 
 // `conceded_by` has to be sent, so that leaving it out can't undo a concession by accident.
@@ -37,4 +38,8 @@ fn record_draw_shot(
   measured: Measurement,
 ) -> Response {
   history.submit(caller, request, id, :draw_shot_recorded(DrawShot { side, cm: measured.cm }))
+}
+
+fn remove_draw_shot(caller: SignedIn<Text>, request: Request, id: Str, side: Side) -> Response {
+  history.submit(caller, request, id, :draw_shot_removed(RemovedShot { side }))
 }
