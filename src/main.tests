@@ -388,6 +388,26 @@ test "a concession ends the game once the opposing skip confirms it" with scenar
   })
 }
 
+test "a concession or its confirmation that names a team is refused" with scenarios {
+  with_server(() => {
+    game = set_up_match()
+    (concede, confirm) = ("{game.path}/concession", "{game.path}/concession/confirm")
+    for body in [`{"conceded_by":"away"}`, `{"conceded_by":"home"}`] {
+      expect game.ann.post(concede, body).status() == 400
+    }
+
+    expect game.show().text_at("status") == "scheduled" and game.show().int_at("revision") == 1
+    expect game.ann.post(concede, "").status() == 200
+    for body in [`{"conceded_by":"away"}`, "we give up"] {
+      expect game.bo.post(confirm, body).status() == 400
+    }
+
+    waiting = game.show()
+    expect waiting.text_at("waiting.type") == "concession" and waiting.int_at("revision") == 2
+    expect game.bo.post(confirm, `{}`).text_at("winner") == "away"
+  })
+}
+
 test "confirming a concession doesn't confirm an end" with scenarios {
   with_server(() => {
     game = set_up_match()
