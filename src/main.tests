@@ -408,6 +408,36 @@ test "a concession or its confirmation that names a team is refused" with scenar
   })
 }
 
+const empty_bodies: List<Text> = ["", `{}`, " \{\n\t}\r\n"]
+
+test "a concession is made or confirmed just when its body says nothing" (
+  words: Text,
+  sample: json.Sample,
+) with scenarios {
+  empty = each(empty_bodies)
+  value = json.encode(sample.tree())
+  var bodies: List<Text> = [" ", "null", "[]", `""`, `{`, `{}{}`, "conceded_by=away"]
+  bodies += [words, value, `{}` + value, "\{{json.quote(words)}:{value}}"]
+  bodies.retain(body => body != "" and body.words().list().join("") != `{}`)
+
+  with_server(() => {
+    game = set_up_match()
+    for (skip, route) in [(game.ann, "concession"), (game.bo, "concession/confirm")] {
+      before = game.show().body
+      for body in bodies {
+        for body_type in [scenarios.BodyType.json, :form, :text] {
+          expect skip.post("{game.path}/{route}", body, body_type).status() == 400
+        }
+      }
+
+      expect game.show().body == before
+      expect skip.post("{game.path}/{route}", empty).status() == 200
+    }
+
+    expect game.show().text_at("conceded_by") == "home"
+  })
+}
+
 test "confirming a concession doesn't confirm an end" with scenarios {
   with_server(() => {
     game = set_up_match()
