@@ -5,6 +5,9 @@
   that a delay takes, and doesn't say what happens if one lands on a game that stays, such as one that
   starts after `until` or is already in progress or final. Rule 14 outranks it, so for now the whole
   delay gets 409 `sheet_busy` or `team_busy`, as a single move does.
+- **Should the other routes that take no body refuse one, as a concession does?** For now, canceling a
+  game or a pool and each `DELETE` ignore it, since their paths say all that they do. So
+  `POST /pools/:id/cancel` with `{"games":[…]}` cancels the whole pool.
 
 ## Rules that must always hold
 1. Both teams never score in the same end.

@@ -57,8 +57,8 @@ call $bo GET /standings
 | | `POST /delays` | `{from, until, minutes}` pushes games back. The reply is `{moved}` |
 | The game's skips | `PUT /games/:id/ends/:number` | `{home, away}`, the points in that end |
 | | `POST /games/:id/ends/:number/confirm` | The same points, from the opposing skip |
-| | `POST /games/:id/concession` | |
-| | `POST /games/:id/concession/confirm` | From the opposing skip |
+| | `POST /games/:id/concession` | Concedes for their own team. It takes no body or `{}`, and any other gets 400 |
+| | `POST /games/:id/concession/confirm` | From the opposing skip, with the same rule for its body |
 | | `DELETE /games/:id/waiting` | Withdraws their own unconfirmed entry |
 | | `POST /games/:id/disputes` | `{reason}` |
 | Umpire | `PUT /games/:id/card` | `{revision, ends, conceded_by, reason}` replaces the whole card. `revision` is the one that the umpire read, and `conceded_by` is `"home"`, `"away"` or `null` |

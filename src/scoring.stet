@@ -1,4 +1,6 @@
 // The routes by which the two skips keep the score.
+import error
+import json { Json }
 import server/http { Request, Response, SignedIn }
 import server/verbs { Verbs }
 import ./card { End }
@@ -34,12 +36,29 @@ fn confirm_end(
   history.submit(caller, request, id, :end_confirmed(NumberedEnd { number, score }))
 }
 
-fn concede(caller: SignedIn<Text>, request: Request, id: Str) -> Response {
+fn concede(caller: SignedIn<Text>, request: Request, id: Str, body: http.Body) -> Response {
+  check_says_nothing(body)
   history.submit(caller, request, id, :conceded)
 }
 
-fn confirm_concession(caller: SignedIn<Text>, request: Request, id: Str) -> Response {
+fn confirm_concession(
+  caller: SignedIn<Text>,
+  request: Request,
+  id: Str,
+  body: http.Body,
+) -> Response {
+  check_says_nothing(body)
   history.submit(caller, request, id, :concession_confirmed)
+}
+
+data EmptyObject is Json {}
+
+// A skip concedes only for their own team, so a body that might name the other can't be ignored.
+fn check_says_nothing(body: http.Body) {
+  if body.bytes.is_empty() { return }
+  _ = json.decode_strict<EmptyObject>(body.bytes) catch _ {
+    fail error.bad_request("Send no body, or an empty object. A skip concedes for their own team.")
+  }
 }
 
 fn withdraw(caller: SignedIn<Text>, request: Request, id: Str) -> Response {
