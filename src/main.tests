@@ -1391,12 +1391,7 @@ fn set_up_red() -> Day {
 // The pool Red, and a final on the next morning.
 fn set_up_day() -> Day {
   day = set_up_red()
-  fixture = json.object()
-    .put("home", day.desk.id("Ayr"))
-    .put("away", day.desk.id("Cork"))
-    .object("slot", json.object().put("sheet", "A").put("starts_at", at_time("09:00", day: 6)))
-
-  expect organizer().post("/games", fixture.finish()).status() == 201
+  expect day.desk.book("Ayr", "Cork", slot_on(6, "A", "09:00")).status() == 201
   day
 }
 
@@ -1709,6 +1704,42 @@ test "an umpire removes just one distance that's there, which makes no correctio
       expect is_conflict(una.delete("{canceled}/draw-shots/{side}"), "game_canceled")
       expect ann.delete("{canceled}/draw-shots/{side}").status() == 403
     }
+  })
+}
+
+// ## A moved game's length
+
+fn slot_on(day: Int, sheet: Str, time: Str) -> json.Writer {
+  json.object().put("sheet", sheet).put("starts_at", at_time(time, day))
+}
+
+fn Desk.book(self, home: Str, away: Str, slot: json.Writer) -> Reply {
+  fixture = json.object().put("home", @id(home)).put("away", @id(away)).object("slot", slot)
+  organizer().post("/games", fixture.finish())
+}
+
+test "a game that's moved without `minutes` keeps its length, and holds its sheet for all of it"
+    with scenarios {
+  with_server(() => {
+    desk = set_up_red().desk
+    id = desk.book("Ayr", "Bern", slot_on(6, "A", "10:00").put("minutes", 150)).text_at("id")
+    path = "/games/{id}/slot"
+    expect organizer().put(path, slot_on(6, "B", "10:00").finish()).int_at("slot.minutes") == 150
+    expect organizer().get("/games/{id}/history").int_at("items.1.event.minutes") == 150
+
+    expect is_conflict(desk.book("Cork", "Oslo", slot_on(6, "B", "12:00")), "sheet_busy")
+    expect desk.book("Cork", "Oslo", slot_on(6, "B", "12:30")).int_at("slot.minutes") == 120
+
+    later = slot_on(6, "B", "10:15")
+    shorter = later.put("minutes", 120).finish()
+    expect is_conflict(organizer().put(path, later.finish()), "sheet_busy")
+    for minutes in ["null", "0", "1441"] {
+      refused = organizer().put(path, shorter.replace("120", minutes))
+      expect refused.status() == 400 and refused.text_at("field") == "minutes"
+    }
+
+    expect organizer().put(path, shorter).int_at("slot.minutes") == 120
+    expect organizer().put("/games/nowhere/slot", later.finish()).status() == 404
   })
 }
 
