@@ -2842,7 +2842,7 @@ fn Era.origin(self) -> Moment {
 
 type DrawStep =
   | add(TeamNumber, Gap, Hours)
-  | move(GameNumber, Hours)
+  | move(GameNumber, ModelSheet, StartHour, Length?)
   | cancel(GameNumber)
   | draw_pool(TeamNumber, PoolSize, RestHours)
   | forfeit(GameNumber)
@@ -2876,11 +2876,10 @@ fn Hours.taken(self) -> List<Int> {
   List.filled_by(@length.hours, hour => @start - @length.hours_early + hour)
 }
 
-fn Hours.slot(self, era: Era) -> json.Writer {
-  json.object()
-    .put("sheet", @sheet.spelling)
-    .put("starts_at", era.origin() + 1h * @taken()[0])
-    .put("minutes", 60 * @length.hours)
+fn Hours.slot(self, era: Era, has_minutes: Bool = true) -> json.Writer {
+  slot =
+    json.object().put("sheet", @sheet.spelling).put("starts_at", era.origin() + 1h * @taken()[0])
+  if has_minutes { slot.put("minutes", 60 * @length.hours) } else { slot }
 }
 
 fn Booking.refusal(self, booked: [Booking]) -> Text? {
@@ -2930,10 +2929,12 @@ fn expect_delay(delay: ModelDelay, era: Era, booked: List<Booking>) -> List<Book
   delayed
 }
 
-fn expect_times_as_model(era: Era, booked: [Booking]) {
+fn expect_slots_as_model(era: Era, booked: [Booking]) {
   for game in booked {
-    expect organizer().get("/games/{game.id}").text_at("slot.starts_at")
-      == "{era.origin() + 1h * game.taken()[0]}"
+    shown = organizer().get("/games/{game.id}")
+    expect shown.text_at("slot.sheet") == game.hours.sheet.spelling
+    expect shown.text_at("slot.starts_at") == "{era.origin() + 1h * game.taken()[0]}"
+    expect shown.int_at("slot.minutes") == 60 * game.hours.length.hours
   }
 }
 
@@ -2982,9 +2983,13 @@ fn expect_pool(
   made
 }
 
-test "a slot is refused just when its sheet or one of its teams is taken" (steps: DrawSteps)
-    with scenarios {
+// It begins by adding some games, since few steps would otherwise find one to change.
+test "a slot is refused just when its sheet or one of its teams is taken" (
+  games: [(TeamNumber, Gap, Hours); 4],
+  later_steps: DrawSteps,
+) with scenarios {
   era = each(Era.all)
+  steps = games.map(((home, gap, hours)) => DrawStep.add(home, gap, hours)) + later_steps
   with_server(() => {
     team_ids = team_names.map(name => add_team(name))
     una = add_person("/umpires", "Una")
@@ -3005,10 +3010,12 @@ test "a slot is refused just when its sheet or one of its teams is taken" (steps
             booked.push(Booking { ..wanted, id: reply.text_at("id") })
           }
         }
-        :move(number, hours) => if booked.size > 0 {
+        :move(number, sheet, hour, length) => if booked.size > 0 {
           at = number % booked.size
+          hours = Hours { sheet, start: hour, length: length else booked[at].hours.length }
           wanted = Booking { ..booked[at], hours, hours_late: 0 }
-          reply = organizer().put("/games/{wanted.id}/slot", hours.slot(era).finish())
+          slot = hours.slot(era, has_minutes: length is not none)
+          reply = organizer().put("/games/{wanted.id}/slot", slot.finish())
           if expect_booking(reply, wanted, booked) { booked[at] = wanted }
         }
         :cancel(number) => if booked.size > 0 {
@@ -3028,11 +3035,10 @@ test "a slot is refused just when its sheet or one of its teams is taken" (steps
           expect una.put("{path}/card", card).status() == 200
           booked[at].is_final = true
         }
-        :delay(delay) => {
-          booked = expect_delay(delay, era, booked)
-          expect_times_as_model(era, booked)
-        }
+        :delay(delay) => booked = expect_delay(delay, era, booked)
       }
+
+      expect_slots_as_model(era, booked)
     }
   })
 }
