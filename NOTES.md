@@ -34,6 +34,7 @@
 15. A delay moves all the games that it takes or none of them, even through a crash, and changes no other
     game. Each starts exactly its minutes later, and is recorded as if it had been moved alone.
 16. A delay changes no score, draw shot, dispute or table.
+17. A game's length changes only when a move gives a new one.
 
 ## Other rules
 - One server is one bonspiel, with a table of all its games and one for each pool, and no playoff

@@ -49,8 +49,8 @@ call $bo GET /standings
 | | `DELETE /teams/:id` | |
 | | `POST /umpires`, `POST /teams/:id/skip` | `{name}`. The reply has their `token`, which is shown only once |
 | | `GET /people`, `DELETE /people/:id` | Lists the umpires and skips, or revokes one's token |
-| | `POST /games` | `{home, away, slot, scheduled_ends, pool}`, with 8 ends and no pool unless it says |
-| | `PUT /games/:id/slot` | A slot is `{sheet, starts_at, minutes}`, with 120 minutes unless it says |
+| | `POST /games` | `{home, away, slot: {sheet, starts_at, minutes}, scheduled_ends, pool}`, with 120 minutes, 8 ends and no pool unless it says |
+| | `PUT /games/:id/slot` | `{sheet, starts_at, minutes}` moves the game. Without `minutes`, it keeps its length |
 | | `POST /games/:id/cancel` | |
 | | `POST /pools` | `{name, teams, sheets, times, minutes, scheduled_ends, rest_minutes}` draws a pool |
 | | `POST /pools/:id/cancel` | Cancels the pool and all its games |

@@ -2053,6 +2053,18 @@ test "of two organizers who book a sheet at once, only one gets it" with scenari
   })
 }
 
+test "a move without `minutes` never undoes a length that's given at the same time" with scenarios {
+  with_server(() => {
+    game = set_up_match()
+    slots = [slot_on(5, "A", "10:00").put("minutes", 150).finish(), slot_json("B", "10:00")]
+    statuses = simulate(only: [], () => tasks.map_index(2, i => {
+      organizer().put("{game.path}/slot", slots[i]).status()
+    }))
+
+    expect statuses == [200, 200] and game.show().int_at("slot.minutes") == 150
+  })
+}
+
 test "whatever fails, a pool is drawn whole or not at all, and a retry doesn't draw it twice"
     with scenarios {
   with_server(() => {

@@ -1,5 +1,6 @@
 // The routes for the draw: which teams play, where and when.
 import error
+import json { Json }
 import server/http { Created, Reply, Request, Response, SignedIn }
 import server/verbs { Verbs }
 import ./access { Organizer }
@@ -8,7 +9,7 @@ import ./event { Fixture }
 import ./game { Game }
 import ./history
 import ./paging { Page, PageSize }
-import ./slot { max_minutes, Slot }
+import ./slot { max_minutes, Minutes, Sheet, Slot }
 import ./state { database, pairing_key, Pool, State }
 import ./views { GameView }
 
@@ -76,8 +77,14 @@ pub fn check_is_open(pool: Pool) {
   }
 }
 
-fn move_game(organizer: Organizer, request: Request, id: Str, slot: Slot) -> Response {
+// Without `minutes`, the game keeps its length.
+data Move { sheet: Sheet, starts_at: Moment, minutes: Minutes? }
+Move is Json { null_is_none = false }
+
+fn move_game(organizer: Organizer, request: Request, id: Str, move: Move) -> Response {
   database.write(request, organizer.caller, (state, tx) => {
+    minutes = move.minutes else error.found(state.games.get(id)).slot.minutes
+    slot = Slot { sheet: move.sheet, starts_at: move.starts_at, minutes }
     game = history.record(edit state, tx, id, :moved(slot))
     check_is_free(state, id, game)
     http.json_of(200, views.of_game(state, id, game))
