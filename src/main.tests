@@ -1470,24 +1470,84 @@ test "a delay takes a game in no pool too, but not one that starts at `until`" w
   })
 }
 
-test "a delay leaves games that are in progress, final or canceled, and changes no table"
+test "a delay takes a forfeit, leaves games in progress or canceled, and changes no table"
     with scenarios {
   with_server(() => {
     (day, una) = (set_up_day(), add_person("/umpires", "Una"))
     ann = day.add_skip("Ayr")
     expect ann.put("{path_of("Ayr v Oslo")}/ends/1", score_json(1, 0)).status() == 200
-    expect una.put("{path_of("Bern v Cork")}/card", card_json(1, [], `"away"`)).status() == 200
+    forfeit = una.put("{path_of("Bern v Cork")}/card", card_json(1, [], `"away"`)).body
     expect una.put("{path_of("Cork v Ayr")}/draw-shots/home", `{"cm":42.5}`).status() == 200
     expect organizer().post("{path_of("Oslo v Bern")}/cancel", "").status() == 200
 
     var paths: List<Text> = ["/standings", "/pools/{day.red}/standings"]
-    paths += ["Ayr v Oslo", "Bern v Cork", "Oslo v Bern", "Ayr v Cork"].map(teams => path_of(teams))
+    paths += ["Ayr v Oslo", "Oslo v Bern", "Ayr v Cork"].map(teams => path_of(teams))
     shown = paths.map(path => una.get(path).body)
 
-    expect has_moved(DelayRequest { from: at_time("09:00"), minutes: 30 }.send(), 3)
+    expect has_moved(DelayRequest { from: at_time("09:00"), minutes: 30 }.send(), 4)
+    expect una.get(path_of("Bern v Cork")).body
+      == forfeit.replace("T09:00", "T09:30").replace(`"revision":2`, `"revision":3`)
     expect draw_sheet()[3..6] == ["12:30 A Cork v Ayr", "15:30 A Ayr v Bern", "15:30 B Cork v Oslo"]
     expect una.get(path_of("Cork v Ayr")).json_at("home.draw_shot_cm") == "42.5"
     expect paths.map(path => una.get(path).body) == shown
+  })
+}
+
+fn morning_delay() -> DelayRequest { DelayRequest { from: at_time("09:00"), minutes: 90 } }
+
+test "a forfeit is delayed with the other games, and keeps its result and its slot" with scenarios {
+  (is_by_skips, revision) = each((false, 3), (true, 4))
+  with_server(() => {
+    (day, una) = (set_up_red(), add_person("/umpires", "Una"))
+    game = path_of("Cork v Oslo")
+    if is_by_skips {
+      expect day.add_skip("Oslo").post("{game}/concession", "").status() == 200
+      expect day.add_skip("Cork").post("{game}/concession/confirm", "").status() == 200
+    } else {
+      expect una.put("{game}/card", card_json(1, [], `"away"`)).status() == 200
+    }
+
+    paths: List<Text> = ["/standings", "/pools/{day.red}/standings"]
+    tables = paths.map(path => una.get(path).body)
+    expect has_moved(morning_delay().send(), 6)
+    expect start_times() == "10:30 10:30 13:30 13:30 16:30 16:30"
+    expect paths.map(path => una.get(path).body) == tables
+
+    (shown, records) = (una.get(game), una.get("{game}/history"))
+    expect shown.int_at("revision") == revision
+    expect shown.text_at("status") == "final" and shown.text_at("winner") == "home"
+    expect records.text_at("items.{revision - 1}.event.type") == "moved"
+    expect records.json_at("items.{revision - 1}.by") == organizer().get("/me").body
+    expect is_conflict(day.desk.book("Perth", "Ayr", slot_on(5, "B", "18:29")), "sheet_busy")
+  })
+}
+
+test "a game that was conceded after an end, or whose concession is waiting, isn't delayed"
+    with scenarios {
+  is_waiting = each(false, true)
+  with_server(() => {
+    (day, una) = (set_up_red(), add_person("/umpires", "Una"))
+    game = path_of("Cork v Oslo")
+    if is_waiting {
+      expect day.add_skip("Oslo").post("{game}/concession", "").status() == 200
+    } else {
+      expect una.put("{game}/card", card_json(1, [(1, 0)], `"away"`)).status() == 200
+    }
+
+    saved = games_and_histories()
+    expect is_conflict(morning_delay().send(), "sheet_busy")
+    expect games_and_histories() == saved
+  })
+}
+
+test "a delay leaves a forfeit that starts at `until`" with scenarios {
+  with_server(() => {
+    _ = set_up_red()
+    (una, game) = (add_person("/umpires", "Una"), path_of("Cork v Oslo"))
+    forfeited = una.put("{game}/card", card_json(1, [], `"away"`))
+    delay = DelayRequest { from: at_time("09:00"), until: at_time("15:00"), minutes: 30 }
+    expect has_moved(delay.send(), 4)
+    expect una.get(game).body == forfeited.body and forfeited.int_at("revision") == 2
   })
 }
 
@@ -1574,7 +1634,7 @@ test "a delay that would double-book a sheet or a team moves nothing" with scena
   })
 }
 
-test "a delay can't put a game on one that's in progress or final, but can on a canceled one"
+test "a delay can't put a game on one that's in progress or played, but can on a canceled one"
     with scenarios {
   with_server(() => {
     game = set_up_match()
@@ -1584,7 +1644,7 @@ test "a delay can't put a game on one that's in progress or final, but can on a 
 
     expect game.enter(game.ann, 1, 1, 0).text_at("status") == "in_progress"
     expect is_conflict(delay.send(), "sheet_busy")
-    expect game.correct([], `"home"`).text_at("status") == "final"
+    expect game.correct([(0, 0)], `"home"`).text_at("status") == "final"
     expect is_conflict(delay.send(), "sheet_busy")
     expect game.correct([]).text_at("status") == "scheduled"
     expect organizer().post("{game.path}/cancel", "").status() == 200
