@@ -2917,8 +2917,16 @@ type DrawStep =
   | move(GameNumber, ModelSheet, StartHour, Length?)
   | cancel(GameNumber)
   | draw_pool(TeamNumber, PoolSize, RestHours)
-  | forfeit(GameNumber)
+  | correct(GameNumber, ModelCard)
   | delay(ModelDelay)
+
+table ModelCard | ends: Size | conceded_by: Str | is_delayed: Bool {
+  blank         | 0          | "null"           | true
+  forfeited     | 0          | `"away"`         | true
+  begun         | 1          | "null"           | false
+  conceded      | 1          | `"away"`         | false
+  played        | 8          | "null"           | false
+}
 
 type PoolSize = Int where 2 <= it <= 4
 type RestHours = Int where 0 <= it <= 1
@@ -2939,7 +2947,7 @@ data Booking {
   teams: [TeamNumber; 2],
   hours: Hours,
   hours_late: Int = 0,
-  is_final: Bool = false,
+  card: ModelCard = :blank,
 }
 
 fn Booking.taken(self) -> List<Int> { @hours.taken().map(hour => hour + @hours_late) }
@@ -2984,7 +2992,7 @@ fn expect_delay(delay: ModelDelay, era: Era, booked: List<Booking>) -> List<Book
 
   var delayed = copy booked, moved = List<Booking>()
   for edit game in delayed {
-    if game.is_final or not (from <= game.taken()[0] < delay.until) { continue }
+    if not (game.card.is_delayed and from <= game.taken()[0] < delay.until) { continue }
     game.hours_late += delay.by.hours
     moved.push(game)
   }
@@ -3055,13 +3063,18 @@ fn expect_pool(
   made
 }
 
-// It begins by adding some games, since few steps would otherwise find one to change.
+// It begins with some games and their cards, since few steps would otherwise meet one.
 test "a slot is refused just when its sheet or one of its teams is taken" (
-  games: [(TeamNumber, Gap, Hours); 4],
+  games: [(TeamNumber, Gap, Hours, ModelCard); 4],
   later_steps: DrawSteps,
 ) with scenarios {
   era = each(Era.all)
-  steps = games.map(((home, gap, hours)) => DrawStep.add(home, gap, hours)) + later_steps
+  var steps = List<DrawStep>()
+  for number, (home, gap, hours, card) in games {
+    steps += [:add(home, gap, hours), :correct(number, card)]
+  }
+
+  steps += later_steps
   with_server(() => {
     team_ids = team_names.map(name => add_team(name))
     una = add_person("/umpires", "Una")
@@ -3093,19 +3106,20 @@ test "a slot is refused just when its sheet or one of its teams is taken" (
         :cancel(number) => if booked.size > 0 {
           at = number % booked.size
           reply = organizer().post("/games/{booked[at].id}/cancel", "")
-          if booked[at].is_final {
+          if booked[at].card is not :blank {
             expect is_conflict(reply, "game_started")
           } else {
             expect reply.status() == 200
             _ = booked.remove(at)
           }
         }
-        :forfeit(number) => if booked.size > 0 {
+        :correct(number, card) => if booked.size > 0 {
           at = number % booked.size
           path = "/games/{booked[at].id}"
-          card = card_json(una.get(path).int_at("revision"), [], `"away"`)
-          expect una.put("{path}/card", card).status() == 200
-          booked[at].is_final = true
+          ends = List.filled(card.ends, (1, 0))
+          body = card_json(una.get(path).int_at("revision"), ends, card.conceded_by)
+          expect una.put("{path}/card", body).status() == 200
+          booked[at].card = card
         }
         :delay(delay) => booked = expect_delay(delay, era, booked)
       }

@@ -1,11 +1,11 @@
 // What a delay does to the games and their history, as the claims state it.
 part of delays
 
-// Whether the game hasn't been started, conceded or canceled, and starts between the delay's times.
+// Whether the game is uncanceled, has no end or waiting entry, and starts between the delay's
+// times. It makes no difference whether it has been conceded.
 spec fn Delay.takes(self, game: Game) -> Bool {
   not game.is_canceled
     and game.card.ends.is_empty()
-    and game.card.conceded_by is none
     and game.waiting is none
     and @from <= game.slot.starts_at < @until
 }
