@@ -33,7 +33,7 @@
 14. No sheet or team is double-booked, and drawing a pool changes no existing game.
 15. A delay moves all the games that it takes or none of them, even through a crash, and changes no other
     game. Each starts exactly its minutes later, and is recorded as if it had been moved alone.
-16. A delay changes no score, draw shot, dispute or table.
+16. A delay changes no score, result, draw shot, dispute or table.
 17. A game's length changes only when a move gives a new one.
 
 ## Other rules
@@ -61,8 +61,8 @@
 - A delay is judged by where all the games end up, so a game may take the slot that another leaves. It's
   refused for bad input, then for pushing a game past the last time that a slot can have, then for
   double-booking any sheet, and last for double-booking a team.
-- A delay goes by a game's status alone, so it takes a `scheduled` game that has a draw shot or an open
-  dispute, or whose start has already passed.
+- A delay takes a `scheduled` game or a forfeit even if it has a draw shot or an open dispute, or its
+  start has already passed. A game with a waiting entry is in progress, so a delay leaves it.
 - A game can be canceled only while it has no score, waiting entry or open dispute, and is then
   closed for good. A team that has a game, even a canceled one, can't be removed.
 - Ends are entered in order, and one entry waits at a time. A skip who disagrees with it leaves it

@@ -104,14 +104,17 @@ but adding a game or canceling it again gets 409 `pool_canceled`.
 
 ## Delays
 
-`POST /delays` takes each game, in any pool or none, whose status is `scheduled` and which starts at or
-after `from` and before `until`. All three fields are required, `until` has to be later than `from`, and
-`minutes` is 1 to 1,440. Each game starts exactly that much later, even past `until`, with the same sheet
-and length, and its history shows an ordinary move. `moved` counts them, and may be 0. Sending it again
-as a new request delays them again, and only moving them back undoes it.
+`POST /delays` takes each game, in any pool or none, that's `scheduled` or a forfeit, and starts at or
+after `from` and before `until`. A forfeit is a game that was conceded with no end on its card. It keeps
+its result, and still holds its slot, since an umpire may reopen it.
 
-**A delay never double-books.** If a game would land on one that stays, because that one is in progress
-or final or starts at or after `until`, the reply is 409 `sheet_busy` or `team_busy` and nothing moves.
+All three fields are required, `until` has to be later than `from`, and `minutes` is 1 to 1,440. Each game
+starts exactly that much later, even past `until`, with the same sheet and length, and its history shows
+an ordinary move. `moved` counts them, and may be 0. Sending it again as a new request delays them again,
+and only moving them back undoes it.
+
+**A delay never double-books.** If a game would land on one that stays, because that one has an end or a
+waiting entry or starts at or after `until`, the reply is 409 `sheet_busy` or `team_busy` and nothing moves.
 Send it again with a later `until`, or move the other game first. It's 409 `time_out_of_range` if a game
 would pass the last time that a slot can have, in the year 20237.
 
@@ -185,9 +188,9 @@ use, however far in the past or the future.
 - No drawn game needs a sheet or a team at the same time as any of those.
 
 **Proved of a delay** (src/delays.stet and src/bookings.stet), whenever one is accepted:
-- Each `scheduled` game between its times starts exactly its minutes later, at the next revision, with
-  one record of a move by the organizer. Nothing else about that game changes, and no other game does.
-  So no score, draw shot or dispute changes, nor anything that a table counts.
+- Each `scheduled` game and each forfeit between its times starts exactly its minutes later, at the next
+  revision, with one record of a move by the organizer. Nothing else about that game changes, and no other
+  game does. So no score, result, draw shot or dispute changes, nor anything that a table counts.
 - Afterward, no two uncanceled games need a sheet or a team at once. The check for that refuses only if
   two would.
 

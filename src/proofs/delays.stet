@@ -1,12 +1,11 @@
 // What a delay does to the games and their history, as the claims state it.
 part of delays
 
-// Whether the game is uncanceled, has no end or waiting entry, and starts between the delay's
-// times. It makes no difference whether it has been conceded.
+// Whether the game is a forfeit or hasn't been started, and starts between the delay's times.
 spec fn Delay.takes(self, game: Game) -> Bool {
   not game.is_canceled
     and game.card.ends.is_empty()
-    and game.waiting is none
+    and (game.card.conceded_by is not none or game.waiting is none)
     and @from <= game.slot.starts_at < @until
 }
 
