@@ -6,7 +6,9 @@ import tasks
 import server/access_test { Customer }
 import server/request_search
 import server/scenarios { Reply, TestClient, anonymous, as_user, kill, start }
+import server/verbs { Verbs }
 import ./draw_model { model_draw, Placed, Wish }
+import ./event as events
 import ./ranking { DrawShots, Win }
 import ./ranking_model { model_place }
 
@@ -1800,6 +1802,129 @@ test "a game that's moved without `minutes` keeps its length, and holds its shee
 
     expect organizer().put(path, shorter).int_at("slot.minutes") == 120
     expect organizer().put("/games/nowhere/slot", later.finish()).status() == 404
+  })
+}
+
+// ## Spellings of a sheet
+
+test "a sheet isn't booked again under other spaces or invisible characters" with scenarios {
+  with_server(() => {
+    desk = set_up_red().desk
+    expect desk.book("Ayr", "Bern", slot_on(7, "Sheet A", "09:00")).status() == 201
+    for sheet in ["Sheet  A", "Sheet\u{a0}A", "sheet\tA", "Sheet A\u{200b}", "Sheet \u{200b} A"] {
+      expect is_conflict(desk.book("Cork", "Oslo", slot_on(7, sheet, "09:00")), "sheet_busy")
+    }
+
+    times: List<Text> = [at_time("09:00", day: 7), at_time("12:00", day: 7)]
+    blue = PoolRequest { ..desk.pool("Blue", ["Cork", "Oslo"], []), sheets: ["Sheet  A"], times }
+    expect PoolRequest { ..blue, sheets: ["Sheet A", "Sheet  A"] }.send().status() == 400
+    (id, line) = listed_games("pool={blue.send().text_at("id")}")[0]
+    expect line == "12:00 Sheet  A Cork v Oslo"
+
+    path = "/games/{id}/slot"
+    expect is_conflict(
+      organizer().put(path, slot_on(7, "Sheet  A", "09:00").finish()),
+      "sheet_busy",
+    )
+    expect organizer().put(path, slot_on(7, "SheetA", "09:00").finish()).status() == 200
+  })
+}
+
+test "teams' and pools' names may still differ by just a space or an invisible character"
+    with scenarios {
+  with_server(() => {
+    desk = set_up_desk()
+    for name in ["Red A", "Red  A", "Red\u{a0}A", "Red A\u{200b}"] {
+      expect organizer().post("/teams", named(name)).status() == 201
+      expect desk.pool(name, ["Ayr", "Bern"], [9, 11, 13, 15]).send().status() == 201
+    }
+  })
+}
+
+fn either_release() -> u8 {
+  if Env.get("RELEASE") != "old" { return main() }
+  serve_old_release() catch e { panic("the old release failed: {e}") }
+  0
+}
+
+// Stands in for a release that took two spellings for two sheets, by looking for no clash at all.
+fn serve_old_release() {
+  organizers = config.tokens_from_env("ORGANIZER_TOKENS")
+  with saved_state.Store = database.open() {
+    http.serve(
+      "127.0.0.1",
+      scenarios.port,
+      http.Config {},
+      request => access.sign_in(organizers, request),
+      http.coded_errors,
+      router => router.write("POST /games", add_game_unchecked),
+      store: database.upkeep(),
+    )
+  }
+}
+
+fn add_game_unchecked(
+  by: access.Organizer,
+  request: http.Request,
+  fixture: events.Fixture,
+) -> http.Response {
+  database.write(request, by.caller, (state, tx) => {
+    id = tx.new_id()
+    _ = history.begin(edit state, tx, id, fixture)
+    http.json(201, json.object().put("id", id).finish())
+  })
+}
+
+// Runs the scene on Red and two games that an earlier release put on one sheet at once. It's given
+// their paths.
+fn with_old_double_booking(scene: fn(Day, Str, Str)) {
+  scenarios.run(either_release, settings: ["ORGANIZER_TOKENS=olga:{organizer_token}"], () => {
+    day = set_up_red()
+    kill()
+    start(["RELEASE=old"])
+    first = day.desk.book("Ayr", "Bern", slot_on(7, "Sheet  A", "09:00")).text_at("id")
+    second = day.desk.book("Cork", "Oslo", slot_on(7, "Sheet\u{a0}A", "09:00")).text_at("id")
+    kill()
+    start(["RELEASE=new"])
+    scene(day, "/games/{first}", "/games/{second}")
+  })
+}
+
+test "a stored double booking opens and can be scored, and stops delays until it's mended"
+    with scenarios {
+  is_canceled = each(false, true)
+  with_old_double_booking((day, first, second) => {
+    for (path, sheet) in [(first, "Sheet  A"), (second, "Sheet\u{a0}A")] {
+      expect organizer().get(path).text_at("slot.sheet") == sheet
+      expect organizer().get(path).text_at("slot.starts_at") == at_time("09:00", day: 7)
+    }
+
+    others = Desk { ids: Map.of(["Zug", "Graz"], name => (name, add_team(name))) }
+    expect is_conflict(others.book("Zug", "Graz", slot_on(7, "Sheet A", "09:00")), "sheet_busy")
+    delay = DelayRequest { from: at_time("09:00"), minutes: 45 }
+    expect is_conflict(delay.send(), "sheet_busy")
+    expect day.add_skip("Ayr").put("{first}/ends/1", score_json(1, 0)).status() == 200
+
+    mended = if is_canceled {
+      organizer().post("{second}/cancel", "")
+    } else {
+      organizer().put("{second}/slot", slot_on(7, "Sheet B", "09:00").finish())
+    }
+
+    expect mended.status() == 200 and has_moved(delay.send(), 6)
+  })
+}
+
+test "a move or a delay of a double-booked game is accepted only if it parts the two"
+    with scenarios {
+  with_old_double_booking((day, first, second) => {
+    too_little = slot_on(7, "Sheet\u{a0}A", "10:59").finish()
+    expect is_conflict(organizer().put("{second}/slot", too_little), "sheet_busy")
+
+    expect day.add_skip("Ayr").put("{first}/ends/1", score_json(1, 0)).status() == 200
+    (from, until) = (at_time("09:00", day: 7), at_time("10:00", day: 7))
+    expect is_conflict(DelayRequest { from, until, minutes: 119 }.send(), "sheet_busy")
+    expect has_moved(DelayRequest { from, until, minutes: 120 }.send(), 1)
   })
 }
 
