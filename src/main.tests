@@ -3,6 +3,7 @@ import codec
 import json
 import sha256
 import tasks
+import unicode
 import server/access_test { Customer }
 import server/request_search
 import server/scenarios { Reply, TestClient, anonymous, as_user, kill, start }
@@ -1827,6 +1828,71 @@ test "a sheet isn't booked again under other spaces or invisible characters" wit
       "sheet_busy",
     )
     expect organizer().put(path, slot_on(7, "SheetA", "09:00").finish()).status() == 200
+  })
+}
+
+const spaces = " \t\n\u{85}\u{a0}\u{2003}\u{202f}\u{3000}"
+const invisibles = "\u{ad}\u{34f}\u{200b}\u{202e}\u{3164}\u{fe0f}\u{feff}\u{e0041}"
+
+// A position in one of those, or in a name.
+type Choice = Int where 0 <= it < 8
+
+// What may happen to a sheet's name without making it another sheet's.
+type Respelling =
+  | capitals
+  | loose_accents
+  | space_around(Choice)
+  | other_space(Choice)
+  | more_space(Choice)
+  | invisible(Choice, Choice)
+
+fn Respelling.apply(self, name: Str) -> Text {
+  match self {
+    :capitals => unicode.upper(name)
+    :loose_accents => unicode.nfd(name)
+    :space_around(kind) => "{spaces.char_list()[kind]}{name} "
+    :other_space(kind) => name.replace(" ", "{spaces.char_list()[kind]}")
+    :more_space(kind) => name.replace(" ", " {spaces.char_list()[kind]}")
+    :invisible(kind, at) => {
+      var chars = name.char_list()
+      chars.insert(at % (chars.size + 1), invisibles.char_list()[kind])
+      chars.map(char => "{char}").join("")
+    }
+  }
+}
+
+test "every request knows a sheet however it's respelled, and tells it from a look-alike" (
+  changes: [Respelling; 4],
+  other_changes: [Respelling; 4],
+) with scenarios {
+  // The last two have a Cyrillic and a fullwidth letter.
+  other_name = each("é a", "éa", "e a", "é \u{430}", "é \u{ff41}")
+  is_same = other_name == "é a"
+  var sheet = "é a", other = Text(other_name)
+  for change in changes { sheet = change.apply(sheet) }
+  for change in other_changes { other = change.apply(other) }
+
+  with_server(() => {
+    desk = set_up_desk()
+    expect desk.book("Ayr", "Bern", slot_on(5, sheet, "09:00")).text_at("slot.sheet") == sheet
+
+    pool = PoolRequest { ..desk.pool("Red", ["Cork", "Oslo"], [9, 12]), sheets: [other] }
+    pool_id = pool.send().text_at("id")
+    time = if is_same { "12:00" } else { "09:00" }
+    expect draw_sheet("pool={pool_id}") == ["{time} {other} Cork v Oslo"]
+    expect organizer().post("/pools/{pool_id}/cancel", "").status() == 200
+
+    on_both = PoolRequest { ..pool, sheets: [sheet, other], times: on_the_day([20]) }
+    expect on_both.send().status() == if is_same { 400 } else { 201 }
+
+    id = desk.book("Cork", "Oslo", slot_on(5, other, "07:00")).text_at("id")
+    for reply in [
+      DelayRequest { from: at_time("07:00"), until: at_time("08:00"), minutes: 30 }.send(),
+      organizer().put("/games/{id}/slot", slot_json(other, "08:00")),
+      desk.book("Cork", "Oslo", slot_on(5, other, "10:00")),
+    ] {
+      expect if is_same { is_conflict(reply, "sheet_busy") } else { reply.status() is 200 | 201 }
+    }
   })
 }
 
