@@ -30,7 +30,7 @@
 11. Two teams never have more than one uncanceled game in a pool, and a game's pool never changes.
 12. A pool's table depends on its own games alone.
 13. A pool is drawn or canceled whole or not at all, even through a crash.
-14. No sheet or team is double-booked, and drawing a pool changes no existing game.
+14. No request double-books a sheet or a team, and drawing a pool changes no existing game.
 15. A delay moves all the games that it takes or none of them, even through a crash, and changes no other
     game. Each starts exactly its minutes later, and is recorded as if it had been moved alone.
 16. A delay changes no score, result, draw shot, dispute or table.
@@ -54,7 +54,8 @@
   remove the person and add them again. A team's waiting entry and dispute stay the team's.
 - The log has the id of each person and team that was removed, since restoring a backup brings them
   back, tokens and all.
-- Team names are unique, and sheets are compared, without regard to case or surrounding spaces.
+- Team names are unique without regard to case or surrounding spaces. Inner spaces and invisible
+  characters count in them, though not in a sheet's name. Sheets with nothing visible are all one sheet.
 - Neither a sheet nor a team is booked for two games whose times overlap. Teams may meet more than
   once, though not in the same pool. A slot's time doesn't limit when scores can be entered. It's shown
   in UTC, with a sign and a six-digit year if it's outside the years 0 to 9999.

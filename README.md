@@ -74,6 +74,17 @@ A correction gets 409 `stale_revision` if the game has never had the revision th
 end or a concession was confirmed or another correction was made after it, even one that left the card
 the same. Nothing else makes it stale. Its record in the history shows the revision that was sent.
 
+## Sheets
+
+A sheet is shown as it was typed. To compare two, the server leaves out invisible characters (Unicode's
+default ignorable ones), counts each run of whitespace as one space, and ignores case and surrounding
+spaces. **Other look-alikes are different sheets, and can be booked for the same time.** So `Sheet A` isn't
+`SheetA`, nor the same name with a Cyrillic or a fullwidth A.
+
+Data from an earlier release may have two games on one sheet at once, under two spellings. Both can be
+scored, moved apart or canceled as usual. Any delay that leaves them overlapping gets 409 `sheet_busy`, even
+one for another day.
+
 ## Pools
 
 `POST /pools` takes 2 to 24 team ids, 1 to 26 sheets and 1 to 500 start times, with no repeats. Unless
@@ -215,8 +226,11 @@ no uncanceled game.
 - The routes' own work, as above. The server is compared with plain models of one game, and of a
   bonspiel of five teams and eight games, in which every row is checked after every step. So are the
   tables of two pools that share teams.
-- That adding or moving a single game never double-books a sheet or a team. Bookings are compared with
-  a plain list of slots.
+- That adding or moving a single game never double-books a sheet or a team, and that a move without
+  `minutes` keeps the game's length. Bookings are compared with a plain list of slots.
+- Which names are one sheet, which the proofs of draws and delays take as given. Each request that compares
+  sheets is tried with generated spellings, and a stored double booking is opened and mended.
+- That a concession or its confirmation is refused if it has any body but `{}`.
 - A pool's pairings, who is at home, which free sheet a game gets, and that a pool gets
   `draw_does_not_fit` only if some game finds no time. Draws are compared with a plain model.
 - A delay's `moved`, which refusal it gets, and that it's refused only as Delays says. Delays are compared

@@ -1,17 +1,16 @@
 // Gives each of a pool's games a time and a sheet. It takes them in order and never goes back, so
 // it may give up on a pool that another arrangement would fit.
 import json { Json }
-import unicode
 import ./card { ScheduledEnds, usual_ends }
 import ./event { Fixture }
 import ./round_robin { Pairing }
-import ./slot { Minutes, Sheet, Slot, usual_minutes }
+import ./slot { key_of_sheet, Minutes, Sheet, Slot, usual_minutes }
 
 pub type TeamIds = List<Text>
   where 2 <= it.size <= 24 and Set.of(it).size == it.size, "must have 2 to 24 different teams"
 
 pub type Sheets = List<Sheet>
-  where 1 <= it.size <= 26 and Set.of(it.map(sheet => unicode.name_key(sheet))).size == it.size,
+  where 1 <= it.size <= 26 and Set.of(it.map(sheet => key_of_sheet(sheet))).size == it.size,
     "must have 1 to 26 different sheets"
 
 pub type Times = List<Moment>
@@ -42,7 +41,7 @@ spec fn is_clear(time: Moment, minutes: Int, slot: Slot, gap: Int) -> Bool {
 
 spec fn Plan.is_free(self, sheet: Sheet, time: Moment, games: [Fixture]) -> Bool {
   every game in games {
-    game.slot.sheet_key() != unicode.name_key(sheet) or is_clear(time, @minutes, game.slot, 0)
+    game.slot.sheet_key() != key_of_sheet(sheet) or is_clear(time, @minutes, game.slot, 0)
   }
 }
 
@@ -181,7 +180,7 @@ spec fn Diary.is_of_sheet(
   times: [Moment],
   games: [Fixture],
 ) -> Bool {
-  @key == unicode.name_key(sheet)
+  @key == key_of_sheet(sheet)
     and @is_free.size == times.size
     and every at, time in times { @is_free[at] == plan.is_free(sheet, time, games) }
 }
@@ -198,7 +197,7 @@ fn Openings.new(plan: Plan) -> Openings {
   is_free = List.filled(plan.times.size, true)
   Openings {
     times: plan.times.sorted(),
-    sheets: plan.sheets.map(sheet => Diary { key: unicode.name_key(sheet), is_free }),
+    sheets: plan.sheets.map(sheet => Diary { key: key_of_sheet(sheet), is_free }),
     teams: plan.teams.map(id => Diary { key: id, is_free }),
   }
 }

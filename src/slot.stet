@@ -5,6 +5,13 @@ import unicode
 pub type Sheet = Text
   where not unicode.trim(it).is_empty() and it.char_count() <= 40, "must have 1 to 40 characters"
 
+// Two names are of one sheet if they have the same key. Invisible characters go first, since one
+// may be inside a run of spaces, or between a letter and its accent.
+pub fn key_of_sheet(sheet: Str) -> Text {
+  visible = unicode.split_where(sheet, unicode.is_default_ignorable).join("")
+  unicode.name_key(unicode.words(visible).join(" "))
+}
+
 pub const max_minutes = 1_440
 pub const usual_minutes = 120
 
@@ -13,7 +20,7 @@ pub type Minutes = Int where 1 <= it <= max_minutes
 pub data Slot { sheet: Sheet, starts_at: Moment, minutes: Minutes = usual_minutes }
 pub Slot is Json
 
-pub fn Slot.sheet_key(self) -> Text { unicode.name_key(@sheet) }
+pub fn Slot.sheet_key(self) -> Text { key_of_sheet(@sheet) }
 
 pub fn Slot.ends_at(self) -> Moment { @starts_at + 1m * @minutes }
 
