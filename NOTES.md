@@ -1,10 +1,6 @@
 # Notes
 
 ## Open questions about the spec
-- **Should a delay that would double-book a sheet or a team be refused?** The ticket moves each game
-  that a delay takes, and doesn't say what happens if one lands on a game that stays, such as one that
-  starts after `until` or is already in progress or final. Rule 14 outranks it, so for now the whole
-  delay gets 409 `sheet_busy` or `team_busy`, as a single move does.
 - **Should the other routes that take no body refuse one, as a concession does?** For now, canceling a
   game or a pool and each `DELETE` ignore it, since their paths say all that they do. So
   `POST /pools/:id/cancel` with `{"games":[…]}` cancels the whole pool.
@@ -59,6 +55,7 @@
 - Neither a sheet nor a team is booked for two games whose times overlap. Teams may meet more than
   once, though not in the same pool. A slot's time doesn't limit when scores can be entered. It's shown
   in UTC, with a sign and a six-digit year if it's outside the years 0 to 9999.
+- A move names no revision, and the later one wins, even over a delay that its sender hadn't seen.
 - A delay is judged by where all the games end up, so a game may take the slot that another leaves. It's
   refused for bad input, then for pushing a game past the last time that a slot can have, then for
   double-booking any sheet, and last for double-booking a team.
@@ -79,6 +76,9 @@
 - Each team has one draw shot in a game, in centimeters to one decimal place. Recording it again
   replaces it. It counts once the game is finished, even by a concession. Removing it is refused for the
   caller's role, then because the game is canceled, and last because that side has no distance.
+- Each page shows the games as they are when it's read, with no warning of changes since the last.
+- After a crash, the server starts on a torn data file with what it can read, and logs that it was torn.
+  After a clean stop, it refuses such a file.
 - The limits are 512 teams, 10,000 games including canceled ones, 20 scheduled ends and 100 in all, 8
   points in an end, 5,000 cm for a draw shot, 24 hours for a slot, and 1,000 changes to one game by a
   team's skips. A name has up to 100 characters, a sheet 40 and a reason or a decision 1,000. A pool

@@ -68,7 +68,8 @@ call $bo GET /standings
 
 A change to a game replies with the game. Games, pools, history and people come in pages: pass `limit`
 (up to 200), and the last page's `next` as `from`. A refusal is `{error, message}`. To retry a write
-safely, send an `Idempotency-Key` header. Only `GET /healthz` needs no token.
+safely, send an `Idempotency-Key` header. A retry never shows a token again, and gets 409 `already_done`.
+Only `GET /healthz` needs no token.
 
 A correction gets 409 `stale_revision` if the game has never had the revision that it names, or if an
 end or a concession was confirmed or another correction was made after it, even one that left the card

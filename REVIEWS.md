@@ -22,7 +22,7 @@
   tied in a chain. Eight delays of 9,999 games, among other reads and writes, all succeeded.
 
 ### For the owner to decide
-Each of these was seen, and could be what you want.
+These are now closed. The first was fixed, and the owner left the others as they are.
 
 1. **Should a game that was forfeited ahead of time block a delay?** In the ticket's pool Red, an umpire
    records that Oslo forfeits to Cork at 15:00. A delay of 90 minutes from 09:00 then gets 409
@@ -68,7 +68,8 @@ allowed a double booking. None is in the program. README.md now says that these 
   through a body; and README.md's example.
 
 ### For the owner to decide
-Each of these was seen, and could be what you want. The four above are still open.
+These are now closed. The first four were fixed, except that a move still names no revision. A retry still
+shows no token, and README.md says so.
 
 1. **Should an umpire be able to remove a draw shot?** Ayr has one shot of 20 cm and a forfeit win, so its
    total is 40 cm, and it's ahead of Bern's 60. An umpire records 150 cm for Ayr in the forfeit, meaning
