@@ -14,6 +14,10 @@ are now.
 `HOST` (127.0.0.1) and `PORT` (8080), and keeps its data in the folder `DATA` (data). If it's called
 by a domain name, list that in `HOSTS`.
 
+**Keep a backup of the data folder.** After a crash, the server starts on a data file that was cut short,
+without what was lost, and only its log says that the file was torn. After a clean stop, it refuses such a
+file.
+
 This plays a game of one end, and has an umpire reverse it:
 
 ```sh
@@ -66,10 +70,19 @@ call $bo GET /standings
 | | `PUT /games/:id/draw-shots/:side` | `{cm}`, for `home` or `away` |
 | | `DELETE /games/:id/draw-shots/:side` | Removes that distance, or gets 409 `no_draw_shot` if there's none |
 
-A change to a game replies with the game. Games, pools, history and people come in pages: pass `limit`
-(up to 200), and the last page's `next` as `from`. A refusal is `{error, message}`. To retry a write
-safely, send an `Idempotency-Key` header. A retry never shows a token again, and gets 409 `already_done`.
-Only `GET /healthz` needs no token.
+A change to a game replies with the game. A refusal is `{error, message}`. Only `GET /healthz` needs no
+token.
+
+Canceling a game or a pool, and each `DELETE`, ignores any body. So canceling a pool cancels all its games,
+even if the body lists just some of them.
+
+Games, pools, history and people come in pages. Pass `limit` (up to 200), and the last page's `next` as
+`from`. Each page shows the games as they are when it's read, so pages may repeat or miss a game that moves
+between them.
+
+To retry a write safely, send an `Idempotency-Key` header. A retry never shows a token again, and gets 409
+`already_done`. If the reply with a new token is lost, find that person in `GET /people`, remove them and
+add them again.
 
 A correction gets 409 `stale_revision` if the game has never had the revision that it names, or if an
 end or a concession was confirmed or another correction was made after it, even one that left the card
