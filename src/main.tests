@@ -12,21 +12,12 @@ import ./draw_model { model_draw, Placed, Wish }
 import ./event as events
 import ./ranking { DrawShots, Win }
 import ./ranking_model { model_place }
-
-const organizer_token = "olga-0123456789abcdef"
-
-fn with_server(scene: fn()) {
-  scenarios.run(main, settings: ["ORGANIZER_TOKENS=olga:{organizer_token}"], scene)
-}
-
-fn organizer() -> TestClient {
-  as_user("olga").with_header("authorization", "Bearer {organizer_token}")
-}
-
-fn named(name: Str) -> Text { json.object().put("name", name).finish() }
-
-fn is_conflict(reply: Reply, code: Str) -> Bool {
-  reply.status() == 409 and reply.text_at("error") == code
+import ./scenes/helpers {
+  add_person, add_team, at_time, award, book, book_in, card_json, credits, Day, DelayRequest, Desk,
+  draw_sheet, game_json, has_moved, id_of, is_conflict, listed_games, Match, measure, named,
+  on_the_day, organizer, organizer_token, path_of, pool_count, PoolRequest, red_draw, revisions,
+  score_json, set_up_desk, set_up_match, set_up_red, slot_json, slot_on, statuses_of_games,
+  table_of_draw_shots, table_of_standings, with_key, with_server,
 }
 
 // ## Teams
@@ -49,8 +40,6 @@ test "a team needs a name of its own, even after a crash" with scenarios {
     expect is_conflict(organizer().post("/teams", named("ayr ")), "name_taken")
   })
 }
-
-fn add_team(name: Str) -> Text { organizer().post("/teams", named(name)).text_at("id") }
 
 test "teams are listed by name, and can be renamed" with scenarios {
   with_server(() => {
@@ -75,12 +64,6 @@ test "removing a team revokes its skip's token" with scenarios {
 }
 
 // ## People
-
-fn add_person(path: Str, name: Str) -> TestClient {
-  as_user(name).with_login(organizer().post(path, named(name)), token_at: "token")
-}
-
-fn id_of(person: TestClient) -> Text { person.get("/me").text_at("id") }
 
 test "a token signs in the person that it was issued for" with scenarios {
   with_server(() => {
@@ -121,19 +104,6 @@ test "umpires and skips can't hand out or revoke tokens, even under an organizer
 }
 
 // ## The draw
-
-fn slot_json(sheet: Str, time: Str) -> Text {
-  json.object().put("sheet", sheet).put("starts_at", "2027-03-05T{time}:00Z").finish()
-}
-
-// A game of two ends, which takes two hours.
-fn game_json(home: Str, away: Str, sheet: Str, time: Str) -> Text {
-  "\{\"home\":\"{home}\",\"away\":\"{away}\",\"scheduled_ends\":2,\"slot\":{slot_json(sheet, time)}}"
-}
-
-fn book(home: Str, away: Str, sheet: Str, time: Str) -> Reply {
-  organizer().post("/games", game_json(home, away, sheet, time))
-}
 
 test "only an organizer schedules a game, and only between two teams that exist" with scenarios {
   with_server(() => {
@@ -257,38 +227,6 @@ test "a game's history comes in pages, and says when each change was made" with 
 }
 
 // ## Scoring
-
-// Ann's team is at home to Bo's. `path` is their game's.
-data Match { path: Text, ann: TestClient, bo: TestClient, umpire: TestClient }
-
-fn set_up_match() -> Match {
-  (ayr, bern) = (add_team("Ayr"), add_team("Bern"))
-  Match {
-    path: "/games/{book(ayr, bern, "A", "09:00").text_at("id")}",
-    ann: add_person("/teams/{ayr}/skip", "Ann"),
-    bo: add_person("/teams/{bern}/skip", "Bo"),
-    umpire: add_person("/umpires", "Una"),
-  }
-}
-
-fn score_json(home: Int, away: Int) -> Text {
-  json.object().put("home", home).put("away", away).finish()
-}
-
-fn Match.show(self) -> Reply { @umpire.get(@path) }
-
-fn Match.enter(self, by: TestClient, number: Int, home: Int, away: Int) -> Reply {
-  by.put("{@path}/ends/{number}", score_json(home, away))
-}
-
-fn Match.confirm(self, by: TestClient, number: Int, home: Int, away: Int) -> Reply {
-  by.post("{@path}/ends/{number}/confirm", score_json(home, away))
-}
-
-fn Match.agree(self, number: Int, home: Int, away: Int) -> Reply {
-  expect @enter(@ann, number, home, away).status() == 200
-  @confirm(@bo, number, home, away)
-}
 
 test "an end counts only once the opposing skip confirms it" with scenarios {
   with_server(() => {
@@ -450,22 +388,6 @@ test "confirming a concession doesn't confirm an end" with scenarios {
 }
 
 // ## Corrections
-
-// `ends` has the home and away points of each end, and `conceded_by` is JSON.
-fn card_json(revision: Int, ends: [(Int, Int)], conceded_by: Str = "null") -> Text {
-  scores = ends.map(((home, away)) => score_json(home, away)).join(",")
-  `{"reason":"measured","revision":`
-    + "{revision}"
-    + `,"ends":[`
-    + scores
-    + `],"conceded_by":`
-    + conceded_by
-    + "}"
-}
-
-fn Match.correct(self, ends: [(Int, Int)], conceded_by: Str = "null") -> Reply {
-  @umpire.put("{@path}/card", card_json(@show().int_at("revision"), ends, conceded_by))
-}
 
 test "only an umpire changes an agreed result, and the history keeps both" with scenarios {
   with_server(() => {
@@ -650,14 +572,6 @@ test "a skip who floods a game stops only their own team" with scenarios {
 
 // ## Disputes
 
-fn Match.dispute(self, by: TestClient) -> Reply {
-  by.post("{@path}/disputes", `{"reason":"That stone was burned."}`)
-}
-
-fn Match.rule_on(self, by: TestClient, number: Int) -> Reply {
-  by.post("{@path}/disputes/{number}/ruling", `{"decision":"It was not."}`)
-}
-
 test "a disputed result stands, and is listed until an umpire rules on it" with scenarios {
   with_server(() => {
     game = set_up_match()
@@ -696,10 +610,6 @@ test "each team has one open dispute at a time, which only its own ruling closes
 
 // ## Draw shots
 
-fn Match.measure(self, by: TestClient, side: Str, cm: Str) -> Reply {
-  by.put("{@path}/draw-shots/{side}", `{"cm":` + cm + "}")
-}
-
 test "only an umpire records a draw shot, and may measure it again" with scenarios {
   with_server(() => {
     game = set_up_match()
@@ -721,15 +631,6 @@ test "only an umpire records a draw shot, and may measure it again" with scenari
 }
 
 // ## Standings
-
-// Each row's rank, name, wins and losses.
-fn table_of_standings(path: Str = "/standings") -> List<Text> {
-  reply = organizer().get(path)
-  List.filled_by(reply.int_at("items.size"), at => {
-    (wins, losses) = (reply.int_at("items.{at}.wins"), reply.int_at("items.{at}.losses"))
-    "{reply.int_at("items.{at}.rank")} {reply.text_at("items.{at}.name")} {wins}-{losses}"
-  })
-}
 
 test "the standings count a game once it's agreed, and follow each correction" with scenarios {
   with_server(() => {
@@ -816,20 +717,6 @@ test "reading the draw or the standings needs a token" with scenarios {
   })
 }
 
-// Each row's name, draw-shot total and number of missing draw shots.
-fn table_of_draw_shots(path: Str = "/standings") -> List<Text> {
-  reply = organizer().get(path)
-  List.filled_by(reply.int_at("items.size"), at => {
-    total = reply.json_at("items.{at}.draw_shot_total_cm")
-    "{reply.text_at("items.{at}.name")} {total} {reply.int_at("items.{at}.missing_draw_shots")}"
-  })
-}
-
-fn Match.measure_both(self, home: Str, away: Str) {
-  expect @measure(@umpire, "home", home).status() == 200
-  expect @measure(@umpire, "away", away).status() == 200
-}
-
 test "the losing skip can't take an agreed result out of the standings by disputing it"
     with scenarios {
   with_server(() => {
@@ -884,11 +771,6 @@ fn home_win(like: Match, hour: Int, home: (Str, Str), away: (Str, Str)) -> Match
   game
 }
 
-// Another game with the same umpire.
-fn Match.another(self, hour: Int, home: Str, away: Str) -> Match {
-  Match { ..self, path: "/games/{book(home, away, "A", "{hour}:00").text_at("id")}" }
-}
-
 // Ayr, Bern and Cork beat one another in a circle, and they all beat Oslo, which forfeits to Ayr.
 data Circle { cork_ayr: Match, forfeit: Match }
 
@@ -905,12 +787,6 @@ fn set_up_circle() -> Circle {
   forfeit = ayr_bern.another(19, ayr, oslo)
   expect forfeit.correct([], conceded_by: `"away"`).text_at("winner") == "home"
   Circle { cork_ayr, forfeit }
-}
-
-// Each row's number of credited draw shots.
-fn credits(path: Str = "/standings") -> List<Int> {
-  reply = organizer().get(path)
-  List.filled_by(reply.int_at("items.size"), at => reply.int_at("items.{at}.credited_draw_shots"))
 }
 
 test "a team that drew best ranks first, though an opponent didn't turn up" with scenarios {
@@ -986,64 +862,6 @@ test "the mean is rounded before it's credited for each forfeit" with scenarios 
 }
 
 // ## Pools
-
-// The teams of the pools' tests, whose ids are kept by name.
-data Desk { ids: Map<Text, Text> }
-
-fn set_up_desk() -> Desk {
-  Desk { ids: Map.of(["Ayr", "Bern", "Cork", "Oslo", "Perth"], name => (name, add_team(name))) }
-}
-
-fn Desk.id(self, name: Str) -> Text { @ids.get(name) else "nowhere" }
-
-data PoolRequest is json.Json {
-  name: Text,
-  teams: List<Text>,
-  sheets: List<Text> = ["A", "B"],
-  times: List<Text>,
-  minutes: Int? = none,
-  scheduled_ends: Int? = none,
-  rest_minutes: Int? = none,
-}
-
-fn PoolRequest.send(self, by: TestClient = organizer()) -> Reply {
-  by.post("/pools", json.encode(self))
-}
-
-fn on_the_day(hours: [Int]) -> List<Text> {
-  hours.map(hour => "2027-03-05T{hour.zero_pad(2)}:00:00Z")
-}
-
-fn Desk.pool(self, name: Str, teams: [Str], hours: [Int]) -> PoolRequest {
-  PoolRequest { name, teams: teams.map(team => @id(team)), times: on_the_day(hours) }
-}
-
-fn Desk.red(self) -> PoolRequest { @pool("Red", ["Ayr", "Bern", "Cork", "Oslo"], [15, 9, 12]) }
-
-const red_draw: List<Text> = [
-  "09:00 A Ayr v Oslo",
-  "09:00 B Bern v Cork",
-  "12:00 A Cork v Ayr",
-  "12:00 B Oslo v Bern",
-  "15:00 A Ayr v Bern",
-  "15:00 B Cork v Oslo",
-]
-
-// The id of each game that's listed, with its time, its sheet and its teams.
-fn listed_games(query: Str = "") -> List<(Text, Text)> {
-  reply = organizer().get("/games?limit=200&{query}")
-  List.filled_by(reply.int_at("items.size"), at => {
-    [id, time, sheet, home, away] = [
-      "id", "slot.starts_at", "slot.sheet", "home.name", "away.name",
-    ].map(field => reply.text_at("items.{at}.{field}")) else never
-
-    (id, "{time[11..16]} {sheet} {home} v {away}")
-  })
-}
-
-fn draw_sheet(query: Str = "") -> List<Text> { listed_games(query).map(((_, line)) => line) }
-
-fn pool_count() -> Int { organizer().get("/pools").int_at("items.size") }
 
 test "a pool of four is drawn as six ordinary games" with scenarios {
   with_server(() => {
@@ -1167,19 +985,6 @@ test "a pool needs a name of its own, and teams, sheets and times without repeat
   })
 }
 
-// The path of the first game that's listed with these teams, as in "Ayr v Oslo".
-fn path_of(teams: Str) -> Text {
-  (id, _) =
-    listed_games().first_where(((_, line)) => line.ends_with(teams)) else panic("no such game")
-  "/games/{id}"
-}
-
-fn book_in(pool: Str, home: Str, away: Str, time: Str, sheet: Str = "A") -> Reply {
-  slot = json.object().put("sheet", sheet).put("starts_at", "2027-03-05T{time}:00Z")
-  fixture = json.object().put("home", home).put("away", away).put("pool", pool).object("slot", slot)
-  organizer().post("/games", fixture.finish())
-}
-
 test "a game is added to a pool only in place of a canceled one" with scenarios {
   with_server(() => {
     desk = set_up_desk()
@@ -1242,20 +1047,6 @@ test "a pool's game keeps its pool when it's moved, and needs no rest then" with
     expect is_conflict(organizer().put(slot, slot_json("B", "10:59")), "team_busy")
     expect organizer().put(slot, slot_json("B", "11:00")).text_at("pool") == blue
   })
-}
-
-// Has the umpire record eight ends, which this side wins.
-fn award(umpire: TestClient, path: Str, side: Str) {
-  ends = List.filled(8, if side == "home" { (1, 0) } else { (0, 1) })
-  card = card_json(umpire.get(path).int_at("revision"), ends)
-  expect umpire.put("{path}/card", card).text_at("winner") == side
-}
-
-fn measure(umpire: TestClient, path: Str, home_cm: Int, away_cm: Int) {
-  for (side, cm) in [("home", home_cm), ("away", away_cm)] {
-    expect umpire.put("{path}/draw-shots/{side}", json.object().put("cm", cm).finish()).status()
-      == 200
-  }
 }
 
 test "a pool's table follows its own games and their corrections, and not the final"
@@ -1364,32 +1155,7 @@ test "if several of a pool's games can't be canceled, the first that was made gi
   })
 }
 
-fn statuses_of_games() -> List<Text> {
-  reply = organizer().get("/games")
-  List.filled_by(reply.int_at("items.size"), at => reply.text_at("items.{at}.status"))
-}
-
 // ## Delays
-
-fn at_time(time: Str, day: Int = 5) -> Text { "2027-03-{day.zero_pad(2)}T{time}:00.000Z" }
-
-data DelayRequest is json.Json { from: Text, until: Text = "2027-03-06T00:00:00Z", minutes: Int }
-
-fn DelayRequest.send(self, by: TestClient = organizer()) -> Reply {
-  by.post("/delays", json.encode(self))
-}
-
-fn has_moved(reply: Reply, count: Int) -> Bool {
-  reply.status() == 200 and reply.body == json.object().put("moved", count).finish()
-}
-
-// `red` is the id of the pool Red.
-data Day { desk: Desk, red: Text }
-
-fn set_up_red() -> Day {
-  desk = set_up_desk()
-  Day { desk, red: desk.red().send().text_at("id") }
-}
 
 // The pool Red, and a final on the next morning.
 fn set_up_day() -> Day {
@@ -1398,19 +1164,10 @@ fn set_up_day() -> Day {
   day
 }
 
-fn Day.add_skip(self, team: Str) -> TestClient {
-  add_person("/teams/{@desk.id(team)}/skip", "{team}'s skip")
-}
-
 fn noon_delay() -> DelayRequest { DelayRequest { from: at_time("12:00"), minutes: 45 } }
 
 // Each of these has every game, in the order that they're listed.
 fn start_times() -> Text { draw_sheet().map(line => Text(line[..5])).join(" ") }
-
-fn revisions() -> List<Int> {
-  reply = organizer().get("/games")
-  List.filled_by(reply.int_at("items.size"), at => reply.int_at("items.{at}.revision"))
-}
 
 fn games_and_histories() -> List<Text> {
   listed_games().map(((id, _)) => {
@@ -1771,15 +1528,6 @@ test "an umpire removes just one distance that's there, which makes no correctio
 }
 
 // ## A moved game's length
-
-fn slot_on(day: Int, sheet: Str, time: Str) -> json.Writer {
-  json.object().put("sheet", sheet).put("starts_at", at_time(time, day))
-}
-
-fn Desk.book(self, home: Str, away: Str, slot: json.Writer) -> Reply {
-  fixture = json.object().put("home", @id(home)).put("away", @id(away)).object("slot", slot)
-  organizer().post("/games", fixture.finish())
-}
 
 test "a game that's moved without `minutes` keeps its length, and holds its sheet for all of it"
     with scenarios {
@@ -2209,10 +1957,6 @@ test "a revoked token stays revoked after a power loss, and the others still wor
 }
 
 // ## Failures and generated requests
-
-fn with_key(client: TestClient, key: Str) -> TestClient {
-  client.with_header("idempotency-key", key)
-}
 
 // This runs many times, with a crash, a power loss or a disk fault at each write in turn.
 test "whatever fails, an acknowledged result is kept, and a retry doesn't repeat it"
