@@ -13,11 +13,11 @@ import ./event as events
 import ./ranking { DrawShots, Win }
 import ./ranking_model { model_place }
 import ./scenes/helpers {
-  add_person, add_team, at_time, award, book, book_in, card_json, credits, Day, DelayRequest, Desk,
-  draw_sheet, game_json, has_moved, id_of, is_conflict, listed_games, Match, measure, named,
-  on_the_day, organizer, organizer_token, path_of, pool_count, PoolRequest, red_draw, revisions,
-  score_json, set_up_desk, set_up_match, set_up_red, slot_json, slot_on, statuses_of_games,
-  table_of_draw_shots, table_of_standings, with_key, with_server,
+  add_person, add_team, at_hours, at_time, award, book, card_json, credits, Day, DelayRequest, Desk,
+  draw_sheet, game_path, has_moved, id_of, is_conflict, listed_games, Match, measure, named,
+  organizer, organizer_token, path_of, pool_count, PoolRequest, red_draw, revisions, score_json,
+  set_up_desk, set_up_match, set_up_red, slot_at, statuses_of_games, table_of_draw_shots,
+  table_of_standings, with_key, with_server,
 }
 
 // ## Teams
@@ -109,13 +109,13 @@ test "only an organizer schedules a game, and only between two teams that exist"
   with_server(() => {
     (ayr, bern) = (add_team("Ayr"), add_team("Bern"))
     for person in [add_person("/teams/{ayr}/skip", "Ann"), add_person("/umpires", "Una")] {
-      expect person.post("/games", game_json(ayr, bern, "A", "09:00")).status() == 403
+      expect book(ayr, bern, slot_at("A", "09:00"), by: person).status() == 403
     }
 
-    expect book(ayr, ayr, "A", "09:00").contains("a team can't play itself")
-    expect book(ayr, "nowhere", "A", "09:00").text_at("field") == "away"
-    expect book("nowhere", ayr, "A", "09:00").text_at("field") == "home"
-    id = book(ayr, bern, "A", "09:00").text_at("id")
+    expect book(ayr, ayr, slot_at("A", "09:00")).contains("a team can't play itself")
+    expect book(ayr, "nowhere", slot_at("A", "09:00")).text_at("field") == "away"
+    expect book("nowhere", ayr, slot_at("A", "09:00")).text_at("field") == "home"
+    id = book(ayr, bern, slot_at("A", "09:00")).text_at("id")
     expect organizer().get("/games/{id}").text_at("away.name") == "Bern"
     expect is_conflict(organizer().delete("/teams/{bern}"), "has_games")
   })
@@ -125,16 +125,16 @@ test "neither a sheet nor a team is booked twice at once" with scenarios {
   with_server(() => {
     (ayr, bern, cork, oslo) =
       (add_team("Ayr"), add_team("Bern"), add_team("Cork"), add_team("Oslo"))
-    expect book(ayr, bern, "A", "09:00").status() == 201
+    expect book(ayr, bern, slot_at("A", "09:00")).status() == 201
     for time in ["07:01", "09:00", "10:59"] {
-      expect is_conflict(book(cork, oslo, "a", time), "sheet_busy")
-      expect is_conflict(book(cork, ayr, "B", time), "team_busy")
-      expect is_conflict(book(bern, oslo, "B", time), "team_busy")
+      expect is_conflict(book(cork, oslo, slot_at("a", time)), "sheet_busy")
+      expect is_conflict(book(cork, ayr, slot_at("B", time)), "team_busy")
+      expect is_conflict(book(bern, oslo, slot_at("B", time)), "team_busy")
     }
 
-    expect book(cork, oslo, "B", "09:00").status() == 201
-    expect book(ayr, cork, "A", "11:00").status() == 201
-    expect book(ayr, oslo, "A", "07:00").status() == 201
+    expect book(cork, oslo, slot_at("B", "09:00")).status() == 201
+    expect book(ayr, cork, slot_at("A", "11:00")).status() == 201
+    expect book(ayr, oslo, slot_at("A", "07:00")).status() == 201
   })
 }
 
@@ -144,11 +144,11 @@ test "a game that takes a whole day holds its sheet and its teams to the last mi
     (ayr, bern, cork, oslo) =
       (add_team("Ayr"), add_team("Bern"), add_team("Cork"), add_team("Oslo"))
     all_day = `{"sheet":"A","starts_at":"2027-03-04T10:00:00+01:00","minutes":1440}`
-    id = book(ayr, bern, "A", "09:00").text_at("id")
+    id = book(ayr, bern, slot_at("A", "09:00")).text_at("id")
     expect organizer().put("/games/{id}/slot", all_day).status() == 200
-    expect is_conflict(book(cork, oslo, "A", "08:59"), "sheet_busy")
-    expect is_conflict(book(cork, bern, "B", "08:59"), "team_busy")
-    expect book(cork, bern, "A", "09:00").status() == 201
+    expect is_conflict(book(cork, oslo, slot_at("A", "08:59")), "sheet_busy")
+    expect is_conflict(book(cork, bern, slot_at("B", "08:59")), "team_busy")
+    expect book(cork, bern, slot_at("A", "09:00")).status() == 201
   })
 }
 
@@ -156,22 +156,18 @@ test "a sheet isn't booked twice at the first or the last time that a slot can h
     with scenarios {
   starts_at = each("-016298-09-08T13:14:56.576512Z", "+020237-04-25T10:45:03.423488Z")
   with_server(() => {
-    fixture = json.object()
-      .put("home", add_team("Ayr"))
-      .put("away", add_team("Bern"))
-      .object("slot", json.object().put("sheet", "A").put("starts_at", starts_at))
-      .finish()
-
-    expect organizer().post("/games", fixture).status() == 201
-    expect is_conflict(organizer().post("/games", fixture), "sheet_busy")
+    (ayr, bern) = (add_team("Ayr"), add_team("Bern"))
+    slot = json.object().put("sheet", "A").put("starts_at", starts_at).finish()
+    expect book(ayr, bern, slot).status() == 201
+    expect is_conflict(book(ayr, bern, slot), "sheet_busy")
   })
 }
 
 test "games are listed by time, in pages, for everyone or for one team" with scenarios {
   with_server(() => {
     (ayr, bern, cork) = (add_team("Ayr"), add_team("Bern"), add_team("Cork"))
-    late = book(ayr, bern, "A", "15:00").text_at("id")
-    early = book(cork, ayr, "A", "09:00").text_at("id")
+    late = book(ayr, bern, slot_at("A", "15:00")).text_at("id")
+    early = book(cork, ayr, slot_at("A", "09:00")).text_at("id")
     first = organizer().get("/games?limit=1")
     expect first.text_at("items.0.id") == early
     expect organizer().get("/games?from={first.text_at("next")}").text_at("items.0.id") == late
@@ -183,21 +179,21 @@ test "games are listed by time, in pages, for everyone or for one team" with sce
 test "a game is moved only to a free slot, and canceling it frees its slot" with scenarios {
   with_server(() => {
     (ayr, bern, cork) = (add_team("Ayr"), add_team("Bern"), add_team("Cork"))
-    first = "/games/{book(ayr, bern, "A", "09:00").text_at("id")}"
-    second = "/games/{book(ayr, cork, "B", "12:00").text_at("id")}"
-    expect organizer().put("{second}/slot", slot_json("B", "11:00")).status() == 200
-    expect is_conflict(organizer().put("{second}/slot", slot_json("B", "10:00")), "team_busy")
+    first = game_path(book(ayr, bern, slot_at("A", "09:00")))
+    second = game_path(book(ayr, cork, slot_at("B", "12:00")))
+    expect organizer().put("{second}/slot", slot_at("B", "11:00")).status() == 200
+    expect is_conflict(organizer().put("{second}/slot", slot_at("B", "10:00")), "team_busy")
     expect organizer().post("{first}/cancel", "").text_at("status") == "canceled"
-    expect organizer().put("{second}/slot", slot_json("A", "10:00")).text_at("slot.sheet") == "A"
-    expect is_conflict(organizer().put("{first}/slot", slot_json("C", "18:00")), "game_canceled")
+    expect organizer().put("{second}/slot", slot_at("A", "10:00")).text_at("slot.sheet") == "A"
+    expect is_conflict(organizer().put("{first}/slot", slot_at("C", "18:00")), "game_canceled")
   })
 }
 
 test "a game's history has each change that was made, and none that was refused" with scenarios {
   with_server(() => {
     (ayr, bern) = (add_team("Ayr"), add_team("Bern"))
-    game = "/games/{book(ayr, bern, "A", "09:00").text_at("id")}"
-    expect organizer().put("{game}/slot", slot_json("B", "09:00")).int_at("revision") == 2
+    game = game_path(book(ayr, bern, slot_at("A", "09:00")))
+    expect organizer().put("{game}/slot", slot_at("B", "09:00")).int_at("revision") == 2
     expect add_person("/umpires", "Una").post("{game}/cancel", "").status() == 403
     records = organizer().get("{game}/history")
     expect records.int_at("items.size") == 2
@@ -211,10 +207,10 @@ test "a game's history has each change that was made, and none that was refused"
 test "a game's history comes in pages, and says when each change was made" with scenarios {
   with_server(() => {
     (ayr, bern) = (add_team("Ayr"), add_team("Bern"))
-    game = "/games/{book(ayr, bern, "A", "09:00").text_at("id")}"
+    game = game_path(book(ayr, bern, slot_at("A", "09:00")))
     scenarios.wait(1h)
-    expect organizer().put("{game}/slot", slot_json("B", "09:00")).status() == 200
-    expect book(ayr, bern, "A", "12:00").status() == 201
+    expect organizer().put("{game}/slot", slot_at("B", "09:00")).status() == 200
+    expect book(ayr, bern, slot_at("A", "12:00")).status() == 201
 
     first = organizer().get("{game}/history?limit=1")
     expect first.int_at("items.size") == 1
@@ -452,13 +448,8 @@ test "a correction and a confirmation at the same time never overwrite each othe
 // A game of eight ends, whose first end was agreed as 2-0 at revision 3.
 fn set_up_second_end() -> Match {
   short = set_up_match()
-  fixture = json.object()
-    .put("home", short.show().text_at("home.team"))
-    .put("away", short.show().text_at("away.team"))
-    .object("slot", json.object().put("sheet", "A").put("starts_at", "2027-03-06T09:00:00Z"))
-
-  id = organizer().post("/games", fixture.finish()).text_at("id")
-  game = Match { ..short, path: "/games/{id}" }
+  (ayr, bern) = (short.show().text_at("home.team"), short.show().text_at("away.team"))
+  game = Match { ..short, path: game_path(book(ayr, bern, slot_at("A", "09:00", day: 6))) }
   expect game.agree(1, 2, 0).int_at("revision") == 3
   game
 }
@@ -524,7 +515,7 @@ test "a concession makes a correction stale once it's confirmed, but a move or a
       expect game.ann.post("{game.path}/concession/confirm", "").status() == 200
     }
 
-    expect organizer().put("{game.path}/slot", slot_json("B", "15:00")).status() == 200
+    expect organizer().put("{game.path}/slot", slot_at("B", "15:00")).status() == 200
     expect game.rule_on(game.umpire, game.dispute(game.bo).int_at("revision")).status() == 200
     reply = game.reverse_first_end(3)
     expect if is_confirmed { is_conflict(reply, "stale_revision") } else { reply.status() == 200 }
@@ -653,8 +644,8 @@ test "draw shots rank a circle of wins, until a correction breaks the circle" wi
     first = set_up_match()
     (ayr, bern) = (first.show().text_at("home.team"), first.show().text_at("away.team"))
     cork = add_team("Cork")
-    second = Match { ..first, path: "/games/{book(bern, cork, "A", "11:00").text_at("id")}" }
-    third = Match { ..first, path: "/games/{book(cork, ayr, "A", "13:00").text_at("id")}" }
+    second = first.another(11, bern, cork)
+    third = first.another(13, cork, ayr)
     for (game, home, away) in [
       (first, "30.5", "20"),
       (second, "20.1", "10"),
@@ -679,7 +670,7 @@ test "a team that won the only game between two level teams is ahead on worse dr
   with_server(() => {
     first = set_up_match()
     (ayr, cork) = (first.show().text_at("home.team"), add_team("Cork"))
-    second = Match { ..first, path: "/games/{book(ayr, cork, "A", "11:00").text_at("id")}" }
+    second = first.another(11, ayr, cork)
     expect first.correct([(0, 1), (0, 0)]).status() == 200
     expect second.correct([(1, 0), (0, 0)]).status() == 200
     expect first.measure(first.umpire, "away", "199.6").status() == 200
@@ -904,11 +895,11 @@ test "a team rests between its games for as long as the organizer asks" with sce
 test "a pool is drawn around the games that are there, or not at all" with scenarios {
   with_server(() => {
     desk = set_up_desk()
-    friendly = book(desk.id("Ayr"), desk.id("Perth"), " a", "10:00")
+    friendly = book(desk.id("Ayr"), desk.id("Perth"), slot_at(" a", "10:00"))
     expect is_conflict(desk.red().send(), "draw_does_not_fit")
     expect draw_sheet().size == 1 and pool_count() == 0
 
-    expect PoolRequest { ..desk.red(), times: on_the_day([15, 9, 12, 18]) }.send().status() == 201
+    expect PoolRequest { ..desk.red(), times: at_hours([15, 9, 12, 18]) }.send().status() == 201
     expect draw_sheet() == [
       "09:00 B Bern v Cork",
       "10:00  a Ayr v Perth",
@@ -991,23 +982,23 @@ test "a game is added to a pool only in place of a canceled one" with scenarios 
     (ayr, oslo, perth) = (desk.id("Ayr"), desk.id("Oslo"), desk.id("Perth"))
     red = desk.red().send().text_at("id")
     for time in ["18:00", "09:00"] {
-      expect is_conflict(book_in(red, oslo, ayr, time), "already_paired")
-      expect is_conflict(book_in(red, ayr, oslo, time), "already_paired")
+      expect is_conflict(book(oslo, ayr, slot_at("A", time), pool: red), "already_paired")
+      expect is_conflict(book(ayr, oslo, slot_at("A", time), pool: red), "already_paired")
     }
 
     expect organizer().post("{path_of("Ayr v Oslo")}/cancel", "").text_at("pool") == red
-    expect is_conflict(book_in(red, oslo, ayr, "12:00"), "sheet_busy")
-    replay = book_in(red, oslo, ayr, "18:00")
+    expect is_conflict(book(oslo, ayr, slot_at("A", "12:00"), pool: red), "sheet_busy")
+    replay = book(oslo, ayr, slot_at("A", "18:00"), pool: red)
     expect replay.status() == 201 and replay.text_at("pool") == red
     expect organizer().get("{path_of("Oslo v Ayr")}/history").text_at("items.0.event.pool") == red
-    expect is_conflict(book_in(red, oslo, ayr, "18:00"), "already_paired")
+    expect is_conflict(book(oslo, ayr, slot_at("A", "18:00"), pool: red), "already_paired")
 
     for (field, reply) in [
-      ("away", book_in(red, ayr, perth, "21:00")),
-      ("home", book_in(red, perth, ayr, "21:00")),
-      ("pool", book_in("nowhere", ayr, oslo, "21:00")),
-      ("pool", book_in("", ayr, oslo, "21:00")),
-      ("pool", book_in("x".repeat(40_000), ayr, oslo, "21:00")),
+      ("away", book(ayr, perth, slot_at("A", "21:00"), pool: red)),
+      ("home", book(perth, ayr, slot_at("A", "21:00"), pool: red)),
+      ("pool", book(ayr, oslo, slot_at("A", "21:00"), pool: "nowhere")),
+      ("pool", book(ayr, oslo, slot_at("A", "21:00"), pool: "")),
+      ("pool", book(ayr, oslo, slot_at("A", "21:00"), pool: "x".repeat(40_000))),
     ] {
       expect reply.status() == 400 and reply.text_at("field") == field
     }
@@ -1024,7 +1015,7 @@ test "games are listed for one pool, along with the other filters" with scenario
     desk = set_up_desk()
     red = desk.red().send().text_at("id")
     blue = desk.pool("Blue", ["Oslo", "Ayr"], [18]).send().text_at("id")
-    expect book(desk.id("Ayr"), desk.id("Oslo"), "A", "21:00").status() == 201
+    expect book(desk.id("Ayr"), desk.id("Oslo"), slot_at("A", "21:00")).status() == 201
     ann = add_person("/teams/{desk.id("Ayr")}/skip", "Ann")
     for teams in ["Ayr v Bern", "Oslo v Ayr"] {
       expect ann.post("{path_of(teams)}/disputes", `{"reason":"Bad ice."}`).status() == 200
@@ -1044,8 +1035,8 @@ test "a pool's game keeps its pool when it's moved, and needs no rest then" with
     request = set_up_desk().pool("Blue", ["Ayr", "Bern", "Cork"], [9, 13, 17])
     blue = PoolRequest { ..request, rest_minutes: 120 }.send().text_at("id")
     slot = "{path_of("Cork v Ayr")}/slot"
-    expect is_conflict(organizer().put(slot, slot_json("B", "10:59")), "team_busy")
-    expect organizer().put(slot, slot_json("B", "11:00")).text_at("pool") == blue
+    expect is_conflict(organizer().put(slot, slot_at("B", "10:59")), "team_busy")
+    expect organizer().put(slot, slot_at("B", "11:00")).text_at("pool") == blue
   })
 }
 
@@ -1071,7 +1062,7 @@ test "a pool's table follows its own games and their corrections, and not the fi
     expect credits(red) == [1, 0, 0, 0]
 
     before = umpire.get(red).body
-    final = "/games/{book(desk.id("Ayr"), desk.id("Cork"), "A", "19:00").text_at("id")}"
+    final = game_path(book(desk.id("Ayr"), desk.id("Cork"), slot_at("A", "19:00"), ends: 2))
     expect umpire.put("{final}/card", card_json(1, [(0, 1), (0, 0)])).text_at("winner") == "away"
     measure(umpire, final, 190, 10)
     expect umpire.get(red).body == before
@@ -1112,7 +1103,10 @@ test "a pool is canceled with all its games or not at all, and can then be drawn
     expect ann.get("/pools/{red}").body == canceled.body
     expect table_of_standings("/pools/{red}/standings").size == 4
     expect is_conflict(organizer().post("/pools/{red}/cancel", ""), "pool_canceled")
-    expect is_conflict(book_in(red, desk.id("Ayr"), desk.id("Bern"), "18:00"), "pool_canceled")
+    expect is_conflict(
+      book(desk.id("Ayr"), desk.id("Bern"), slot_at("A", "18:00"), pool: red),
+      "pool_canceled",
+    )
     expect organizer().post("/pools/nowhere/cancel", "").status() == 404
 
     again = desk.red().send()
@@ -1128,9 +1122,9 @@ test "canceling a pool waits for a ruling, takes a replacement too, and leaves o
     (ayr, bern) = (desk.id("Ayr"), desk.id("Bern"))
     blue = desk.pool("Blue", ["Ayr", "Bern"], [9]).send().text_at("id")
     expect desk.pool("Green", ["Ayr", "Bern"], [11]).send().status() == 201
-    expect book(ayr, bern, "A", "13:00").status() == 201
+    expect book(ayr, bern, slot_at("A", "13:00")).status() == 201
     expect organizer().post("{path_of("Ayr v Bern")}/cancel", "").status() == 200
-    replay = "/games/{book_in(blue, bern, ayr, "15:00").text_at("id")}"
+    replay = game_path(book(bern, ayr, slot_at("A", "15:00"), pool: blue))
 
     ann = add_person("/teams/{ayr}/skip", "Ann")
     expect ann.post("{replay}/disputes", `{"reason":"Bad ice."}`).status() == 200
@@ -1150,7 +1144,7 @@ test "if several of a pool's games can't be canceled, the first that was made gi
     ann = add_person("/teams/{desk.id("Ayr")}/skip", "Ann")
     expect ann.put("{path_of("Ayr v Bern")}/ends/1", score_json(1, 0)).status() == 200
     expect ann.post("{path_of("Ayr v Oslo")}/disputes", `{"reason":"Bad ice."}`).status() == 200
-    expect organizer().put("{path_of("Ayr v Oslo")}/slot", slot_json("A", "21:00")).status() == 200
+    expect organizer().put("{path_of("Ayr v Oslo")}/slot", slot_at("A", "21:00")).status() == 200
     expect is_conflict(organizer().post("/pools/{red}/cancel", ""), "dispute_open")
   })
 }
@@ -1160,7 +1154,8 @@ test "if several of a pool's games can't be canceled, the first that was made gi
 // The pool Red, and a final on the next morning.
 fn set_up_day() -> Day {
   day = set_up_red()
-  expect day.desk.book("Ayr", "Cork", slot_on(6, "A", "09:00")).status() == 201
+  expect book(day.desk.id("Ayr"), day.desk.id("Cork"), slot_at("A", "09:00", day: 6)).status()
+    == 201
   day
 }
 
@@ -1278,7 +1273,10 @@ test "a forfeit is delayed with the other games, and keeps its result and its sl
     expect shown.text_at("status") == "final" and shown.text_at("winner") == "home"
     expect records.text_at("items.{revision - 1}.event.type") == "moved"
     expect records.json_at("items.{revision - 1}.by") == organizer().get("/me").body
-    expect is_conflict(day.desk.book("Perth", "Ayr", slot_on(5, "B", "18:29")), "sheet_busy")
+    expect is_conflict(
+      book(day.desk.id("Perth"), day.desk.id("Ayr"), slot_at("B", "18:29")),
+      "sheet_busy",
+    )
   })
 }
 
@@ -1383,8 +1381,8 @@ test "a delay that would double-book a sheet or a team moves nothing" with scena
   (sheet, code) = each((" a", "sheet_busy"), ("C", "team_busy"))
   with_server(() => {
     _ = set_up_day()
-    slot = json.object().put("sheet", sheet).put("starts_at", at_time("09:00", day: 6))
-    expect organizer().put("{path_of("Ayr v Cork")}/slot", slot.finish()).status() == 200
+    slot = slot_at(sheet, "09:00", day: 6)
+    expect organizer().put("{path_of("Ayr v Cork")}/slot", slot).status() == 200
     saved = games_and_histories()
 
     // After 16 hours, the last games end just as the final starts.
@@ -1399,7 +1397,7 @@ test "a delay can't put a game on one that's in progress or played, but can on a
   with_server(() => {
     game = set_up_match()
     (ayr, bern) = (game.show().text_at("home.team"), game.show().text_at("away.team"))
-    expect book(ayr, bern, "A", "07:00").status() == 201
+    expect book(ayr, bern, slot_at("A", "07:00")).status() == 201
     delay = DelayRequest { from: at_time("07:00"), minutes: 1 }
 
     expect game.enter(game.ann, 1, 1, 0).text_at("status") == "in_progress"
@@ -1417,11 +1415,11 @@ test "a delay that would double-book both a team and a sheet is refused for the 
   with_server(() => {
     desk = set_up_desk()
     [ayr, bern, cork, oslo] = ["Ayr", "Bern", "Cork", "Oslo"].map(name => desk.id(name)) else never
-    all_day = `{"sheet":"A","starts_at":"2027-03-05T12:00:00Z","minutes":1440}`
-    id = book(ayr, bern, "A", "12:00").text_at("id")
+    all_day = slot_at("A", "12:00", minutes: 1_440)
+    id = book(ayr, bern, slot_at("A", "12:00")).text_at("id")
     expect organizer().put("/games/{id}/slot", all_day).status() == 200
-    expect book(cork, bern, "B", "05:00").status() == 201
-    expect book(cork, oslo, "A", "07:00").status() == 201
+    expect book(cork, bern, slot_at("B", "05:00")).status() == 201
+    expect book(cork, oslo, slot_at("A", "07:00")).status() == 201
 
     // Both would be inside the long game, and the first would start just as it does.
     delay = DelayRequest { from: at_time("05:00"), until: at_time("12:00"), minutes: 7 * 60 }
@@ -1533,24 +1531,30 @@ test "a game that's moved without `minutes` keeps its length, and holds its shee
     with scenarios {
   with_server(() => {
     desk = set_up_red().desk
-    id = desk.book("Ayr", "Bern", slot_on(6, "A", "10:00").put("minutes", 150)).text_at("id")
+    id = book(desk.id("Ayr"), desk.id("Bern"), slot_at("A", "10:00", day: 6, minutes: 150))
+      .text_at("id")
     path = "/games/{id}/slot"
-    expect organizer().put(path, slot_on(6, "B", "10:00").finish()).int_at("slot.minutes") == 150
+    expect organizer().put(path, slot_at("B", "10:00", day: 6)).int_at("slot.minutes") == 150
     expect organizer().get("/games/{id}/history").int_at("items.1.event.minutes") == 150
 
-    expect is_conflict(desk.book("Cork", "Oslo", slot_on(6, "B", "12:00")), "sheet_busy")
-    expect desk.book("Cork", "Oslo", slot_on(6, "B", "12:30")).int_at("slot.minutes") == 120
+    expect is_conflict(
+      book(desk.id("Cork"), desk.id("Oslo"), slot_at("B", "12:00", day: 6)),
+      "sheet_busy",
+    )
+    expect book(desk.id("Cork"), desk.id("Oslo"), slot_at("B", "12:30", day: 6))
+        .int_at("slot.minutes")
+      == 120
 
-    later = slot_on(6, "B", "10:15")
-    shorter = later.put("minutes", 120).finish()
-    expect is_conflict(organizer().put(path, later.finish()), "sheet_busy")
+    later = slot_at("B", "10:15", day: 6)
+    shorter = slot_at("B", "10:15", day: 6, minutes: 120)
+    expect is_conflict(organizer().put(path, later), "sheet_busy")
     for minutes in ["null", "0", "1441"] {
       refused = organizer().put(path, shorter.replace("120", minutes))
       expect refused.status() == 400 and refused.text_at("field") == "minutes"
     }
 
     expect organizer().put(path, shorter).int_at("slot.minutes") == 120
-    expect organizer().put("/games/nowhere/slot", later.finish()).status() == 404
+    expect organizer().put("/games/nowhere/slot", later).status() == 404
   })
 }
 
@@ -1559,23 +1563,24 @@ test "a game that's moved without `minutes` keeps its length, and holds its shee
 test "a sheet isn't booked again under other spaces or invisible characters" with scenarios {
   with_server(() => {
     desk = set_up_red().desk
-    expect desk.book("Ayr", "Bern", slot_on(7, "Sheet A", "09:00")).status() == 201
+    expect book(desk.id("Ayr"), desk.id("Bern"), slot_at("Sheet A", "09:00", day: 7)).status()
+      == 201
     for sheet in ["Sheet  A", "Sheet\u{a0}A", "sheet\tA", "Sheet A\u{200b}", "Sheet \u{200b} A"] {
-      expect is_conflict(desk.book("Cork", "Oslo", slot_on(7, sheet, "09:00")), "sheet_busy")
+      expect is_conflict(
+        book(desk.id("Cork"), desk.id("Oslo"), slot_at(sheet, "09:00", day: 7)),
+        "sheet_busy",
+      )
     }
 
-    times: List<Text> = [at_time("09:00", day: 7), at_time("12:00", day: 7)]
+    times = at_hours([9, 12], day: 7)
     blue = PoolRequest { ..desk.pool("Blue", ["Cork", "Oslo"], []), sheets: ["Sheet  A"], times }
     expect PoolRequest { ..blue, sheets: ["Sheet A", "Sheet  A"] }.send().status() == 400
     (id, line) = listed_games("pool={blue.send().text_at("id")}")[0]
     expect line == "12:00 Sheet  A Cork v Oslo"
 
     path = "/games/{id}/slot"
-    expect is_conflict(
-      organizer().put(path, slot_on(7, "Sheet  A", "09:00").finish()),
-      "sheet_busy",
-    )
-    expect organizer().put(path, slot_on(7, "SheetA", "09:00").finish()).status() == 200
+    expect is_conflict(organizer().put(path, slot_at("Sheet  A", "09:00", day: 7)), "sheet_busy")
+    expect organizer().put(path, slot_at("SheetA", "09:00", day: 7)).status() == 200
   })
 }
 
@@ -1622,7 +1627,8 @@ test "every request knows a sheet however it's respelled, and tells it from a lo
 
   with_server(() => {
     desk = set_up_desk()
-    expect desk.book("Ayr", "Bern", slot_on(5, sheet, "09:00")).text_at("slot.sheet") == sheet
+    expect book(desk.id("Ayr"), desk.id("Bern"), slot_at(sheet, "09:00")).text_at("slot.sheet")
+      == sheet
 
     pool = PoolRequest { ..desk.pool("Red", ["Cork", "Oslo"], [9, 12]), sheets: [other] }
     pool_id = pool.send().text_at("id")
@@ -1630,14 +1636,14 @@ test "every request knows a sheet however it's respelled, and tells it from a lo
     expect draw_sheet("pool={pool_id}") == ["{time} {other} Cork v Oslo"]
     expect organizer().post("/pools/{pool_id}/cancel", "").status() == 200
 
-    on_both = PoolRequest { ..pool, sheets: [sheet, other], times: on_the_day([20]) }
+    on_both = PoolRequest { ..pool, sheets: [sheet, other], times: at_hours([20]) }
     expect on_both.send().status() == if is_same { 400 } else { 201 }
 
-    id = desk.book("Cork", "Oslo", slot_on(5, other, "07:00")).text_at("id")
+    id = book(desk.id("Cork"), desk.id("Oslo"), slot_at(other, "07:00")).text_at("id")
     for reply in [
       DelayRequest { from: at_time("07:00"), until: at_time("08:00"), minutes: 30 }.send(),
-      organizer().put("/games/{id}/slot", slot_json(other, "08:00")),
-      desk.book("Cork", "Oslo", slot_on(5, other, "10:00")),
+      organizer().put("/games/{id}/slot", slot_at(other, "08:00")),
+      book(desk.id("Cork"), desk.id("Oslo"), slot_at(other, "10:00")),
     ] {
       expect if is_same { is_conflict(reply, "sheet_busy") } else { reply.status() is 200 | 201 }
     }
@@ -1696,8 +1702,13 @@ fn with_old_double_booking(scene: fn(Day, Str, Str)) {
     day = set_up_red()
     kill()
     start(["RELEASE=old"])
-    first = day.desk.book("Ayr", "Bern", slot_on(7, "Sheet  A", "09:00")).text_at("id")
-    second = day.desk.book("Cork", "Oslo", slot_on(7, "Sheet\u{a0}A", "09:00")).text_at("id")
+    first = book(day.desk.id("Ayr"), day.desk.id("Bern"), slot_at("Sheet  A", "09:00", day: 7))
+      .text_at("id")
+    second = book(
+      day.desk.id("Cork"),
+      day.desk.id("Oslo"),
+      slot_at("Sheet\u{a0}A", "09:00", day: 7),
+    ).text_at("id")
     kill()
     start(["RELEASE=new"])
     scene(day, "/games/{first}", "/games/{second}")
@@ -1714,7 +1725,10 @@ test "a stored double booking opens and can be scored, and stops delays until it
     }
 
     others = Desk { ids: Map.of(["Zug", "Graz"], name => (name, add_team(name))) }
-    expect is_conflict(others.book("Zug", "Graz", slot_on(7, "Sheet A", "09:00")), "sheet_busy")
+    expect is_conflict(
+      book(others.id("Zug"), others.id("Graz"), slot_at("Sheet A", "09:00", day: 7)),
+      "sheet_busy",
+    )
     delay = DelayRequest { from: at_time("09:00"), minutes: 45 }
     expect is_conflict(delay.send(), "sheet_busy")
     expect day.add_skip("Ayr").put("{first}/ends/1", score_json(1, 0)).status() == 200
@@ -1722,7 +1736,7 @@ test "a stored double booking opens and can be scored, and stops delays until it
     mended = if is_canceled {
       organizer().post("{second}/cancel", "")
     } else {
-      organizer().put("{second}/slot", slot_on(7, "Sheet B", "09:00").finish())
+      organizer().put("{second}/slot", slot_at("Sheet B", "09:00", day: 7))
     }
 
     expect mended.status() == 200 and has_moved(delay.send(), 6)
@@ -1732,7 +1746,7 @@ test "a stored double booking opens and can be scored, and stops delays until it
 test "a move or a delay of a double-booked game is accepted only if it parts the two"
     with scenarios {
   with_old_double_booking((day, first, second) => {
-    too_little = slot_on(7, "Sheet\u{a0}A", "10:59").finish()
+    too_little = slot_at("Sheet\u{a0}A", "10:59", day: 7)
     expect is_conflict(organizer().put("{second}/slot", too_little), "sheet_busy")
 
     expect day.add_skip("Ayr").put("{first}/ends/1", score_json(1, 0)).status() == 200
@@ -1751,7 +1765,7 @@ test "names, sheets and reasons are accepted up to their limits, which are in ch
     for (over, status) in [(1, 400), (0, 200)] {
       name = named("é".repeat(100 + over))
       expect organizer().put("/teams/{game.show().text_at("home.team")}", name).status() == status
-      slot = slot_json("é".repeat(40 + over), "09:00")
+      slot = slot_at("é".repeat(40 + over), "09:00")
       expect organizer().put("{game.path}/slot", slot).status() == status
       reason = json.object().put("reason", "é".repeat(1_000 + over)).finish()
       expect game.ann.post("{game.path}/disputes", reason).status() == status
@@ -1764,9 +1778,8 @@ test "names, sheets and reasons are accepted up to their limits, which are in ch
 
 test "a game has 1 to 20 ends and up to 24 hours, or else 8 ends and 2 hours" with scenarios {
   with_server(() => {
-    fixture = json.object().put("home", add_team("Ayr")).put("away", add_team("Bern"))
-    slot = json.object().put("sheet", "A").put("starts_at", "2027-03-05T09:00:00Z")
-    usual = organizer().post("/games", fixture.object("slot", slot).finish())
+    (ayr, bern) = (add_team("Ayr"), add_team("Bern"))
+    usual = book(ayr, bern, slot_at("A", "09:00"))
     expect usual.int_at("scheduled_ends") == 8 and usual.int_at("slot.minutes") == 120
     expect organizer().post("/games/{usual.text_at("id")}/cancel", "").status() == 200
 
@@ -1777,8 +1790,7 @@ test "a game has 1 to 20 ends and up to 24 hours, or else 8 ends and 2 hours" wi
       (1, 1_441, 400),
       (20, 1_440, 201),
     ] {
-      body = fixture.put("scheduled_ends", ends).object("slot", slot.put("minutes", minutes))
-      expect organizer().post("/games", body.finish()).status() == status
+      expect book(ayr, bern, slot_at("A", "09:00", minutes: minutes), ends).status() == status
     }
   })
 }
@@ -1806,7 +1818,7 @@ test "a pool has up to 24 teams, 26 sheets and 500 times, and no other fields" w
     for request in [
       PoolRequest { ..most, teams },
       PoolRequest { ..most, sheets: most.sheets + ["26"] },
-      PoolRequest { ..most, times: most.times + on_the_day([9]) },
+      PoolRequest { ..most, times: most.times + at_hours([9]) },
     ] {
       expect request.send().status() == 400
     }
@@ -1892,7 +1904,7 @@ test "nothing that a caller writes in a path, a query, a header or a body is log
     since = scenarios.checkpoint()
     game = set_up_match()
     (id, team) = (game.show().text_at("id"), add_team(words))
-    slot = slot_json(words, "09:00")
+    slot = slot_at(words, "09:00")
     reason = json.object().put("reason", words).finish()
     decision = json.object().put("decision", words).finish()
     expect add_person("/teams/{team}/skip", words).get("/me").status() == 200
@@ -2041,7 +2053,7 @@ test "of two organizers who book a sheet at once, only one gets it" with scenari
   with_server(() => {
     teams = ["Ayr", "Bern", "Cork", "Oslo"].map(name => add_team(name))
     statuses = simulate(only: [], () => tasks.map_index(2, i => {
-      book(teams[2 * i], teams[2 * i + 1], "A", "09:00").status()
+      book(teams[2 * i], teams[2 * i + 1], slot_at("A", "09:00")).status()
     }))
 
     expect statuses.has(201) and statuses.has(409)
@@ -2051,7 +2063,7 @@ test "of two organizers who book a sheet at once, only one gets it" with scenari
 test "a move without `minutes` never undoes a length that's given at the same time" with scenarios {
   with_server(() => {
     game = set_up_match()
-    slots = [slot_on(5, "A", "10:00").put("minutes", 150).finish(), slot_json("B", "10:00")]
+    slots = [slot_at("A", "10:00", minutes: 150), slot_at("B", "10:00")]
     statuses = simulate(only: [], () => tasks.map_index(2, i => {
       organizer().put("{game.path}/slot", slots[i]).status()
     }))
@@ -2100,7 +2112,7 @@ test "of two pools and a game that want a sheet at once, only one gets it" with 
     requests = [desk.red(), PoolRequest { ..desk.red(), name: "Blue" }]
     statuses = simulate(only: [], () => tasks.map_index(3, i => {
       if i < 2 { return requests[i].send().status() }
-      book(desk.id("Perth"), desk.id("Ayr"), "B", "15:00").status()
+      book(desk.id("Perth"), desk.id("Ayr"), slot_at("B", "15:00")).status()
     }))
 
     expect statuses.sorted() == [201, 409, 409]
@@ -2114,7 +2126,7 @@ test "of two games that replace a pool's canceled one at once, only one is added
     (red, teams) = (desk.red().send().text_at("id"), [desk.id("Ayr"), desk.id("Oslo")])
     expect organizer().post("{path_of("Ayr v Oslo")}/cancel", "").status() == 200
     replies = simulate(only: [], () => tasks.map_index(2, i => {
-      book_in(red, teams[i], teams[1 - i], ["18:00", "21:00"][i])
+      book(teams[i], teams[1 - i], slot_at("A", ["18:00", "21:00"][i]), pool: red)
     }))
 
     expect replies.count(reply => is_conflict(reply, "already_paired")) == 1
@@ -2133,7 +2145,7 @@ test "a pool that's canceled as a skip enters an end and a game is added is left
     statuses = simulate(only: [], () => tasks.map_index(3, i => match i {
       0 => organizer().post("/pools/{red}/cancel", "").status()
       1 => ann.put("{game}/ends/1", score_json(1, 0)).status()
-      else => book_in(red, desk.id("Oslo"), desk.id("Ayr"), "18:00").status()
+      else => book(desk.id("Oslo"), desk.id("Ayr"), slot_at("A", "18:00"), pool: red).status()
     }))
 
     if statuses[0] == 200 {
@@ -2180,7 +2192,7 @@ test "a game that's added during a delay is delayed too, or finds its sheet take
     desk = set_up_day().desk
     statuses = simulate(only: [], () => tasks.map_index(2, i => {
       if i == 0 { return noon_delay().send().status() }
-      book(desk.id("Perth"), desk.id("Ayr"), "A", "17:00").status()
+      book(desk.id("Perth"), desk.id("Ayr"), slot_at("A", "17:00")).status()
     }))
 
     // If the game came first, the delay takes it too.
@@ -2209,7 +2221,7 @@ test "a game that starts during a delay is moved only if it hadn't started yet" 
 fn set_up_club(name: Str) -> Customer {
   (home, away, idle) = (add_team("{name} 1"), add_team("{name} 2"), add_team("{name} 3"))
   game = Match {
-    path: "/games/{book(home, away, name, "09:00").text_at("id")}",
+    path: game_path(book(home, away, slot_at(name, "09:00"), ends: 2)),
     ann: add_person("/teams/{home}/skip", "{name} home"),
     bo: add_person("/teams/{away}/skip", "{name} away"),
     umpire: add_person("/umpires", "{name} umpire"),
@@ -2218,10 +2230,10 @@ fn set_up_club(name: Str) -> Customer {
   bystander = add_person("/teams/{idle}/skip", "{name} idle")
   expect organizer().delete("/teams/{add_team("{name} 4")}").status() == 204
   expect organizer()
-      .post("/games/{book(home, away, name, "12:00").text_at("id")}/cancel", "")
+      .post("/games/{book(home, away, slot_at(name, "12:00"), ends: 2).text_at("id")}/cancel", "")
       .status()
     == 200
-  expect organizer().put("{game.path}/slot", slot_json(name, "10:00")).status() == 200
+  expect organizer().put("{game.path}/slot", slot_at(name, "10:00")).status() == 200
   expect game.measure(game.umpire, "home", "12.5").status() == 200
   expect game.umpire.delete("{game.path}/draw-shots/home").status() == 200
   game.measure_both("12.5", "20")  // So that either can be removed again.
@@ -2230,7 +2242,7 @@ fn set_up_club(name: Str) -> Customer {
 
   // Each of these can be done only once, so each has a game of its own.
   [conceded, withdrawn, agreed] = ["14:00", "16:00", "18:00"].map(time => {
-    Match { ..game, path: "/games/{book(home, away, name, time).text_at("id")}" }
+    Match { ..game, path: game_path(book(home, away, slot_at(name, time), ends: 2)) }
   }) else panic("there are three")
 
   expect game.ann.post("{conceded.path}/concession", "").status() == 200
@@ -2244,7 +2256,7 @@ fn set_up_club(name: Str) -> Customer {
     name,
     teams: [home, away],
     sheets: [name, "{name} 2"],
-    times: on_the_day([20, 22]),
+    times: at_hours([20, 22]),
     minutes: 60,
     scheduled_ends: 2,
     rest_minutes: 0,
@@ -2253,8 +2265,8 @@ fn set_up_club(name: Str) -> Customer {
   pool_id = pool.send().text_at("id")
   (drawn, _) = listed_games("pool={pool_id}")[0]
   expect organizer().post("/games/{drawn}/cancel", "").status() == 200
-  expect book_in(pool_id, away, home, "22:00", sheet: name).status() == 201
-  spare = PoolRequest { ..pool, name: "{name} spare", times: on_the_day([6]) }.send()
+  expect book(away, home, slot_at(name, "22:00"), pool: pool_id).status() == 201
+  spare = PoolRequest { ..pool, name: "{name} spare", times: at_hours([6]) }.send()
   expect organizer().post("/pools/{spare.text_at("id")}/cancel", "").status() == 200
   expect DelayRequest { from: at_time("22:00"), minutes: 5 }.send().status() == 200
 
@@ -2725,7 +2737,12 @@ test "every row of a bonspiel's standings agrees with the model after every step
     var games = List<ModelGame>()
     for number, pairing in pairings {
       (home, away) = (pairing.home, (pairing.home + pairing.gap) % team_ids.size)
-      id = book(team_ids[home], team_ids[away], "A", "{(2 * number).zero_pad(2)}:00").text_at("id")
+      id = book(
+        team_ids[home],
+        team_ids[away],
+        slot_at("A", "{(2 * number).zero_pad(2)}:00"),
+        ends: 2,
+      ).text_at("id")
       served = Match { path: "/games/{id}", ann: skips[home], bo: skips[away], umpire }
       var game = ModelGame { teams: [home, away], served }
       for step in pairing.steps() { take_step(served, edit game.model, step) }
@@ -2764,7 +2781,7 @@ test "the tables of two pools that share teams agree with the model after every 
 
     var ids = List<Text>(), tables = List<ModelTable>()
     for size in [4, 3] {
-      times = on_the_day([0, 2, 4, 6, 8, 10])
+      times = at_hours([0, 2, 4, 6, 8, 10])
       request = PoolRequest {
         name: "{size}",
         teams: team_ids[..size].reversed(),
@@ -2779,7 +2796,9 @@ test "the tables of two pools that share teams agree with the model after every 
       ids += drawn
     }
 
-    ids.push(book(team_ids[0], team_ids[pairings[9].gap], "A", "20:00").text_at("id"))
+    ids.push(
+      book(team_ids[0], team_ids[pairings[9].gap], slot_at("A", "20:00"), ends: 2).text_at("id")
+    )
     tables.push(ModelTable {
       path: "/standings",
       size: 5,
@@ -2891,10 +2910,10 @@ fn Hours.taken(self) -> List<Int> {
   List.filled_by(@length.hours, hour => @start - @length.hours_early + hour)
 }
 
-fn Hours.slot(self, era: Era, has_minutes: Bool = true) -> json.Writer {
+fn Hours.slot(self, era: Era, has_minutes: Bool = true) -> Text {
   slot =
     json.object().put("sheet", @sheet.spelling).put("starts_at", era.origin() + 1h * @taken()[0])
-  if has_minutes { slot.put("minutes", 60 * @length.hours) } else { slot }
+  if has_minutes { slot.put("minutes", 60 * @length.hours).finish() } else { slot.finish() }
 }
 
 fn Booking.refusal(self, booked: [Booking]) -> Text? {
@@ -3023,8 +3042,7 @@ test "a slot is refused just when its sheet or one of its teams is taken" (
         }
         :add(home, gap, hours) => {
           away = (home + gap) % team_ids.size
-          fixture = json.object().put("home", team_ids[home]).put("away", team_ids[away])
-          reply = organizer().post("/games", fixture.object("slot", hours.slot(era)).finish())
+          reply = book(team_ids[home], team_ids[away], hours.slot(era))
           wanted = Booking { id: "", teams: [home, away], hours }
           if expect_booking(reply, wanted, booked) {
             booked.push(Booking { ..wanted, id: reply.text_at("id") })
@@ -3035,7 +3053,7 @@ test "a slot is refused just when its sheet or one of its teams is taken" (
           hours = Hours { sheet, start: hour, length: length else booked[at].hours.length }
           wanted = Booking { ..booked[at], hours, hours_late: 0 }
           slot = hours.slot(era, has_minutes: length is not none)
-          reply = organizer().put("/games/{wanted.id}/slot", slot.finish())
+          reply = organizer().put("/games/{wanted.id}/slot", slot)
           if expect_booking(reply, wanted, booked) { booked[at] = wanted }
         }
         :cancel(number) => if booked.size > 0 {

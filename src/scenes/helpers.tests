@@ -38,58 +38,54 @@ pub fn id_of(person: TestClient) -> Text { person.get("/me").text_at("id") }
 
 // ## Scheduling a game
 
+// A time such as "09:00" on a day of March 2027, as the server shows it.
 pub fn at_time(time: Str, day: Int = 5) -> Text { "2027-03-{day.zero_pad(2)}T{time}:00.000Z" }
 
-pub fn on_the_day(hours: [Int]) -> List<Text> {
-  hours.map(hour => "2027-03-05T{hour.zero_pad(2)}:00:00Z")
+pub fn at_hours(hours: [Int], day: Int = 5) -> List<Text> {
+  hours.map(hour => at_time("{hour.zero_pad(2)}:00", day))
 }
 
-pub fn slot_json(sheet: Str, time: Str) -> Text {
-  json.object().put("sheet", sheet).put("starts_at", "2027-03-05T{time}:00Z").finish()
+pub fn slot_at(sheet: Str, time: Str, day: Int = 5, minutes: Int? = none) -> Text {
+  slot = json.object().put("sheet", sheet).put("starts_at", at_time(time, day))
+  if minutes is some(length) { slot.put("minutes", length).finish() } else { slot.finish() }
 }
 
-pub fn slot_on(day: Int, sheet: Str, time: Str) -> json.Writer {
-  json.object().put("sheet", sheet).put("starts_at", at_time(time, day))
+// Asks for a game between the teams that have these ids. Without `ends`, it gets the usual eight.
+pub fn book(
+  home: Str,
+  away: Str,
+  slot: Str,
+  ends: Int? = none,
+  pool: Str? = none,
+  by: TestClient = organizer(),
+) -> Reply {
+  var fixture = json.object().put("home", home).put("away", away).raw("slot", slot)
+  if ends is some(count) { fixture = fixture.put("scheduled_ends", count) }
+  if pool is some(id) { fixture = fixture.put("pool", id) }
+  by.post("/games", fixture.finish())
 }
 
-// A game of two ends, which takes two hours.
-pub fn game_json(home: Str, away: Str, sheet: Str, time: Str) -> Text {
-  "\{\"home\":\"{home}\",\"away\":\"{away}\",\"scheduled_ends\":2,\"slot\":{slot_json(sheet, time)}}"
-}
-
-pub fn book(home: Str, away: Str, sheet: Str, time: Str) -> Reply {
-  organizer().post("/games", game_json(home, away, sheet, time))
-}
-
-pub fn book_in(pool: Str, home: Str, away: Str, time: Str, sheet: Str = "A") -> Reply {
-  slot = json.object().put("sheet", sheet).put("starts_at", "2027-03-05T{time}:00Z")
-  fixture = json.object().put("home", home).put("away", away).put("pool", pool).object("slot", slot)
-  organizer().post("/games", fixture.finish())
-}
-
-pub fn Desk.book(self, home: Str, away: Str, slot: json.Writer) -> Reply {
-  fixture = json.object().put("home", @id(home)).put("away", @id(away)).object("slot", slot)
-  organizer().post("/games", fixture.finish())
-}
+pub fn game_path(booked: Reply) -> Text { "/games/{booked.text_at("id")}" }
 
 // ## Playing a game
 
 // Ann's team is at home to Bo's. `path` is their game's.
 pub data Match { path: Text, ann: TestClient, bo: TestClient, umpire: TestClient }
 
+// Their game has two ends.
 pub fn set_up_match() -> Match {
   (ayr, bern) = (add_team("Ayr"), add_team("Bern"))
   Match {
-    path: "/games/{book(ayr, bern, "A", "09:00").text_at("id")}",
+    path: game_path(book(ayr, bern, slot_at("A", "09:00"), ends: 2)),
     ann: add_person("/teams/{ayr}/skip", "Ann"),
     bo: add_person("/teams/{bern}/skip", "Bo"),
     umpire: add_person("/umpires", "Una"),
   }
 }
 
-// Another game with the same umpire.
+// Another game of two ends, with the same umpire.
 pub fn Match.another(self, hour: Int, home: Str, away: Str) -> Match {
-  Match { ..self, path: "/games/{book(home, away, "A", "{hour}:00").text_at("id")}" }
+  Match { ..self, path: game_path(book(home, away, slot_at("A", "{hour}:00"), ends: 2)) }
 }
 
 pub fn score_json(home: Int, away: Int) -> Text {
@@ -184,7 +180,7 @@ pub fn PoolRequest.send(self, by: TestClient = organizer()) -> Reply {
 }
 
 pub fn Desk.pool(self, name: Str, teams: [Str], hours: [Int]) -> PoolRequest {
-  PoolRequest { name, teams: teams.map(team => @id(team)), times: on_the_day(hours) }
+  PoolRequest { name, teams: teams.map(team => @id(team)), times: at_hours(hours) }
 }
 
 pub fn Desk.red(self) -> PoolRequest { @pool("Red", ["Ayr", "Bern", "Cork", "Oslo"], [15, 9, 12]) }
@@ -212,7 +208,7 @@ pub fn Day.add_skip(self, team: Str) -> TestClient {
 
 pub data DelayRequest is json.Json {
   from: Text,
-  until: Text = "2027-03-06T00:00:00Z",
+  until: Text = at_time("00:00", day: 6),
   minutes: Int,
 }
 
