@@ -13,11 +13,10 @@ import ./event as events
 import ./ranking { DrawShots, Win }
 import ./ranking_model { model_place }
 import ./scenes/helpers {
-  add_person, add_team, at_hours, at_time, award, book, card_json, credits, Day, DelayRequest, Desk,
-  draw_sheet, game_path, has_moved, id_of, is_conflict, listed_games, Match, measure, named,
-  organizer, organizer_token, path_of, pool_count, PoolRequest, red_draw, revisions, score_json,
-  set_up_desk, set_up_match, set_up_red, slot_at, statuses_of_games, table_of_draw_shots,
-  table_of_standings, with_key, with_server,
+  add_person, add_team, at_hours, at_time, book, card_json, credits, DelayRequest, Desk, draw_sheet,
+  game_path, has_moved, id_of, is_conflict, listed_games, Match, named, organizer, organizer_token,
+  pool_count, PoolRequest, red_draw, revisions, score_json, set_up_desk, set_up_match, set_up_red,
+  slot_at, statuses_of_games, table_of_draw_shots, table_of_standings, with_key, with_server,
 }
 
 // ## Teams
@@ -227,11 +226,11 @@ test "a game's history comes in pages, and says when each change was made" with 
 test "an end counts only once the opposing skip confirms it" with scenarios {
   with_server(() => {
     game = set_up_match()
-    entered = game.enter(game.bo, 1, 0, 3)
+    entered = game.enter(game.away_skip, 1, 0, 3)
     expect entered.int_at("away.score") == 0 and entered.int_at("waiting.score.away") == 3
-    expect is_conflict(game.confirm(game.bo, 1, 0, 3), "own_entry")
-    expect is_conflict(game.enter(game.ann, 1, 1, 0), "entry_waiting")
-    confirmed = game.confirm(game.ann, 1, 0, 3)
+    expect is_conflict(game.confirm(game.away_skip, 1, 0, 3), "own_entry")
+    expect is_conflict(game.enter(game.home_skip, 1, 1, 0), "entry_waiting")
+    confirmed = game.confirm(game.home_skip, 1, 0, 3)
     expect confirmed.int_at("away.score") == 3 and confirmed.json_at("waiting") == "null"
   })
 }
@@ -241,7 +240,7 @@ test "only the game's two skips keep its score" with scenarios {
     game = set_up_match()
     others = [organizer(), game.umpire, add_person("/teams/{add_team("Cork")}/skip", "Cy")]
     for other in others { expect game.enter(other, 1, 1, 0).status() == 403 }
-    expect game.enter(game.ann, 1, 1, 0).status() == 200
+    expect game.enter(game.home_skip, 1, 1, 0).status() == 200
     for other in others {
       expect game.confirm(other, 1, 1, 0).status() == 403
       expect other.delete("{game.path}/waiting").status() == 403
@@ -252,9 +251,9 @@ test "only the game's two skips keep its score" with scenarios {
 test "an end may be blank, but not scored by both teams or out of order" with scenarios {
   with_server(() => {
     game = set_up_match()
-    expect game.enter(game.ann, 1, 1, 1).contains("both teams can't score in the same end")
+    expect game.enter(game.home_skip, 1, 1, 1).contains("both teams can't score in the same end")
     for number in [-1, 0, 2] {
-      expect is_conflict(game.enter(game.ann, number, 1, 0), "not_next_end")
+      expect is_conflict(game.enter(game.home_skip, number, 1, 0), "not_next_end")
     }
 
     expect game.agree(1, 0, 0).int_at("ends.size") == 1
@@ -264,20 +263,20 @@ test "an end may be blank, but not scored by both teams or out of order" with sc
 test "a skip can't be made to confirm a score that was swapped after they saw it" with scenarios {
   with_server(() => {
     game = set_up_match()
-    expect game.enter(game.ann, 1, 1, 0).status() == 200
-    expect is_conflict(game.bo.delete("{game.path}/waiting"), "not_own_entry")
-    expect game.ann.delete("{game.path}/waiting").status() == 200
-    expect is_conflict(game.confirm(game.bo, 1, 1, 0), "nothing_waiting")
-    expect game.enter(game.ann, 1, 6, 0).status() == 200
-    expect is_conflict(game.confirm(game.bo, 1, 1, 0), "entry_differs")
+    expect game.enter(game.home_skip, 1, 1, 0).status() == 200
+    expect is_conflict(game.away_skip.delete("{game.path}/waiting"), "not_own_entry")
+    expect game.home_skip.delete("{game.path}/waiting").status() == 200
+    expect is_conflict(game.confirm(game.away_skip, 1, 1, 0), "nothing_waiting")
+    expect game.enter(game.home_skip, 1, 6, 0).status() == 200
+    expect is_conflict(game.confirm(game.away_skip, 1, 1, 0), "entry_differs")
   })
 }
 
 test "a team's new skip can't confirm what its old skip entered" with scenarios {
   with_server(() => {
     game = set_up_match()
-    ayr = game.enter(game.ann, 1, 8, 0).text_at("home.team")
-    expect organizer().delete("/people/{id_of(game.ann)}").status() == 204
+    ayr = game.enter(game.home_skip, 1, 8, 0).text_at("home.team")
+    expect organizer().delete("/people/{id_of(game.home_skip)}").status() == 204
     expect is_conflict(game.confirm(add_person("/teams/{ayr}/skip", "Al"), 1, 8, 0), "own_entry")
   })
 }
@@ -286,24 +285,24 @@ test "neither the skips nor an organizer can undo what was agreed" with scenario
   with_server(() => {
     game = set_up_match()
     expect game.agree(1, 1, 0).text_at("status") == "in_progress"
-    expect is_conflict(game.enter(game.ann, 1, 2, 0), "end_agreed")
+    expect is_conflict(game.enter(game.home_skip, 1, 2, 0), "end_agreed")
     expect game.agree(2, 0, 1).text_at("status") == "in_progress"
     expect game.agree(3, 0, 2).text_at("winner") == "away"
     for number in [3, 4] {
-      expect is_conflict(game.enter(game.ann, number, 5, 0), "game_over")
+      expect is_conflict(game.enter(game.home_skip, number, 5, 0), "game_over")
     }
 
-    expect is_conflict(organizer().post("{game.path}/cancel", ""), "game_started")
+    expect is_conflict(game.cancel(), "game_started")
   })
 }
 
 test "when a confirmation races with a withdrawal, only one succeeds" with scenarios {
   with_server(() => {
     game = set_up_match()
-    expect game.enter(game.ann, 1, 2, 0).status() == 200
+    expect game.enter(game.home_skip, 1, 2, 0).status() == 200
     statuses = simulate(only: [], () => tasks.map_index(2, i => {
-      if i == 0 { return game.confirm(game.bo, 1, 2, 0).status() }
-      game.ann.delete("{game.path}/waiting").status()
+      if i == 0 { return game.confirm(game.away_skip, 1, 2, 0).status() }
+      game.home_skip.delete("{game.path}/waiting").status()
     }))
 
     expect statuses.has(200) and statuses.has(409)
@@ -316,12 +315,12 @@ test "a concession ends the game once the opposing skip confirms it" with scenar
     game = set_up_match()
     (concede, confirm) = ("{game.path}/concession", "{game.path}/concession/confirm")
     expect game.agree(1, 4, 0).status() == 200
-    expect game.ann.post(concede, "").text_at("waiting.type") == "concession"
+    expect game.home_skip.post(concede, "").text_at("waiting.type") == "concession"
     expect game.show().text_at("status") == "in_progress"
-    expect is_conflict(game.ann.post(confirm, ""), "own_entry")
-    expect is_conflict(game.confirm(game.bo, 2, 0, 0), "entry_differs")
-    expect game.bo.post(confirm, "").text_at("winner") == "away"
-    expect is_conflict(game.bo.post(concede, ""), "game_over")
+    expect is_conflict(game.home_skip.post(confirm, ""), "own_entry")
+    expect is_conflict(game.confirm(game.away_skip, 2, 0, 0), "entry_differs")
+    expect game.away_skip.post(confirm, "").text_at("winner") == "away"
+    expect is_conflict(game.away_skip.post(concede, ""), "game_over")
   })
 }
 
@@ -330,18 +329,18 @@ test "a concession or its confirmation that names a team is refused" with scenar
     game = set_up_match()
     (concede, confirm) = ("{game.path}/concession", "{game.path}/concession/confirm")
     for body in [`{"conceded_by":"away"}`, `{"conceded_by":"home"}`] {
-      expect game.ann.post(concede, body).status() == 400
+      expect game.home_skip.post(concede, body).status() == 400
     }
 
     expect game.show().text_at("status") == "scheduled" and game.show().int_at("revision") == 1
-    expect game.ann.post(concede, "").status() == 200
+    expect game.home_skip.post(concede, "").status() == 200
     for body in [`{"conceded_by":"away"}`, "we give up"] {
-      expect game.bo.post(confirm, body).status() == 400
+      expect game.away_skip.post(confirm, body).status() == 400
     }
 
     waiting = game.show()
     expect waiting.text_at("waiting.type") == "concession" and waiting.int_at("revision") == 2
-    expect game.bo.post(confirm, `{}`).text_at("winner") == "away"
+    expect game.away_skip.post(confirm, `{}`).text_at("winner") == "away"
   })
 }
 
@@ -359,7 +358,7 @@ test "a concession is made or confirmed just when its body says nothing" (
 
   with_server(() => {
     game = set_up_match()
-    for (skip, route) in [(game.ann, "concession"), (game.bo, "concession/confirm")] {
+    for (skip, route) in [(game.home_skip, "concession"), (game.away_skip, "concession/confirm")] {
       before = game.show().body
       for body in bodies {
         for body_type in [scenarios.BodyType.json, :form, :text] {
@@ -378,8 +377,8 @@ test "a concession is made or confirmed just when its body says nothing" (
 test "confirming a concession doesn't confirm an end" with scenarios {
   with_server(() => {
     game = set_up_match()
-    expect game.enter(game.ann, 1, 8, 0).status() == 200
-    expect is_conflict(game.bo.post("{game.path}/concession/confirm", ""), "entry_differs")
+    expect game.enter(game.home_skip, 1, 8, 0).status() == 200
+    expect is_conflict(game.away_skip.post("{game.path}/concession/confirm", ""), "entry_differs")
   })
 }
 
@@ -389,13 +388,13 @@ test "only an umpire changes an agreed result, and the history keeps both" with 
   with_server(() => {
     game = set_up_match()
     expect game.agree(1, 2, 0).status() == 200 and game.agree(2, 0, 1).text_at("winner") == "home"
-    for other in [organizer(), game.ann, game.bo] {
+    for other in [organizer(), game.home_skip, game.away_skip] {
       expect other.put("{game.path}/card", card_json(5, [(2, 0), (0, 3)])).status() == 403
     }
 
     expect game.correct([(2, 0), (0, 3)]).text_at("winner") == "away"
     expect organizer().delete("/people/{id_of(game.umpire)}").status() == 204
-    records = game.bo.get("{game.path}/history")
+    records = game.away_skip.get("{game.path}/history")
     expect records.json_at("items.4.event.score") == score_json(0, 1)
     expect records.json_at("items.5.event.ends.1") == score_json(0, 3)
     expect records.text_at("items.5.event.reason") == "measured"
@@ -425,7 +424,7 @@ test "a correction that levels a game opens it for an extra end" with scenarios 
 test "an umpire can record a forfeit, which drops a waiting entry" with scenarios {
   with_server(() => {
     game = set_up_match()
-    expect game.enter(game.ann, 1, 1, 0).status() == 200
+    expect game.enter(game.home_skip, 1, 1, 0).status() == 200
     forfeited = game.correct([], conceded_by: `"away"`)
     expect forfeited.text_at("winner") == "home" and forfeited.json_at("waiting") == "null"
   })
@@ -434,9 +433,9 @@ test "an umpire can record a forfeit, which drops a waiting entry" with scenario
 test "a correction and a confirmation at the same time never overwrite each other" with scenarios {
   with_server(() => {
     game = set_up_match()
-    expect game.enter(game.ann, 1, 2, 0).int_at("revision") == 2
+    expect game.enter(game.home_skip, 1, 2, 0).int_at("revision") == 2
     statuses = simulate(only: [], () => tasks.map_index(2, i => {
-      if i == 0 { return game.confirm(game.bo, 1, 2, 0).status() }
+      if i == 0 { return game.confirm(game.away_skip, 1, 2, 0).status() }
       game.umpire.put("{game.path}/card", card_json(2, [(3, 0)])).status()
     }))
 
@@ -462,10 +461,10 @@ fn Match.reverse_first_end(self, revision: Int) -> Reply {
 test "a skip can't hold off a correction by entering, withdrawing and disputing" with scenarios {
   with_server(() => {
     game = set_up_second_end()
-    expect game.enter(game.ann, 2, 1, 0).status() == 200
-    expect game.ann.delete("{game.path}/waiting").status() == 200
-    expect game.dispute(game.ann).status() == 200
-    expect game.enter(game.ann, 2, 1, 0).status() == 200
+    expect game.enter(game.home_skip, 2, 1, 0).status() == 200
+    expect game.home_skip.delete("{game.path}/waiting").status() == 200
+    expect game.dispute(game.home_skip).status() == 200
+    expect game.enter(game.home_skip, 2, 1, 0).status() == 200
     expect game.measure(game.umpire, "home", "12.5").int_at("revision") == 8
 
     corrected = game.reverse_first_end(3)
@@ -475,7 +474,7 @@ test "a skip can't hold off a correction by entering, withdrawing and disputing"
     expect corrected.json_at("home.draw_shot_cm") == "12.5"
     expect corrected.int_at("open_disputes.size") == 1
 
-    records = game.ann.get("{game.path}/history")
+    records = game.home_skip.get("{game.path}/history")
     expect records.int_at("items.size") == 9
     expect records.text_at("items.6.event.type") == "end_entered"
     expect records.text_at("items.8.event.type") == "corrected"
@@ -488,7 +487,7 @@ test "a skip can't hold off a correction by entering, withdrawing and disputing"
 
     expect game.reverse_first_end(9).status() == 200
     expect is_conflict(game.reverse_first_end(9), "stale_revision")
-    expect game.enter(game.ann, 2, 1, 0).status() == 200
+    expect game.enter(game.home_skip, 2, 1, 0).status() == 200
   })
 }
 
@@ -496,8 +495,8 @@ test "a stored game's confirmed end makes a correction stale, and a withdrawn on
     with scenarios {
   with_server(() => {
     game = set_up_second_end()
-    expect game.enter(game.ann, 2, 1, 0).status() == 200
-    expect game.ann.delete("{game.path}/waiting").int_at("revision") == 5
+    expect game.enter(game.home_skip, 2, 1, 0).status() == 200
+    expect game.home_skip.delete("{game.path}/waiting").int_at("revision") == 5
     kill()
     start([])
     expect is_conflict(game.reverse_first_end(2), "stale_revision")
@@ -510,13 +509,14 @@ test "a concession makes a correction stale once it's confirmed, but a move or a
   is_confirmed = each(false, true)
   with_server(() => {
     game = set_up_second_end()
-    expect game.bo.post("{game.path}/concession", "").status() == 200
+    expect game.away_skip.post("{game.path}/concession", "").status() == 200
     if is_confirmed {
-      expect game.ann.post("{game.path}/concession/confirm", "").status() == 200
+      expect game.home_skip.post("{game.path}/concession/confirm", "").status() == 200
     }
 
-    expect organizer().put("{game.path}/slot", slot_at("B", "15:00")).status() == 200
-    expect game.rule_on(game.umpire, game.dispute(game.bo).int_at("revision")).status() == 200
+    expect game.move(slot_at("B", "15:00")).status() == 200
+    expect game.rule_on(game.umpire, game.dispute(game.away_skip).int_at("revision")).status()
+      == 200
     reply = game.reverse_first_end(3)
     expect if is_confirmed { is_conflict(reply, "stale_revision") } else { reply.status() == 200 }
   })
@@ -527,7 +527,7 @@ test "a correction gets through while both skips are entering and withdrawing" w
     game = set_up_second_end()
     statuses = simulate(only: [], () => tasks.map_index(3, i => {
       if i == 2 { return game.reverse_first_end(3).status() }
-      skip = [game.ann, game.bo][i]
+      skip = [game.home_skip, game.away_skip][i]
       _ = game.enter(skip, 2, 1, 0)
       skip.delete("{game.path}/waiting").status()
     }))
@@ -542,7 +542,7 @@ test "a card has at most 100 ends" with scenarios {
     expect game.correct(List.filled(101, (0, 0))).status() == 400
     expect game.correct(List.filled(99, (0, 0))).status() == 200
     expect game.agree(100, 0, 0).status() == 200
-    expect is_conflict(game.enter(game.ann, 101, 1, 0), "too_many_ends")
+    expect is_conflict(game.enter(game.home_skip, 101, 1, 0), "too_many_ends")
   })
 }
 
@@ -550,13 +550,13 @@ test "a skip who floods a game stops only their own team" with scenarios {
   with_server(() => {
     game = set_up_match()
     for _ in 0..500 {
-      expect game.enter(game.ann, 1, 1, 0).status() == 200
-      expect game.ann.delete("{game.path}/waiting").status() == 200
+      expect game.enter(game.home_skip, 1, 1, 0).status() == 200
+      expect game.home_skip.delete("{game.path}/waiting").status() == 200
     }
 
-    refused = game.enter(game.ann, 1, 1, 0)
+    refused = game.enter(game.home_skip, 1, 1, 0)
     expect refused.status() == 409 and refused.contains("too often")
-    expect game.enter(game.bo, 1, 1, 0).status() == 200
+    expect game.enter(game.away_skip, 1, 1, 0).status() == 200
     expect game.correct([(1, 0), (1, 0)]).text_at("winner") == "home"
   })
 }
@@ -568,19 +568,20 @@ test "a disputed result stands, and is listed until an umpire rules on it" with 
     game = set_up_match()
     expect game.agree(1, 1, 0).status() == 200 and game.agree(2, 1, 0).status() == 200
     expect game.umpire.get("/games?disputed=true").int_at("items.size") == 0
-    disputed = game.dispute(game.bo)
+    disputed = game.dispute(game.away_skip)
     expect disputed.text_at("winner") == "home" and disputed.text_at("open_disputes.0.by") == "away"
     expect game.umpire.get("/games?disputed=true").int_at("items.size") == 1
     expect game.umpire.get("/games?disputed=false").int_at("items.size") == 0
 
     number = disputed.int_at("open_disputes.0.number")
-    for other in [organizer(), game.ann, game.bo] {
+    for other in [organizer(), game.home_skip, game.away_skip] {
       expect game.rule_on(other, number).status() == 403
     }
 
     expect game.rule_on(game.umpire, number).text_at("winner") == "home"
     expect game.umpire.get("/games?disputed=true").int_at("items.size") == 0
-    expect game.bo.get("{game.path}/history").text_at("items.6.event.decision") == "It was not."
+    expect game.away_skip.get("{game.path}/history").text_at("items.6.event.decision")
+      == "It was not."
   })
 }
 
@@ -588,13 +589,13 @@ test "each team has one open dispute at a time, which only its own ruling closes
   with_server(() => {
     game = set_up_match()
     expect game.dispute(add_person("/teams/{add_team("Cork")}/skip", "Cy")).status() == 403
-    first = game.dispute(game.ann).int_at("revision")
-    expect is_conflict(game.dispute(game.ann), "dispute_open")
-    expect is_conflict(organizer().post("{game.path}/cancel", ""), "dispute_open")
-    expect game.dispute(game.bo).int_at("open_disputes.size") == 2
+    first = game.dispute(game.home_skip).int_at("revision")
+    expect is_conflict(game.dispute(game.home_skip), "dispute_open")
+    expect is_conflict(game.cancel(), "dispute_open")
+    expect game.dispute(game.away_skip).int_at("open_disputes.size") == 2
     expect game.correct([(1, 0)]).int_at("open_disputes.size") == 2
     expect game.rule_on(game.umpire, first).text_at("open_disputes.0.by") == "away"
-    expect game.dispute(game.ann).status() == 200
+    expect game.dispute(game.home_skip).status() == 200
     expect is_conflict(game.rule_on(game.umpire, first), "dispute_not_open")
   })
 }
@@ -604,7 +605,7 @@ test "each team has one open dispute at a time, which only its own ruling closes
 test "only an umpire records a draw shot, and may measure it again" with scenarios {
   with_server(() => {
     game = set_up_match()
-    for other in [organizer(), game.ann, game.bo] {
+    for other in [organizer(), game.home_skip, game.away_skip] {
       expect game.measure(other, "home", "0").status() == 403
     }
 
@@ -628,9 +629,10 @@ test "the standings count a game once it's agreed, and follow each correction" w
     expect table_of_standings() == []
     game = set_up_match()
     expect game.measure(game.umpire, "home", "50").status() == 200
-    expect game.agree(1, 2, 0).status() == 200 and game.enter(game.ann, 2, 0, 1).status() == 200
+    expect game.agree(1, 2, 0).status() == 200
+      and game.enter(game.home_skip, 2, 0, 1).status() == 200
     expect table_of_standings() == ["1 Ayr 0-0", "1 Bern 0-0"]
-    expect game.confirm(game.bo, 2, 0, 1).status() == 200
+    expect game.confirm(game.away_skip, 2, 0, 1).status() == 200
     expect table_of_standings() == ["1 Ayr 1-0", "2 Bern 0-1"]
     expect game.correct([(2, 0), (0, 3)]).status() == 200
     expect table_of_standings() == ["1 Bern 1-0", "2 Ayr 0-1"]
@@ -657,7 +659,7 @@ test "draw shots rank a circle of wins, until a correction breaks the circle" wi
     }
 
     expect table_of_standings() == ["1 Cork 1-1", "2 Bern 1-1", "3 Ayr 1-1"]
-    expect first.bo.get("/standings").json_at("items.2.draw_shot_total_cm") == "40.2"
+    expect first.away_skip.get("/standings").json_at("items.2.draw_shot_total_cm") == "40.2"
     expect third.measure(third.umpire, "away", "9.5").status() == 200
     expect table_of_standings() == ["1 Ayr 1-1", "1 Cork 1-1", "3 Bern 1-1"]
     expect first.correct([], conceded_by: `"home"`).status() == 200
@@ -679,7 +681,7 @@ test "a team that won the only game between two level teams is ahead on worse dr
     }
 
     expect table_of_standings() == ["1 Bern 1-0", "2 Ayr 1-1", "3 Cork 0-1"]
-    expect first.bo.get("/standings").int_at("items.2.missing_draw_shots") == 1
+    expect first.away_skip.get("/standings").int_at("items.2.missing_draw_shots") == 1
   })
 }
 
@@ -717,7 +719,7 @@ test "the losing skip can't take an agreed result out of the standings by disput
     agreed = organizer().get("/standings").body
     expect table_of_standings() == ["1 Bern 1-0", "2 Ayr 0-1"]
 
-    number = game.dispute(game.ann).int_at("revision")
+    number = game.dispute(game.home_skip).int_at("revision")
     expect organizer().get("/standings").body == agreed
     expect game.rule_on(game.umpire, number).status() == 200
     expect organizer().get("/standings").body == agreed
@@ -728,9 +730,9 @@ test "a conceded game's draw shots count, and so does one that's missing" with s
   with_server(() => {
     game = set_up_match()
     expect game.measure(game.umpire, "home", "30.5").status() == 200
-    expect game.ann.post("{game.path}/concession", "").status() == 200
+    expect game.home_skip.post("{game.path}/concession", "").status() == 200
     expect table_of_draw_shots() == ["Ayr 0.0 0", "Bern 0.0 0"]
-    expect game.bo.post("{game.path}/concession/confirm", "").status() == 200
+    expect game.away_skip.post("{game.path}/concession/confirm", "").status() == 200
     expect table_of_draw_shots() == ["Bern 0.0 1", "Ayr 30.5 0"]
     expect game.measure(game.umpire, "away", "20").status() == 200
     expect table_of_draw_shots() == ["Bern 20.0 0", "Ayr 30.5 0"]
@@ -831,10 +833,14 @@ test "forfeits that the skips agreed on are credited once their winner has a dis
   with_server(() => {
     first = set_up_match()
     (ayr, cork) = (first.show().text_at("home.team"), add_team("Cork"))
-    second = Match { ..first.another(11, ayr, cork), bo: add_person("/teams/{cork}/skip", "Cy") }
+    second = Match {
+      ..first.another(11, ayr, cork),
+      away_skip: add_person("/teams/{cork}/skip", "Cy"),
+    }
+
     for game in [first, second] {
-      expect game.bo.post("{game.path}/concession", "").status() == 200
-      expect game.ann.post("{game.path}/concession/confirm", "").status() == 200
+      expect game.away_skip.post("{game.path}/concession", "").status() == 200
+      expect game.home_skip.post("{game.path}/concession/confirm", "").status() == 200
     }
 
     expect table_of_draw_shots()[0] == "Ayr 0.0 2" and credits() == [0, 0, 0]
@@ -920,10 +926,7 @@ test "anyone who's signed in reads the pools, in pages, but only an organizer dr
   with_server(() => {
     desk = set_up_desk()
     (red, blue) = (desk.red().send(), desk.pool("Blue", ["Perth", "Ayr"], [18]).send())
-    for person in [
-      add_person("/teams/{desk.id("Ayr")}/skip", "Ann"),
-      add_person("/umpires", "Una"),
-    ] {
+    for person in [desk.skips["Ayr"], desk.umpire] {
       expect desk.pool("Green", ["Ayr", "Bern"], [21]).send(person).status() == 403
       expect person.post("/pools/{red.text_at("id")}/cancel", "").status() == 403
       first = person.get("/pools?limit=1")
@@ -986,11 +989,12 @@ test "a game is added to a pool only in place of a canceled one" with scenarios 
       expect is_conflict(book(ayr, oslo, slot_at("A", time), pool: red), "already_paired")
     }
 
-    expect organizer().post("{path_of("Ayr v Oslo")}/cancel", "").text_at("pool") == red
+    expect desk.game("Ayr v Oslo").cancel().text_at("pool") == red
     expect is_conflict(book(oslo, ayr, slot_at("A", "12:00"), pool: red), "sheet_busy")
     replay = book(oslo, ayr, slot_at("A", "18:00"), pool: red)
     expect replay.status() == 201 and replay.text_at("pool") == red
-    expect organizer().get("{path_of("Oslo v Ayr")}/history").text_at("items.0.event.pool") == red
+    expect organizer().get("{desk.game("Oslo v Ayr").path}/history").text_at("items.0.event.pool")
+      == red
     expect is_conflict(book(oslo, ayr, slot_at("A", "18:00"), pool: red), "already_paired")
 
     for (field, reply) in [
@@ -1004,7 +1008,7 @@ test "a game is added to a pool only in place of a canceled one" with scenarios 
     }
 
     expect draw_sheet("pool={red}").size == 7 and draw_sheet("pool={red}&team={ayr}").size == 4
-    award(add_person("/umpires", "Una"), path_of("Oslo v Ayr"), "home")
+    desk.game("Oslo v Ayr").award("home")
     expect table_of_standings("/pools/{red}/standings")
       == ["1 Oslo 1-0", "2 Bern 0-0", "2 Cork 0-0", "4 Ayr 0-1"]
   })
@@ -1012,13 +1016,12 @@ test "a game is added to a pool only in place of a canceled one" with scenarios 
 
 test "games are listed for one pool, along with the other filters" with scenarios {
   with_server(() => {
-    desk = set_up_desk()
-    red = desk.red().send().text_at("id")
+    (desk, red) = set_up_red()
     blue = desk.pool("Blue", ["Oslo", "Ayr"], [18]).send().text_at("id")
     expect book(desk.id("Ayr"), desk.id("Oslo"), slot_at("A", "21:00")).status() == 201
-    ann = add_person("/teams/{desk.id("Ayr")}/skip", "Ann")
+    ann = desk.skips["Ayr"]
     for teams in ["Ayr v Bern", "Oslo v Ayr"] {
-      expect ann.post("{path_of(teams)}/disputes", `{"reason":"Bad ice."}`).status() == 200
+      expect desk.game(teams).dispute(ann).status() == 200
     }
 
     expect draw_sheet("pool={red}") == red_draw
@@ -1032,29 +1035,30 @@ test "games are listed for one pool, along with the other filters" with scenario
 
 test "a pool's game keeps its pool when it's moved, and needs no rest then" with scenarios {
   with_server(() => {
-    request = set_up_desk().pool("Blue", ["Ayr", "Bern", "Cork"], [9, 13, 17])
+    desk = set_up_desk()
+    request = desk.pool("Blue", ["Ayr", "Bern", "Cork"], [9, 13, 17])
     blue = PoolRequest { ..request, rest_minutes: 120 }.send().text_at("id")
-    slot = "{path_of("Cork v Ayr")}/slot"
-    expect is_conflict(organizer().put(slot, slot_at("B", "10:59")), "team_busy")
-    expect organizer().put(slot, slot_at("B", "11:00")).text_at("pool") == blue
+    game = desk.game("Cork v Ayr")
+    expect is_conflict(game.move(slot_at("B", "10:59")), "team_busy")
+    expect game.move(slot_at("B", "11:00")).text_at("pool") == blue
   })
 }
 
 test "a pool's table follows its own games and their corrections, and not the final"
     with scenarios {
   with_server(() => {
-    (desk, umpire) = (set_up_desk(), add_person("/umpires", "Una"))
-    red = "/pools/{desk.red().send().text_at("id")}/standings"
-    expect umpire.put("{path_of("Ayr v Oslo")}/card", card_json(1, [], `"away"`)).status() == 200
+    (desk, id) = set_up_red()
+    (red, umpire) = ("/pools/{id}/standings", desk.umpire)
+    expect desk.game("Ayr v Oslo").correct([], `"away"`).status() == 200
     for (teams, winner, home_cm, away_cm) in [
-      ("Ayr v Bern", "home", 40, 150),
-      ("Bern v Cork", "home", 150, 100),
-      ("Cork v Ayr", "home", 100, 40),
-      ("Oslo v Bern", "away", 80, 150),
-      ("Cork v Oslo", "home", 100, 80),
+      ("Ayr v Bern", "home", "40", "150"),
+      ("Bern v Cork", "home", "150", "100"),
+      ("Cork v Ayr", "home", "100", "40"),
+      ("Oslo v Bern", "away", "80", "150"),
+      ("Cork v Oslo", "home", "100", "80"),
     ] {
-      award(umpire, path_of(teams), winner)
-      measure(umpire, path_of(teams), home_cm, away_cm)
+      desk.game(teams).award(winner)
+      desk.game(teams).measure_both(home_cm, away_cm)
     }
 
     expect table_of_draw_shots(red)
@@ -1062,14 +1066,15 @@ test "a pool's table follows its own games and their corrections, and not the fi
     expect credits(red) == [1, 0, 0, 0]
 
     before = umpire.get(red).body
-    final = game_path(book(desk.id("Ayr"), desk.id("Cork"), slot_at("A", "19:00"), ends: 2))
-    expect umpire.put("{final}/card", card_json(1, [(0, 1), (0, 0)])).text_at("winner") == "away"
-    measure(umpire, final, 190, 10)
+    booked = book(desk.id("Ayr"), desk.id("Cork"), slot_at("A", "19:00"), ends: 2)
+    final = desk.game_at(game_path(booked))
+    expect final.correct([(0, 1), (0, 0)]).text_at("winner") == "away"
+    final.measure_both("190", "10")
     expect umpire.get(red).body == before
     expect table_of_standings()[..3] == ["1 Cork 3-1", "2 Ayr 2-2", "3 Bern 2-1"]
     expect table_of_draw_shots()[..3] == ["Cork 310.0 0", "Ayr 360.0 0", "Bern 450.0 0"]
 
-    award(umpire, path_of("Cork v Ayr"), "away")
+    desk.game("Cork v Ayr").award("away")
     expect table_of_standings(red) == ["1 Ayr 3-0", "2 Bern 2-1", "3 Cork 1-2", "4 Oslo 0-3"]
     corrected = umpire.get(red).body
     kill()
@@ -1081,17 +1086,16 @@ test "a pool's table follows its own games and their corrections, and not the fi
 test "a pool is canceled with all its games or not at all, and can then be drawn again"
     with scenarios {
   with_server(() => {
-    desk = set_up_desk()
-    (red, ann) =
-      (desk.red().send().text_at("id"), add_person("/teams/{desk.id("Ayr")}/skip", "Ann"))
-    expect organizer().post("{path_of("Bern v Cork")}/cancel", "").status() == 200
-    expect ann.put("{path_of("Ayr v Bern")}/ends/1", score_json(1, 0)).status() == 200
+    (desk, red) = set_up_red()
+    ann = desk.skips["Ayr"]
+    expect desk.game("Bern v Cork").cancel().status() == 200
+    expect desk.game("Ayr v Bern").enter(ann, 1, 1, 0).status() == 200
     before = ann.get("/games").body
     expect is_conflict(organizer().post("/pools/{red}/cancel", ""), "game_started")
     expect ann.get("/games").body == before
       and ann.get("/pools/{red}").json_at("canceled") == "false"
 
-    expect ann.delete("{path_of("Ayr v Bern")}/waiting").status() == 200
+    expect ann.delete("{desk.game("Ayr v Bern").path}/waiting").status() == 200
     canceled = organizer().post("/pools/{red}/cancel", "")
     expect canceled.status() == 200 and canceled.json_at("canceled") == "true"
     expect draw_sheet("pool={red}") == red_draw
@@ -1123,14 +1127,12 @@ test "canceling a pool waits for a ruling, takes a replacement too, and leaves o
     blue = desk.pool("Blue", ["Ayr", "Bern"], [9]).send().text_at("id")
     expect desk.pool("Green", ["Ayr", "Bern"], [11]).send().status() == 201
     expect book(ayr, bern, slot_at("A", "13:00")).status() == 201
-    expect organizer().post("{path_of("Ayr v Bern")}/cancel", "").status() == 200
-    replay = game_path(book(bern, ayr, slot_at("A", "15:00"), pool: blue))
+    expect desk.game("Ayr v Bern").cancel().status() == 200
+    replay = desk.game_at(game_path(book(bern, ayr, slot_at("A", "15:00"), pool: blue)))
 
-    ann = add_person("/teams/{ayr}/skip", "Ann")
-    expect ann.post("{replay}/disputes", `{"reason":"Bad ice."}`).status() == 200
+    expect replay.dispute(replay.away_skip).status() == 200
     expect is_conflict(organizer().post("/pools/{blue}/cancel", ""), "dispute_open")
-    umpire = add_person("/umpires", "Una")
-    expect umpire.post("{replay}/disputes/2/ruling", `{"decision":"It is."}`).status() == 200
+    expect replay.rule_on(replay.umpire, 2).status() == 200
     expect organizer().post("/pools/{blue}/cancel", "").status() == 200
     expect statuses_of_games() == ["canceled", "scheduled", "scheduled", "canceled"]
   })
@@ -1139,12 +1141,11 @@ test "canceling a pool waits for a ruling, takes a replacement too, and leaves o
 test "if several of a pool's games can't be canceled, the first that was made gives the refusal"
     with scenarios {
   with_server(() => {
-    desk = set_up_desk()
-    red = desk.red().send().text_at("id")
-    ann = add_person("/teams/{desk.id("Ayr")}/skip", "Ann")
-    expect ann.put("{path_of("Ayr v Bern")}/ends/1", score_json(1, 0)).status() == 200
-    expect ann.post("{path_of("Ayr v Oslo")}/disputes", `{"reason":"Bad ice."}`).status() == 200
-    expect organizer().put("{path_of("Ayr v Oslo")}/slot", slot_at("A", "21:00")).status() == 200
+    (desk, red) = set_up_red()
+    ann = desk.skips["Ayr"]
+    expect desk.game("Ayr v Bern").enter(ann, 1, 1, 0).status() == 200
+    expect desk.game("Ayr v Oslo").dispute(ann).status() == 200
+    expect desk.game("Ayr v Oslo").move(slot_at("A", "21:00")).status() == 200
     expect is_conflict(organizer().post("/pools/{red}/cancel", ""), "dispute_open")
   })
 }
@@ -1152,11 +1153,10 @@ test "if several of a pool's games can't be canceled, the first that was made gi
 // ## Delays
 
 // The pool Red, and a final on the next morning.
-fn set_up_day() -> Day {
-  day = set_up_red()
-  expect book(day.desk.id("Ayr"), day.desk.id("Cork"), slot_at("A", "09:00", day: 6)).status()
-    == 201
-  day
+fn set_up_day() -> (Desk, Text) {
+  (desk, red) = set_up_red()
+  expect book(desk.id("Ayr"), desk.id("Cork"), slot_at("A", "09:00", day: 6)).status() == 201
+  (desk, red)
 }
 
 fn noon_delay() -> DelayRequest { DelayRequest { from: at_time("12:00"), minutes: 45 } }
@@ -1173,7 +1173,7 @@ fn games_and_histories() -> List<Text> {
 test "a delay moves each later game as the organizer would have, and outlasts a restart"
     with scenarios {
   with_server(() => {
-    day = set_up_day()
+    (_, red) = set_up_day()
     expect has_moved(noon_delay().send(), 4)
     expect draw_sheet() == [
       "09:00 A Ayr v Oslo",
@@ -1188,7 +1188,7 @@ test "a delay moves each later game as the organizer would have, and outlasts a 
     expect revisions() == [1, 1, 2, 2, 2, 2, 1]
     for (id, _) in listed_games()[2..6] {
       (game, records) = (organizer().get("/games/{id}"), organizer().get("/games/{id}/history"))
-      expect game.int_at("slot.minutes") == 120 and game.text_at("pool") == day.red
+      expect game.int_at("slot.minutes") == 120 and game.text_at("pool") == red
       expect records.int_at("items.size") == 2 and records.text_at("items.1.event.type") == "moved"
       expect records.json_at("items.1.by") == organizer().get("/me").body
       for field in ["sheet", "starts_at", "minutes"] {
@@ -1216,34 +1216,33 @@ test "a delayed game may take the slot that another leaves, even past `until`" w
 test "a delay takes a game in no pool too, but not one that starts at `until`" with scenarios {
   (until, moved, final_time) = each(("09:00", 2, "09:00"), ("09:01", 3, "09:30"))
   with_server(() => {
-    _ = set_up_day()
+    (desk, _) = set_up_day()
     delay = DelayRequest { from: at_time("12:01"), until: at_time(until, day: 6), minutes: 30 }
     expect has_moved(delay.send(), moved)
     expect start_times() == "09:00 09:00 12:00 12:00 15:30 15:30 {final_time}"
-    expect organizer().get(path_of("Ayr v Cork")).text_at("slot.starts_at")
-      == at_time(final_time, day: 6)
+    expect desk.game("Ayr v Cork").show().text_at("slot.starts_at") == at_time(final_time, day: 6)
   })
 }
 
 test "a delay takes a forfeit, leaves games in progress or canceled, and changes no table"
     with scenarios {
   with_server(() => {
-    (day, una) = (set_up_day(), add_person("/umpires", "Una"))
-    ann = day.add_skip("Ayr")
-    expect ann.put("{path_of("Ayr v Oslo")}/ends/1", score_json(1, 0)).status() == 200
-    forfeit = una.put("{path_of("Bern v Cork")}/card", card_json(1, [], `"away"`)).body
-    expect una.put("{path_of("Cork v Ayr")}/draw-shots/home", `{"cm":42.5}`).status() == 200
-    expect organizer().post("{path_of("Oslo v Bern")}/cancel", "").status() == 200
+    (desk, red) = set_up_day()
+    (ann, una) = (desk.skips["Ayr"], desk.umpire)
+    expect desk.game("Ayr v Oslo").enter(ann, 1, 1, 0).status() == 200
+    forfeit = desk.game("Bern v Cork").correct([], `"away"`).body
+    expect desk.game("Cork v Ayr").measure(una, "home", "42.5").status() == 200
+    expect desk.game("Oslo v Bern").cancel().status() == 200
 
-    var paths: List<Text> = ["/standings", "/pools/{day.red}/standings"]
-    paths += ["Ayr v Oslo", "Oslo v Bern", "Ayr v Cork"].map(teams => path_of(teams))
+    var paths: List<Text> = ["/standings", "/pools/{red}/standings"]
+    paths += ["Ayr v Oslo", "Oslo v Bern", "Ayr v Cork"].map(teams => desk.game(teams).path)
     shown = paths.map(path => una.get(path).body)
 
     expect has_moved(DelayRequest { from: at_time("09:00"), minutes: 30 }.send(), 4)
-    expect una.get(path_of("Bern v Cork")).body
+    expect desk.game("Bern v Cork").show().body
       == forfeit.replace("T09:00", "T09:30").replace(`"revision":2`, `"revision":3`)
     expect draw_sheet()[3..6] == ["12:30 A Cork v Ayr", "15:30 A Ayr v Bern", "15:30 B Cork v Oslo"]
-    expect una.get(path_of("Cork v Ayr")).json_at("home.draw_shot_cm") == "42.5"
+    expect desk.game("Cork v Ayr").show().json_at("home.draw_shot_cm") == "42.5"
     expect paths.map(path => una.get(path).body) == shown
   })
 }
@@ -1253,30 +1252,27 @@ fn morning_delay() -> DelayRequest { DelayRequest { from: at_time("09:00"), minu
 test "a forfeit is delayed with the other games, and keeps its result and its slot" with scenarios {
   (is_by_skips, revision) = each((false, 3), (true, 4))
   with_server(() => {
-    (day, una) = (set_up_red(), add_person("/umpires", "Una"))
-    game = path_of("Cork v Oslo")
+    (desk, red) = set_up_red()
+    (una, game) = (desk.umpire, desk.game("Cork v Oslo"))
     if is_by_skips {
-      expect day.add_skip("Oslo").post("{game}/concession", "").status() == 200
-      expect day.add_skip("Cork").post("{game}/concession/confirm", "").status() == 200
+      expect game.away_skip.post("{game.path}/concession", "").status() == 200
+      expect game.home_skip.post("{game.path}/concession/confirm", "").status() == 200
     } else {
-      expect una.put("{game}/card", card_json(1, [], `"away"`)).status() == 200
+      expect game.correct([], `"away"`).status() == 200
     }
 
-    paths: List<Text> = ["/standings", "/pools/{day.red}/standings"]
+    paths: List<Text> = ["/standings", "/pools/{red}/standings"]
     tables = paths.map(path => una.get(path).body)
     expect has_moved(morning_delay().send(), 6)
     expect start_times() == "10:30 10:30 13:30 13:30 16:30 16:30"
     expect paths.map(path => una.get(path).body) == tables
 
-    (shown, records) = (una.get(game), una.get("{game}/history"))
+    (shown, records) = (game.show(), una.get("{game.path}/history"))
     expect shown.int_at("revision") == revision
     expect shown.text_at("status") == "final" and shown.text_at("winner") == "home"
     expect records.text_at("items.{revision - 1}.event.type") == "moved"
     expect records.json_at("items.{revision - 1}.by") == organizer().get("/me").body
-    expect is_conflict(
-      book(day.desk.id("Perth"), day.desk.id("Ayr"), slot_at("B", "18:29")),
-      "sheet_busy",
-    )
+    expect is_conflict(book(desk.id("Perth"), desk.id("Ayr"), slot_at("B", "18:29")), "sheet_busy")
   })
 }
 
@@ -1284,12 +1280,12 @@ test "a game that was conceded after an end, or whose concession is waiting, isn
     with scenarios {
   is_waiting = each(false, true)
   with_server(() => {
-    (day, una) = (set_up_red(), add_person("/umpires", "Una"))
-    game = path_of("Cork v Oslo")
+    (desk, _) = set_up_red()
+    game = desk.game("Cork v Oslo")
     if is_waiting {
-      expect day.add_skip("Oslo").post("{game}/concession", "").status() == 200
+      expect game.away_skip.post("{game.path}/concession", "").status() == 200
     } else {
-      expect una.put("{game}/card", card_json(1, [(1, 0)], `"away"`)).status() == 200
+      expect game.correct([(1, 0)], `"away"`).status() == 200
     }
 
     saved = games_and_histories()
@@ -1300,33 +1296,34 @@ test "a game that was conceded after an end, or whose concession is waiting, isn
 
 test "a delay leaves a forfeit that starts at `until`" with scenarios {
   with_server(() => {
-    _ = set_up_red()
-    (una, game) = (add_person("/umpires", "Una"), path_of("Cork v Oslo"))
-    forfeited = una.put("{game}/card", card_json(1, [], `"away"`))
+    (desk, _) = set_up_red()
+    game = desk.game("Cork v Oslo")
+    forfeited = game.correct([], `"away"`)
     delay = DelayRequest { from: at_time("09:00"), until: at_time("15:00"), minutes: 30 }
     expect has_moved(delay.send(), 4)
-    expect una.get(game).body == forfeited.body and forfeited.int_at("revision") == 2
+    expect game.show().body == forfeited.body and forfeited.int_at("revision") == 2
   })
 }
 
 test "a delay takes a game that's overdue and disputed, and the dispute stays open" with scenarios {
   with_server(() => {
-    (ann, game) = (set_up_day().add_skip("Ayr"), path_of("Cork v Ayr"))
-    disputes = ann.post("{game}/disputes", `{"reason":"No ice."}`).json_at("open_disputes")
+    (desk, _) = set_up_day()
+    game = desk.game("Cork v Ayr")
+    disputes = game.dispute(game.away_skip).json_at("open_disputes")
     scenarios.wait(24h * 5)
     expect has_moved(noon_delay().send(), 4)
-    expect ann.get(game).json_at("open_disputes") == disputes
+    expect game.show().json_at("open_disputes") == disputes
     expect draw_sheet("disputed=true") == ["12:45 A Cork v Ayr"]
   })
 }
 
 test "a delay doesn't make a correction stale" with scenarios {
   with_server(() => {
-    _ = set_up_day()
-    (una, game) = (add_person("/umpires", "Una"), path_of("Cork v Ayr"))
-    expect una.get(game).int_at("revision") == 1
+    (desk, _) = set_up_day()
+    game = desk.game("Cork v Ayr")
+    expect game.show().int_at("revision") == 1
     expect has_moved(noon_delay().send(), 4)
-    corrected = una.put("{game}/card", card_json(1, [(1, 0)]))
+    corrected = game.umpire.put("{game.path}/card", card_json(1, [(1, 0)]))
     expect corrected.status() == 200 and corrected.int_at("revision") == 3
     expect corrected.text_at("slot.starts_at") == at_time("12:45")
   })
@@ -1349,7 +1346,8 @@ test "a delay that's sent again moves the games again, unless it has the same ke
 test "a delay that takes no game, is malformed or isn't an organizer's changes nothing"
     with scenarios {
   with_server(() => {
-    (day, delay) = (set_up_day(), noon_delay())
+    (desk, _) = set_up_day()
+    delay = noon_delay()
     saved = games_and_histories()
     expect has_moved(DelayRequest { from: at_time("16:00"), minutes: 1_440 }.send(), 0)
 
@@ -1370,8 +1368,8 @@ test "a delay that takes no game, is malformed or isn't an organizer's changes n
       expect organizer().post("/delays", body).status() == 400
     }
 
-    expect delay.send(add_person("/umpires", "Una")).status() == 403
-    expect delay.send(day.add_skip("Ayr")).status() == 403
+    expect delay.send(desk.umpire).status() == 403
+    expect delay.send(desk.skips["Ayr"]).status() == 403
     expect delay.send(anonymous()).status() == 401
     expect games_and_histories() == saved
   })
@@ -1380,9 +1378,8 @@ test "a delay that takes no game, is malformed or isn't an organizer's changes n
 test "a delay that would double-book a sheet or a team moves nothing" with scenarios {
   (sheet, code) = each((" a", "sheet_busy"), ("C", "team_busy"))
   with_server(() => {
-    _ = set_up_day()
-    slot = slot_at(sheet, "09:00", day: 6)
-    expect organizer().put("{path_of("Ayr v Cork")}/slot", slot).status() == 200
+    (desk, _) = set_up_day()
+    expect desk.game("Ayr v Cork").move(slot_at(sheet, "09:00", day: 6)).status() == 200
     saved = games_and_histories()
 
     // After 16 hours, the last games end just as the final starts.
@@ -1400,12 +1397,12 @@ test "a delay can't put a game on one that's in progress or played, but can on a
     expect book(ayr, bern, slot_at("A", "07:00")).status() == 201
     delay = DelayRequest { from: at_time("07:00"), minutes: 1 }
 
-    expect game.enter(game.ann, 1, 1, 0).text_at("status") == "in_progress"
+    expect game.enter(game.home_skip, 1, 1, 0).text_at("status") == "in_progress"
     expect is_conflict(delay.send(), "sheet_busy")
     expect game.correct([(0, 0)], `"home"`).text_at("status") == "final"
     expect is_conflict(delay.send(), "sheet_busy")
     expect game.correct([]).text_at("status") == "scheduled"
-    expect organizer().post("{game.path}/cancel", "").status() == 200
+    expect game.cancel().status() == 200
     expect has_moved(delay.send(), 1)
   })
 }
@@ -1433,34 +1430,35 @@ test "a delay that would pass the last time that a slot can have moves nothing" 
   with_server(() => {
     last = Moment.epoch() + 1us * (1 << 59)
     times = [7, 4, 1].map(hours => "{last - 1h * hours}")
-    expect PoolRequest { ..set_up_desk().red(), times }.send().status() == 201
+    desk = set_up_desk()
+    expect PoolRequest { ..desk.red(), times }.send().status() == 201
     saved = games_and_histories()
 
     delay = DelayRequest { from: times[0], until: "{last}", minutes: 61 }
     expect is_conflict(delay.send(), "time_out_of_range")
     expect games_and_histories() == saved
     expect has_moved(DelayRequest { ..delay, minutes: 60 }.send(), 6)
-    expect organizer().get(path_of("Ayr v Bern")).text_at("slot.starts_at") == "{last}"
+    expect desk.game("Ayr v Bern").show().text_at("slot.starts_at") == "{last}"
   })
 }
 
 // ## Removing a draw shot
 
 // In Red, Ayr and Bern win twice each. Ayr would be first by its credit for Cork's forfeit, but the
-// umpire records 150 cm for it there. Returns that game's path.
-fn record_mistaken_shot(una: TestClient) -> Text {
-  for (teams, side, body) in [
-    ("Ayr v Oslo", "home", `{"cm":20}`),
-    ("Bern v Cork", "home", `{"cm":30}`),
-    ("Oslo v Bern", "away", `{"cm":30}`),
+// umpire records 150 cm for it there. Returns that game.
+fn record_mistaken_shot(desk: Desk) -> Match {
+  for (teams, side, cm) in [
+    ("Ayr v Oslo", "home", "20"),
+    ("Bern v Cork", "home", "30"),
+    ("Oslo v Bern", "away", "30"),
   ] {
-    award(una, path_of(teams), side)
-    expect una.put("{path_of(teams)}/draw-shots/{side}", body).status() == 200
+    desk.game(teams).award(side)
+    expect desk.game(teams).measure(desk.umpire, side, cm).status() == 200
   }
 
-  forfeit = path_of("Cork v Ayr")
-  expect una.put("{forfeit}/card", card_json(1, [], `"home"`)).status() == 200
-  expect una.put("{forfeit}/draw-shots/away", `{"cm":150}`).status() == 200
+  forfeit = desk.game("Cork v Ayr")
+  expect forfeit.correct([], `"home"`).status() == 200
+  expect forfeit.measure(desk.umpire, "away", "150").status() == 200
   expect table_of_draw_shots()[..2] == ["Bern 60.0 0", "Ayr 170.0 0"]
   forfeit
 }
@@ -1468,9 +1466,10 @@ fn record_mistaken_shot(una: TestClient) -> Text {
 test "removing a mistaken draw shot gives back a forfeit's credit, and the history keeps both"
     with scenarios {
   with_server(() => {
-    (day, una) = (set_up_red(), add_person("/umpires", "Una"))
-    forfeit = record_mistaken_shot(una)
-    removed = una.delete("{forfeit}/draw-shots/away")
+    (desk, red) = set_up_red()
+    una = desk.umpire
+    forfeit = record_mistaken_shot(desk)
+    removed = una.delete("{forfeit.path}/draw-shots/away")
     expect removed.status() == 200
     expect removed.int_at("revision") == 4 and removed.text_at("status") == "final"
     expect removed.json_at("away.draw_shot_cm") == "null"
@@ -1481,13 +1480,13 @@ test "removing a mistaken draw shot gives back a forfeit's credit, and the histo
         start([])
       }
 
-      expect una.get(forfeit).body == removed.body
-      for path in ["/standings", "/pools/{day.red}/standings"] {
+      expect forfeit.show().body == removed.body
+      for path in ["/standings", "/pools/{red}/standings"] {
         expect table_of_standings(path)[..2] == ["1 Ayr 2-0", "2 Bern 2-0"]
         expect table_of_draw_shots(path)[0] == "Ayr 40.0 0" and credits(path)[0] == 1
       }
 
-      records = una.get("{forfeit}/history")
+      records = una.get("{forfeit.path}/history")
       expect records.json_at("items.2.event.cm") == "150.0"
       expect records.json_at("items.3.event") == `{"type":"draw_shot_removed","side":"away"}`
       expect records.json_at("items.3.by") == una.get("/me").body
@@ -1498,29 +1497,31 @@ test "removing a mistaken draw shot gives back a forfeit's credit, and the histo
 test "an umpire removes just one distance that's there, which makes no correction stale"
     with scenarios {
   with_server(() => {
-    (ann, una) = (set_up_red().add_skip("Ayr"), add_person("/umpires", "Una"))
-    forfeit = record_mistaken_shot(una)
-    expect una.delete("{forfeit}/draw-shots/away").status() == 200
-    expect is_conflict(una.delete("{forfeit}/draw-shots/away"), "no_draw_shot")
+    (desk, _) = set_up_red()
+    (ann, una) = (desk.skips["Ayr"], desk.umpire)
+    forfeit = record_mistaken_shot(desk)
+    expect una.delete("{forfeit.path}/draw-shots/away").status() == 200
+    expect is_conflict(una.delete("{forfeit.path}/draw-shots/away"), "no_draw_shot")
     for other in [organizer(), ann] {
-      expect other.delete("{forfeit}/draw-shots/away").status() == 403
+      expect other.delete("{forfeit.path}/draw-shots/away").status() == 403
     }
 
-    expect una.delete("{forfeit}/draw-shots/left").status() == 404
-    expect una.get(forfeit).int_at("revision") == 4
+    expect una.delete("{forfeit.path}/draw-shots/left").status() == 404
+    expect forfeit.show().int_at("revision") == 4
 
-    played = path_of("Ayr v Oslo")
-    revision = una.put("{played}/draw-shots/away", `{"cm":80}`).int_at("revision")
-    expect una.delete("{played}/draw-shots/home").json_at("away.draw_shot_cm") == "80.0"
+    played = desk.game("Ayr v Oslo")
+    revision = played.measure(una, "away", "80").int_at("revision")
+    expect una.delete("{played.path}/draw-shots/home").json_at("away.draw_shot_cm") == "80.0"
     expect table_of_draw_shots()[1] == "Ayr 0.0 2" and credits()[1] == 0
-    expect una.put("{played}/card", card_json(revision, List.filled(8, (2, 0)))).status() == 200
+    expect una.put("{played.path}/card", card_json(revision, List.filled(8, (2, 0)))).status()
+      == 200
 
-    canceled = path_of("Ayr v Bern")
-    expect una.put("{canceled}/draw-shots/home", `{"cm":50}`).status() == 200
-    expect organizer().post("{canceled}/cancel", "").status() == 200
+    canceled = desk.game("Ayr v Bern")
+    expect canceled.measure(una, "home", "50").status() == 200
+    expect canceled.cancel().status() == 200
     for side in ["home", "away"] {
-      expect is_conflict(una.delete("{canceled}/draw-shots/{side}"), "game_canceled")
-      expect ann.delete("{canceled}/draw-shots/{side}").status() == 403
+      expect is_conflict(una.delete("{canceled.path}/draw-shots/{side}"), "game_canceled")
+      expect ann.delete("{canceled.path}/draw-shots/{side}").status() == 403
     }
   })
 }
@@ -1530,7 +1531,7 @@ test "an umpire removes just one distance that's there, which makes no correctio
 test "a game that's moved without `minutes` keeps its length, and holds its sheet for all of it"
     with scenarios {
   with_server(() => {
-    desk = set_up_red().desk
+    (desk, _) = set_up_red()
     id = book(desk.id("Ayr"), desk.id("Bern"), slot_at("A", "10:00", day: 6, minutes: 150))
       .text_at("id")
     path = "/games/{id}/slot"
@@ -1562,7 +1563,7 @@ test "a game that's moved without `minutes` keeps its length, and holds its shee
 
 test "a sheet isn't booked again under other spaces or invisible characters" with scenarios {
   with_server(() => {
-    desk = set_up_red().desk
+    (desk, _) = set_up_red()
     expect book(desk.id("Ayr"), desk.id("Bern"), slot_at("Sheet A", "09:00", day: 7)).status()
       == 201
     for sheet in ["Sheet  A", "Sheet\u{a0}A", "sheet\tA", "Sheet A\u{200b}", "Sheet \u{200b} A"] {
@@ -1696,47 +1697,39 @@ fn add_game_unchecked(
 }
 
 // Runs the scene on Red and two games that an earlier release put on one sheet at once. It's given
-// their paths.
-fn with_old_double_booking(scene: fn(Day, Str, Str)) {
+// those two.
+fn with_old_double_booking(scene: fn(Match, Match)) {
   scenarios.run(either_release, settings: ["ORGANIZER_TOKENS=olga:{organizer_token}"], () => {
-    day = set_up_red()
+    (desk, _) = set_up_red()
     kill()
     start(["RELEASE=old"])
-    first = book(day.desk.id("Ayr"), day.desk.id("Bern"), slot_at("Sheet  A", "09:00", day: 7))
-      .text_at("id")
-    second = book(
-      day.desk.id("Cork"),
-      day.desk.id("Oslo"),
-      slot_at("Sheet\u{a0}A", "09:00", day: 7),
-    ).text_at("id")
+    first = book(desk.id("Ayr"), desk.id("Bern"), slot_at("Sheet  A", "09:00", day: 7))
+    second = book(desk.id("Cork"), desk.id("Oslo"), slot_at("Sheet\u{a0}A", "09:00", day: 7))
     kill()
     start(["RELEASE=new"])
-    scene(day, "/games/{first}", "/games/{second}")
+    scene(desk.game_at(game_path(first)), desk.game_at(game_path(second)))
   })
 }
 
 test "a stored double booking opens and can be scored, and stops delays until it's mended"
     with scenarios {
   is_canceled = each(false, true)
-  with_old_double_booking((day, first, second) => {
-    for (path, sheet) in [(first, "Sheet  A"), (second, "Sheet\u{a0}A")] {
-      expect organizer().get(path).text_at("slot.sheet") == sheet
-      expect organizer().get(path).text_at("slot.starts_at") == at_time("09:00", day: 7)
+  with_old_double_booking((first, second) => {
+    for (game, sheet) in [(first, "Sheet  A"), (second, "Sheet\u{a0}A")] {
+      expect game.show().text_at("slot.sheet") == sheet
+      expect game.show().text_at("slot.starts_at") == at_time("09:00", day: 7)
     }
 
-    others = Desk { ids: Map.of(["Zug", "Graz"], name => (name, add_team(name))) }
-    expect is_conflict(
-      book(others.id("Zug"), others.id("Graz"), slot_at("Sheet A", "09:00", day: 7)),
-      "sheet_busy",
-    )
+    (zug, graz) = (add_team("Zug"), add_team("Graz"))
+    expect is_conflict(book(zug, graz, slot_at("Sheet A", "09:00", day: 7)), "sheet_busy")
     delay = DelayRequest { from: at_time("09:00"), minutes: 45 }
     expect is_conflict(delay.send(), "sheet_busy")
-    expect day.add_skip("Ayr").put("{first}/ends/1", score_json(1, 0)).status() == 200
+    expect first.enter(first.home_skip, 1, 1, 0).status() == 200
 
     mended = if is_canceled {
-      organizer().post("{second}/cancel", "")
+      second.cancel()
     } else {
-      organizer().put("{second}/slot", slot_at("Sheet B", "09:00", day: 7))
+      second.move(slot_at("Sheet B", "09:00", day: 7))
     }
 
     expect mended.status() == 200 and has_moved(delay.send(), 6)
@@ -1745,11 +1738,11 @@ test "a stored double booking opens and can be scored, and stops delays until it
 
 test "a move or a delay of a double-booked game is accepted only if it parts the two"
     with scenarios {
-  with_old_double_booking((day, first, second) => {
+  with_old_double_booking((first, second) => {
     too_little = slot_at("Sheet\u{a0}A", "10:59", day: 7)
-    expect is_conflict(organizer().put("{second}/slot", too_little), "sheet_busy")
+    expect is_conflict(second.move(too_little), "sheet_busy")
 
-    expect day.add_skip("Ayr").put("{first}/ends/1", score_json(1, 0)).status() == 200
+    expect first.enter(first.home_skip, 1, 1, 0).status() == 200
     (from, until) = (at_time("09:00", day: 7), at_time("10:00", day: 7))
     expect is_conflict(DelayRequest { from, until, minutes: 119 }.send(), "sheet_busy")
     expect has_moved(DelayRequest { from, until, minutes: 120 }.send(), 1)
@@ -1766,12 +1759,12 @@ test "names, sheets and reasons are accepted up to their limits, which are in ch
       name = named("é".repeat(100 + over))
       expect organizer().put("/teams/{game.show().text_at("home.team")}", name).status() == status
       slot = slot_at("é".repeat(40 + over), "09:00")
-      expect organizer().put("{game.path}/slot", slot).status() == status
+      expect game.move(slot).status() == status
       reason = json.object().put("reason", "é".repeat(1_000 + over)).finish()
-      expect game.ann.post("{game.path}/disputes", reason).status() == status
+      expect game.home_skip.post("{game.path}/disputes", reason).status() == status
     }
 
-    expect game.bo.post("{game.path}/disputes", `{"reason":" "}`).status() == 400
+    expect game.away_skip.post("{game.path}/disputes", `{"reason":" "}`).status() == 400
     expect game.measure(game.umpire, "home", "5000").status() == 200
   })
 }
@@ -1868,7 +1861,7 @@ test "a token is shown once, and no other reply, log line or file gives it away"
       game.measure(uma, "home", "1"),
       issuer.post("/umpires", named("Uma")),
     ]
-    for caller in [organizer(), uma, game.ann, anonymous()] {
+    for caller in [organizer(), uma, game.home_skip, anonymous()] {
       for (method, pattern) in scenarios.served_routes().filter(((method, _)) => method == "GET") {
         replies.push(caller.call(method, pattern.replace("/games/:id", game.path), ""))
       }
@@ -1908,11 +1901,11 @@ test "nothing that a caller writes in a path, a query, a header or a body is log
     reason = json.object().put("reason", words).finish()
     decision = json.object().put("decision", words).finish()
     expect add_person("/teams/{team}/skip", words).get("/me").status() == 200
-    expect organizer().put("{game.path}/slot", slot).status() == 200
-    number = game.ann.post("{game.path}/disputes", reason).int_at("revision")
+    expect game.move(slot).status() == 200
+    number = game.home_skip.post("{game.path}/disputes", reason).int_at("revision")
     expect game.umpire.post("{game.path}/disputes/{number}/ruling", decision).status() == 200
 
-    for caller in [organizer(), game.umpire, game.ann, anonymous()] {
+    for caller in [organizer(), game.umpire, game.home_skip, anonymous()] {
       for (method, pattern) in scenarios.served_routes() {
         for given_id in [words, id] {
           parts = pattern.split('/').map(part => {
@@ -1953,18 +1946,18 @@ test "an umpire whose token is revoked during their request can't change the car
     })
 
     expect statuses == [401, 204]
-    expect game.ann.get(game.path).int_at("revision") == 1
+    expect game.home_skip.get(game.path).int_at("revision") == 1
   })
 }
 
 test "a revoked token stays revoked after a power loss, and the others still work" with scenarios {
   with_server(() => {
     game = set_up_match()
-    expect organizer().delete("/people/{id_of(game.ann)}").status() == 204
+    expect organizer().delete("/people/{id_of(game.home_skip)}").status() == 204
     scenarios.power_loss()
     start([])
-    expect game.enter(game.ann, 1, 1, 0).status() == 401
-    expect game.enter(game.bo, 1, 1, 0).status() == 200
+    expect game.enter(game.home_skip, 1, 1, 0).status() == 401
+    expect game.enter(game.away_skip, 1, 1, 0).status() == 200
   })
 }
 
@@ -1975,8 +1968,9 @@ test "whatever fails, an acknowledged result is kept, and a retry doesn't repeat
     with scenarios {
   with_server(() => {
     game = set_up_match()
-    expect game.agree(1, 0, 0).status() == 200 and game.enter(game.ann, 2, 1, 0).status() == 200
-    (bo, umpire) = (with_key(game.bo, "confirm"), with_key(game.umpire, "measure"))
+    expect game.agree(1, 0, 0).status() == 200
+      and game.enter(game.home_skip, 2, 1, 0).status() == 200
+    (bo, umpire) = (with_key(game.away_skip, "confirm"), with_key(game.umpire, "measure"))
     replies = simulate(() => tasks.map_index(2, i => {
       if i == 0 { game.confirm(bo, 2, 1, 0) } else { game.measure(umpire, "home", "1.5") }
     }))
@@ -1984,7 +1978,8 @@ test "whatever fails, an acknowledged result is kept, and a retry doesn't repeat
     saved = game.show()
     if replies[0].end is :status(200) { expect table_of_standings()[0] == "1 Ayr 1-0" }
     if replies[1].end is :status(200) { expect saved.json_at("home.draw_shot_cm") == "1.5" }
-    expect game.ann.get("{game.path}/history").int_at("items.size") == saved.int_at("revision")
+    expect game.home_skip.get("{game.path}/history").int_at("items.size")
+      == saved.int_at("revision")
 
     expect game.confirm(bo, 2, 1, 0).status() == 200
     expect game.measure(umpire, "home", "1.5").status() == 200
@@ -2003,7 +1998,7 @@ test "whatever fails, an acknowledged correction is in the card, the history and
 
     is_corrected = game.show().text_at("winner") == "away"
     if reply.end is :status(200) { expect is_corrected }
-    expect game.ann.get("{game.path}/history").int_at("items.size") == 5 + Int(is_corrected)
+    expect game.home_skip.get("{game.path}/history").int_at("items.size") == 5 + Int(is_corrected)
     expect table_of_standings()[0] == if is_corrected { "1 Bern 1-0" } else { "1 Ayr 1-0" }
   })
 }
@@ -2011,7 +2006,7 @@ test "whatever fails, an acknowledged correction is in the card, the history and
 test "when both skips enter the same score at once, it still has to be confirmed" with scenarios {
   with_server(() => {
     game = set_up_match()
-    skips = [game.ann, game.bo]
+    skips = [game.home_skip, game.away_skip]
     statuses =
       simulate(only: [], () => tasks.map_index(2, i => game.enter(skips[i], 1, 2, 0).status()))
     expect statuses.has(200) and statuses.has(409)
@@ -2064,9 +2059,7 @@ test "a move without `minutes` never undoes a length that's given at the same ti
   with_server(() => {
     game = set_up_match()
     slots = [slot_at("A", "10:00", minutes: 150), slot_at("B", "10:00")]
-    statuses = simulate(only: [], () => tasks.map_index(2, i => {
-      organizer().put("{game.path}/slot", slots[i]).status()
-    }))
+    statuses = simulate(only: [], () => tasks.map_index(2, i => { game.move(slots[i]).status() }))
 
     expect statuses == [200, 200] and game.show().int_at("slot.minutes") == 150
   })
@@ -2124,7 +2117,7 @@ test "of two games that replace a pool's canceled one at once, only one is added
   with_server(() => {
     desk = set_up_desk()
     (red, teams) = (desk.red().send().text_at("id"), [desk.id("Ayr"), desk.id("Oslo")])
-    expect organizer().post("{path_of("Ayr v Oslo")}/cancel", "").status() == 200
+    expect desk.game("Ayr v Oslo").cancel().status() == 200
     replies = simulate(only: [], () => tasks.map_index(2, i => {
       book(teams[i], teams[1 - i], slot_at("A", ["18:00", "21:00"][i]), pool: red)
     }))
@@ -2137,14 +2130,13 @@ test "of two games that replace a pool's canceled one at once, only one is added
 test "a pool that's canceled as a skip enters an end and a game is added is left with neither"
     with scenarios {
   with_server(() => {
-    desk = set_up_desk()
-    (red, ann) =
-      (desk.red().send().text_at("id"), add_person("/teams/{desk.id("Ayr")}/skip", "Ann"))
-    expect organizer().post("{path_of("Ayr v Oslo")}/cancel", "").status() == 200
-    game = path_of("Ayr v Bern")
+    (desk, red) = set_up_red()
+    ann = desk.skips["Ayr"]
+    expect desk.game("Ayr v Oslo").cancel().status() == 200
+    game = desk.game("Ayr v Bern")
     statuses = simulate(only: [], () => tasks.map_index(3, i => match i {
       0 => organizer().post("/pools/{red}/cancel", "").status()
-      1 => ann.put("{game}/ends/1", score_json(1, 0)).status()
+      1 => game.enter(ann, 1, 1, 0).status()
       else => book(desk.id("Oslo"), desk.id("Ayr"), slot_at("A", "18:00"), pool: red).status()
     }))
 
@@ -2189,7 +2181,7 @@ test "two delays at once add up" with scenarios {
 
 test "a game that's added during a delay is delayed too, or finds its sheet taken" with scenarios {
   with_server(() => {
-    desk = set_up_day().desk
+    (desk, _) = set_up_day()
     statuses = simulate(only: [], () => tasks.map_index(2, i => {
       if i == 0 { return noon_delay().send().status() }
       book(desk.id("Perth"), desk.id("Ayr"), slot_at("A", "17:00")).status()
@@ -2205,14 +2197,15 @@ test "a game that's added during a delay is delayed too, or finds its sheet take
 
 test "a game that starts during a delay is moved only if it hadn't started yet" with scenarios {
   with_server(() => {
-    (ann, game) = (set_up_day().add_skip("Ayr"), path_of("Cork v Ayr"))
+    (desk, _) = set_up_day()
+    game = desk.game("Cork v Ayr")
     replies = simulate(only: [], () => tasks.map_index(2, i => {
-      if i == 0 { noon_delay().send() } else { ann.put("{game}/ends/1", score_json(1, 0)) }
+      if i == 0 { noon_delay().send() } else { game.enter(game.away_skip, 1, 1, 0) }
     }))
 
-    is_moved = ann.get("{game}/history").text_at("items.1.event.type") == "moved"
+    is_moved = game.umpire.get("{game.path}/history").text_at("items.1.event.type") == "moved"
     expect has_moved(replies[0], if is_moved { 4 } else { 3 })
-    expect ann.get(game).body == replies[1].body
+    expect game.show().body == replies[1].body
     expect replies[1].text_at("slot.starts_at") == at_time(if is_moved { "12:45" } else { "12:00" })
   })
 }
@@ -2222,8 +2215,8 @@ fn set_up_club(name: Str) -> Customer {
   (home, away, idle) = (add_team("{name} 1"), add_team("{name} 2"), add_team("{name} 3"))
   game = Match {
     path: game_path(book(home, away, slot_at(name, "09:00"), ends: 2)),
-    ann: add_person("/teams/{home}/skip", "{name} home"),
-    bo: add_person("/teams/{away}/skip", "{name} away"),
+    home_skip: add_person("/teams/{home}/skip", "{name} home"),
+    away_skip: add_person("/teams/{away}/skip", "{name} away"),
     umpire: add_person("/umpires", "{name} umpire"),
   }
 
@@ -2233,11 +2226,11 @@ fn set_up_club(name: Str) -> Customer {
       .post("/games/{book(home, away, slot_at(name, "12:00"), ends: 2).text_at("id")}/cancel", "")
       .status()
     == 200
-  expect organizer().put("{game.path}/slot", slot_at(name, "10:00")).status() == 200
+  expect game.move(slot_at(name, "10:00")).status() == 200
   expect game.measure(game.umpire, "home", "12.5").status() == 200
   expect game.umpire.delete("{game.path}/draw-shots/home").status() == 200
   game.measure_both("12.5", "20")  // So that either can be removed again.
-  expect game.rule_on(game.umpire, game.dispute(game.ann).int_at("revision")).status() == 200
+  expect game.rule_on(game.umpire, game.dispute(game.home_skip).int_at("revision")).status() == 200
   expect game.correct([(1, 0), (0, 1)]).status() == 200
 
   // Each of these can be done only once, so each has a game of its own.
@@ -2245,11 +2238,11 @@ fn set_up_club(name: Str) -> Customer {
     Match { ..game, path: game_path(book(home, away, slot_at(name, time), ends: 2)) }
   }) else panic("there are three")
 
-  expect game.ann.post("{conceded.path}/concession", "").status() == 200
-  expect game.bo.post("{conceded.path}/concession/confirm", "").status() == 200
-  expect withdrawn.enter(game.ann, 1, 1, 0).status() == 200
-  expect game.ann.delete("{withdrawn.path}/waiting").status() == 200
-  expect withdrawn.enter(game.ann, 1, 1, 0).status() == 200
+  expect game.home_skip.post("{conceded.path}/concession", "").status() == 200
+  expect game.away_skip.post("{conceded.path}/concession/confirm", "").status() == 200
+  expect withdrawn.enter(game.home_skip, 1, 1, 0).status() == 200
+  expect game.home_skip.delete("{withdrawn.path}/waiting").status() == 200
+  expect withdrawn.enter(game.home_skip, 1, 1, 0).status() == 200
   expect agreed.agree(1, 1, 0).status() == 200
 
   pool = PoolRequest {
@@ -2275,11 +2268,11 @@ fn set_up_club(name: Str) -> Customer {
     "POST PUT DELETE /games/:id/card /games/:id/draw-shots/* /games/:id/disputes/:number/ruling"
   by_skips = "POST PUT DELETE /games/:id/ends/* /games/:id/concession/* /games/:id/waiting /games/:id/disputes"
   Customer {
-    people: [organizer(), game.umpire, game.ann, game.bo, bystander],
+    people: [organizer(), game.umpire, game.home_skip, game.away_skip, bystander],
     refused: [
       (bystander, "POST PUT DELETE /*"),
-      (game.ann, by_organizers),
-      (game.ann, by_umpires),
+      (game.home_skip, by_organizers),
+      (game.home_skip, by_umpires),
       (game.umpire, by_organizers),
       (game.umpire, by_skips),
       (organizer(), by_umpires),
@@ -2302,6 +2295,7 @@ test "no sequence of requests breaks a rule, panics or gets a 500" (seed: reques
 
 // ## The server against a plain model of one game
 
+// Ann is the skip of the home team, and Bo of the away team.
 type Who = ann | bo | umpire | organizer
 type Outcome = blank | home_scores | away_scores
 type Outcomes = List<Outcome> where it.size <= 4
@@ -2471,7 +2465,9 @@ fn Model.cancel(edit self, who: Who) -> Int {
   @record(who, "canceled")
 }
 
-fn Match.client(self, who: Who) -> TestClient { [@ann, @bo, @umpire, organizer()][Int(who)] }
+fn Match.client(self, who: Who) -> TestClient {
+  [@home_skip, @away_skip, @umpire, organizer()][Int(who)]
+}
 
 fn take_step(game: Match, edit model: Model, step: Step) {
   next = model.ends.size + 1
@@ -2578,7 +2574,7 @@ fn expect_game_as_model(game: Match, model: Model) {
 }
 
 fn expect_history_as_model(game: Match, model: Model) {
-  records = game.ann.get("{game.path}/history?limit=200")
+  records = game.home_skip.get("{game.path}/history?limit=200")
   people = Who.all.map(who => game.client(who).get("/me").body)
   expect records.int_at("items.size") == model.history.size
   for at, (who, event) in model.history {
@@ -2743,7 +2739,7 @@ test "every row of a bonspiel's standings agrees with the model after every step
         slot_at("A", "{(2 * number).zero_pad(2)}:00"),
         ends: 2,
       ).text_at("id")
-      served = Match { path: "/games/{id}", ann: skips[home], bo: skips[away], umpire }
+      served = Match { path: "/games/{id}", home_skip: skips[home], away_skip: skips[away], umpire }
       var game = ModelGame { teams: [home, away], served }
       for step in pairing.steps() { take_step(served, edit game.model, step) }
       games.push(game)
@@ -2809,7 +2805,7 @@ test "the tables of two pools that share teams agree with the model after every 
       shown = umpire.get("/games/{id}")
       home = team_ids.find(shown.text_at("home.team")) else never
       away = team_ids.find(shown.text_at("away.team")) else never
-      served = Match { path: "/games/{id}", ann: skips[home], bo: skips[away], umpire }
+      served = Match { path: "/games/{id}", home_skip: skips[home], away_skip: skips[away], umpire }
       ModelGame { teams: [home, away], served }
     })
 

@@ -69,16 +69,16 @@ pub fn game_path(booked: Reply) -> Text { "/games/{booked.text_at("id")}" }
 
 // ## Playing a game
 
-// Ann's team is at home to Bo's. `path` is their game's.
-pub data Match { path: Text, ann: TestClient, bo: TestClient, umpire: TestClient }
+// A game, in a pool or not, and the people who act on it.
+pub data Match { path: Text, home_skip: TestClient, away_skip: TestClient, umpire: TestClient }
 
-// Their game has two ends.
+// Ayr, whose skip is Ann, is at home to Bo's Bern in a game of two ends.
 pub fn set_up_match() -> Match {
   (ayr, bern) = (add_team("Ayr"), add_team("Bern"))
   Match {
     path: game_path(book(ayr, bern, slot_at("A", "09:00"), ends: 2)),
-    ann: add_person("/teams/{ayr}/skip", "Ann"),
-    bo: add_person("/teams/{bern}/skip", "Bo"),
+    home_skip: add_person("/teams/{ayr}/skip", "Ann"),
+    away_skip: add_person("/teams/{bern}/skip", "Bo"),
     umpire: add_person("/umpires", "Una"),
   }
 }
@@ -115,8 +115,8 @@ pub fn Match.confirm(self, by: TestClient, number: Int, home: Int, away: Int) ->
 }
 
 pub fn Match.agree(self, number: Int, home: Int, away: Int) -> Reply {
-  expect @enter(@ann, number, home, away).status() == 200
-  @confirm(@bo, number, home, away)
+  expect @enter(@home_skip, number, home, away).status() == 200
+  @confirm(@away_skip, number, home, away)
 }
 
 pub fn Match.correct(self, ends: [(Int, Int)], conceded_by: Str = "null") -> Reply {
@@ -141,29 +141,53 @@ pub fn Match.measure_both(self, home: Str, away: Str) {
 }
 
 // Has the umpire record eight ends, which this side wins.
-pub fn award(umpire: TestClient, path: Str, side: Str) {
+pub fn Match.award(self, side: Str) {
   ends = List.filled(8, if side == "home" { (1, 0) } else { (0, 1) })
-  card = card_json(umpire.get(path).int_at("revision"), ends)
-  expect umpire.put("{path}/card", card).text_at("winner") == side
+  expect @correct(ends).text_at("winner") == side
 }
 
-pub fn measure(umpire: TestClient, path: Str, home_cm: Int, away_cm: Int) {
-  for (side, cm) in [("home", home_cm), ("away", away_cm)] {
-    expect umpire.put("{path}/draw-shots/{side}", json.object().put("cm", cm).finish()).status()
-      == 200
-  }
-}
+pub fn Match.move(self, slot: Str) -> Reply { organizer().put("{@path}/slot", slot) }
+pub fn Match.cancel(self) -> Reply { organizer().post("{@path}/cancel", "") }
 
 // ## Pools and delays
 
-// The teams of the pools' tests, whose ids are kept by name.
-pub data Desk { ids: Map<Text, Text> }
+// Five teams and an umpire. The teams' ids and their skips are kept by the team's name.
+pub data Desk { ids: Map<Text, Text>, skips: Map<Text, TestClient>, umpire: TestClient }
 
 pub fn set_up_desk() -> Desk {
-  Desk { ids: Map.of(["Ayr", "Bern", "Cork", "Oslo", "Perth"], name => (name, add_team(name))) }
+  var desk = Desk { ids: Map(), skips: Map(), umpire: add_person("/umpires", "Una") }
+  for (team, skip) in [
+    ("Ayr", "Ann"),
+    ("Bern", "Bo"),
+    ("Cork", "Cy"),
+    ("Oslo", "Oda"),
+    ("Perth", "Pia"),
+  ] {
+    desk.ids[team] = add_team(team)
+    desk.skips[team] = add_person("/teams/{desk.id(team)}/skip", skip)
+  }
+
+  desk
 }
 
 pub fn Desk.id(self, name: Str) -> Text { @ids.get(name) else "nowhere" }
+
+// The first game that's listed with these teams, as in "Ayr v Oslo".
+pub fn Desk.game(self, teams: Str) -> Match {
+  (id, _) =
+    listed_games().first_where(((_, line)) => line.ends_with(teams)) else panic("no such game")
+  @game_at("/games/{id}")
+}
+
+pub fn Desk.game_at(self, path: Str) -> Match {
+  shown = @umpire.get(path)
+  Match {
+    path,
+    home_skip: @skips[shown.text_at("home.name")],
+    away_skip: @skips[shown.text_at("away.name")],
+    umpire: @umpire,
+  }
+}
 
 pub data PoolRequest is json.Json {
   name: Text,
@@ -194,16 +218,10 @@ pub const red_draw: List<Text> = [
   "15:00 B Cork v Oslo",
 ]
 
-// `red` is the id of the pool Red.
-pub data Day { desk: Desk, red: Text }
-
-pub fn set_up_red() -> Day {
+// Returns the desk and the id of the pool Red.
+pub fn set_up_red() -> (Desk, Text) {
   desk = set_up_desk()
-  Day { desk, red: desk.red().send().text_at("id") }
-}
-
-pub fn Day.add_skip(self, team: Str) -> TestClient {
-  add_person("/teams/{@desk.id(team)}/skip", "{team}'s skip")
+  (desk, desk.red().send().text_at("id"))
 }
 
 pub data DelayRequest is json.Json {
@@ -235,13 +253,6 @@ pub fn listed_games(query: Str = "") -> List<(Text, Text)> {
 }
 
 pub fn draw_sheet(query: Str = "") -> List<Text> { listed_games(query).map(((_, line)) => line) }
-
-// The path of the first game that's listed with these teams, as in "Ayr v Oslo".
-pub fn path_of(teams: Str) -> Text {
-  (id, _) =
-    listed_games().first_where(((_, line)) => line.ends_with(teams)) else panic("no such game")
-  "/games/{id}"
-}
 
 pub fn statuses_of_games() -> List<Text> {
   reply = organizer().get("/games")
