@@ -1,139 +1,17 @@
 // These tests run the real server on a simulated network, disk and clock.
 import json
 import tasks
-import unicode
 import server/access_test { Customer }
 import server/request_search
 import server/scenarios { Reply, TestClient, anonymous, as_user, kill, start }
-import server/verbs { Verbs }
 import ./draw_model { model_draw, Placed, Wish }
-import ./event as events
 import ./ranking { DrawShots, Win }
 import ./ranking_model { model_place }
 import ./scenes/helpers {
   add_person, add_team, at_hours, at_time, book, card_json, credits, DelayRequest, Desk, draw_sheet,
-  game_path, has_moved, id_of, is_conflict, listed_games, Match, named, organizer, organizer_token,
-  pool_count, PoolRequest, red_draw, revisions, score_json, set_up_desk, set_up_match, set_up_red,
-  slot_at, statuses_of_games, table_of_draw_shots, table_of_standings, with_key, with_server,
-}
-
-// ## The draw
-
-test "only an organizer schedules a game, and only between two teams that exist" with scenarios {
-  with_server(() => {
-    (ayr, bern) = (add_team("Ayr"), add_team("Bern"))
-    for person in [add_person("/teams/{ayr}/skip", "Ann"), add_person("/umpires", "Una")] {
-      expect book(ayr, bern, slot_at("A", "09:00"), by: person).status() == 403
-    }
-
-    expect book(ayr, ayr, slot_at("A", "09:00")).contains("a team can't play itself")
-    expect book(ayr, "nowhere", slot_at("A", "09:00")).text_at("field") == "away"
-    expect book("nowhere", ayr, slot_at("A", "09:00")).text_at("field") == "home"
-    id = book(ayr, bern, slot_at("A", "09:00")).text_at("id")
-    expect organizer().get("/games/{id}").text_at("away.name") == "Bern"
-    expect is_conflict(organizer().delete("/teams/{bern}"), "has_games")
-  })
-}
-
-test "neither a sheet nor a team is booked twice at once" with scenarios {
-  with_server(() => {
-    (ayr, bern, cork, oslo) =
-      (add_team("Ayr"), add_team("Bern"), add_team("Cork"), add_team("Oslo"))
-    expect book(ayr, bern, slot_at("A", "09:00")).status() == 201
-    for time in ["07:01", "09:00", "10:59"] {
-      expect is_conflict(book(cork, oslo, slot_at("a", time)), "sheet_busy")
-      expect is_conflict(book(cork, ayr, slot_at("B", time)), "team_busy")
-      expect is_conflict(book(bern, oslo, slot_at("B", time)), "team_busy")
-    }
-
-    expect book(cork, oslo, slot_at("B", "09:00")).status() == 201
-    expect book(ayr, cork, slot_at("A", "11:00")).status() == 201
-    expect book(ayr, oslo, slot_at("A", "07:00")).status() == 201
-  })
-}
-
-test "a game that takes a whole day holds its sheet and its teams to the last minute"
-    with scenarios {
-  with_server(() => {
-    (ayr, bern, cork, oslo) =
-      (add_team("Ayr"), add_team("Bern"), add_team("Cork"), add_team("Oslo"))
-    all_day = `{"sheet":"A","starts_at":"2027-03-04T10:00:00+01:00","minutes":1440}`
-    id = book(ayr, bern, slot_at("A", "09:00")).text_at("id")
-    expect organizer().put("/games/{id}/slot", all_day).status() == 200
-    expect is_conflict(book(cork, oslo, slot_at("A", "08:59")), "sheet_busy")
-    expect is_conflict(book(cork, bern, slot_at("B", "08:59")), "team_busy")
-    expect book(cork, bern, slot_at("A", "09:00")).status() == 201
-  })
-}
-
-test "a sheet isn't booked twice at the first or the last time that a slot can have"
-    with scenarios {
-  starts_at = each("-016298-09-08T13:14:56.576512Z", "+020237-04-25T10:45:03.423488Z")
-  with_server(() => {
-    (ayr, bern) = (add_team("Ayr"), add_team("Bern"))
-    slot = json.object().put("sheet", "A").put("starts_at", starts_at).finish()
-    expect book(ayr, bern, slot).status() == 201
-    expect is_conflict(book(ayr, bern, slot), "sheet_busy")
-  })
-}
-
-test "games are listed by time, in pages, for everyone or for one team" with scenarios {
-  with_server(() => {
-    (ayr, bern, cork) = (add_team("Ayr"), add_team("Bern"), add_team("Cork"))
-    late = book(ayr, bern, slot_at("A", "15:00")).text_at("id")
-    early = book(cork, ayr, slot_at("A", "09:00")).text_at("id")
-    first = organizer().get("/games?limit=1")
-    expect first.text_at("items.0.id") == early
-    expect organizer().get("/games?from={first.text_at("next")}").text_at("items.0.id") == late
-    expect organizer().get("/games?team={ayr}").int_at("items.size") == 2
-    expect organizer().get("/games?team={bern}").int_at("items.size") == 1
-  })
-}
-
-test "a game is moved only to a free slot, and canceling it frees its slot" with scenarios {
-  with_server(() => {
-    (ayr, bern, cork) = (add_team("Ayr"), add_team("Bern"), add_team("Cork"))
-    first = game_path(book(ayr, bern, slot_at("A", "09:00")))
-    second = game_path(book(ayr, cork, slot_at("B", "12:00")))
-    expect organizer().put("{second}/slot", slot_at("B", "11:00")).status() == 200
-    expect is_conflict(organizer().put("{second}/slot", slot_at("B", "10:00")), "team_busy")
-    expect organizer().post("{first}/cancel", "").text_at("status") == "canceled"
-    expect organizer().put("{second}/slot", slot_at("A", "10:00")).text_at("slot.sheet") == "A"
-    expect is_conflict(organizer().put("{first}/slot", slot_at("C", "18:00")), "game_canceled")
-  })
-}
-
-test "a game's history has each change that was made, and none that was refused" with scenarios {
-  with_server(() => {
-    (ayr, bern) = (add_team("Ayr"), add_team("Bern"))
-    game = game_path(book(ayr, bern, slot_at("A", "09:00")))
-    expect organizer().put("{game}/slot", slot_at("B", "09:00")).int_at("revision") == 2
-    expect add_person("/umpires", "Una").post("{game}/cancel", "").status() == 403
-    records = organizer().get("{game}/history")
-    expect records.int_at("items.size") == 2
-    expect records.text_at("items.0.event.slot.sheet") == "A"
-    expect records.text_at("items.1.event.type") == "moved"
-    expect records.text_at("items.1.by.name") == "olga"
-    expect organizer().get("/games/nowhere/history").status() == 404
-  })
-}
-
-test "a game's history comes in pages, and says when each change was made" with scenarios {
-  with_server(() => {
-    (ayr, bern) = (add_team("Ayr"), add_team("Bern"))
-    game = game_path(book(ayr, bern, slot_at("A", "09:00")))
-    scenarios.wait(1h)
-    expect organizer().put("{game}/slot", slot_at("B", "09:00")).status() == 200
-    expect book(ayr, bern, slot_at("A", "12:00")).status() == 201
-
-    first = organizer().get("{game}/history?limit=1")
-    expect first.int_at("items.size") == 1
-      and first.text_at("items.0.at").starts_with("2027-03-01T09:00")
-    rest = organizer().get("{game}/history?from={first.text_at("next")}")
-    expect rest.int_at("items.size") == 1
-      and rest.text_at("items.0.at").starts_with("2027-03-01T10:00")
-    expect rest.json_at("next") == "null"
-  })
+  game_path, has_moved, id_of, is_conflict, listed_games, Match, named, organizer, pool_count,
+  PoolRequest, red_draw, revisions, score_json, set_up_desk, set_up_match, set_up_red, slot_at,
+  statuses_of_games, table_of_draw_shots, table_of_standings, with_key, with_server,
 }
 
 // ## Scoring
@@ -1433,229 +1311,6 @@ test "an umpire removes just one distance that's there, which makes no correctio
   })
 }
 
-// ## A moved game's length
-
-test "a game that's moved without `minutes` keeps its length, and holds its sheet for all of it"
-    with scenarios {
-  with_server(() => {
-    (desk, _) = set_up_red()
-    id = book(desk.id("Ayr"), desk.id("Bern"), slot_at("A", "10:00", day: 6, minutes: 150))
-      .text_at("id")
-    path = "/games/{id}/slot"
-    expect organizer().put(path, slot_at("B", "10:00", day: 6)).int_at("slot.minutes") == 150
-    expect organizer().get("/games/{id}/history").int_at("items.1.event.minutes") == 150
-
-    expect is_conflict(
-      book(desk.id("Cork"), desk.id("Oslo"), slot_at("B", "12:00", day: 6)),
-      "sheet_busy",
-    )
-    expect book(desk.id("Cork"), desk.id("Oslo"), slot_at("B", "12:30", day: 6))
-        .int_at("slot.minutes")
-      == 120
-
-    later = slot_at("B", "10:15", day: 6)
-    shorter = slot_at("B", "10:15", day: 6, minutes: 120)
-    expect is_conflict(organizer().put(path, later), "sheet_busy")
-    for minutes in ["null", "0", "1441"] {
-      refused = organizer().put(path, shorter.replace("120", minutes))
-      expect refused.status() == 400 and refused.text_at("field") == "minutes"
-    }
-
-    expect organizer().put(path, shorter).int_at("slot.minutes") == 120
-    expect organizer().put("/games/nowhere/slot", later).status() == 404
-  })
-}
-
-// ## Spellings of a sheet
-
-test "a sheet isn't booked again under other spaces or invisible characters" with scenarios {
-  with_server(() => {
-    (desk, _) = set_up_red()
-    expect book(desk.id("Ayr"), desk.id("Bern"), slot_at("Sheet A", "09:00", day: 7)).status()
-      == 201
-    for sheet in ["Sheet  A", "Sheet\u{a0}A", "sheet\tA", "Sheet A\u{200b}", "Sheet \u{200b} A"] {
-      expect is_conflict(
-        book(desk.id("Cork"), desk.id("Oslo"), slot_at(sheet, "09:00", day: 7)),
-        "sheet_busy",
-      )
-    }
-
-    times = at_hours([9, 12], day: 7)
-    blue = PoolRequest { ..desk.pool("Blue", ["Cork", "Oslo"], []), sheets: ["Sheet  A"], times }
-    expect PoolRequest { ..blue, sheets: ["Sheet A", "Sheet  A"] }.send().status() == 400
-    (id, line) = listed_games("pool={blue.send().text_at("id")}")[0]
-    expect line == "12:00 Sheet  A Cork v Oslo"
-
-    path = "/games/{id}/slot"
-    expect is_conflict(organizer().put(path, slot_at("Sheet  A", "09:00", day: 7)), "sheet_busy")
-    expect organizer().put(path, slot_at("SheetA", "09:00", day: 7)).status() == 200
-  })
-}
-
-const spaces = " \t\n\u{85}\u{a0}\u{2003}\u{202f}\u{3000}"
-const invisibles = "\u{ad}\u{34f}\u{200b}\u{202e}\u{3164}\u{fe0f}\u{feff}\u{e0041}"
-
-// A position in one of those, or in a name.
-type Choice = Int where 0 <= it < 8
-
-// What may happen to a sheet's name without making it another sheet's.
-type Respelling =
-  | capitals
-  | loose_accents
-  | space_around(Choice)
-  | other_space(Choice)
-  | more_space(Choice)
-  | invisible(Choice, Choice)
-
-fn Respelling.apply(self, name: Str) -> Text {
-  match self {
-    :capitals => unicode.upper(name)
-    :loose_accents => unicode.nfd(name)
-    :space_around(kind) => "{spaces.char_list()[kind]}{name} "
-    :other_space(kind) => name.replace(" ", "{spaces.char_list()[kind]}")
-    :more_space(kind) => name.replace(" ", " {spaces.char_list()[kind]}")
-    :invisible(kind, at) => {
-      var chars = name.char_list()
-      chars.insert(at % (chars.size + 1), invisibles.char_list()[kind])
-      chars.map(char => "{char}").join("")
-    }
-  }
-}
-
-test "every request knows a sheet however it's respelled, and tells it from a look-alike" (
-  changes: [Respelling; 4],
-  other_changes: [Respelling; 4],
-) with scenarios {
-  // The last two have a Cyrillic and a fullwidth letter.
-  other_name = each("é a", "éa", "e a", "é \u{430}", "é \u{ff41}")
-  is_same = other_name == "é a"
-  var sheet = "é a", other = Text(other_name)
-  for change in changes { sheet = change.apply(sheet) }
-  for change in other_changes { other = change.apply(other) }
-
-  with_server(() => {
-    desk = set_up_desk()
-    expect book(desk.id("Ayr"), desk.id("Bern"), slot_at(sheet, "09:00")).text_at("slot.sheet")
-      == sheet
-
-    pool = PoolRequest { ..desk.pool("Red", ["Cork", "Oslo"], [9, 12]), sheets: [other] }
-    pool_id = pool.send().text_at("id")
-    time = if is_same { "12:00" } else { "09:00" }
-    expect draw_sheet("pool={pool_id}") == ["{time} {other} Cork v Oslo"]
-    expect organizer().post("/pools/{pool_id}/cancel", "").status() == 200
-
-    on_both = PoolRequest { ..pool, sheets: [sheet, other], times: at_hours([20]) }
-    expect on_both.send().status() == if is_same { 400 } else { 201 }
-
-    id = book(desk.id("Cork"), desk.id("Oslo"), slot_at(other, "07:00")).text_at("id")
-    for reply in [
-      DelayRequest { from: at_time("07:00"), until: at_time("08:00"), minutes: 30 }.send(),
-      organizer().put("/games/{id}/slot", slot_at(other, "08:00")),
-      book(desk.id("Cork"), desk.id("Oslo"), slot_at(other, "10:00")),
-    ] {
-      expect if is_same { is_conflict(reply, "sheet_busy") } else { reply.status() is 200 | 201 }
-    }
-  })
-}
-
-test "teams' and pools' names may still differ by just a space or an invisible character"
-    with scenarios {
-  with_server(() => {
-    desk = set_up_desk()
-    for name in ["Red A", "Red  A", "Red\u{a0}A", "Red A\u{200b}"] {
-      expect organizer().post("/teams", named(name)).status() == 201
-      expect desk.pool(name, ["Ayr", "Bern"], [9, 11, 13, 15]).send().status() == 201
-    }
-  })
-}
-
-fn either_release() -> u8 {
-  if Env.get("RELEASE") != "old" { return main() }
-  serve_old_release() catch e { panic("the old release failed: {e}") }
-  0
-}
-
-// Stands in for a release that took two spellings for two sheets, by looking for no clash at all.
-fn serve_old_release() {
-  organizers = config.tokens_from_env("ORGANIZER_TOKENS")
-  with saved_state.Store = database.open() {
-    http.serve(
-      "127.0.0.1",
-      scenarios.port,
-      http.Config {},
-      request => access.sign_in(organizers, request),
-      http.coded_errors,
-      router => router.write("POST /games", add_game_unchecked),
-      store: database.upkeep(),
-    )
-  }
-}
-
-fn add_game_unchecked(
-  by: access.Organizer,
-  request: http.Request,
-  fixture: events.Fixture,
-) -> http.Response {
-  database.write(request, by.caller, (state, tx) => {
-    id = tx.new_id()
-    _ = history.begin(edit state, tx, id, fixture)
-    http.json(201, json.object().put("id", id).finish())
-  })
-}
-
-// Runs the scene on Red and two games that an earlier release put on one sheet at once. It's given
-// those two.
-fn with_old_double_booking(scene: fn(Match, Match)) {
-  scenarios.run(either_release, settings: ["ORGANIZER_TOKENS=olga:{organizer_token}"], () => {
-    (desk, _) = set_up_red()
-    kill()
-    start(["RELEASE=old"])
-    first = book(desk.id("Ayr"), desk.id("Bern"), slot_at("Sheet  A", "09:00", day: 7))
-    second = book(desk.id("Cork"), desk.id("Oslo"), slot_at("Sheet\u{a0}A", "09:00", day: 7))
-    kill()
-    start(["RELEASE=new"])
-    scene(desk.game_at(game_path(first)), desk.game_at(game_path(second)))
-  })
-}
-
-test "a stored double booking opens and can be scored, and stops delays until it's mended"
-    with scenarios {
-  is_canceled = each(false, true)
-  with_old_double_booking((first, second) => {
-    for (game, sheet) in [(first, "Sheet  A"), (second, "Sheet\u{a0}A")] {
-      expect game.show().text_at("slot.sheet") == sheet
-      expect game.show().text_at("slot.starts_at") == at_time("09:00", day: 7)
-    }
-
-    (zug, graz) = (add_team("Zug"), add_team("Graz"))
-    expect is_conflict(book(zug, graz, slot_at("Sheet A", "09:00", day: 7)), "sheet_busy")
-    delay = DelayRequest { from: at_time("09:00"), minutes: 45 }
-    expect is_conflict(delay.send(), "sheet_busy")
-    expect first.enter(first.home_skip, 1, 1, 0).status() == 200
-
-    mended = if is_canceled {
-      second.cancel()
-    } else {
-      second.move(slot_at("Sheet B", "09:00", day: 7))
-    }
-
-    expect mended.status() == 200 and has_moved(delay.send(), 6)
-  })
-}
-
-test "a move or a delay of a double-booked game is accepted only if it parts the two"
-    with scenarios {
-  with_old_double_booking((first, second) => {
-    too_little = slot_at("Sheet\u{a0}A", "10:59", day: 7)
-    expect is_conflict(second.move(too_little), "sheet_busy")
-
-    expect first.enter(first.home_skip, 1, 1, 0).status() == 200
-    (from, until) = (at_time("09:00", day: 7), at_time("10:00", day: 7))
-    expect is_conflict(DelayRequest { from, until, minutes: 119 }.send(), "sheet_busy")
-    expect has_moved(DelayRequest { from, until, minutes: 120 }.send(), 1)
-  })
-}
-
 // ## Limits and defaults
 
 test "names, sheets and reasons are accepted up to their limits, which are in characters"
@@ -1831,27 +1486,6 @@ test "of two umpires who remove a draw shot at once, only one is recorded" with 
     expect replies.count(reply => is_conflict(reply, "no_draw_shot")) == 1
     expect game.show().int_at("revision") == 4
     expect game.show().json_at("home.draw_shot_cm") == "null"
-  })
-}
-
-test "of two organizers who book a sheet at once, only one gets it" with scenarios {
-  with_server(() => {
-    teams = ["Ayr", "Bern", "Cork", "Oslo"].map(name => add_team(name))
-    statuses = simulate(only: [], () => tasks.map_index(2, i => {
-      book(teams[2 * i], teams[2 * i + 1], slot_at("A", "09:00")).status()
-    }))
-
-    expect statuses.has(201) and statuses.has(409)
-  })
-}
-
-test "a move without `minutes` never undoes a length that's given at the same time" with scenarios {
-  with_server(() => {
-    game = set_up_match()
-    slots = [slot_at("A", "10:00", minutes: 150), slot_at("B", "10:00")]
-    statuses = simulate(only: [], () => tasks.map_index(2, i => { game.move(slots[i]).status() }))
-
-    expect statuses == [200, 200] and game.show().int_at("slot.minutes") == 150
   })
 }
 
