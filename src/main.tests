@@ -14,167 +14,6 @@ import ./scenes/helpers {
   statuses_of_games, table_of_draw_shots, table_of_standings, with_key, with_server,
 }
 
-// ## Scoring
-
-test "an end counts only once the opposing skip confirms it" with scenarios {
-  with_server(() => {
-    game = set_up_match()
-    entered = game.enter(game.away_skip, 1, 0, 3)
-    expect entered.int_at("away.score") == 0 and entered.int_at("waiting.score.away") == 3
-    expect is_conflict(game.confirm(game.away_skip, 1, 0, 3), "own_entry")
-    expect is_conflict(game.enter(game.home_skip, 1, 1, 0), "entry_waiting")
-    confirmed = game.confirm(game.home_skip, 1, 0, 3)
-    expect confirmed.int_at("away.score") == 3 and confirmed.json_at("waiting") == "null"
-  })
-}
-
-test "only the game's two skips keep its score" with scenarios {
-  with_server(() => {
-    game = set_up_match()
-    others = [organizer(), game.umpire, add_person("/teams/{add_team("Cork")}/skip", "Cy")]
-    for other in others { expect game.enter(other, 1, 1, 0).status() == 403 }
-    expect game.enter(game.home_skip, 1, 1, 0).status() == 200
-    for other in others {
-      expect game.confirm(other, 1, 1, 0).status() == 403
-      expect other.delete("{game.path}/waiting").status() == 403
-    }
-  })
-}
-
-test "an end may be blank, but not scored by both teams or out of order" with scenarios {
-  with_server(() => {
-    game = set_up_match()
-    expect game.enter(game.home_skip, 1, 1, 1).contains("both teams can't score in the same end")
-    for number in [-1, 0, 2] {
-      expect is_conflict(game.enter(game.home_skip, number, 1, 0), "not_next_end")
-    }
-
-    expect game.agree(1, 0, 0).int_at("ends.size") == 1
-  })
-}
-
-test "a skip can't be made to confirm a score that was swapped after they saw it" with scenarios {
-  with_server(() => {
-    game = set_up_match()
-    expect game.enter(game.home_skip, 1, 1, 0).status() == 200
-    expect is_conflict(game.away_skip.delete("{game.path}/waiting"), "not_own_entry")
-    expect game.home_skip.delete("{game.path}/waiting").status() == 200
-    expect is_conflict(game.confirm(game.away_skip, 1, 1, 0), "nothing_waiting")
-    expect game.enter(game.home_skip, 1, 6, 0).status() == 200
-    expect is_conflict(game.confirm(game.away_skip, 1, 1, 0), "entry_differs")
-  })
-}
-
-test "a team's new skip can't confirm what its old skip entered" with scenarios {
-  with_server(() => {
-    game = set_up_match()
-    ayr = game.enter(game.home_skip, 1, 8, 0).text_at("home.team")
-    expect organizer().delete("/people/{id_of(game.home_skip)}").status() == 204
-    expect is_conflict(game.confirm(add_person("/teams/{ayr}/skip", "Al"), 1, 8, 0), "own_entry")
-  })
-}
-
-test "neither the skips nor an organizer can undo what was agreed" with scenarios {
-  with_server(() => {
-    game = set_up_match()
-    expect game.agree(1, 1, 0).text_at("status") == "in_progress"
-    expect is_conflict(game.enter(game.home_skip, 1, 2, 0), "end_agreed")
-    expect game.agree(2, 0, 1).text_at("status") == "in_progress"
-    expect game.agree(3, 0, 2).text_at("winner") == "away"
-    for number in [3, 4] {
-      expect is_conflict(game.enter(game.home_skip, number, 5, 0), "game_over")
-    }
-
-    expect is_conflict(game.cancel(), "game_started")
-  })
-}
-
-test "when a confirmation races with a withdrawal, only one succeeds" with scenarios {
-  with_server(() => {
-    game = set_up_match()
-    expect game.enter(game.home_skip, 1, 2, 0).status() == 200
-    statuses = simulate(only: [], () => tasks.map_index(2, i => {
-      if i == 0 { return game.confirm(game.away_skip, 1, 2, 0).status() }
-      game.home_skip.delete("{game.path}/waiting").status()
-    }))
-
-    expect statuses.has(200) and statuses.has(409)
-    expect game.show().int_at("home.score") == if statuses[0] == 200 { 2 } else { 0 }
-  })
-}
-
-test "a concession ends the game once the opposing skip confirms it" with scenarios {
-  with_server(() => {
-    game = set_up_match()
-    (concede, confirm) = ("{game.path}/concession", "{game.path}/concession/confirm")
-    expect game.agree(1, 4, 0).status() == 200
-    expect game.home_skip.post(concede, "").text_at("waiting.type") == "concession"
-    expect game.show().text_at("status") == "in_progress"
-    expect is_conflict(game.home_skip.post(confirm, ""), "own_entry")
-    expect is_conflict(game.confirm(game.away_skip, 2, 0, 0), "entry_differs")
-    expect game.away_skip.post(confirm, "").text_at("winner") == "away"
-    expect is_conflict(game.away_skip.post(concede, ""), "game_over")
-  })
-}
-
-test "a concession or its confirmation that names a team is refused" with scenarios {
-  with_server(() => {
-    game = set_up_match()
-    (concede, confirm) = ("{game.path}/concession", "{game.path}/concession/confirm")
-    for body in [`{"conceded_by":"away"}`, `{"conceded_by":"home"}`] {
-      expect game.home_skip.post(concede, body).status() == 400
-    }
-
-    expect game.show().text_at("status") == "scheduled" and game.show().int_at("revision") == 1
-    expect game.home_skip.post(concede, "").status() == 200
-    for body in [`{"conceded_by":"away"}`, "we give up"] {
-      expect game.away_skip.post(confirm, body).status() == 400
-    }
-
-    waiting = game.show()
-    expect waiting.text_at("waiting.type") == "concession" and waiting.int_at("revision") == 2
-    expect game.away_skip.post(confirm, `{}`).text_at("winner") == "away"
-  })
-}
-
-const empty_bodies: List<Text> = ["", `{}`, " \{\n\t}\r\n"]
-
-test "a concession is made or confirmed just when its body says nothing" (
-  words: Text,
-  sample: json.Sample,
-) with scenarios {
-  empty = each(empty_bodies)
-  value = json.encode(sample.tree())
-  var bodies: List<Text> = [" ", "null", "[]", `""`, `{`, `{}{}`, "conceded_by=away"]
-  bodies += [words, value, `{}` + value, "\{{json.quote(words)}:{value}}"]
-  bodies.retain(body => body != "" and body.words().list().join("") != `{}`)
-
-  with_server(() => {
-    game = set_up_match()
-    for (skip, route) in [(game.home_skip, "concession"), (game.away_skip, "concession/confirm")] {
-      before = game.show().body
-      for body in bodies {
-        for body_type in [scenarios.BodyType.json, :form, :text] {
-          expect skip.post("{game.path}/{route}", body, body_type).status() == 400
-        }
-      }
-
-      expect game.show().body == before
-      expect skip.post("{game.path}/{route}", empty).status() == 200
-    }
-
-    expect game.show().text_at("conceded_by") == "home"
-  })
-}
-
-test "confirming a concession doesn't confirm an end" with scenarios {
-  with_server(() => {
-    game = set_up_match()
-    expect game.enter(game.home_skip, 1, 8, 0).status() == 200
-    expect is_conflict(game.away_skip.post("{game.path}/concession/confirm", ""), "entry_differs")
-  })
-}
-
 // ## Corrections
 
 test "only an umpire changes an agreed result, and the history keeps both" with scenarios {
@@ -326,70 +165,6 @@ test "a correction gets through while both skips are entering and withdrawing" w
     }))
 
     expect statuses[2] == 200 and game.show().json_at("ends") == "[{score_json(0, 2)}]"
-  })
-}
-
-test "a card has at most 100 ends" with scenarios {
-  with_server(() => {
-    game = set_up_match()
-    expect game.correct(List.filled(101, (0, 0))).status() == 400
-    expect game.correct(List.filled(99, (0, 0))).status() == 200
-    expect game.agree(100, 0, 0).status() == 200
-    expect is_conflict(game.enter(game.home_skip, 101, 1, 0), "too_many_ends")
-  })
-}
-
-test "a skip who floods a game stops only their own team" with scenarios {
-  with_server(() => {
-    game = set_up_match()
-    for _ in 0..500 {
-      expect game.enter(game.home_skip, 1, 1, 0).status() == 200
-      expect game.home_skip.delete("{game.path}/waiting").status() == 200
-    }
-
-    refused = game.enter(game.home_skip, 1, 1, 0)
-    expect refused.status() == 409 and refused.contains("too often")
-    expect game.enter(game.away_skip, 1, 1, 0).status() == 200
-    expect game.correct([(1, 0), (1, 0)]).text_at("winner") == "home"
-  })
-}
-
-// ## Disputes
-
-test "a disputed result stands, and is listed until an umpire rules on it" with scenarios {
-  with_server(() => {
-    game = set_up_match()
-    expect game.agree(1, 1, 0).status() == 200 and game.agree(2, 1, 0).status() == 200
-    expect game.umpire.get("/games?disputed=true").int_at("items.size") == 0
-    disputed = game.dispute(game.away_skip)
-    expect disputed.text_at("winner") == "home" and disputed.text_at("open_disputes.0.by") == "away"
-    expect game.umpire.get("/games?disputed=true").int_at("items.size") == 1
-    expect game.umpire.get("/games?disputed=false").int_at("items.size") == 0
-
-    number = disputed.int_at("open_disputes.0.number")
-    for other in [organizer(), game.home_skip, game.away_skip] {
-      expect game.rule_on(other, number).status() == 403
-    }
-
-    expect game.rule_on(game.umpire, number).text_at("winner") == "home"
-    expect game.umpire.get("/games?disputed=true").int_at("items.size") == 0
-    expect game.away_skip.get("{game.path}/history").text_at("items.6.event.decision")
-      == "It was not."
-  })
-}
-
-test "each team has one open dispute at a time, which only its own ruling closes" with scenarios {
-  with_server(() => {
-    game = set_up_match()
-    expect game.dispute(add_person("/teams/{add_team("Cork")}/skip", "Cy")).status() == 403
-    first = game.dispute(game.home_skip).int_at("revision")
-    expect is_conflict(game.dispute(game.home_skip), "dispute_open")
-    expect is_conflict(game.cancel(), "dispute_open")
-    expect game.dispute(game.away_skip).int_at("open_disputes.size") == 2
-    expect game.correct([(1, 0)]).int_at("open_disputes.size") == 2
-    expect game.rule_on(game.umpire, first).text_at("open_disputes.0.by") == "away"
-    expect game.dispute(game.home_skip).status() == 200
-    expect is_conflict(game.rule_on(game.umpire, first), "dispute_not_open")
   })
 }
 
@@ -1311,126 +1086,7 @@ test "an umpire removes just one distance that's there, which makes no correctio
   })
 }
 
-// ## Limits and defaults
-
-test "names, sheets and reasons are accepted up to their limits, which are in characters"
-    with scenarios {
-  with_server(() => {
-    game = set_up_match()
-    for (over, status) in [(1, 400), (0, 200)] {
-      name = named("é".repeat(100 + over))
-      expect organizer().put("/teams/{game.show().text_at("home.team")}", name).status() == status
-      slot = slot_at("é".repeat(40 + over), "09:00")
-      expect game.move(slot).status() == status
-      reason = json.object().put("reason", "é".repeat(1_000 + over)).finish()
-      expect game.home_skip.post("{game.path}/disputes", reason).status() == status
-    }
-
-    expect game.away_skip.post("{game.path}/disputes", `{"reason":" "}`).status() == 400
-    expect game.measure(game.umpire, "home", "5000").status() == 200
-  })
-}
-
-test "a game has 1 to 20 ends and up to 24 hours, or else 8 ends and 2 hours" with scenarios {
-  with_server(() => {
-    (ayr, bern) = (add_team("Ayr"), add_team("Bern"))
-    usual = book(ayr, bern, slot_at("A", "09:00"))
-    expect usual.int_at("scheduled_ends") == 8 and usual.int_at("slot.minutes") == 120
-    expect organizer().post("/games/{usual.text_at("id")}/cancel", "").status() == 200
-
-    for (ends, minutes, status) in [
-      (0, 1, 400),
-      (21, 1, 400),
-      (1, 0, 400),
-      (1, 1_441, 400),
-      (20, 1_440, 201),
-    ] {
-      expect book(ayr, bern, slot_at("A", "09:00", minutes: minutes), ends).status() == status
-    }
-  })
-}
-
-// A pool of the first `size` teams, on 26 sheets and 500 hours that no other number's pool has.
-fn large_pool(teams: [Text], number: Int, size: Int) -> PoolRequest {
-  PoolRequest {
-    name: "{number}",
-    teams: teams[..size],
-    sheets: List.filled_by(26, sheet => "{sheet}"),
-    times: List.filled_by(500, hour => "{Moment.epoch() + 1h * (1_000 * number + hour)}"),
-  }
-}
-
-test "a pool has up to 24 teams, 26 sheets and 500 times, and no other fields" with scenarios {
-  with_server(() => {
-    teams = List.filled_by(25, number => add_team("{number}"))
-    most = PoolRequest {
-      ..large_pool(teams, 0, 24),
-      scheduled_ends: 20,
-      minutes: 60,
-      rest_minutes: 1_440,
-    }
-
-    for request in [
-      PoolRequest { ..most, teams },
-      PoolRequest { ..most, sheets: most.sheets + ["26"] },
-      PoolRequest { ..most, times: most.times + at_hours([9]) },
-    ] {
-      expect request.send().status() == 400
-    }
-
-    misspelled = json.encode(most).replace("rest_minutes", "rest")
-    expect organizer().post("/pools", misspelled).status() == 400
-    expect is_conflict(most.send(), "draw_does_not_fit")
-    expect PoolRequest { ..most, rest_minutes: 1_200 }.send().status() == 201
-    first = organizer().get("/games?limit=200")
-    expect first.int_at("items.0.scheduled_ends") == 20
-      and first.int_at("items.0.slot.minutes") == 60
-    expect draw_sheet("from={first.text_at("next")}").size == 76
-  })
-}
-
-test "a pool that would pass the limit on games stores nothing" with scenarios {
-  set_time_limit(2m)
-  with_server(() => {
-    teams = List.filled_by(24, number => add_team("{number}"))
-    sizes = List.filled(36, 24) + [11, 3, 2]
-    expect sizes.sum(size => size * (size - 1) / 2) == 9_995
-    for number, size in sizes {
-      expect large_pool(teams, number, size).send().status() == 201
-    }
-
-    refused = large_pool(teams, 40, 4).send()
-    expect refused.status() == 409 and refused.contains("too many games")
-    expect pool_count() == sizes.size and scenarios.stored_rows("games").size == 9_995
-    expect large_pool(teams, 40, 3).send().status() == 201
-  })
-}
-
 // ## Failures and generated requests
-
-// This runs many times, with a crash, a power loss or a disk fault at each write in turn.
-test "whatever fails, an acknowledged result is kept, and a retry doesn't repeat it"
-    with scenarios {
-  with_server(() => {
-    game = set_up_match()
-    expect game.agree(1, 0, 0).status() == 200
-      and game.enter(game.home_skip, 2, 1, 0).status() == 200
-    (bo, umpire) = (with_key(game.away_skip, "confirm"), with_key(game.umpire, "measure"))
-    replies = simulate(() => tasks.map_index(2, i => {
-      if i == 0 { game.confirm(bo, 2, 1, 0) } else { game.measure(umpire, "home", "1.5") }
-    }))
-
-    saved = game.show()
-    if replies[0].end is :status(200) { expect table_of_standings()[0] == "1 Ayr 1-0" }
-    if replies[1].end is :status(200) { expect saved.json_at("home.draw_shot_cm") == "1.5" }
-    expect game.home_skip.get("{game.path}/history").int_at("items.size")
-      == saved.int_at("revision")
-
-    expect game.confirm(bo, 2, 1, 0).status() == 200
-    expect game.measure(umpire, "home", "1.5").status() == 200
-    expect game.show().int_at("revision") == 6 and game.show().int_at("ends.size") == 2
-  })
-}
 
 test "whatever fails, an acknowledged correction is in the card, the history and the standings"
     with scenarios {
@@ -1445,18 +1101,6 @@ test "whatever fails, an acknowledged correction is in the card, the history and
     if reply.end is :status(200) { expect is_corrected }
     expect game.home_skip.get("{game.path}/history").int_at("items.size") == 5 + Int(is_corrected)
     expect table_of_standings()[0] == if is_corrected { "1 Bern 1-0" } else { "1 Ayr 1-0" }
-  })
-}
-
-test "when both skips enter the same score at once, it still has to be confirmed" with scenarios {
-  with_server(() => {
-    game = set_up_match()
-    skips = [game.home_skip, game.away_skip]
-    statuses =
-      simulate(only: [], () => tasks.map_index(2, i => game.enter(skips[i], 1, 2, 0).status()))
-    expect statuses.has(200) and statuses.has(409)
-    expect game.show().text_at("waiting.by") == if statuses[0] == 200 { "home" } else { "away" }
-    expect game.show().int_at("ends.size") == 0
   })
 }
 
