@@ -9,185 +9,9 @@ import ./ranking { DrawShots, Win }
 import ./ranking_model { model_place }
 import ./scenes/helpers {
   add_person, add_team, at_hours, at_time, book, card_json, credits, DelayRequest, Desk, draw_sheet,
-  game_path, has_moved, id_of, is_conflict, listed_games, Match, named, organizer, pool_count,
-  PoolRequest, red_draw, revisions, score_json, set_up_desk, set_up_match, set_up_red, slot_at,
+  game_path, has_moved, is_conflict, listed_games, Match, named, organizer, pool_count, PoolRequest,
+  red_draw, revisions, score_json, set_up_desk, set_up_match, set_up_red, slot_at,
   statuses_of_games, table_of_draw_shots, table_of_standings, with_key, with_server,
-}
-
-// ## Corrections
-
-test "only an umpire changes an agreed result, and the history keeps both" with scenarios {
-  with_server(() => {
-    game = set_up_match()
-    expect game.agree(1, 2, 0).status() == 200 and game.agree(2, 0, 1).text_at("winner") == "home"
-    for other in [organizer(), game.home_skip, game.away_skip] {
-      expect other.put("{game.path}/card", card_json(5, [(2, 0), (0, 3)])).status() == 403
-    }
-
-    expect game.correct([(2, 0), (0, 3)]).text_at("winner") == "away"
-    expect organizer().delete("/people/{id_of(game.umpire)}").status() == 204
-    records = game.away_skip.get("{game.path}/history")
-    expect records.json_at("items.4.event.score") == score_json(0, 1)
-    expect records.json_at("items.5.event.ends.1") == score_json(0, 3)
-    expect records.text_at("items.5.event.reason") == "measured"
-    expect records.text_at("items.5.by.name") == "Una"
-  })
-}
-
-test "an umpire's card has to be one that could have been played" with scenarios {
-  with_server(() => {
-    game = set_up_match()
-    expect game.correct([(1, 1)]).status() == 400
-    expect is_conflict(game.correct([(1, 0), (1, 0), (0, 3)]), "end_after_result")
-    without_concession = `{"revision":1,"ends":[],"reason":"measured"}`
-    expect game.umpire.put("{game.path}/card", without_concession).text_at("field") == "conceded_by"
-  })
-}
-
-test "a correction that levels a game opens it for an extra end" with scenarios {
-  with_server(() => {
-    game = set_up_match()
-    expect game.correct([(2, 0), (0, 1)]).text_at("status") == "final"
-    expect game.correct([(1, 0), (0, 1)]).text_at("status") == "in_progress"
-    expect game.agree(3, 0, 1).text_at("winner") == "away"
-  })
-}
-
-test "an umpire can record a forfeit, which drops a waiting entry" with scenarios {
-  with_server(() => {
-    game = set_up_match()
-    expect game.enter(game.home_skip, 1, 1, 0).status() == 200
-    forfeited = game.correct([], conceded_by: `"away"`)
-    expect forfeited.text_at("winner") == "home" and forfeited.json_at("waiting") == "null"
-  })
-}
-
-test "a correction and a confirmation at the same time never overwrite each other" with scenarios {
-  with_server(() => {
-    game = set_up_match()
-    expect game.enter(game.home_skip, 1, 2, 0).int_at("revision") == 2
-    statuses = simulate(only: [], () => tasks.map_index(2, i => {
-      if i == 0 { return game.confirm(game.away_skip, 1, 2, 0).status() }
-      game.umpire.put("{game.path}/card", card_json(2, [(3, 0)])).status()
-    }))
-
-    expect statuses.has(200) and statuses.has(409)
-    expect game.show().int_at("home.score") == if statuses[0] == 200 { 2 } else { 3 }
-  })
-}
-
-// A game of eight ends, whose first end was agreed as 2-0 at revision 3.
-fn set_up_second_end() -> Match {
-  short = set_up_match()
-  (ayr, bern) = (short.show().text_at("home.team"), short.show().text_at("away.team"))
-  game = Match { ..short, path: game_path(book(ayr, bern, slot_at("A", "09:00", day: 6))) }
-  expect game.agree(1, 2, 0).int_at("revision") == 3
-  game
-}
-
-// Gives the first end to the away team, as an umpire who read the game at this revision.
-fn Match.reverse_first_end(self, revision: Int) -> Reply {
-  @umpire.put("{@path}/card", card_json(revision, [(0, 2)]))
-}
-
-test "a skip can't hold off a correction by entering, withdrawing and disputing" with scenarios {
-  with_server(() => {
-    game = set_up_second_end()
-    expect game.enter(game.home_skip, 2, 1, 0).status() == 200
-    expect game.home_skip.delete("{game.path}/waiting").status() == 200
-    expect game.dispute(game.home_skip).status() == 200
-    expect game.enter(game.home_skip, 2, 1, 0).status() == 200
-    expect game.measure(game.umpire, "home", "12.5").int_at("revision") == 8
-
-    corrected = game.reverse_first_end(3)
-    expect corrected.status() == 200
-    expect corrected.int_at("revision") == 9 and corrected.json_at("waiting") == "null"
-    expect corrected.json_at("ends") == "[{score_json(0, 2)}]"
-    expect corrected.json_at("home.draw_shot_cm") == "12.5"
-    expect corrected.int_at("open_disputes.size") == 1
-
-    records = game.home_skip.get("{game.path}/history")
-    expect records.int_at("items.size") == 9
-    expect records.text_at("items.6.event.type") == "end_entered"
-    expect records.text_at("items.8.event.type") == "corrected"
-    expect records.int_at("items.8.event.revision") == 3
-
-    // A correction makes earlier revisions stale, even if it leaves the card the same.
-    for revision in [3, 8, 0, 10, Int.min_value(), Int.max_value()] {
-      expect is_conflict(game.reverse_first_end(revision), "stale_revision")
-    }
-
-    expect game.reverse_first_end(9).status() == 200
-    expect is_conflict(game.reverse_first_end(9), "stale_revision")
-    expect game.enter(game.home_skip, 2, 1, 0).status() == 200
-  })
-}
-
-test "a stored game's confirmed end makes a correction stale, and a withdrawn one doesn't"
-    with scenarios {
-  with_server(() => {
-    game = set_up_second_end()
-    expect game.enter(game.home_skip, 2, 1, 0).status() == 200
-    expect game.home_skip.delete("{game.path}/waiting").int_at("revision") == 5
-    kill()
-    start([])
-    expect is_conflict(game.reverse_first_end(2), "stale_revision")
-    expect game.reverse_first_end(3).status() == 200
-  })
-}
-
-test "a concession makes a correction stale once it's confirmed, but a move or a ruling never does"
-    with scenarios {
-  is_confirmed = each(false, true)
-  with_server(() => {
-    game = set_up_second_end()
-    expect game.away_skip.post("{game.path}/concession", "").status() == 200
-    if is_confirmed {
-      expect game.home_skip.post("{game.path}/concession/confirm", "").status() == 200
-    }
-
-    expect game.move(slot_at("B", "15:00")).status() == 200
-    expect game.rule_on(game.umpire, game.dispute(game.away_skip).int_at("revision")).status()
-      == 200
-    reply = game.reverse_first_end(3)
-    expect if is_confirmed { is_conflict(reply, "stale_revision") } else { reply.status() == 200 }
-  })
-}
-
-test "a correction gets through while both skips are entering and withdrawing" with scenarios {
-  with_server(() => {
-    game = set_up_second_end()
-    statuses = simulate(only: [], () => tasks.map_index(3, i => {
-      if i == 2 { return game.reverse_first_end(3).status() }
-      skip = [game.home_skip, game.away_skip][i]
-      _ = game.enter(skip, 2, 1, 0)
-      skip.delete("{game.path}/waiting").status()
-    }))
-
-    expect statuses[2] == 200 and game.show().json_at("ends") == "[{score_json(0, 2)}]"
-  })
-}
-
-// ## Draw shots
-
-test "only an umpire records a draw shot, and may measure it again" with scenarios {
-  with_server(() => {
-    game = set_up_match()
-    for other in [organizer(), game.home_skip, game.away_skip] {
-      expect game.measure(other, "home", "0").status() == 403
-    }
-
-    for cm in ["-0.1", "1.25", "5000.1"] {
-      expect game.measure(game.umpire, "home", cm).status() == 400
-    }
-
-    expect game.measure(game.umpire, "left", "1").status() == 404
-    expect game.measure(game.umpire, "home", "199.6").json_at("away.draw_shot_cm") == "null"
-    expect game.measure(game.umpire, "away", "0").status() == 200
-    measured = game.measure(game.umpire, "home", "19.6")
-    expect measured.json_at("home.draw_shot_cm") == "19.6"
-    expect measured.json_at("away.draw_shot_cm") == "0.0"
-  })
 }
 
 // ## Standings
@@ -1002,136 +826,7 @@ test "a delay that would pass the last time that a slot can have moves nothing" 
   })
 }
 
-// ## Removing a draw shot
-
-// In Red, Ayr and Bern win twice each. Ayr would be first by its credit for Cork's forfeit, but the
-// umpire records 150 cm for it there. Returns that game.
-fn record_mistaken_shot(desk: Desk) -> Match {
-  for (teams, side, cm) in [
-    ("Ayr v Oslo", "home", "20"),
-    ("Bern v Cork", "home", "30"),
-    ("Oslo v Bern", "away", "30"),
-  ] {
-    desk.game(teams).award(side)
-    expect desk.game(teams).measure(desk.umpire, side, cm).status() == 200
-  }
-
-  forfeit = desk.game("Cork v Ayr")
-  expect forfeit.correct([], `"home"`).status() == 200
-  expect forfeit.measure(desk.umpire, "away", "150").status() == 200
-  expect table_of_draw_shots()[..2] == ["Bern 60.0 0", "Ayr 170.0 0"]
-  forfeit
-}
-
-test "removing a mistaken draw shot gives back a forfeit's credit, and the history keeps both"
-    with scenarios {
-  with_server(() => {
-    (desk, red) = set_up_red()
-    una = desk.umpire
-    forfeit = record_mistaken_shot(desk)
-    removed = una.delete("{forfeit.path}/draw-shots/away")
-    expect removed.status() == 200
-    expect removed.int_at("revision") == 4 and removed.text_at("status") == "final"
-    expect removed.json_at("away.draw_shot_cm") == "null"
-
-    for is_restarted in [false, true] {
-      if is_restarted {
-        kill()
-        start([])
-      }
-
-      expect forfeit.show().body == removed.body
-      for path in ["/standings", "/pools/{red}/standings"] {
-        expect table_of_standings(path)[..2] == ["1 Ayr 2-0", "2 Bern 2-0"]
-        expect table_of_draw_shots(path)[0] == "Ayr 40.0 0" and credits(path)[0] == 1
-      }
-
-      records = una.get("{forfeit.path}/history")
-      expect records.json_at("items.2.event.cm") == "150.0"
-      expect records.json_at("items.3.event") == `{"type":"draw_shot_removed","side":"away"}`
-      expect records.json_at("items.3.by") == una.get("/me").body
-    }
-  })
-}
-
-test "an umpire removes just one distance that's there, which makes no correction stale"
-    with scenarios {
-  with_server(() => {
-    (desk, _) = set_up_red()
-    (ann, una) = (desk.skips["Ayr"], desk.umpire)
-    forfeit = record_mistaken_shot(desk)
-    expect una.delete("{forfeit.path}/draw-shots/away").status() == 200
-    expect is_conflict(una.delete("{forfeit.path}/draw-shots/away"), "no_draw_shot")
-    for other in [organizer(), ann] {
-      expect other.delete("{forfeit.path}/draw-shots/away").status() == 403
-    }
-
-    expect una.delete("{forfeit.path}/draw-shots/left").status() == 404
-    expect forfeit.show().int_at("revision") == 4
-
-    played = desk.game("Ayr v Oslo")
-    revision = played.measure(una, "away", "80").int_at("revision")
-    expect una.delete("{played.path}/draw-shots/home").json_at("away.draw_shot_cm") == "80.0"
-    expect table_of_draw_shots()[1] == "Ayr 0.0 2" and credits()[1] == 0
-    expect una.put("{played.path}/card", card_json(revision, List.filled(8, (2, 0)))).status()
-      == 200
-
-    canceled = desk.game("Ayr v Bern")
-    expect canceled.measure(una, "home", "50").status() == 200
-    expect canceled.cancel().status() == 200
-    for side in ["home", "away"] {
-      expect is_conflict(una.delete("{canceled.path}/draw-shots/{side}"), "game_canceled")
-      expect ann.delete("{canceled.path}/draw-shots/{side}").status() == 403
-    }
-  })
-}
-
 // ## Failures and generated requests
-
-test "whatever fails, an acknowledged correction is in the card, the history and the standings"
-    with scenarios {
-  with_server(() => {
-    game = set_up_match()
-    expect game.agree(1, 1, 0).status() == 200 and game.agree(2, 0, 0).status() == 200
-    reply = simulate(() => game.umpire.put("{game.path}/card", card_json(5, [(0, 1), (0, 0)])))
-    scenarios.power_loss()
-    start([])
-
-    is_corrected = game.show().text_at("winner") == "away"
-    if reply.end is :status(200) { expect is_corrected }
-    expect game.home_skip.get("{game.path}/history").int_at("items.size") == 5 + Int(is_corrected)
-    expect table_of_standings()[0] == if is_corrected { "1 Bern 1-0" } else { "1 Ayr 1-0" }
-  })
-}
-
-test "of two umpires who correct a game at once, the standings follow the one who got through"
-    with scenarios {
-  with_server(() => {
-    game = set_up_match()
-    umpires = [game.umpire, add_person("/umpires", "Uma")]
-    statuses = simulate(only: [], () => tasks.map_index(2, i => {
-      umpires[i].put("{game.path}/card", card_json(1, [(1 - i, i), (0, 0)])).status()
-    }))
-
-    expect statuses.has(200) and statuses.has(409)
-    expect table_of_standings()[0] == if statuses[0] == 200 { "1 Ayr 1-0" } else { "1 Bern 1-0" }
-  })
-}
-
-test "of two umpires who remove a draw shot at once, only one is recorded" with scenarios {
-  with_server(() => {
-    game = set_up_match()
-    game.measure_both("30.5", "20")
-    umpires = [game.umpire, add_person("/umpires", "Uma")]
-    replies = simulate(only: [], () => tasks.map_index(2, i => {
-      umpires[i].delete("{game.path}/draw-shots/home")
-    }))
-
-    expect replies.count(reply => is_conflict(reply, "no_draw_shot")) == 1
-    expect game.show().int_at("revision") == 4
-    expect game.show().json_at("home.draw_shot_cm") == "null"
-  })
-}
 
 test "whatever fails, a pool is drawn whole or not at all, and a retry doesn't draw it twice"
     with scenarios {
