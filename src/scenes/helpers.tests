@@ -289,3 +289,15 @@ pub fn credits(path: Str = "/standings") -> List<Int> {
   reply = organizer().get(path)
   List.filled_by(reply.int_at("items.size"), at => reply.int_at("items.{at}.credited_draw_shots"))
 }
+
+// ## What the models of several games generate
+
+// These aren't in order, so that the order of the teams' ids isn't that of their names.
+pub const team_names: List<Text> = ["Oslo", "Ayr", "Zug", "Cork", "Bern"]
+
+pub type TeamNumber = Int where 0 <= it < 5
+
+// The away team is this many places on from the home team in `team_names`.
+pub type Gap = Int where 1 <= it < 5
+
+pub type GameNumber = Int where 0 <= it < 8
