@@ -1,11 +1,9 @@
 // Delays as many games as a bonspiel can have on the built server. They're back to back on one
 // sheet, so each has as many others near it as it can.
-import exec
 import json { Json }
-import settings
 import tasks
 import web
-import ./support/program { Made, organizer_token, start }
+import ./support/program { at_minute, Made }
 
 const game_count = 10_000
 const minutes_late = 1_440
@@ -15,13 +13,9 @@ data Slot { starts_at: Moment }
 data Shown { revision: Int, slot: Slot }
 data Page is Json { items: List<Shown>, next: Text? }
 
-fn at_minute(minute: Int) -> Moment { Moment.epoch() + 1m * minute }
-
 // Gives each minute a game. Drawing pools is much quicker than adding them one by one.
 fn fill_bonspiel(organizer: web.Client) {
-  teams = List.filled_by(24, number => {
-    organizer.post_json<Made>("/teams", json.object().put("name", "{number}").finish()).id
-  })
+  teams = program.add_teams(organizer, 24)
 
   var drawn = 0
   for size in List.filled(36, 24) + [11, 4, 3] {
@@ -48,9 +42,8 @@ fn all_games(organizer: web.Client) -> List<Shown> {
 }
 
 fn main() {
-  url = settings.url("URL") else panic("URL isn't set")
-  var server = start()
-  organizer = web.Client { site: web.site(url), auth: web.bearer_from_secret(organizer_token, url) }
+  var server = program.start()
+  organizer = program.sign_in_as_organizer()
   fill_bonspiel(organizer)
 
   request = json.object()
@@ -63,12 +56,11 @@ fn main() {
   Console.print("The delay took {Clock.monotonic() - began}.")
   if moved != game_count { panic("the count is wrong") }
 
-  _ = exec.stop(server, :kill, 0s)
-  server = start()
+  server = program.kill_and_restart(server)
   expected = List.filled_by(game_count, minute => {
     Shown { revision: 2, slot: Slot { starts_at: at_minute(minute + minutes_late) } }
   })
 
   if all_games(organizer) != expected { panic("the games are wrong") }
-  if exec.stop(server, :term, 10s) is not :exited(0) { panic("the server didn't stop cleanly") }
+  program.stop(server)
 }

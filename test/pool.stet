@@ -1,28 +1,19 @@
 // Draws, reads and cancels the largest pool on the built server. It brings the bonspiel to 10,000
 // games, and the others are all on its sheets, with its teams, in the day before it.
-import exec
 import json { Json }
-import settings
 import tasks
-import time
-import web
-import ./support/program { Listed, Made, organizer_token, start }
+import ./support/program { at_minute, Listed, Made }
 
 const pool_games = 276
 
 data Row is Json { team: Text }
 data Shown is Json { status: Text }
 
-fn at_minute(minute: Int) -> Text { time.format(Moment.epoch() + 1m * minute) }
-
 fn main() {
-  url = settings.url("URL") else panic("URL isn't set")
-  var server = start()
-  organizer = web.Client { site: web.site(url), auth: web.bearer_from_secret(organizer_token, url) }
+  var server = program.start()
+  organizer = program.sign_in_as_organizer()
   sheets = List.filled_by(26, number => "É".repeat(38) + number.zero_pad(2))
-  teams = List.filled_by(24, number => {
-    organizer.post_json<Made>("/teams", json.object().put("name", "{number}").finish()).id
-  })
+  teams = program.add_teams(organizer, 24)
 
   _ = tasks.map_index(12, pair => {
     for number in pair..10_000 - pool_games by 12 {
@@ -48,8 +39,7 @@ fn main() {
   id = organizer.post_json<Made>("/pools", request.finish()).id
   Console.print("The draw took {Clock.monotonic() - began}.")
 
-  _ = exec.stop(server, :kill, 0s)
-  server = start()
+  server = program.kill_and_restart(server)
   rows = organizer.get_json<Listed<Row>>("/pools/{id}/standings").items
   if rows.map(row => row.team).sorted() != teams.sorted() { panic("the pool's table is wrong") }
 
@@ -59,5 +49,5 @@ fn main() {
     if games != List.filled(23, Shown { status: "canceled" }) { panic("a team's games are wrong") }
   }
 
-  if exec.stop(server, :term, 10s) is not :exited(0) { panic("the server didn't stop cleanly") }
+  program.stop(server)
 }

@@ -1,12 +1,9 @@
 // Runs the largest bonspiel that the limits allow on the built server, kills it, and checks the
 // standings after it restarts.
-import exec
 import json { Json }
-import settings
 import tasks
-import time
 import web
-import ./support/program { Listed, Made, organizer_token, start }
+import ./support/program { Listed, at_minute, Made }
 
 const team_count = 512
 const game_count = 10_000
@@ -20,7 +17,7 @@ data Row is Json { rank: Int, team: Text }
 
 fn add_game(organizer: web.Client, teams: [Text], number: Int) -> Text {
   home = number % (team_count - 1)
-  starts_at = time.format(Moment.epoch() + 2h * number)
+  starts_at = at_minute(120 * number)
   fixture = json.object()
     .put("home", teams[home])
     .put("away", teams[home + 1])
@@ -41,18 +38,10 @@ fn finish_game(umpire: web.Client, id: Str) {
 }
 
 fn main() {
-  url = settings.url("URL") else panic("URL isn't set")
-  var server = start()
-  organizer = web.Client { site: web.site(url), auth: web.bearer_from_secret(organizer_token, url) }
-  token = organizer.post_json<Issued>("/umpires", `{"name":"Una"}`).token
-  umpire = web.Client { site: web.site(url), auth: web.bearer_from_secret(token, url) }
-
-  var teams = List<Text>()
-  for number in 0..team_count {
-    teams.push(
-      organizer.post_json<Made>("/teams", json.object().put("name", "{number}").finish()).id
-    )
-  }
+  var server = program.start()
+  organizer = program.sign_in_as_organizer()
+  umpire = program.sign_in(organizer.post_json<Issued>("/umpires", `{"name":"Una"}`).token)
+  teams = program.add_teams(organizer, team_count)
 
   _ = tasks.map_index(16, worker => {
     for number in worker..game_count by 16 {
@@ -61,8 +50,7 @@ fn main() {
     }
   })
 
-  _ = exec.stop(server, :kill, 0s)
-  server = start()
+  server = program.kill_and_restart(server)
   began = Clock.monotonic()
   rows = umpire.get_json<Listed<Row>>("/standings").items
   Console.print("The standings took {Clock.monotonic() - began}.")
@@ -75,5 +63,5 @@ fn main() {
     panic("a game is disputed")
   }
 
-  if exec.stop(server, :term, 10s) is not :exited(0) { panic("the server didn't stop cleanly") }
+  program.stop(server)
 }
