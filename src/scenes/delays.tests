@@ -3,9 +3,9 @@ import json
 import tasks
 import server/scenarios { anonymous, kill, start }
 import ./helpers {
-  at_time, book, card_json, DelayRequest, Desk, draw_sheet, has_moved, is_conflict, listed_games,
-  organizer, PoolRequest, revisions, set_up_desk, set_up_match, set_up_red, slot_at, with_key,
-  with_server,
+  at_hours, at_time, book, card_json, DelayRequest, Desk, draw_sheet, has_moved, is_conflict,
+  listed_games, organizer, PoolRequest, revisions, set_up_desk, set_up_match, set_up_red, slot_at,
+  table_of_standings, with_key, with_server,
 }
 
 // The pool Red, and a final on the next morning.
@@ -56,6 +56,25 @@ test "a delay moves each later game as the organizer would have, and outlasts a 
     kill()
     start([])
     expect games_and_histories() == saved
+  })
+}
+
+test "a delay that spans two days moves each pool's games within their own day" with scenarios {
+  with_server(() => {
+    (desk, _) = set_up_red()
+    blue = desk.pool("Blue", ["Ayr", "Bern", "Cork"], [])
+    expect PoolRequest { ..blue, sheets: ["A"], times: at_hours([9, 12, 15], day: 6) }.send()
+        .status()
+      == 201
+    delay = DelayRequest { from: at_time("09:00"), until: at_time("00:00", day: 7), minutes: 20 }
+    expect has_moved(delay.send(), 9)
+    expect start_times() == "09:20 09:20 12:20 12:20 15:20 15:20 09:20 12:20 15:20"
+    expect revisions() == List.filled(9, 2)
+    listed = organizer().get("/games")
+    for at in 0..9 {
+      date = if at < 6 { "2027-03-05" } else { "2027-03-06" }
+      expect listed.text_at("items.{at}.slot.starts_at").starts_with(date)
+    }
   })
 }
 
@@ -129,6 +148,23 @@ test "a forfeit is delayed with the other games, and keeps its result and its sl
     expect records.text_at("items.{revision - 1}.event.type") == "moved"
     expect records.json_at("items.{revision - 1}.by") == organizer().get("/me").body
     expect is_conflict(book(desk.id("Perth"), desk.id("Ayr"), slot_at("B", "18:29")), "sheet_busy")
+  })
+}
+
+test "a forfeit that's reopened after a delay is scheduled in its new slot" with scenarios {
+  with_server(() => {
+    (desk, red) = set_up_red()
+    game = desk.game("Cork v Oslo")
+    expect game.correct([], `"away"`).int_at("revision") == 2
+    expect has_moved(morning_delay().send(), 6)
+
+    reopened = game.umpire.put("{game.path}/card", card_json(2, []))
+    expect reopened.status() == 200
+    expect reopened.text_at("status") == "scheduled" and reopened.int_at("revision") == 4
+    expect reopened.json_at("slot") == slot_at("B", "16:30", minutes: 120)
+    level: List<Text> = ["1 Ayr 0-0", "1 Bern 0-0", "1 Cork 0-0", "1 Oslo 0-0"]
+    expect table_of_standings("/pools/{red}/standings") == level
+    expect table_of_standings() == level + ["1 Perth 0-0"]
   })
 }
 

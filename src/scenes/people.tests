@@ -3,10 +3,10 @@ import codec
 import json
 import sha256
 import tasks
-import server/scenarios { Reply, anonymous, as_user, start }
+import server/scenarios { Reply, anonymous, as_user, kill, start }
 import ./helpers {
   add_person, add_team, card_json, id_of, is_conflict, named, organizer, organizer_token,
-  set_up_match, slot_at, with_key, with_server,
+  set_up_match, set_up_red, slot_at, with_key, with_server,
 }
 
 test "a token signs in the person that it was issued for" with scenarios {
@@ -30,6 +30,25 @@ test "a team gets a new skip only once the old one's token is revoked" with scen
     expect organizer().delete("/people/{id_of(ann)}").status() == 204
     expect ann.get("/me").status() == 401
     expect add_person(path, "Bo").get("/me").text_at("name") == "Bo"
+  })
+}
+
+test "a team's new skip takes over its waiting entry and its open dispute" with scenarios {
+  with_server(() => {
+    (desk, _) = set_up_red()
+    (game, ann) = (desk.game("Ayr v Oslo"), desk.skips["Ayr"])
+    expect game.enter(ann, 1, 2, 0).status() == 200 and game.dispute(ann).status() == 200
+    expect organizer().delete("/people/{id_of(ann)}").status() == 204
+    al = add_person("/teams/{desk.id("Ayr")}/skip", "Al")
+    expect is_conflict(game.dispute(al), "dispute_open")
+
+    withdrawn = al.delete("{game.path}/waiting")
+    expect withdrawn.status() == 200 and withdrawn.text_at("status") == "scheduled"
+    expect withdrawn.int_at("revision") == 4 and withdrawn.int_at("open_disputes.size") == 1
+    records = al.get("{game.path}/history")
+    names =
+      List.filled_by(records.int_at("items.size"), at => records.text_at("items.{at}.by.name"))
+    expect names == ["olga", "Ann", "Ann", "Al"]
   })
 }
 
@@ -89,6 +108,28 @@ test "a token is shown once, and no other reply, log line or file gives it away"
     }
 
     for secret in [token, organizer_token] { expect scenarios.count_files_containing(secret) == 0 }
+  })
+}
+
+test "a retry shows no token and adds nobody, even after a crash" with scenarios {
+  with_server(() => {
+    _ = set_up_red()
+    issuer = with_key(organizer(), "issue")
+    issued = issuer.post("/umpires", named("Uma"))
+    expect issued.status() == 201
+    for is_restarted in [false, true] {
+      if is_restarted {
+        kill()
+        start([])
+      }
+
+      retried = issuer.post("/umpires", named("Uma"))
+      expect is_conflict(retried, "already_done") and not retried.contains(issued.text_at("token"))
+      expect not retried.body.contains(`"token"`)
+    }
+
+    expect organizer().get("/people").body.count(`"name":"Uma"`) == 1
+    expect as_user("uma").with_login(issued, token_at: "token").get("/me").text_at("name") == "Uma"
   })
 }
 

@@ -271,6 +271,36 @@ test "a pool is canceled with all its games or not at all, and can then be drawn
   })
 }
 
+test "a pool is refused for its name before its times, and a game for its teams before its pool"
+    with scenarios {
+  with_server(() => {
+    (desk, red) = set_up_red()
+    blue = PoolRequest { ..desk.pool("Blue", ["Ayr", "Bern"], [9]), sheets: ["A"] }
+    expect is_conflict(PoolRequest { ..blue, name: " red " }.send(), "name_taken")
+    expect is_conflict(blue.send(), "draw_does_not_fit")
+
+    expect organizer().post("/pools/{red}/cancel", "").status() == 200
+    (ayr, slot) = (desk.id("Ayr"), slot_at("A", "18:00"))
+    outsider = book(ayr, desk.id("Perth"), slot, pool: red)
+    expect outsider.status() == 400 and outsider.text_at("field") == "away"
+    expect is_conflict(book(ayr, desk.id("Bern"), slot, pool: red), "pool_canceled")
+    expect is_conflict(organizer().delete("/teams/{desk.id("Oslo")}"), "has_games")
+  })
+}
+
+test "canceling a game or a pool ignores any body" with scenarios {
+  with_server(() => {
+    (desk, red) = set_up_red()
+    game = desk.game("Ayr v Bern")
+    expect organizer().post("{game.path}/cancel", `{"reason":"No ice."}`).status() == 200
+    expect organizer().get("{game.path}/history").json_at("items.1.event") == `{"type":"canceled"}`
+
+    just_one = json.object().put("games", [desk.game("Ayr v Oslo").show().text_at("id")]).finish()
+    expect organizer().post("/pools/{red}/cancel", just_one).status() == 200
+    expect statuses_of_games() == List.filled(6, Text("canceled"))
+  })
+}
+
 test "canceling a pool waits for a ruling, takes a replacement too, and leaves other games alone"
     with scenarios {
   with_server(() => {

@@ -3,8 +3,8 @@ import json
 import tasks
 import server/scenarios
 import ./helpers {
-  add_person, add_team, book, game_path, is_conflict, organizer, set_up_match, set_up_red, slot_at,
-  with_server,
+  add_person, add_team, at_time, book, DelayRequest, game_path, has_moved, is_conflict, organizer,
+  set_up_match, set_up_red, slot_at, with_server,
 }
 
 test "only an organizer schedules a game, and only between two teams that exist" with scenarios {
@@ -75,6 +75,32 @@ test "games are listed by time, in pages, for everyone or for one team" with sce
     expect organizer().get("/games?from={first.text_at("next")}").text_at("items.0.id") == late
     expect organizer().get("/games?team={ayr}").int_at("items.size") == 2
     expect organizer().get("/games?team={bern}").int_at("items.size") == 1
+  })
+}
+
+test "a page has 1 to 200 games, and a query is refused for its first bad field" with scenarios {
+  with_server(() => {
+    for (query, field, message) in [
+      ("limit=0", "limit", "limit: it must be 1 to 200"),
+      ("limit=201", "limit", "limit: it must be 1 to 200"),
+      ("limit=", "limit", "limit: it has to be an integer"),
+      ("limit=1&limit=2", "limit", "limit: it was sent more than once"),
+      ("limit=0&disputed=x", "disputed", "disputed: it has to be true or false"),
+    ] {
+      reply = organizer().get("/games?{query}")
+      expect reply.status() == 400 and reply.text_at("field") == field
+      expect reply.text_at("message") == message
+    }
+  })
+}
+
+test "a page repeats the games that have moved past the one before it" with scenarios {
+  with_server(() => {
+    _ = set_up_red()
+    next = organizer().get("/games?limit=2").text_at("next")
+    expect has_moved(DelayRequest { from: at_time("09:00"), minutes: 45 }.send(), 6)
+    rest = organizer().get("/games?from={next}")
+    expect rest.int_at("items.size") == 6 and rest.json_at("next") == "null"
   })
 }
 
