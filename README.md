@@ -174,7 +174,7 @@ right things, and saves or shows its answer, is only tested.** For example, test
 is given all the booked games, that a delay is the one that was asked for, and that a pool's route asks
 for that pool's table.
 
-**Proved for every route, and also checked at every save** (src/state.stet). No route may skip these
+**Proved for every route, and also checked at every save** (src/rules.stet). No route may skip these
 proofs.
 - A card changes only by an umpire, or by a skip adding exactly what the opposing team's skip entered
   to an unfinished game. A game keeps its teams, and isn't canceled with a score. So only an umpire

@@ -1,11 +1,14 @@
 // These tests break each rule in `State.rules` on purpose. The routes never do, so nothing else
 // would notice if a rule were weakened or removed.
+import json
 import ./card { End }
 import ./event { Complaint, Correction, DrawShot, Fixture, NumberedEnd, RemovedShot, Ruling }
 import ./slot { Slot }
 
 const everyone: List<Text> = ["olga", "umpire", "ann", "bo", "cy"]
 const steal = End { home: 2, away: 0 }
+const last_rule = "history says just what happened"
+const rules_source: [u8] = embed "rules.stet"
 
 // Ann's team is at home to Bo's, and she has entered the first of two ends. Cy's isn't playing.
 fn bonspiel() -> State {
@@ -49,8 +52,16 @@ fn broken_rule(before: State, id: Str, make_edit: fn(edit State, Str)) -> Text? 
 fn who_may(before: State, make_edit: fn(edit State, Str)) -> List<Text> {
   everyone.filter(id => {
     rule = broken_rule(before, id, make_edit)
-    rule is none or rule == "history says just what happened"
+    rule is none or rule == last_rule
   })
+}
+
+// A change reports only the first rule that it breaks, so `who_may` would miss one that came later.
+// This reads the source, since nothing else shows a test the order of the rules.
+test "no rule is checked after the one that `who_may` leaves out" {
+  source = rules_source.utf8_lossy()
+  rest = source.cut_text(json.quote(last_rule)).1 else panic("the rule has moved")
+  expect not rest.contains(".keeps_rule(") and not rest.contains(".guard_rule(")
 }
 
 // The same, for an edit to the game that's properly recorded.
@@ -393,7 +404,7 @@ test "an event changes nothing but what its record says" {
 test "no record is added without a change to its game" {
   for key in [("g", 0), ("g", 2), ("nowhere", 1)] {
     rule = broken_rule(bonspiel(), "umpire", (state, id) => state.history.put(key, record_by(id)))
-    expect rule == "history says just what happened"
+    expect rule == last_rule
   }
 }
 
