@@ -1,13 +1,27 @@
-// Finds a double booking among all the games at once. A delay may move 10,000, which is too many to
-// search around one by one.
-import ./draw
+// A double booking is two uncanceled games that need a sheet or a team at once. Each kind of
+// request has its own search for one, since they ask different questions:
+// - Adding or moving a game searches around that one by the indexes, and reads only its neighbors.
+// - A delay may move 10,000 games, which is too many to search around one by one. So it makes one
+//   pass over all the games, once they've moved.
+// - A pool's draw has to find free slots, and not just test one. It keeps its own record of them in
+//   draw.stet, and is proved against the definition here.
+import error
+import ./event { Fixture }
 import ./game { Game }
-import ./slot { Slot }
+import ./slot { max_minutes, Slot }
 import ./state { State }
 
-// A game's hold on a sheet or a team. `game` is its id, and `key` is the sheet's key or the team's
-// id.
-data Booking { game: Text, key: Text, slot: Slot }
+// ## What a double booking is, as the claims state it
+
+// Whether a sheet or a team would be needed for both games at once.
+pub spec fn is_double_booking(one: Fixture, other: Fixture) -> Bool {
+  one.slot.overlaps(other.slot)
+    and (one.slot.sheet_key() == other.slot.sheet_key()
+      or one.home == other.home
+      or one.home == other.away
+      or one.away == other.home
+      or one.away == other.away)
+}
 
 spec fn uncanceled(state: State, id: Text) -> Game? {
   if state.games.row(id) is some(game) and not game.is_canceled { game } else { none }
@@ -19,17 +33,79 @@ pub spec fn has_double_booking(state: State) -> Bool {
     id != other_id
       and uncanceled(state, id) is some(one)
       and uncanceled(state, other_id) is some(other)
-      and draw.is_double_booking(one.fixture(), other.fixture())
+      and is_double_booking(one.fixture(), other.fixture())
   }
 }
 
-pub fn has_sheet_clash(state: State) -> Bool {
+// ## The refusals
+
+fn sheet_busy() -> error.Error {
+  error.conflict("Another game has that sheet then.", code: "sheet_busy")
+}
+
+fn team_busy() -> error.Error {
+  error.conflict("One of the teams has another game then.", code: "team_busy")
+}
+
+// ## The search around one game
+
+// Fails if another game has this one's sheet, or one of its teams, for any of its time.
+pub fn check_is_free(state: State, id: Str, game: Game) {
+  // Only a game that starts between these times can overlap this one. The search includes them
+  // both, since they may have been clamped to the first or the last time that there is.
+  (earliest, latest) = (game.slot.starts_at - 1m * max_minutes, game.slot.ends_at())
+
+  sheet = game.slot.sheet_key()
+  on_sheet =
+    state.games.all_by(it => it.sheet_booking).from((sheet, earliest)).through((sheet, latest))
+  if clashes(id, game.slot, on_sheet.to_list()) { fail sheet_busy() }
+
+  for team in [game.home, game.away] {
+    of_team =
+      state.games.all_by(it => it.team_booking).from((team, earliest)).through((team, latest))
+    if clashes(id, game.slot, of_team.to_list()) { fail team_busy() }
+  }
+}
+
+fn clashes(id: Str, slot: Slot, booked: [(Text, Game)]) -> Bool {
+  booked.any(((other_id, other)) => other_id != id and other.slot.overlaps(slot))
+}
+
+// ## The search of all the games
+
+// Fails if any two games need a sheet or a team at once.
+pub fn check_all_are_free(state: State) {
+  claim fails == has_double_booking(state)
+
+  if has_clash_over(:sheet, state) { fail sheet_busy() }
+  if has_clash_over(:team, state) { fail team_busy() }
+}
+
+// What two games can't share.
+type Resource = sheet | team
+
+// A game's hold on a sheet or a team. `game` is its id, and `key` is the sheet's key or the team's
+// id.
+data Booking { game: Text, key: Text, slot: Slot }
+
+// Whether the game needs the sheet or the team that has this key.
+spec fn needs(game: Game, resource: Resource, key: Text) -> Bool {
+  match resource {
+    :sheet => key == game.slot.sheet_key()
+    :team => key == game.home or key == game.away
+  }
+}
+
+fn has_clash_over(resource: Resource, state: State) -> Bool {
   claim result == any id: Text, other_id: Text {
     id != other_id
       and uncanceled(state, id) is some(one)
       and uncanceled(state, other_id) is some(other)
       and one.slot.overlaps(other.slot)
-      and one.slot.sheet_key() == other.slot.sheet_key()
+      and match resource {
+        :sheet => needs(other, :sheet, one.slot.sheet_key())
+        :team => needs(other, :team, one.home) or needs(other, :team, one.away)
+      }
   }
 
   ids = state.games.all().keys()
@@ -38,55 +114,26 @@ pub fn has_sheet_clash(state: State) -> Bool {
     invariant every booking in bookings {
       uncanceled(state, booking.game) is some(its)
         and booking.slot == its.slot
-        and booking.key == its.slot.sheet_key()
+        and needs(its, resource, booking.key)
     }
 
     invariant every earlier in ids[..done] {
-      if uncanceled(state, earlier) is some(its) {
-        bookings.has(Booking { game: earlier, key: its.slot.sheet_key(), slot: its.slot })
+      every key: Text {
+        if uncanceled(state, earlier) is some(its) and needs(its, resource, key) {
+          bookings.has(Booking { game: earlier, key, slot: its.slot })
+        }
       }
     }
 
     game = state.games.get(id) else panic("the key was just listed")
     if game.is_canceled { continue }
-    bookings.push(Booking { game: id, key: game.slot.sheet_key(), slot: game.slot })
-  }
-
-  has_clash(bookings)
-}
-
-pub fn has_team_clash(state: State) -> Bool {
-  claim result == any id: Text, other_id: Text {
-    id != other_id
-      and uncanceled(state, id) is some(one)
-      and uncanceled(state, other_id) is some(other)
-      and one.slot.overlaps(other.slot)
-      and (one.home == other.home
-        or one.home == other.away
-        or one.away == other.home
-        or one.away == other.away)
-  }
-
-  ids = state.games.all().keys()
-  var bookings = List<Booking>()
-  for done, id in ids {
-    invariant every booking in bookings {
-      uncanceled(state, booking.game) is some(its)
-        and booking.slot == its.slot
-        and (booking.key == its.home or booking.key == its.away)
-    }
-
-    invariant every earlier in ids[..done] {
-      if uncanceled(state, earlier) is some(its) {
-        bookings.has(Booking { game: earlier, key: its.home, slot: its.slot })
-          and bookings.has(Booking { game: earlier, key: its.away, slot: its.slot })
+    match resource {
+      :sheet => bookings.push(Booking { game: id, key: game.slot.sheet_key(), slot: game.slot })
+      :team => {
+        bookings.push(Booking { game: id, key: game.home, slot: game.slot })
+        bookings.push(Booking { game: id, key: game.away, slot: game.slot })
       }
     }
-
-    game = state.games.get(id) else panic("the key was just listed")
-    if game.is_canceled { continue }
-    bookings.push(Booking { game: id, key: game.home, slot: game.slot })
-    bookings.push(Booking { game: id, key: game.away, slot: game.slot })
   }
 
   has_clash(bookings)

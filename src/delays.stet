@@ -10,7 +10,6 @@ import ./access { Organizer }
 import ./bookings
 import ./game { Game }
 import ./history
-import ./schedule
 import ./slot { Slot }
 import ./state { database, organizer_level, State }
 
@@ -68,7 +67,7 @@ fn move_games(edit state: State, tx: Tx, delay: Delay) -> Int {
   }
 
   // This waits until they've all moved, since a game may take the slot that another leaves.
-  schedule.check_all_are_free(state)
+  bookings.check_all_are_free(state)
   moved
 }
 

@@ -1,6 +1,7 @@
 // Gives each of a pool's games a time and a sheet. It takes them in order and never goes back, so
 // it may give up on a pool that another arrangement would fit.
 import json { Json }
+import ./bookings
 import ./card { ScheduledEnds, usual_ends }
 import ./event { Fixture }
 import ./round_robin { Pairing }
@@ -74,16 +75,6 @@ spec fn Plan.is_placed(self, game: Fixture, others: [Fixture]) -> Bool {
     }
 }
 
-// Whether a sheet or a team would be needed for both games at once.
-pub spec fn is_double_booking(one: Fixture, other: Fixture) -> Bool {
-  one.slot.overlaps(other.slot)
-    and (one.slot.sheet_key() == other.slot.sheet_key()
-      or one.home == other.home
-      or one.home == other.away
-      or one.away == other.home
-      or one.away == other.away)
-}
-
 // ## The draw
 
 // Returns the games in the order of their pairings, or none if one of them finds no time. `booked`
@@ -96,7 +87,7 @@ pub fn fixtures(plan: Plan, booked: [Fixture]) -> List<Fixture>? {
   // Nobody arrives to find their sheet taken, or their opponent playing someone else.
   claim if result is some(games) {
     every at, game in games {
-      every other in booked + games[..at] { not is_double_booking(game, other) }
+      every other in booked + games[..at] { not bookings.is_double_booking(game, other) }
     }
   }
 

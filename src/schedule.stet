@@ -9,7 +9,7 @@ import ./event { Fixture }
 import ./game { Game }
 import ./history
 import ./paging { Page, PageSize }
-import ./slot { max_minutes, Minutes, Sheet, Slot }
+import ./slot { Minutes, Sheet, Slot }
 import ./state { database, pairing_key, Pool, State }
 import ./views { GameView }
 
@@ -56,7 +56,7 @@ fn add_game(organizer: Organizer, request: Request, fixture: Fixture) -> Respons
     if fixture.pool is some(pool) { check_pool_takes(state, pool, fixture) }
     id = tx.new_id()
     game = history.begin(edit state, tx, id, fixture)
-    check_is_free(state, id, game)
+    bookings.check_is_free(state, id, game)
     Created(views.of_game(state, id, game)).respond()
   })
 }
@@ -86,49 +86,11 @@ fn move_game(organizer: Organizer, request: Request, id: Str, move: Move) -> Res
     minutes = move.minutes else error.found(state.games.get(id)).slot.minutes
     slot = Slot { sheet: move.sheet, starts_at: move.starts_at, minutes }
     game = history.record(edit state, tx, id, :moved(slot))
-    check_is_free(state, id, game)
+    bookings.check_is_free(state, id, game)
     http.json_of(200, views.of_game(state, id, game))
   })
 }
 
 fn cancel_game(organizer: Organizer, request: Request, id: Str) -> Response {
   history.submit(organizer.caller, request, id, :canceled)
-}
-
-fn sheet_busy() -> error.Error {
-  error.conflict("Another game has that sheet then.", code: "sheet_busy")
-}
-
-fn team_busy() -> error.Error {
-  error.conflict("One of the teams has another game then.", code: "team_busy")
-}
-
-// Fails if any two games need a sheet or a team at once.
-pub fn check_all_are_free(state: State) {
-  claim fails == bookings.has_double_booking(state)
-
-  if bookings.has_sheet_clash(state) { fail sheet_busy() }
-  if bookings.has_team_clash(state) { fail team_busy() }
-}
-
-// Fails if another game has this one's sheet, or one of its teams, for any of its time.
-fn check_is_free(state: State, id: Str, game: Game) {
-  // Only a game that starts between these times can overlap this one. The search includes them
-  // both, since they may have been clamped to the first or the last time that there is.
-  (earliest, latest) = (game.slot.starts_at - 1m * max_minutes, game.slot.ends_at())
-
-  sheet = game.slot.sheet_key()
-  on_sheet =
-    state.games.all_by(it => it.sheet_booking).from((sheet, earliest)).through((sheet, latest))
-  if clashes(id, game.slot, on_sheet.to_list()) { fail sheet_busy() }
-
-  for team in [game.home, game.away] {
-    of_team =
-      state.games.all_by(it => it.team_booking).from((team, earliest)).through((team, latest))
-    if clashes(id, game.slot, of_team.to_list()) { fail team_busy() }
-  }
-}
-
-fn clashes(id: Str, slot: Slot, booked: [(Text, Game)]) -> Bool {
-  booked.any(((other_id, other)) => other_id != id and other.slot.overlaps(slot))
 }
