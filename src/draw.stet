@@ -6,9 +6,7 @@ import ./card { ScheduledEnds, usual_ends }
 import ./event { Fixture }
 import ./round_robin { Pairing }
 import ./slot { key_of_sheet, Minutes, Sheet, Slot, usual_minutes }
-
-pub type TeamIds = List<Text>
-  where 2 <= it.size <= 24 and Set.of(it).size == it.size, "must have 2 to 24 different teams"
+import ./state { TeamIds }
 
 pub type Sheets = List<Sheet>
   where 1 <= it.size <= 26 and Set.of(it.map(sheet => key_of_sheet(sheet))).size == it.size,

@@ -13,8 +13,7 @@ import ./event { Event, Fixture }
 import ./game { Game }
 import ./history
 import ./paging { Page, Wanted }
-import ./schedule
-import ./state { database, Name, organizer_level, Pool, State }
+import ./state { database, Name, organizer_level, pairing_key, Pool, State }
 
 pub fn add_routes(edit router: http.Router<Text>) {
   router.read("GET /pools", list_pools)
@@ -97,7 +96,7 @@ fn cancel_pool(organizer: Organizer, request: Request, id: Str) -> Response {
   database.write(request, organizer.caller, (state, tx) => {
     access.check_organizer(tx)
     var pool = error.found(state.pools.get(id))
-    schedule.check_is_open(pool)
+    check_is_open(pool)
     cancel_games(edit state, tx, state.games.all_with_key(it => it.pool, id).keys())
     pool.is_canceled = true
     state.pools.put(id, pool)
@@ -115,5 +114,22 @@ fn cancel_games(edit state: State, tx: Tx, ids: [Text]) {
     if state.games.get(id)?.is_canceled == false {
       _ = history.record(edit state, tx, id, :canceled)
     }
+  }
+}
+
+// Fails unless this game may be added to the pool, in place of a canceled one.
+pub fn check_takes(state: State, id: Str, fixture: Fixture) {
+  pool = error.check_field("pool", state.pools.get(id), "must be a pool's id")
+  _ = error.check_field("home", pool.teams.find(fixture.home), "must be in the pool")
+  _ = error.check_field("away", pool.teams.find(fixture.away), "must be in the pool")
+  check_is_open(pool)
+  if state.games.count_by(it => it.pairing, pairing_key(id, fixture.home, fixture.away)) > 0 {
+    fail error.conflict("The teams already have a game in that pool.", code: "already_paired")
+  }
+}
+
+fn check_is_open(pool: Pool) {
+  if pool.is_canceled {
+    fail error.conflict("The pool has been canceled.", code: "pool_canceled")
   }
 }

@@ -9,8 +9,9 @@ import ./event { Fixture }
 import ./game { Game }
 import ./history
 import ./paging { Page, PageSize }
+import ./pools
 import ./slot { Minutes, Sheet, Slot }
-import ./state { database, pairing_key, Pool, State }
+import ./state { database }
 import ./views { GameView }
 
 pub fn add_routes(edit router: http.Router<Text>) {
@@ -53,28 +54,12 @@ fn add_game(organizer: Organizer, request: Request, fixture: Fixture) -> Respons
   database.write(request, organizer.caller, (state, tx) => {
     _ = error.check_field("home", state.teams.get(fixture.home), "must be a team's id")
     _ = error.check_field("away", state.teams.get(fixture.away), "must be a team's id")
-    if fixture.pool is some(pool) { check_pool_takes(state, pool, fixture) }
+    if fixture.pool is some(pool) { pools.check_takes(state, pool, fixture) }
     id = tx.new_id()
     game = history.begin(edit state, tx, id, fixture)
     bookings.check_is_free(state, id, game)
     Created(views.of_game(state, id, game)).respond()
   })
-}
-
-fn check_pool_takes(state: State, id: Str, fixture: Fixture) {
-  pool = error.check_field("pool", state.pools.get(id), "must be a pool's id")
-  _ = error.check_field("home", pool.teams.find(fixture.home), "must be in the pool")
-  _ = error.check_field("away", pool.teams.find(fixture.away), "must be in the pool")
-  check_is_open(pool)
-  if state.games.count_by(it => it.pairing, pairing_key(id, fixture.home, fixture.away)) > 0 {
-    fail error.conflict("The teams already have a game in that pool.", code: "already_paired")
-  }
-}
-
-pub fn check_is_open(pool: Pool) {
-  if pool.is_canceled {
-    fail error.conflict("The pool has been canceled.", code: "pool_canceled")
-  }
 }
 
 // Without `minutes`, the game keeps its length.

@@ -6,7 +6,6 @@ import unicode
 import server/saved_state { Tx }
 import server/store
 import ./card { Card, Side }
-import ./draw { TeamIds }
 import ./event { Event }
 import ./game { Dispute, Entry, Game }
 import ./roles { Actor, Role }
@@ -38,6 +37,9 @@ pub PersonIndexes is store.Indexes<Text, Person> {
     if person.role is :skip(team) { @team.add_unique(team) }  // A team has one skip at a time.
   }
 }
+
+pub type TeamIds = List<Text>
+  where 2 <= it.size <= 24 and Set.of(it).size == it.size, "must have 2 to 24 different teams"
 
 pub data Pool { name: Name, teams: TeamIds, is_canceled: Bool = false }
 pub data PoolIndexes { name: store.Index<Text> }
