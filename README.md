@@ -193,7 +193,7 @@ proofs.
   a new one joins only an uncanceled pool that has both its teams. Drawing a pool changes no existing
   game.
 
-**Proved of a game** (src/card.stet, src/game.stet and src/history.stet):
+**Proved of a game** (src/card.stet, src/game.stet and src/changes.stet):
 - A conceded game is won by the other team. Any other has a winner just when the scheduled ends have
   been played and one team has more points. A card never gets an end after the game was decided.
 - A game accepts an event, such as an entry, a confirmation, a correction or a dispute, exactly when the

@@ -8,8 +8,8 @@ import server/saved_state { Tx }
 import server/verbs { Verbs }
 import ./access { Organizer }
 import ./bookings
+import ./changes
 import ./game { Game }
-import ./history
 import ./slot { Slot }
 import ./state { database, organizer_level, State }
 
@@ -42,7 +42,7 @@ fn move_games(edit state: State, tx: Tx, delay: Delay) -> Int {
     every id: Text { delay.is_done_to(id, old state, state, tx) }
   }
 
-  claim if succeeds { history.has_only_new_records(old state, state) }
+  claim if succeeds { changes.has_only_new_records(old state, state) }
 
   // Nobody arrives to find their sheet taken, or their opponent playing someone else.
   claim if succeeds { not bookings.has_double_booking(state) }
@@ -50,7 +50,7 @@ fn move_games(edit state: State, tx: Tx, delay: Delay) -> Int {
   ids = state.games.all().keys()
   var moved = 0
   for done, id in ids {
-    invariant history.has_only_new_records(old state, state)
+    invariant changes.has_only_new_records(old state, state)
     invariant every other: Text {
       if ids[..done].has(other) {
         delay.is_done_to(other, old state, state, tx)
@@ -61,7 +61,7 @@ fn move_games(edit state: State, tx: Tx, delay: Delay) -> Int {
 
     game = state.games.get(id) else panic("the key was just listed")
     if is_unplayed(game) and delay.from <= game.slot.starts_at < delay.until {
-      _ = history.record(edit state, tx, id, :moved(delayed(game.slot, delay.minutes)))
+      _ = changes.record(edit state, tx, id, :moved(delayed(game.slot, delay.minutes)))
       moved += 1
     }
   }

@@ -2,8 +2,8 @@
 import json { Json }
 import server/http { Request, Response, SignedIn }
 import server/verbs { Verbs }
+import ./changes
 import ./event { Complaint, Reason, Ruling }
-import ./history
 
 pub fn add_routes(edit router: http.Router<Text>) {
   router.write("POST /games/:id/disputes", raise)
@@ -11,7 +11,7 @@ pub fn add_routes(edit router: http.Router<Text>) {
 }
 
 fn raise(caller: SignedIn<Text>, request: Request, id: Str, complaint: Complaint) -> Response {
-  history.submit(caller, request, id, :disputed(complaint))
+  changes.submit(caller, request, id, :disputed(complaint))
 }
 
 data NewRuling is Json { decision: Reason }
@@ -23,5 +23,5 @@ fn rule_on(
   number: Int,
   new: NewRuling,
 ) -> Response {
-  history.submit(caller, request, id, :ruled(Ruling { dispute: number, decision: new.decision }))
+  changes.submit(caller, request, id, :ruled(Ruling { dispute: number, decision: new.decision }))
 }

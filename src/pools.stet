@@ -8,10 +8,10 @@ import server/http { Created, Reply, Request, Response, SignedIn }
 import server/saved_state { Tx }
 import server/verbs { Verbs }
 import ./access { Organizer }
+import ./changes
 import ./draw { Plan }
 import ./event { Event, Fixture }
 import ./game { Game }
-import ./history
 import ./paging { Page, Wanted }
 import ./state { database, Name, organizer_level, pairing_key, Pool, State }
 
@@ -87,7 +87,7 @@ fn save_games(edit state: State, edit tx: Tx, pool: Text, fixtures: [Fixture]) {
     invariant has_added(old state, state, tx, pool, fixtures)
 
     id = tx.new_id()
-    _ = history.begin(edit state, tx, id, Fixture { ..fixture, pool })
+    _ = changes.begin(edit state, tx, id, Fixture { ..fixture, pool })
   }
 }
 
@@ -112,7 +112,7 @@ fn cancel_games(edit state: State, tx: Tx, ids: [Text]) {
     invariant has_canceled(old state, state, tx)
 
     if state.games.get(id)?.is_canceled == false {
-      _ = history.record(edit state, tx, id, :canceled)
+      _ = changes.record(edit state, tx, id, :canceled)
     }
   }
 }

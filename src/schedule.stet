@@ -5,9 +5,9 @@ import server/http { Created, Reply, Request, Response, SignedIn }
 import server/verbs { Verbs }
 import ./access { Organizer }
 import ./bookings
+import ./changes
 import ./event { Fixture }
 import ./game { Game }
-import ./history
 import ./paging { Page, PageSize }
 import ./pools
 import ./slot { Minutes, Sheet, Slot }
@@ -56,7 +56,7 @@ fn add_game(organizer: Organizer, request: Request, fixture: Fixture) -> Respons
     _ = error.check_field("away", state.teams.get(fixture.away), "must be a team's id")
     if fixture.pool is some(pool) { pools.check_takes(state, pool, fixture) }
     id = tx.new_id()
-    game = history.begin(edit state, tx, id, fixture)
+    game = changes.begin(edit state, tx, id, fixture)
     bookings.check_is_free(state, id, game)
     Created(views.of_game(state, id, game)).respond()
   })
@@ -70,12 +70,12 @@ fn move_game(organizer: Organizer, request: Request, id: Str, move: Move) -> Res
   database.write(request, organizer.caller, (state, tx) => {
     minutes = move.minutes else error.found(state.games.get(id)).slot.minutes
     slot = Slot { sheet: move.sheet, starts_at: move.starts_at, minutes }
-    game = history.record(edit state, tx, id, :moved(slot))
+    game = changes.record(edit state, tx, id, :moved(slot))
     bookings.check_is_free(state, id, game)
     http.json_of(200, views.of_game(state, id, game))
   })
 }
 
 fn cancel_game(organizer: Organizer, request: Request, id: Str) -> Response {
-  history.submit(organizer.caller, request, id, :canceled)
+  changes.submit(organizer.caller, request, id, :canceled)
 }

@@ -4,8 +4,8 @@ import json { Json }
 import server/http { Request, Response, SignedIn }
 import server/verbs { Verbs }
 import ./card { End }
+import ./changes
 import ./event { NumberedEnd }
-import ./history
 
 pub fn add_routes(edit router: http.Router<Text>) {
   router.write("PUT /games/:id/ends/:number", enter_end)
@@ -22,7 +22,7 @@ fn enter_end(
   number: Int,
   score: End,
 ) -> Response {
-  history.submit(caller, request, id, :end_entered(NumberedEnd { number, score }))
+  changes.submit(caller, request, id, :end_entered(NumberedEnd { number, score }))
 }
 
 // The skip sends the score that they saw, since the entry may have been replaced meanwhile.
@@ -33,12 +33,12 @@ fn confirm_end(
   number: Int,
   score: End,
 ) -> Response {
-  history.submit(caller, request, id, :end_confirmed(NumberedEnd { number, score }))
+  changes.submit(caller, request, id, :end_confirmed(NumberedEnd { number, score }))
 }
 
 fn concede(caller: SignedIn<Text>, request: Request, id: Str, body: http.Body) -> Response {
   check_says_nothing(body)
-  history.submit(caller, request, id, :conceded)
+  changes.submit(caller, request, id, :conceded)
 }
 
 fn confirm_concession(
@@ -48,7 +48,7 @@ fn confirm_concession(
   body: http.Body,
 ) -> Response {
   check_says_nothing(body)
-  history.submit(caller, request, id, :concession_confirmed)
+  changes.submit(caller, request, id, :concession_confirmed)
 }
 
 data EmptyObject is Json {}
@@ -62,5 +62,5 @@ fn check_says_nothing(body: http.Body) {
 }
 
 fn withdraw(caller: SignedIn<Text>, request: Request, id: Str) -> Response {
-  history.submit(caller, request, id, :withdrawn)
+  changes.submit(caller, request, id, :withdrawn)
 }

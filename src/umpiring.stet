@@ -4,8 +4,8 @@ import json { Json }
 import server/http { Request, Response, SignedIn }
 import server/verbs { Verbs }
 import ./card { Ends, Side }
+import ./changes
 import ./event { Correction, Distance, DrawShot, Reason, RemovedShot }
-import ./history
 
 pub fn add_routes(edit router: http.Router<Text>) {
   router.write("PUT /games/:id/card", correct)
@@ -25,7 +25,7 @@ fn correct(caller: SignedIn<Text>, request: Request, id: Str, new: NewCard) -> R
     reason: new.reason,
   }
 
-  history.submit(caller, request, id, :corrected(correction))
+  changes.submit(caller, request, id, :corrected(correction))
 }
 
 data Measurement is Json { cm: Distance }
@@ -37,9 +37,9 @@ fn record_draw_shot(
   side: Side,
   measured: Measurement,
 ) -> Response {
-  history.submit(caller, request, id, :draw_shot_recorded(DrawShot { side, cm: measured.cm }))
+  changes.submit(caller, request, id, :draw_shot_recorded(DrawShot { side, cm: measured.cm }))
 }
 
 fn remove_draw_shot(caller: SignedIn<Text>, request: Request, id: Str, side: Side) -> Response {
-  history.submit(caller, request, id, :draw_shot_removed(RemovedShot { side }))
+  changes.submit(caller, request, id, :draw_shot_removed(RemovedShot { side }))
 }

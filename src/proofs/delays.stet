@@ -18,7 +18,7 @@ spec fn Delay.is_done_to(self, id: Text, before: State, now: State, tx: Tx) -> B
       and game.slot == Slot { ..was.slot, starts_at: game.slot.starts_at }
       and game.revision == was.revision + 1
       and game == Game { ..was, slot: game.slot, revision: game.revision }
-      and history.is_recorded(before, now, tx, (id, game.revision), :moved(game.slot))
+      and changes.is_recorded(before, now, tx, (id, game.revision), :moved(game.slot))
   } else {
     identical(now.games.row(id), before.games.row(id))
   }

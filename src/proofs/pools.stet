@@ -4,20 +4,20 @@ part of pools
 
 // Whether the only changes are new games of the pool, each from one of the fixtures.
 spec fn has_added(before: State, now: State, tx: Tx, pool: Text, fixtures: [Fixture]) -> Bool {
-  history.has_only_new_records(before, now) and every id: Text {
+  changes.has_only_new_records(before, now) and every id: Text {
     identical(now.games.row(id), before.games.row(id))
       or (before.games.row(id) is none
         and now.games.row(id) is some(game)
         and game == Game(game.fixture())
         and game.pool == pool
         and fixtures.any(fixture => game.fixture() == Fixture { ..fixture, pool })
-        and history.is_recorded(before, now, tx, (id, 1), :scheduled(game.fixture())))
+        and changes.is_recorded(before, now, tx, (id, 1), :scheduled(game.fixture())))
   }
 }
 
 // Whether the only changes are that games with no score have been canceled.
 spec fn has_canceled(before: State, now: State, tx: Tx) -> Bool {
-  history.has_only_new_records(before, now) and every id: Text {
+  changes.has_only_new_records(before, now) and every id: Text {
     identical(now.games.row(id), before.games.row(id))
       or (before.games.row(id) is some(was)
         and now.games.row(id) is some(game)
@@ -25,6 +25,6 @@ spec fn has_canceled(before: State, now: State, tx: Tx) -> Bool {
         and game == Game { ..was, revision: game.revision, is_canceled: true }
         and was.card.ends.is_empty()
         and was.card.conceded_by is none
-        and history.is_recorded(before, now, tx, (id, game.revision), :canceled))
+        and changes.is_recorded(before, now, tx, (id, game.revision), :canceled))
   }
 }

@@ -6,8 +6,8 @@ import server/saved_state
 import server/scenarios
 import server/verbs { Verbs }
 import ../access
+import ../changes
 import ../event { Fixture }
-import ../history
 import ../main
 import ../state { database }
 
@@ -41,7 +41,7 @@ fn add_game_unchecked(
 ) -> http.Response {
   database.write(request, by.caller, (state, tx) => {
     id = tx.new_id()
-    _ = history.begin(edit state, tx, id, fixture)
+    _ = changes.begin(edit state, tx, id, fixture)
     http.json(201, json.object().put("id", id).finish())
   })
 }

@@ -1,5 +1,5 @@
 // What a change to many games does to their history, as the proofs of pools and delays state it.
-part of history
+part of changes
 
 // Whether this change has added a record of this event, as an organizer's.
 pub spec fn is_recorded(before: State, now: State, tx: Tx, key: (Text, Int), event: Event) -> Bool {
