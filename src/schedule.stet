@@ -1,5 +1,6 @@
 // The routes for the draw: which teams play, where and when.
 import error
+import format
 import json { Json }
 import server/http { Created, Reply, Request, Response, SignedIn }
 import server/verbs { Verbs }
@@ -8,7 +9,7 @@ import ./bookings
 import ./changes
 import ./event { Fixture }
 import ./game { Game }
-import ./paging { Page, PageSize }
+import ./paging { Page, Wanted }
 import ./pools
 import ./slot { Minutes, Sheet, Slot }
 import ./state { database }
@@ -22,13 +23,7 @@ pub fn add_routes(edit router: http.Router<Text>) {
   router.write("POST /games/:id/cancel", cancel_game)
 }
 
-data Search is http.Query {
-  team: Text?,
-  pool: Text?,
-  disputed: Bool?,
-  from: Text = "",
-  limit: PageSize = 50,
-}
+data Search is http.Query { team: Text?, pool: Text?, disputed: Bool?, paging: format.Flat<Wanted> }
 
 fn Search.matches(self, game: Game) -> Bool {
   if @team is some(team) and team != game.home and team != game.away { return false }
@@ -37,8 +32,9 @@ fn Search.matches(self, game: Game) -> Bool {
 }
 
 fn list_games(_: SignedIn<Text>, request: Request, search: Search) -> Page<GameView> {
+  wanted = search.paging.value
   database.read(request, state => {
-    page = state.games.all_by(it => it.starts_at).page(search.from, search.limit, (id, game) => {
+    page = state.games.all_by(it => it.starts_at).page(wanted.from, wanted.limit, (id, game) => {
       if search.matches(game) { views.of_game(state, id, game) } else { none }
     })
 
