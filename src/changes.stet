@@ -52,13 +52,14 @@ pub fn record(edit state: State, tx: Tx, id: Str, event: Event) -> Game {
     (old state).people.row(tx.user_id)?.role
   }
 
-  spec has_missed_card =
-    event is :corrected(correction) and (old state).has_card_after(id, correction.revision)
-
   claim succeeds
     == (role is some(by)
       and (old state).games.row(id) is some(was)
-      and was.should_accept(by, event, has_missed_card))
+      and was.should_accept(
+        by,
+        event,
+        is_stale: event is :corrected(correction) and (old state).is_stale(id, correction.revision),
+      ))
 
   // An umpire who has seen the card can correct it, whatever else has been done since.
   claim if role == :umpire
@@ -73,8 +74,8 @@ pub fn record(edit state: State, tx: Tx, id: Str, event: Event) -> Game {
 
   by = state.actor(tx.user_id, tx.role)
   var game = error.found(state.games.get(id))
-  is_overtaken = event is :corrected(sent) and state.has_card_after(id, sent.revision)
-  game.apply(by.role, event, is_overtaken) catch refusal { fail refusal.error() }
+  is_stale = event is :corrected(sent) and state.is_stale(id, sent.revision)
+  game.apply(by.role, event, is_stale) catch refusal { fail refusal.error() }
   state.games.put(id, game)
   state.history.insert((id, game.revision), Record { at: tx.now, by, event })
   game

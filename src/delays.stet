@@ -60,7 +60,7 @@ fn move_games(edit state: State, tx: Tx, delay: Delay) -> Int {
     }
 
     game = state.games.get(id) else panic("the key was just listed")
-    if is_unplayed(game) and delay.from <= game.slot.starts_at < delay.until {
+    if is_delayable(game) and delay.from <= game.slot.starts_at < delay.until {
       _ = changes.record(edit state, tx, id, :moved(delayed(game.slot, delay.minutes)))
       moved += 1
     }
@@ -72,7 +72,7 @@ fn move_games(edit state: State, tx: Tx, delay: Delay) -> Int {
 }
 
 // A forfeit still holds its slot, since an umpire may reopen it, so it has to move with the others.
-fn is_unplayed(game: Game) -> Bool { game.status() is :scheduled or game.card.is_forfeit() }
+fn is_delayable(game: Game) -> Bool { game.status() is :scheduled or game.card.is_forfeit() }
 
 fn delayed(slot: Slot, minutes: DelayMinutes) -> Slot {
   // Adding a Duration would stop at the last time that there is, and move the game by too little.

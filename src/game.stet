@@ -82,7 +82,7 @@ fn Game.allows(self, role: Role, event: Event) -> Bool {
 }
 
 // Whether the game should take this event from this person, as the claims state it.
-pub spec fn Game.should_accept(self, role: Role, event: Event, is_overtaken: Bool) -> Bool {
+pub spec fn Game.should_accept(self, role: Role, event: Event, is_stale: Bool) -> Bool {
   side: Side? = if role == :skip(@home) {
     :home
   } else if role == :skip(@away) {
@@ -108,7 +108,7 @@ pub spec fn Game.should_accept(self, role: Role, event: Event, is_overtaken: Boo
     :withdrawn => side is not none and @waiting?.by == side
     :corrected(correction) => role is :umpire
       and 1 <= correction.revision <= @revision
-      and not is_overtaken
+      and not is_stale
       and Card { ..@card, ends: correction.ends }.stops_when_decided()
     :disputed(_) => side is not none and @open_disputes.all(dispute => dispute.by != side)
     :ruled(ruling) =>
@@ -119,11 +119,11 @@ pub spec fn Game.should_accept(self, role: Role, event: Event, is_overtaken: Boo
   }
 }
 
-// `State.rules` says what each event does to the game. `is_overtaken` says that the event is a
-// correction, and that the card was written after the revision that it names.
-pub fn Game.apply(edit self, role: Role, event: Event, is_overtaken: Bool) {
+// `State.rules` says what each event does to the game. `is_stale` says that the event is a
+// correction, and that `State.is_stale` is true of the revision that it names.
+pub fn Game.apply(edit self, role: Role, event: Event, is_stale: Bool) {
   // The rules would all be kept by a game that refused everything, so this says what it accepts.
-  claim succeeds == (old self).should_accept(role, event, is_overtaken)
+  claim succeeds == (old self).should_accept(role, event, is_stale)
 
   // Nothing but measuring it again or removing it changes a draw shot.
   claim if event is not :draw_shot_recorded(_) | :draw_shot_removed(_) {
@@ -151,7 +151,7 @@ pub fn Game.apply(edit self, role: Role, event: Event, is_overtaken: Bool) {
     succeeds
         == (not old @is_canceled
           and 1 <= correction.revision <= old @revision
-          and not is_overtaken
+          and not is_stale
           and sent.stops_when_decided())
       and (fails or @card == sent)
   }
@@ -174,7 +174,7 @@ pub fn Game.apply(edit self, role: Role, event: Event, is_overtaken: Bool) {
     :conceded => @enter(@skip_side(role), :concession)
     :concession_confirmed => @confirm(@skip_side(role), :concession)
     :withdrawn => @withdraw(@skip_side(role))
-    :corrected(correction) => @correct(correction, is_overtaken)
+    :corrected(correction) => @correct(correction, is_stale)
     :disputed(complaint) => @open_dispute(@skip_side(role), complaint.reason)
     :ruled(ruling) => @close_dispute(ruling.dispute)
     :draw_shot_recorded(shot) => @record_draw_shot(shot)
@@ -226,8 +226,8 @@ fn Game.withdraw(edit self, side: Side) {
 
 // A waiting entry is dropped, even one that the umpire hasn't seen, since it was made for the card
 // as it was.
-fn Game.correct(edit self, correction: Correction, is_overtaken: Bool) {
-  if is_overtaken or not (1 <= correction.revision <= @revision) { fail Refusal.stale_revision }
+fn Game.correct(edit self, correction: Correction, is_stale: Bool) {
+  if is_stale or not (1 <= correction.revision <= @revision) { fail Refusal.stale_revision }
   card = Card { ..@card, ends: correction.ends, conceded_by: correction.conceded_by }
   if not card.stops_when_decided() { fail Refusal.end_after_result }
   @waiting = none

@@ -26,11 +26,11 @@ pub State is saved_state.Stored {
     )
     proved require kept_lists
 
-    kept_draw = tx.keeps_rule(
-      "only an organizer changes the draw, and no game is removed",
-      organizer_keeps_draw(before, after, is_organizer),
+    kept_schedule = tx.keeps_rule(
+      "only an organizer changes the schedule, and no game is removed",
+      organizer_keeps_schedule(before, after, is_organizer),
     )
-    proved require kept_draw
+    proved require kept_schedule
 
     kept_shots = tx.keeps_rule(
       "only an umpire records or removes a draw shot",
@@ -119,9 +119,10 @@ fn organizer_keeps_lists(before: State, after: State, is_organizer: Bool) -> Boo
 }
 
 // Rules 7 and 8.
-fn organizer_keeps_draw(before: State, after: State, is_organizer: Bool) -> Bool {
+fn organizer_keeps_schedule(before: State, after: State, is_organizer: Bool) -> Bool {
   after.games.all_changes(before.games, (_, was, now) => {
-    now is some(game) and (is_organizer or (was is some(earlier) and has_same_draw(earlier, game)))
+    now is some(game)
+      and (is_organizer or (was is some(earlier) and has_same_schedule(earlier, game)))
   })
 }
 
@@ -176,7 +177,7 @@ fn cards_are_agreed(before: State, after: State, role: Role?) -> Bool {
 fn corrections_are_fresh(before: State, after: State) -> Bool {
   after.history.all_changes(before.history, ((id, _), _, record) => {
     some(:corrected(correction)) = record?.event else return true
-    not before.has_card_after(id, correction.revision)
+    not before.is_stale(id, correction.revision)
   })
 }
 
@@ -270,7 +271,7 @@ fn history_is_true(before: State, after: State, role: Role?, tx: Tx) -> Bool {
 // ## The rules' helpers
 // These don't call `Game.apply` or its helpers, since a slip there would then be in the rules too.
 
-fn has_same_draw(was: Game, now: Game) -> Bool {
+fn has_same_schedule(was: Game, now: Game) -> Bool {
   now.slot == was.slot and now.is_canceled == was.is_canceled
 }
 

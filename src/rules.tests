@@ -80,7 +80,7 @@ fn confirm(edit game: Game, score: End) {
   game.card.ends.push(score)
 }
 
-test "only an organizer changes the teams, the people and the draw" {
+test "only an organizer changes the teams, the people and the schedule" {
   expect who_may(bonspiel(), (state, _) => state.teams.put("ayr", Team { name: "A" })) == ["olga"]
   expect who_may(bonspiel(), (state, _) => state.people.remove("bo")) == ["olga"]
   expect who_may(bonspiel(), (state, id) => draw_red(edit state, id)) == ["olga"]

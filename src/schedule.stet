@@ -1,4 +1,4 @@
-// The routes for the draw: which teams play, where and when.
+// The routes for the schedule: which teams play, where and when.
 import error
 import format
 import json { Json }

@@ -109,9 +109,9 @@ pub fn State.actor(self, id: Str, level: Int) -> Actor {
   Actor { id, name: person.name, role: person.role }
 }
 
-// Whether an end or a concession was confirmed, or a correction made, after this revision of a
-// game.
-pub fn State.has_card_after(self, id: Str, revision: Int) -> Bool {
+// Whether a correction that names this revision of a game is stale, which it is once an end or a
+// concession has been confirmed, or another correction made, after that revision.
+pub fn State.is_stale(self, id: Str, revision: Int) -> Bool {
   claim result == any later: Int {
     later > revision
       and @history.row((id, later)) is some(record)

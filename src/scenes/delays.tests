@@ -3,8 +3,8 @@ import json
 import tasks
 import server/scenarios { anonymous, kill, start }
 import ./helpers {
-  at_hours, at_time, book, card_json, DelayRequest, Desk, draw_sheet, has_moved, is_conflict,
-  listed_games, organizer, PoolRequest, revisions, set_up_desk, set_up_match, set_up_red, slot_at,
+  at_hours, at_time, book, card_json, DelayRequest, Desk, has_moved, is_conflict, listed_games,
+  listed_lines, organizer, PoolRequest, revisions, set_up_desk, set_up_match, set_up_red, slot_at,
   table_of_standings, with_key, with_server,
 }
 
@@ -18,7 +18,7 @@ fn set_up_day() -> (Desk, Text) {
 fn noon_delay() -> DelayRequest { DelayRequest { from: at_time("12:00"), minutes: 45 } }
 
 // Each of these has every game, in the order that they're listed.
-fn start_times() -> Text { draw_sheet().map(line => Text(line[..5])).join(" ") }
+fn start_times() -> Text { listed_lines().map(line => Text(line[..5])).join(" ") }
 
 fn games_and_histories() -> List<Text> {
   listed_games().map(((id, _)) => {
@@ -31,7 +31,7 @@ test "a delay moves each later game as the organizer would have, and outlasts a 
   with_server(() => {
     (_, red) = set_up_day()
     expect has_moved(noon_delay().send(), 4)
-    expect draw_sheet() == [
+    expect listed_lines() == [
       "09:00 A Ayr v Oslo",
       "09:00 B Bern v Cork",
       "12:45 A Cork v Ayr",
@@ -116,7 +116,8 @@ test "a delay takes a forfeit, leaves games in progress or canceled, and changes
     expect has_moved(DelayRequest { from: at_time("09:00"), minutes: 30 }.send(), 4)
     expect desk.game("Bern v Cork").show().body
       == forfeit.replace("T09:00", "T09:30").replace(`"revision":2`, `"revision":3`)
-    expect draw_sheet()[3..6] == ["12:30 A Cork v Ayr", "15:30 A Ayr v Bern", "15:30 B Cork v Oslo"]
+    expect listed_lines()[3..6]
+      == ["12:30 A Cork v Ayr", "15:30 A Ayr v Bern", "15:30 B Cork v Oslo"]
     expect desk.game("Cork v Ayr").show().json_at("home.draw_shot_cm") == "42.5"
     expect paths.map(path => una.get(path).body) == shown
   })
@@ -205,7 +206,7 @@ test "a delay takes a game that's overdue and disputed, and the dispute stays op
     scenarios.wait(24h * 5)
     expect has_moved(noon_delay().send(), 4)
     expect game.show().json_at("open_disputes") == disputes
-    expect draw_sheet("disputed=true") == ["12:45 A Cork v Ayr"]
+    expect listed_lines("disputed=true") == ["12:45 A Cork v Ayr"]
   })
 }
 

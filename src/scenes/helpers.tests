@@ -252,7 +252,7 @@ pub fn listed_games(query: Str = "") -> List<(Text, Text)> {
   })
 }
 
-pub fn draw_sheet(query: Str = "") -> List<Text> { listed_games(query).map(((_, line)) => line) }
+pub fn listed_lines(query: Str = "") -> List<Text> { listed_games(query).map(((_, line)) => line) }
 
 pub fn statuses_of_games() -> List<Text> {
   reply = organizer().get("/games")

@@ -2,7 +2,7 @@
 import json
 import server/scenarios
 import ./helpers {
-  add_team, at_hours, book, draw_sheet, is_conflict, named, organizer, pool_count, PoolRequest,
+  add_team, at_hours, book, is_conflict, listed_lines, named, organizer, pool_count, PoolRequest,
   set_up_match, slot_at, with_server,
 }
 
@@ -103,7 +103,7 @@ test "a pool has up to 24 teams, 26 sheets and 500 times, and no other fields" w
     first = organizer().get("/games?limit=200")
     expect first.int_at("items.0.scheduled_ends") == 20
       and first.int_at("items.0.slot.minutes") == 60
-    expect draw_sheet("from={first.text_at("next")}").size == 76
+    expect listed_lines("from={first.text_at("next")}").size == 76
   })
 }
 

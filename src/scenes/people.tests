@@ -66,7 +66,7 @@ test "umpires and skips can't hand out or revoke tokens, even under an organizer
   })
 }
 
-test "reading the draw or the standings needs a token" with scenarios {
+test "reading the schedule or the standings needs a token" with scenarios {
   with_server(() => {
     for path in ["/games", set_up_match().path, "/standings"] {
       expect anonymous().get(path).status() == 401

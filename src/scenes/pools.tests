@@ -3,9 +3,9 @@ import json
 import tasks
 import server/scenarios { anonymous, kill, start }
 import ./helpers {
-  at_hours, book, credits, draw_sheet, game_path, is_conflict, listed_games, organizer, pool_count,
-  PoolRequest, red_draw, set_up_desk, set_up_red, slot_at, statuses_of_games, table_of_draw_shots,
-  table_of_standings, with_key, with_server,
+  at_hours, book, credits, game_path, is_conflict, listed_games, listed_lines, organizer,
+  pool_count, PoolRequest, red_draw, set_up_desk, set_up_red, slot_at, statuses_of_games,
+  table_of_draw_shots, table_of_standings, with_key, with_server,
 }
 
 test "a pool of four is drawn as six ordinary games" with scenarios {
@@ -22,7 +22,7 @@ test "a pool of four is drawn as six ordinary games" with scenarios {
         .put("canceled", false)
         .finish()
 
-    expect draw_sheet() == red_draw
+    expect listed_lines() == red_draw
     expect table_of_standings("/pools/{red}/standings")
       == ["1 Ayr 0-0", "1 Bern 0-0", "1 Cork 0-0", "1 Oslo 0-0"]
     for (id, _) in listed_games() {
@@ -41,7 +41,7 @@ test "a team rests between its games for as long as the organizer asks" with sce
     request = set_up_desk().pool("Blue", ["Ayr", "Bern", "Cork"], [9, 11, 13, 15, 17])
     expect is_conflict(PoolRequest { ..request, rest_minutes: 121 }.send(), "draw_does_not_fit")
     expect PoolRequest { ..request, rest_minutes }.send().status() == 201
-    expect draw_sheet()
+    expect listed_lines()
       == ["{times[0]}:00 A Bern v Cork", "{times[1]}:00 B Cork v Ayr", "{times[2]}:00 A Ayr v Bern"]
   })
 }
@@ -51,10 +51,10 @@ test "a pool is drawn around the games that are there, or not at all" with scena
     desk = set_up_desk()
     friendly = book(desk.id("Ayr"), desk.id("Perth"), slot_at(" a", "10:00"))
     expect is_conflict(desk.red().send(), "draw_does_not_fit")
-    expect draw_sheet().size == 1 and pool_count() == 0
+    expect listed_lines().size == 1 and pool_count() == 0
 
     expect PoolRequest { ..desk.red(), times: at_hours([15, 9, 12, 18]) }.send().status() == 201
-    expect draw_sheet() == [
+    expect listed_lines() == [
       "09:00 B Bern v Cork",
       "10:00  a Ayr v Perth",
       "12:00 A Ayr v Oslo",
@@ -123,7 +123,7 @@ test "a pool needs a name of its own, and teams, sheets and times without repeat
       expect reply.status() == 400 and reply.text_at("field") == field
     }
 
-    expect draw_sheet() == red_draw and pool_count() == 1
+    expect listed_lines() == red_draw and pool_count() == 1
   })
 }
 
@@ -157,7 +157,7 @@ test "a game is added to a pool only in place of a canceled one" with scenarios 
       expect reply.status() == 400 and reply.text_at("field") == field
     }
 
-    expect draw_sheet("pool={red}").size == 7 and draw_sheet("pool={red}&team={ayr}").size == 4
+    expect listed_lines("pool={red}").size == 7 and listed_lines("pool={red}&team={ayr}").size == 4
     desk.game("Oslo v Ayr").award("home")
     expect table_of_standings("/pools/{red}/standings")
       == ["1 Oslo 1-0", "2 Bern 0-0", "2 Cork 0-0", "4 Ayr 0-1"]
@@ -174,12 +174,12 @@ test "games are listed for one pool, along with the other filters" with scenario
       expect desk.game(teams).dispute(ann).status() == 200
     }
 
-    expect draw_sheet("pool={red}") == red_draw
-    expect draw_sheet("pool={blue}") == ["18:00 A Oslo v Ayr"]
-    expect draw_sheet("pool={red}&disputed=true") == ["15:00 A Ayr v Bern"]
-    expect draw_sheet("pool=nowhere") == []
+    expect listed_lines("pool={red}") == red_draw
+    expect listed_lines("pool={blue}") == ["18:00 A Oslo v Ayr"]
+    expect listed_lines("pool={red}&disputed=true") == ["15:00 A Ayr v Bern"]
+    expect listed_lines("pool=nowhere") == []
     next = ann.get("/games?pool={red}&limit=4").text_at("next")
-    expect draw_sheet("pool={red}&from={next}") == red_draw[4..]
+    expect listed_lines("pool={red}&from={next}") == red_draw[4..]
   })
 }
 
@@ -250,7 +250,7 @@ test "a pool is canceled with all its games or not at all, and can then be drawn
     expect ann.delete("{desk.game("Ayr v Bern").path}/waiting").status() == 200
     canceled = organizer().post("/pools/{red}/cancel", "")
     expect canceled.status() == 200 and canceled.json_at("canceled") == "true"
-    expect draw_sheet("pool={red}") == red_draw
+    expect listed_lines("pool={red}") == red_draw
     for (id, _) in listed_games() {
       expect ann.get("/games/{id}").text_at("status") == "canceled"
       expect ann.get("/games/{id}/history").body.count(`"type":"canceled"`) == 1
@@ -267,7 +267,7 @@ test "a pool is canceled with all its games or not at all, and can then be drawn
 
     again = desk.red().send()
     expect again.status() == 201 and again.text_at("id") != red
-    expect draw_sheet("pool={again.text_at("id")}") == red_draw and pool_count() == 2
+    expect listed_lines("pool={again.text_at("id")}") == red_draw and pool_count() == 2
   })
 }
 
@@ -344,12 +344,12 @@ test "whatever fails, a pool is drawn whole or not at all, and a retry doesn't d
 
     is_drawn = pool_count() == 1
     if reply.end is :status(201) { expect is_drawn }
-    expect draw_sheet() == if is_drawn { red_draw } else { [] }
-    expect scenarios.stored_rows("history").size == draw_sheet().size
+    expect listed_lines() == if is_drawn { red_draw } else { [] }
+    expect scenarios.stored_rows("history").size == listed_lines().size
 
     again = request.send(olga)
     expect again.status() == 201 and pool_count() == 1
-    expect draw_sheet() == red_draw and draw_sheet("pool={again.text_at("id")}") == red_draw
+    expect listed_lines() == red_draw and listed_lines("pool={again.text_at("id")}") == red_draw
   })
 }
 
@@ -378,7 +378,7 @@ test "of two pools and a game that want a sheet at once, only one gets it" with 
     }))
 
     expect statuses.sorted() == [201, 409, 409]
-    expect draw_sheet() == if statuses[2] == 201 { ["15:00 B Perth v Ayr"] } else { red_draw }
+    expect listed_lines() == if statuses[2] == 201 { ["15:00 B Perth v Ayr"] } else { red_draw }
   })
 }
 
@@ -392,7 +392,7 @@ test "of two games that replace a pool's canceled one at once, only one is added
     }))
 
     expect replies.count(reply => is_conflict(reply, "already_paired")) == 1
-    expect draw_sheet("pool={red}").size == 7
+    expect listed_lines("pool={red}").size == 7
   })
 }
 

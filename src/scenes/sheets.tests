@@ -2,8 +2,8 @@
 import unicode
 import server/scenarios { kill, start }
 import ./helpers {
-  add_team, at_hours, at_time, book, DelayRequest, draw_sheet, game_path, has_moved, is_conflict,
-  listed_games, Match, named, organizer, organizer_token, PoolRequest, set_up_desk, set_up_red,
+  add_team, at_hours, at_time, book, DelayRequest, game_path, has_moved, is_conflict, listed_games,
+  listed_lines, Match, named, organizer, organizer_token, PoolRequest, set_up_desk, set_up_red,
   slot_at, with_server,
 }
 import ./old_release { either_release }
@@ -82,7 +82,7 @@ test "every request knows a sheet however it's respelled, and tells it from a lo
     pool = PoolRequest { ..desk.pool("Red", ["Cork", "Oslo"], [9, 12]), sheets: [other] }
     pool_id = pool.send().text_at("id")
     time = if is_same { "12:00" } else { "09:00" }
-    expect draw_sheet("pool={pool_id}") == ["{time} {other} Cork v Oslo"]
+    expect listed_lines("pool={pool_id}") == ["{time} {other} Cork v Oslo"]
     expect organizer().post("/pools/{pool_id}/cancel", "").status() == 200
 
     on_both = PoolRequest { ..pool, sheets: [sheet, other], times: at_hours([20]) }
