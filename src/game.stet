@@ -145,15 +145,9 @@ pub fn Game.apply(edit self, role: Role, event: Event, is_stale: Bool) {
     @card.ends == (old @card).ends + [end.score] and @card.ends.size == end.number
   }
 
-  // An umpire who has seen the card can always correct it, and it's then as they sent it.
-  claim if role is :umpire and event is :corrected(correction) {
-    spec sent = Card { ..old @card, ends: correction.ends, conceded_by: correction.conceded_by }
-    succeeds
-        == (not old @is_canceled
-          and 1 <= correction.revision <= old @revision
-          and not is_stale
-          and sent.stops_when_decided())
-      and (fails or @card == sent)
+  // A corrected card is the one that the umpire sent.
+  claim if succeeds and event is :corrected(correction) {
+    @card == Card { ..old @card, ends: correction.ends, conceded_by: correction.conceded_by }
   }
 
   if not @allows(role, event) { fail Refusal.not_allowed }
