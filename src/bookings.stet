@@ -125,7 +125,7 @@ fn has_clash_over(resource: Resource, state: State) -> Bool {
       }
     }
 
-    game = state.games.get(id) else panic("the key was just listed")
+    game = state.listed_game(id)
     if game.is_canceled { continue }
     match resource {
       :sheet => bookings.push(Booking { game: id, key: game.slot.sheet_key(), slot: game.slot })

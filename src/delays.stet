@@ -59,7 +59,7 @@ fn move_games(edit state: State, tx: Tx, delay: Delay) -> Int {
       }
     }
 
-    game = state.games.get(id) else panic("the key was just listed")
+    game = state.listed_game(id)
     if is_delayable(game) and delay.from <= game.slot.starts_at < delay.until {
       _ = changes.record(edit state, tx, id, :moved(delayed(game.slot, delay.minutes)))
       moved += 1

@@ -73,7 +73,7 @@ fn booked(state: State) -> List<Fixture> {
 
   var fixtures = List<Fixture>()
   for id in state.games.all().keys() {
-    game = state.games.get(id) else panic("the key was just listed")
+    game = state.listed_game(id)
     if not game.is_canceled { fixtures.push(game.fixture()) }
   }
 

@@ -263,7 +263,6 @@ fn finished_games(state: State, scope: Scope, team_ids: [Text]) -> (List<Win>, L
 
   var results = List<Win>(), tallies = List.filled(team_ids.size, Tally {})
 
-  // This goes by the keys, since a proof doesn't know the order of a loop over the rows.
   for done, game_id in scope.game_ids(state) {
     invariant results == results_of(games[..done], team_ids) and tallies.size == team_ids.size
     invariant every at, id in team_ids {
@@ -276,7 +275,7 @@ fn finished_games(state: State, scope: Scope, team_ids: [Text]) -> (List<Win>, L
 
     invariant every at, id in team_ids { tallies[at].is_of(games[..done], id) }
 
-    game = state.games.get(game_id) else panic("the key was just listed")
+    game = state.listed_game(game_id)
     prove identical(games[done].1, game)
     won = game.card.winner() else continue
     winner = indexes.get(game.team(won)) else panic("a table has the teams of all its games")
