@@ -1,11 +1,15 @@
 # Bonspiel draw desk
 
-An HTTP service for one curling tournament. An organizer enters the teams and schedules their games,
-one at a time or a pool at a time. One skip enters each end for the other to confirm, and umpires record
-draw shots, rule on disputes and correct results. The standings are worked out from the games as they
-are now.
+This is an HTTP service that runs one bonspiel, which is a curling tournament. An organizer enters the
+teams and schedules their games, either one at a time or by drawing a pool, in which every two teams play
+once. A game is played in rounds called ends. One team's captain, called its skip, enters the score of each
+end, and the opposing skip confirms it. Umpires rule on disputes, correct results and record draw shots,
+which measure how far a team's pregame stone stopped from the center and are used to break ties. The
+standings are always worked out from the games as they are now.
 
 ## Running it
+
+Build the server, and start it with a token for its organizer:
 
     stet build
     ORGANIZER_TOKENS=olga:change-this-long-secret tmp/main
@@ -18,57 +22,95 @@ by a domain name, list that in `HOSTS`.
 without what was lost, and only its log says that the file was torn. After a clean stop, it refuses such a
 file.
 
-This plays a game of one end, and has an umpire reverse it:
+## A first bonspiel
+
+With a new server running, paste this into bash in another terminal. It needs curl 7.82 or later, and
+Python 3.
 
 ```sh
 call() { curl -s -H "Authorization: Bearer $1" -X "$2" "127.0.0.1:8080$3" ${4:+--json "$4"}; echo; }
-field() { python3 -c "import json, sys; print(json.load(sys.stdin)['$1'])"; }
+pick() { python3 -c "import json, sys; reply = json.load(sys.stdin); print($1)"; }
 
+# The organizer enters four teams, and gives tokens to two of their skips and an umpire.
 olga=change-this-long-secret
-ayr=$(call $olga POST /teams '{"name":"Ayr"}' | field id)
-bern=$(call $olga POST /teams '{"name":"Bern"}' | field id)
-ann=$(call $olga POST /teams/$ayr/skip '{"name":"Ann"}' | field token)
-bo=$(call $olga POST /teams/$bern/skip '{"name":"Bo"}' | field token)
-una=$(call $olga POST /umpires '{"name":"Una"}' | field token)
-game=/games/$(call $olga POST /games '{"home":"'$ayr'","away":"'$bern'","scheduled_ends":1,
-  "slot":{"sheet":"A","starts_at":"2027-03-05T09:00:00Z"}}' | field id)
+ayr=$(call $olga POST /teams '{"name":"Ayr"}' | pick 'reply["id"]')
+bern=$(call $olga POST /teams '{"name":"Bern"}' | pick 'reply["id"]')
+cork=$(call $olga POST /teams '{"name":"Cork"}' | pick 'reply["id"]')
+oslo=$(call $olga POST /teams '{"name":"Oslo"}' | pick 'reply["id"]')
+ann=$(call $olga POST /teams/$ayr/skip '{"name":"Ann"}' | pick 'reply["token"]')
+oda=$(call $olga POST /teams/$oslo/skip '{"name":"Oda"}' | pick 'reply["token"]')
+una=$(call $olga POST /umpires '{"name":"Una"}' | pick 'reply["token"]')
 
-call $una PUT $game/draw-shots/home '{"cm":42.5}'
-call $ann PUT $game/ends/1 '{"home":2,"away":0}'
-call $bo POST $game/ends/1/confirm '{"home":2,"away":0}'
-call $una PUT $game/card '{"revision":4,"ends":[{"home":0,"away":2}],"conceded_by":null,
-  "reason":"Entered under the wrong team."}'
-call $bo GET /standings
+# She draws the pool Red on two sheets of ice. Ayr's first game is at home to Oslo.
+red=$(call $olga POST /pools '{"name":"Red","teams":["'$ayr'","'$bern'","'$cork'","'$oslo'"],
+  "sheets":["A","B"],"times":["2027-03-05T09:00:00Z","2027-03-05T12:00:00Z","2027-03-05T15:00:00Z"]}' |
+  pick 'reply["id"]')
+game=/games/$(call $ann GET "/games?pool=$red&team=$ayr" | pick 'reply["items"][0]["id"]')
+
+# The umpire measures both draw shots. Ann then enters each of the eight ends, and Oda confirms it.
+call $una PUT $game/draw-shots/home '{"cm":42.5}' > /dev/null
+call $una PUT $game/draw-shots/away '{"cm":61}' > /dev/null
+end=0
+for points in 2:0 0:1 0:0 1:0 0:2 1:0 0:1 1:0; do
+  end=$((end + 1))
+  score='{"home":'${points%:*}',"away":'${points#*:}'}'
+  call $ann PUT $game/ends/$end "$score" > /dev/null
+  call $oda POST $game/ends/$end/confirm "$score" > /dev/null
+done
+call $oda GET $game | pick '"Agreed:", reply["home"]["score"], "to", reply["away"]["score"]'
+
+# The last end was really Oslo's. The umpire sends the whole card, with the revision that she read.
+revision=$(call $una GET $game | pick 'reply["revision"]')
+call $una PUT $game/card '{"revision":'$revision',"conceded_by":null,
+  "reason":"The last end was entered under the wrong team.",
+  "ends":[{"home":2,"away":0},{"home":0,"away":1},{"home":0,"away":0},{"home":1,"away":0},
+    {"home":0,"away":2},{"home":1,"away":0},{"home":0,"away":1},{"home":0,"away":1}]}' |
+  pick '"Corrected:", reply["home"]["score"], "to", reply["away"]["score"]'
+
+# Anyone who has a token can read the pool's table.
+call $oda GET /pools/$red/standings |
+  pick '"\n".join("{rank} {name} {wins}-{losses}".format(**row) for row in reply["items"])'
+```
+
+It prints the score before and after the correction, and then each team's rank, wins and losses:
+
+```text
+Agreed: 5 to 4
+Corrected: 4 to 5
+1 Oslo 1-0
+2 Bern 0-0
+2 Cork 0-0
+4 Ayr 0-1
 ```
 
 ## Routes
 
-| Who | Route | Body, or what it shows |
+| Who | Route | What it does |
 |-|-|-|
-| Anyone signed in | `GET /me`, `/teams`, `/games/:id`, `/standings` | |
-| | `GET /games` | By time. `?team=ID`, `?pool=ID` and `?disputed=true` narrow it |
-| | `GET /pools`, `/pools/:id`, `/pools/:id/standings` | A pool is `{id, name, teams, canceled}` |
-| | `GET /games/:id/history` | Each change, with who made it and when |
-| Organizer | `POST /teams`, `PUT /teams/:id` | `{name}` |
-| | `DELETE /teams/:id` | |
-| | `POST /umpires`, `POST /teams/:id/skip` | `{name}`. The reply has their `token`, which is shown only once |
-| | `GET /people`, `DELETE /people/:id` | Lists the umpires and skips, or revokes one's token |
-| | `POST /games` | `{home, away, slot: {sheet, starts_at, minutes}, scheduled_ends, pool}`, with 120 minutes, 8 ends and no pool unless it says |
-| | `PUT /games/:id/slot` | `{sheet, starts_at, minutes}` moves the game. Without `minutes`, it keeps its length |
-| | `POST /games/:id/cancel` | |
-| | `POST /pools` | `{name, teams, sheets, times, minutes, scheduled_ends, rest_minutes}` draws a pool |
-| | `POST /pools/:id/cancel` | Cancels the pool and all its games |
-| | `POST /delays` | `{from, until, minutes}` pushes games back. The reply is `{moved}` |
-| The game's skips | `PUT /games/:id/ends/:number` | `{home, away}`, the points in that end |
-| | `POST /games/:id/ends/:number/confirm` | The same points, from the opposing skip |
-| | `POST /games/:id/concession` | Concedes for their own team. It takes no body or `{}`, and any other gets 400 |
-| | `POST /games/:id/concession/confirm` | From the opposing skip, with the same rule for its body |
-| | `DELETE /games/:id/waiting` | Withdraws their own unconfirmed entry |
-| | `POST /games/:id/disputes` | `{reason}` |
-| Umpire | `PUT /games/:id/card` | `{revision, ends, conceded_by, reason}` replaces the whole card. `revision` is the one that the umpire read, and `conceded_by` is `"home"`, `"away"` or `null` |
-| | `POST /games/:id/disputes/:number/ruling` | `{decision}` closes the dispute |
-| | `PUT /games/:id/draw-shots/:side` | `{cm}`, for `home` or `away` |
-| | `DELETE /games/:id/draw-shots/:side` | Removes that distance, or gets 409 `no_draw_shot` if there's none |
+| Anyone signed in | `GET /me`, `/teams`, `/games/:id`, `/standings` | These show the caller, the teams, one game and the standings. |
+| | `GET /games` | It lists the games by time. `?team=ID`, `?pool=ID` and `?disputed=true` narrow the list. |
+| | `GET /pools`, `/pools/:id`, `/pools/:id/standings` | These show the pools, one pool and its table. A pool is `{id, name, teams, canceled}`. |
+| | `GET /games/:id/history` | It lists each change to the game, with who made it and when. |
+| Organizer | `POST /teams`, `PUT /teams/:id` | `{name}` enters or renames a team. |
+| | `DELETE /teams/:id` | It removes a team and its skip. |
+| | `POST /umpires`, `POST /teams/:id/skip` | `{name}` adds a person. The reply has their `token`, which is shown only once. |
+| | `GET /people`, `DELETE /people/:id` | These list the umpires and skips, and remove one, which revokes their token. |
+| | `POST /games` | `{home, away, slot: {sheet, starts_at, minutes}, scheduled_ends, pool}` adds a game. It has 120 minutes, 8 ends and no pool unless the body says otherwise. |
+| | `PUT /games/:id/slot` | `{sheet, starts_at, minutes}` moves the game. Without `minutes`, it keeps its length. |
+| | `POST /games/:id/cancel` | It cancels the game. |
+| | `POST /pools` | `{name, teams, sheets, times, minutes, scheduled_ends, rest_minutes}` draws a pool. |
+| | `POST /pools/:id/cancel` | It cancels the pool and all its games. |
+| | `POST /delays` | `{from, until, minutes}` pushes games back. The reply is `{moved}`. |
+| The game's skips | `PUT /games/:id/ends/:number` | `{home, away}` enters the points in that end. |
+| | `POST /games/:id/ends/:number/confirm` | The opposing skip confirms the end by sending the same points. |
+| | `POST /games/:id/concession` | A skip concedes for their own team. It takes no body or `{}`, and any other gets 400. |
+| | `POST /games/:id/concession/confirm` | The opposing skip confirms the concession, with the same rule for the body. |
+| | `DELETE /games/:id/waiting` | A skip withdraws their own team's unconfirmed entry. |
+| | `POST /games/:id/disputes` | `{reason}` raises a dispute. |
+| Umpire | `PUT /games/:id/card` | `{revision, ends, conceded_by, reason}` replaces the whole card. `revision` is the one that the umpire read, and `conceded_by` is `"home"`, `"away"` or `null`. |
+| | `POST /games/:id/disputes/:number/ruling` | `{decision}` closes the dispute. |
+| | `PUT /games/:id/draw-shots/:side` | `{cm}` records the distance for `home` or `away`. |
+| | `DELETE /games/:id/draw-shots/:side` | It removes that distance, or gets 409 `no_draw_shot` if there's none. |
 
 A change to a game replies with the game. A refusal is `{error, message}`. Only `GET /healthz` needs no
 token.
@@ -76,7 +118,7 @@ token.
 Canceling a game or a pool, and each `DELETE`, ignores any body. So canceling a pool cancels all its games,
 even if the body lists just some of them.
 
-Games, pools, history and people come in pages. Pass `limit` (up to 200), and the last page's `next` as
+Games, pools, history and people come in pages. Pass `limit` (1 to 200), and the last page's `next` as
 `from`. Each page shows the games as they are when it's read, so pages may repeat or miss a game that moves
 between them.
 
@@ -148,14 +190,14 @@ would pass the last time that a slot can have, in the year 20237.
 `GET /standings` counts every game. A pool's table has the same form and rules, with only the pool's
 teams and games, even for the mean behind a credit.
 
-Only finished games count. Teams are ranked by:
+Only finished games count. Teams are ranked in three steps:
 
-1. Wins.
-2. Wins less losses in the games among the teams that are level, so a game that was never played is
-   worth more than a loss and less than a win. Teams that are still tied are compared again on just
-   their own games, for as long as that separates any.
-3. Fewer missing draw shots, and then the lower draw-shot total. That's a sum, even between teams that
-   have played different numbers of games.
+1. A team with more wins is ahead.
+2. Teams that are level are compared by wins less losses in the games among them, so a game that was
+   never played is worth more than a loss and less than a win. Teams that are still tied are compared
+   again on just their own games, for as long as that separates any.
+3. Of the teams that are left tied, one with fewer missing draw shots is ahead, and then one with a lower
+   draw-shot total. That's a sum, even between teams that have played different numbers of games.
 
 Teams that none of these separates share a rank, and are listed by name.
 
@@ -203,8 +245,9 @@ proofs.
 - An accepted event is recorded unchanged. A confirmed end has the number and the score that the skip
   confirmed, and a corrected card is the one that the umpire gave.
 
-**Proved of two slots** (src/slot.stet): they overlap just when there's a time at which both are in
-use, however far in the past or the future.
+**Proved of slots** (src/slot.stet):
+- Two slots overlap just when there's a time at which both are in use, however far in the past or the
+  future.
 
 **Proved of a pool's draw** (src/draw.stet and src/pools.stet), whenever one is made:
 - Each game has the requested length and ends, and teams, a sheet and a time from the request. Its time
@@ -231,29 +274,33 @@ produced. In a table that's worked out for a pool, the teams and games below are
 - A team with more wins is always ahead, and among teams level on wins, so is one with a better record
   against the others, whatever the draw shots and credits. Breaking ties never goes on forever.
 
-**Checked at run time:** both teams never score in one end, which the type of an end refuses wherever
-one is read or made; and the limits in NOTES.md. Every save also checks that two teams have at most one
-uncanceled game in a pool, that a new pool has a game for every two teams, and that a canceled pool has
-no uncanceled game.
+**Checked at run time, but not proved:**
+- Both teams never score in one end. The type of an end refuses that wherever one is read or made.
+- The limits in NOTES.md are checked as a request is read or saved.
+- Every save checks that two teams have at most one uncanceled game in a pool, that a new pool has a game
+  for every two teams, and that a canceled pool has no uncanceled game.
 
 **Only tested:**
-- The routes' own work, as above. The server is compared with plain models of one game, and of a
-  bonspiel of five teams and eight games, in which every row is checked after every step. So are the
-  tables of two pools that share teams.
-- That adding or moving a single game never double-books a sheet or a team, and that a move without
-  `minutes` keeps the game's length. Bookings are compared with a plain list of slots.
-- Which names are one sheet, which the proofs of draws and delays take as given. Each request that compares
-  sheets is tried with generated spellings, and a stored double booking is opened and mended.
-- That a concession or its confirmation is refused if it has any body but `{}`.
-- A pool's pairings, who is at home, which free sheet a game gets, and that a pool gets
+- The routes hand the proved code the right things, and save or show its answers. The server is compared
+  with plain models of one game, and of a bonspiel of five teams and eight games, in which every row is
+  checked after every step. So are the tables of two pools that share teams.
+- Adding or moving a single game never double-books a sheet or a team, and a move without `minutes` keeps
+  the game's length. Bookings are compared with a plain list of slots.
+- Two names are one sheet just as Sheets says, which the proofs of draws and delays take as given. Each
+  request that compares sheets is tried with generated spellings, and a stored double booking is opened
+  and mended.
+- A concession or its confirmation is refused if it has any body but `{}`.
+- A pool's pairings, home teams and choice of free sheets are as Pools says, and a pool gets
   `draw_does_not_fit` only if some game finds no time. Draws are compared with a plain model.
-- A delay's `moved`, which refusal it gets, and that it's refused only as Delays says. Delays are compared
-  with a plain list of slots.
-- That teams who share a rank are listed by name.
-- Signing in and revoking, even during a request, that a token is shown only once, and that nothing a
-  caller writes is logged.
-- What survives races, crashes and disk faults, including that a pool or a delay is saved whole or not
-  at all.
-- That the standings are produced at the largest size. test/run.stet runs the built server with 512
-  teams and 10,000 games, and test/pool.stet draws and cancels a pool of 24 teams among as many games.
+- A delay counts `moved` correctly, and is refused only as Delays says. Delays are compared with a plain
+  list of slots.
+- Teams that share a rank are listed by name.
+- A token signs in the right person, is shown only once, and stops working once it's revoked, even during
+  a request. Nothing that a caller writes is logged.
+- What was acknowledged survives races, crashes and disk faults, and a pool or a delay is saved whole or
+  not at all.
+- The server works at the largest size. test/run.stet reads the standings of 512 teams and 10,000 games
+  from the built server, test/pool.stet draws and cancels a pool of 24 teams among as many games, and
   test/delay.stet delays 10,000 at once.
+
+To run the proofs and the tests, use `stet prove --thorough` and then `stet test --thorough --scripts`.
