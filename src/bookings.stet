@@ -108,7 +108,7 @@ fn has_clash_over(resource: Resource, state: State) -> Bool {
       }
   }
 
-  ids = state.games.all().keys()
+  ids = state.game_ids()
   var bookings = List<Booking>()
   for done, id in ids {
     invariant every booking in bookings {
@@ -125,7 +125,7 @@ fn has_clash_over(resource: Resource, state: State) -> Bool {
       }
     }
 
-    game = state.listed_game(id)
+    game = state.games.get(id) else panic("the id was just listed")
     if game.is_canceled { continue }
     match resource {
       :sheet => bookings.push(Booking { game: id, key: game.slot.sheet_key(), slot: game.slot })

@@ -47,7 +47,7 @@ fn move_games(edit state: State, tx: Tx, delay: Delay) -> Int {
   // Nobody arrives to find their sheet taken, or their opponent playing someone else.
   claim if succeeds { not bookings.has_double_booking(state) }
 
-  ids = state.games.all().keys()
+  ids = state.game_ids()
   var moved = 0
   for done, id in ids {
     invariant changes.has_only_new_records(old state, state)
@@ -59,7 +59,7 @@ fn move_games(edit state: State, tx: Tx, delay: Delay) -> Int {
       }
     }
 
-    game = state.listed_game(id)
+    game = state.games.get(id) else panic("the id was just listed")
     if is_delayable(game) and delay.from <= game.slot.starts_at < delay.until {
       _ = changes.record(edit state, tx, id, :moved(delayed(game.slot, delay.minutes)))
       moved += 1

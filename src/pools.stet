@@ -72,8 +72,8 @@ fn booked(state: State) -> List<Fixture> {
     .map(((_, game)) => game.fixture())
 
   var fixtures = List<Fixture>()
-  for id in state.games.all().keys() {
-    game = state.listed_game(id)
+  for id in state.game_ids() {
+    game = state.games.get(id) else panic("the id was just listed")
     if not game.is_canceled { fixtures.push(game.fixture()) }
   }
 

@@ -219,7 +219,7 @@ fn Scope.teams(self, state: State) -> List<(Text, Team)> {
 fn Scope.game_ids(self, state: State) -> List<Text> {
   claim result == games_in(state, self).map(((id, _)) => id)
 
-  ids = state.games.all().keys()
+  ids = state.game_ids()
   :pool(pool, _) = self else return ids
 
   // This doesn't use the index, since a proof doesn't know the order of its rows.
@@ -263,6 +263,7 @@ fn finished_games(state: State, scope: Scope, team_ids: [Text]) -> (List<Win>, L
 
   var results = List<Win>(), tallies = List.filled(team_ids.size, Tally {})
 
+  // `State.game_ids` says why this goes by the ids.
   for done, game_id in scope.game_ids(state) {
     invariant results == results_of(games[..done], team_ids) and tallies.size == team_ids.size
     invariant every at, id in team_ids {
@@ -275,7 +276,7 @@ fn finished_games(state: State, scope: Scope, team_ids: [Text]) -> (List<Win>, L
 
     invariant every at, id in team_ids { tallies[at].is_of(games[..done], id) }
 
-    game = state.listed_game(game_id)
+    game = state.games.get(game_id) else panic("the id was just listed")
     prove identical(games[done].1, game)
     won = game.card.winner() else continue
     winner = indexes.get(game.team(won)) else panic("a table has the teams of all its games")

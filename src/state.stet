@@ -109,11 +109,9 @@ pub fn State.actor(self, id: Str, level: Int) -> Actor {
   Actor { id, name: person.name, role: person.role }
 }
 
-// Returns a game whose id was just listed from `games`. A loop over the games lists their ids and
-// then calls this, because a proof knows the order of those ids, but not of a loop over the rows.
-pub inline fn State.listed_game(self, id: Str) -> Game {
-  @games.get(id) else panic("the key was just listed")
-}
+// A loop over all the games goes by these ids and fetches each game, because a proof knows the
+// order of the ids, but not that of a loop over the rows.
+pub inline fn State.game_ids(self) -> List<Text> { @games.all().keys() }
 
 // Whether a correction that names this revision of a game is stale, which it is once an end or a
 // concession has been confirmed, or another correction made, after that revision.
